@@ -2,11 +2,16 @@
 import error
 import json { Json }
 import unicode
-import server/http { Created, Reply, Request, Response, Staff }
+import server/http { Created, Reply, Request, Response, SignedIn, Staff }
 import server/verbs { Verbs }
+import ./access
+import ./paging { Page, Paging }
 import ./state { database, Maker, Name }
 
-pub fn add_routes(edit router: http.Router<Text>) { router.write("POST /makers", register) }
+pub fn add_routes(edit router: http.Router<Text>) {
+  router.write("POST /makers", register)
+  router.read("GET /makers", list)
+}
 
 data NewMaker is Json { name: Name }
 data MakerView is Json { id: Text, name: Text }
@@ -21,5 +26,13 @@ fn register(caller: Staff<Text>, request: Request, new: NewMaker) -> Response {
     id = tx.new_id()
     state.makers.insert(id, Maker { name: new.name })
     Created(MakerView { id, name: new.name }).respond()
+  })
+}
+
+fn list(caller: SignedIn<Text>, request: Request, wanted: Paging) -> Page<MakerView> {
+  database.read(request, state => {
+    Page(state.makers.all().page(wanted.from, wanted.limit, (id, maker) => {
+      if access.may_know_of(state, caller, id) { MakerView { id, name: maker.name } } else { none }
+    }))
   })
 }

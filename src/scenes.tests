@@ -20,3 +20,29 @@ pub fn created(reply: Reply) -> Text {
 
 // Returns the status and the error code, as in "409 taken".
 pub fn refusal(reply: Reply) -> Text { "{reply.status()} {reply.text_at("error")}" }
+
+// The streaming service's own people.
+pub data Team { admin: TestClient, engineer: TestClient, owner: TestClient }
+
+pub fn add_account(admin: TestClient, name: Str, role: Str, maker_id: Text? = none) -> TestClient {
+  account = json.object().put("name", name).put("password", "{name} passphrase").put("role", role)
+  _ = created(admin.post("/accounts", account.put("maker_id", maker_id).finish()))
+  log_in(name)
+}
+
+pub fn hire_team() -> Team {
+  admin = log_in("admin")
+  Team {
+    admin,
+    engineer: add_account(admin, "erin", "engineer"),
+    owner: add_account(admin, "olga", "product_owner"),
+  }
+}
+
+// A maker, with one of its people and the path that its routes begin with.
+pub data Company { id: Text, path: Text, person: TestClient }
+
+pub fn Team.add_maker(self, name: Str) -> Company {
+  id = created(@admin.post("/makers", json.object().put("name", name).finish()))
+  Company { id, path: "/makers/{id}", person: add_account(@admin, name, "maker", id) }
+}

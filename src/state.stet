@@ -10,7 +10,15 @@ pub type Name = Text
 // A company that makes televisions.
 pub data Maker { name: Name }
 
-pub type State { pub makers: store.Table<Text, Maker> = store.Table() }
+// Engineers and product owners work for the streaming service. `maker` holds a maker's id.
+pub type Role = engineer | product_owner | maker(Text)
+pub data Person { name: Text, role: Role }
+
+pub type State {
+  pub makers: store.Table<Text, Maker> = store.Table(),
+  pub people: store.Table<Text, Person> = store.Table(),  // by account id
+}
+
 pub State is store.Tables
 
 pub const database = saved_state.Database<State>.new()
@@ -18,15 +26,25 @@ pub const database = saved_state.Database<State>.new()
 // The administrator's role in server/members. Everyone else has 0 there.
 pub const administrator_rank = 1
 
+// Whether this person has anything to do with this maker's devices.
+pub fn State.works_with(self, person_id: Str, maker_id: Str) -> Bool {
+  match @people.get(person_id)?.role {
+    some(:engineer) | some(:product_owner) => true
+    some(:maker(employer_id)) => employer_id == maker_id
+    none => false
+  }
+}
+
 pub State is saved_state.Stored {
   keeps_members = true
 
   fn rules(before: State, after: State, edit tx: Tx) {
     // A new table won't compile until it's listed here.
-    State { makers } = after
+    State { makers, people } = after
 
     is_administrator = tx.role >= administrator_rank
     by_administrator = makers.all_changes(before.makers, (_, _, _) => is_administrator)
-    tx.guard_rule("only the administrator registers makers", by_administrator)
+      and people.all_changes(before.people, (_, _, _) => is_administrator)
+    tx.guard_rule("only the administrator registers makers and people", by_administrator)
   }
 }

@@ -11,8 +11,10 @@ fn is_allowed(user_id: Str, make_edit: fn(edit State)) -> Bool {
   tx.broken_rule is none
 }
 
-test "only the administrator registers makers" {
+test "only the administrator registers makers and people" {
   user = each("admin", "ann")
+  promoted = Person { name: "ann", role: :engineer }
+  expect is_allowed(user, state => state.people.put("ann", promoted)) == (user == "admin")
   expect is_allowed(user, state => state.makers.put("new", Maker { name: "New" }))
     == (user == "admin")
 }
