@@ -10,12 +10,14 @@ import server/http
 import server/members
 import server/saved_state
 import ./accounts
+import ./catalog
 import ./makers
 import ./state { administrator_rank, database }
 
 fn add_routes(edit router: http.Router<Text>) {
   accounts.add_routes(edit router)
   makers.add_routes(edit router)
+  catalog.add_routes(edit router)
   router.health("/healthz", () => true)
 }
 

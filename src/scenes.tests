@@ -46,3 +46,7 @@ pub fn Team.add_maker(self, name: Str) -> Company {
   id = created(@admin.post("/makers", json.object().put("name", name).finish()))
   Company { id, path: "/makers/{id}", person: add_account(@admin, name, "maker", id) }
 }
+
+pub fn Team.add_test(self, name: Str, tags: List<Text>) -> Text {
+  created(@engineer.post("/tests", json.object().put("name", name).put("traits", tags).finish()))
+}

@@ -2,6 +2,7 @@
 import unicode
 import server/saved_state { Tx }
 import server/store
+import ./traits { Tags }
 
 pub type Name = Text
   where it.size <= 200 and not unicode.trim(it).is_empty(),
@@ -14,9 +15,12 @@ pub data Maker { name: Name }
 pub type Role = engineer | product_owner | maker(Text)
 pub data Person { name: Text, role: Role }
 
+pub data Test { name: Name, tags: Tags, is_retired: Bool = false }
+
 pub type State {
   pub makers: store.Table<Text, Maker> = store.Table(),
   pub people: store.Table<Text, Person> = store.Table(),  // by account id
+  pub tests: store.Table<Text, Test> = store.Table(),
 }
 
 pub State is store.Tables
@@ -35,16 +39,33 @@ pub fn State.works_with(self, person_id: Str, maker_id: Str) -> Bool {
   }
 }
 
+// The tests that a model has to pass today, with their ids, oldest first.
+pub fn State.required_tests(self) -> List<(Text, Test)> {
+  @tests.all().to_list().filter(((_, entry)) => not entry.is_retired)
+}
+
 pub State is saved_state.Stored {
   keeps_members = true
 
   fn rules(before: State, after: State, edit tx: Tx) {
     // A new table won't compile until it's listed here.
-    State { makers, people } = after
+    State { makers, people, tests } = after
+    role = before.people.get(tx.user_id)?.role
 
     is_administrator = tx.role >= administrator_rank
     by_administrator = makers.all_changes(before.makers, (_, _, _) => is_administrator)
       and people.all_changes(before.people, (_, _, _) => is_administrator)
     tx.guard_rule("only the administrator registers makers and people", by_administrator)
+
+    by_staff = tests.all_changes(before.tests, (_, old_test, new_test) => {
+      new_test is some(entry)
+        and (old_test?.tags == entry.tags or role == :engineer)
+        and ((old_test?.is_retired else false) == entry.is_retired or role == :product_owner)
+    })
+
+    tx.guard_rule(
+      "engineers tag tests, product owners retire them, and nobody removes one",
+      by_staff,
+    )
   }
 }

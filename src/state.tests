@@ -1,9 +1,24 @@
 // These tests break each rule in `State.rules` on purpose. The routes never do, so nothing else
 // would notice if a rule were weakened or removed.
 
+const everyone: List<Text> = ["admin", "engineer", "owner", "ann", "bo", ""]
+
+// Ann works for Acme, and Bo for Bolt.
+fn sample() -> State {
+  var state = State {}
+  state.people.put("engineer", Person { name: "Erin", role: :engineer })
+  state.people.put("owner", Person { name: "Olga", role: :product_owner })
+  state.people.put("ann", Person { name: "Ann", role: :maker("acme") })
+  state.people.put("bo", Person { name: "Bo", role: :maker("bolt") })
+  state.tests.put("playback", playback)
+  state
+}
+
+const playback = Test { name: "Playback", tags: ["processor"] }
+
 // Returns whether the rules let `user_id` make this edit.
 fn is_allowed(user_id: Str, make_edit: fn(edit State)) -> Bool {
-  before = State {}
+  before = sample()
   rank = if user_id == "admin" { administrator_rank } else { 0 }
   var after = copy before, tx = saved_state.fake_tx(user_id, Moment.epoch(), rank)
   make_edit(edit after)
@@ -11,10 +26,21 @@ fn is_allowed(user_id: Str, make_edit: fn(edit State)) -> Bool {
   tx.broken_rule is none
 }
 
+fn who_may(make_edit: fn(edit State)) -> List<Text> {
+  everyone.filter(user_id => is_allowed(user_id, make_edit))
+}
+
 test "only the administrator registers makers and people" {
-  user = each("admin", "ann")
-  promoted = Person { name: "ann", role: :engineer }
-  expect is_allowed(user, state => state.people.put("ann", promoted)) == (user == "admin")
-  expect is_allowed(user, state => state.makers.put("new", Maker { name: "New" }))
-    == (user == "admin")
+  expect who_may(state => state.people.put("ann", Person { name: "Ann", role: :engineer }))
+    == ["admin"]
+  expect who_may(state => state.makers.put("new", Maker { name: "New" })) == ["admin"]
+}
+
+test "engineers tag tests, product owners retire them, and nobody removes one" {
+  expect who_may(state => state.tests.put("new", playback)) == ["engineer"]
+  expect who_may(state => state.tests.put("playback", Test { ..playback, tags: ["memory"] }))
+    == ["engineer"]
+  expect who_may(state => state.tests.put("playback", Test { ..playback, is_retired: true }))
+    == ["owner"]
+  expect who_may(state => state.tests.remove("playback")) == []
 }

@@ -1,0 +1,9 @@
+// The parts that a television is made of, such as its processor or its firmware.
+
+// Names have one spelling, so that "Firmware" can't quietly be another trait than "firmware".
+pub type TraitName = Text
+  where 1 <= it.size <= 40 and it.bytes.all(byte => byte is 'a'..='z' | '0'..='9' | '_'),
+    "must have 1 to 40 lower-case letters, digits or underscores"
+
+// The traits that a test depends on. With none, its passes would carry over to every model.
+pub type Tags = List<TraitName> where 1 <= it.size <= 32, "must name 1 to 32 traits"
