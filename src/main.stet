@@ -8,16 +8,24 @@ import server/auth
 import server/config
 import server/http
 import server/members
+import server/private_rows
 import server/saved_state
+import ./access
 import ./accounts
 import ./catalog
 import ./makers
-import ./state { administrator_rank, database }
+import ./models
+import ./state { administrator_rank, database, State }
+
+// A maker's rows can only be read through these two, which each claim whom they let in. The rules
+// read them too, but show nothing.
+claim never uses private_rows.read_as except [access.viewer_for, access.writer_for, State.rules]
 
 fn add_routes(edit router: http.Router<Text>) {
   accounts.add_routes(edit router)
   makers.add_routes(edit router)
   catalog.add_routes(edit router)
+  models.add_routes(edit router)
   router.health("/healthz", () => true)
 }
 
@@ -32,7 +40,7 @@ pub fn main() {
   http_config = http.Config {
     max_body: 65_536,
     staff_role: administrator_rank,
-    logged_params: ["id"],
+    logged_params: ["maker_id", "id"],
   }
 
   // Check the settings first, since opening the data may upgrade it, and that can't be undone.

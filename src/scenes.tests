@@ -50,3 +50,20 @@ pub fn Team.add_maker(self, name: Str) -> Company {
 pub fn Team.add_test(self, name: Str, tags: List<Text>) -> Text {
   created(@engineer.post("/tests", json.object().put("name", name).put("traits", tags).finish()))
 }
+
+// A model, and the path that its routes begin with.
+pub data Device { id: Text, path: Text }
+
+// `parts` is written as "processor=mt96 firmware=1.0".
+pub fn Company.add_model(self, name: Str, parts: Str) -> Device {
+  var traits = Map<Text, Text>()
+  for word in parts.words() {
+    (trait_name, value) = word.cut('=')
+    traits[trait_name] = value else panic("a trait needs a value")
+  }
+
+  id = created(
+    @person.post("{@path}/models", json.object().put("name", name).put("traits", traits).finish())
+  )
+  Device { id, path: "{@path}/models/{id}" }
+}

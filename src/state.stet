@@ -1,8 +1,9 @@
 // The stored data, and the rules that every change to it has to follow.
 import unicode
+import server/private_rows { Private, read_as }
 import server/saved_state { Tx }
 import server/store
-import ./traits { Tags }
+import ./traits { Tags, Traits }
 
 pub type Name = Text
   where it.size <= 200 and not unicode.trim(it).is_empty(),
@@ -17,10 +18,19 @@ pub data Person { name: Text, role: Role }
 
 pub data Test { name: Name, tags: Tags, is_retired: Bool = false }
 
+// A model's traits never change, so each result stays true of the parts that were tested. New
+// firmware is a new model.
+pub data Model { name: Name, traits: Traits, is_withdrawn: Bool = false }
+
+// Rows that belong to a maker, by its id and then their own.
+pub type MakerTable<Row, By: store.Indexes<(Text, Text), Private<Row>>> =
+  store.Table<(Text, Text), Private<Row>, store.InMemory, By>
+
 pub type State {
   pub makers: store.Table<Text, Maker> = store.Table(),
   pub people: store.Table<Text, Person> = store.Table(),  // by account id
   pub tests: store.Table<Text, Test> = store.Table(),
+  pub models: MakerTable<Model, store.NoIndexes> = store.Table(),
 }
 
 pub State is store.Tables
@@ -49,7 +59,7 @@ pub State is saved_state.Stored {
 
   fn rules(before: State, after: State, edit tx: Tx) {
     // A new table won't compile until it's listed here.
-    State { makers, people, tests } = after
+    State { makers, people, tests, models } = after
     role = before.people.get(tx.user_id)?.role
 
     is_administrator = tx.role >= administrator_rank
@@ -67,5 +77,31 @@ pub State is saved_state.Stored {
       "engineers tag tests, product owners retire them, and nobody removes one",
       by_staff,
     )
+
+    kept_apart = before.keeps_apart(tx.user_id, before.models, models)
+    tx.guard_rule("a maker's rows stay its own, and no other maker changes them", kept_apart)
+
+    models_fixed = models.all_changes(before.models, ((maker_id, _), old_row, new_row) => {
+      reader = read_as(maker_id)
+      model = new_row?.read(reader) else return false
+      role == :maker(maker_id) and match old_row?.read(reader) {
+        none => true
+        some(was) => model == Model { ..was, is_withdrawn: true }
+      }
+    })
+
+    tx.guard_rule("a model's maker submits it, and can then only withdraw it", models_fixed)
   }
+}
+
+// Whether each row that changed belongs to the maker in its key, whom this person works with.
+fn State.keeps_apart<Row: Copy + Owned + Equal, By: store.Indexes<(Text, Text), Private<Row>>>(
+  self,
+  person_id: Str,
+  before: MakerTable<Row, By>,
+  after: MakerTable<Row, By>,
+) -> Bool {
+  after.all_changes(before, ((maker_id, _), _, row) => {
+    row?.owner == maker_id and @works_with(person_id, maker_id)
+  })
 }

@@ -11,9 +11,11 @@ fn sample() -> State {
   state.people.put("ann", Person { name: "Ann", role: :maker("acme") })
   state.people.put("bo", Person { name: "Bo", role: :maker("bolt") })
   state.tests.put("playback", playback)
+  state.models.put(("acme", "x55"), Private("acme", x55))
   state
 }
 
+const x55 = Model { name: "X55", traits: Map.of_pairs([("processor", "mt96")]) }
 const playback = Test { name: "Playback", tags: ["processor"] }
 
 // Returns whether the rules let `user_id` make this edit.
@@ -43,4 +45,19 @@ test "engineers tag tests, product owners retire them, and nobody removes one" {
   expect who_may(state => state.tests.put("playback", Test { ..playback, is_retired: true }))
     == ["owner"]
   expect who_may(state => state.tests.remove("playback")) == []
+}
+
+test "a maker's rows stay its own" {
+  expect who_may(state => state.models.put(("acme", "new"), Private("acme", x55))) == ["ann"]
+  expect who_may(state => state.models.put(("acme", "new"), Private("bolt", x55))) == []
+  expect who_may(state => state.models.remove(("acme", "x55"))) == []
+}
+
+fn who_may_make_x55(model: Model) -> List<Text> {
+  who_may(state => state.models.put(("acme", "x55"), Private("acme", model)))
+}
+
+test "a model can only be withdrawn" {
+  expect who_may_make_x55(Model { ..x55, is_withdrawn: true }) == ["ann"]
+  expect who_may_make_x55(Model { ..x55, traits: Map.of_pairs([("processor", "rtd2")]) }) == []
 }

@@ -7,3 +7,8 @@ pub type TraitName = Text
 
 // The traits that a test depends on. With none, its passes would carry over to every model.
 pub type Tags = List<TraitName> where 1 <= it.size <= 32, "must name 1 to 32 traits"
+
+pub type TraitValue = Text
+  where it.size <= 200 and not it.is_blank(), "must have 1 to 200 bytes, and not be blank"
+
+pub type Traits = Map<TraitName, TraitValue> where 1 <= it.size <= 64, "must have 1 to 64 traits"
