@@ -2,6 +2,7 @@
 import json
 import server/scenarios { Reply, TestClient, anonymous, as_user }
 import ./main
+import ./samples { traits_of }
 
 pub fn with_server(scene: fn()) {
   scenarios.run(main.main, settings: ["ADMIN_NAME=admin", "ADMIN_PASSWORD=admin passphrase"], scene)
@@ -54,16 +55,8 @@ pub fn Team.add_test(self, name: Str, tags: List<Text>) -> Text {
 // A model, and the path that its routes begin with.
 pub data Device { id: Text, path: Text }
 
-// `parts` is written as "processor=mt96 firmware=1.0".
 pub fn Company.add_model(self, name: Str, parts: Str) -> Device {
-  var traits = Map<Text, Text>()
-  for word in parts.words() {
-    (trait_name, value) = word.cut('=')
-    traits[trait_name] = value else panic("a trait needs a value")
-  }
-
-  id = created(
-    @person.post("{@path}/models", json.object().put("name", name).put("traits", traits).finish())
-  )
+  body = json.object().put("name", name).put("traits", traits_of(parts)).finish()
+  id = created(@person.post("{@path}/models", body))
   Device { id, path: "{@path}/models/{id}" }
 }

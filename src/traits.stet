@@ -12,3 +12,14 @@ pub type TraitValue = Text
   where it.size <= 200 and not it.is_blank(), "must have 1 to 200 bytes, and not be blank"
 
 pub type Traits = Map<TraitName, TraitValue> where 1 <= it.size <= 64, "must have 1 to 64 traits"
+
+// A trait that a model doesn't declare matches nothing, not even another model's silence.
+pub spec fn is_exact_match(tags: Tags, a: Traits, b: Traits) -> Bool {
+  every name in tags { a.has(name) and b.has(name) and a.get(name) == b.get(name) }
+}
+
+pub fn match_on(tags: Tags, a: Traits, b: Traits) -> Bool {
+  claim result == is_exact_match(tags, a, b)
+
+  tags.all(name => a.get(name) is some(value) and b.get(name) == value)
+}

@@ -1,0 +1,48 @@
+// Decides where a model stands on a test: by its own results first, and then by those it can
+// borrow.
+import ./history { History, is_failing, is_passing, passes_by }
+import ./traits { is_exact_match, match_on, Tags }
+
+pub type Standing =
+  | passed(result_id: Text)
+  | borrowed(result_id: Text)
+  | failed(result_id: Text)
+  | untested
+
+// `siblings` are the histories of the same maker's models on the same test. They may include `own`.
+pub fn standing(tags: Tags, own: History, siblings: [History]) -> Standing {
+  // Its own failure outweighs whatever the others have passed.
+  claim (result is :failed(_)) == is_failing(own.runs)
+  claim (result is :passed(_)) == is_passing(own.runs)
+  claim if result is :passed(id) { passes_by(own.runs, id) }
+
+  // What it borrows is a verified pass on the same parts.
+  claim if result is :borrowed(id) {
+    any lender in siblings {
+      is_exact_match(tags, own.traits, lender.traits) and passes_by(lender.runs, id)
+    }
+  }
+
+  // It isn't made to repeat a test that it could borrow.
+  claim if result is :untested {
+    every other in siblings {
+      not (is_exact_match(tags, own.traits, other.traits) and is_passing(other.runs))
+    }
+  }
+
+  if own.deciding_run() is some(run) {
+    return match run.outcome {
+      :passed => :passed(run.id)
+      :failed => :failed(run.id)
+    }
+  }
+
+  for lender in siblings {
+    run = lender.deciding_run() else continue
+    if run.outcome == :passed and match_on(tags, own.traits, lender.traits) {
+      return :borrowed(run.id)
+    }
+  }
+
+  :untested
+}

@@ -1,0 +1,37 @@
+import ./samples { history_of }
+
+// Where model a stands on a test of cpu and ram, beside model b.
+fn standing_of(own_parts: Str, own_runs: Str, other_parts: Str, other_runs: Str) -> Standing {
+  own = history_of("a", own_parts, own_runs)
+  standing(["cpu", "ram"], own, [own, history_of("b", other_parts, other_runs)])
+}
+
+const same = "cpu=m ram=2"
+
+test "a pass carries over when the test's traits match, whatever the others are" {
+  expect standing_of("ram=2 cpu=m remote=x", "", "cpu=m ram=2 remote=y", "pass") == :borrowed("b0")
+}
+
+test "a near match isn't a match" {
+  near = each("cpu=m ram=4", "cpu=M ram=2", "cpu=m ram=2.0", "cpu=2 ram=m", "cpu=m")
+  expect standing_of(same, "", near, "pass") == :untested
+  expect standing_of(near, "", same, "pass") == :untested
+}
+
+test "a trait that neither model declares doesn't match" {
+  expect standing_of("cpu=m", "", "cpu=m", "pass") == :untested
+  expect standing_of("cpu=m", "pass", "cpu=m", "") == :passed("a0")
+}
+
+test "only a verified pass that still stands is lent" {
+  expect standing_of(same, "", same, each("", "pass?", "pass!", "fail", "pass fail?")) == :untested
+  expect standing_of(same, "", same, "fail pass fail!") == :borrowed("b1")
+}
+
+test "a model's own failure outweighs a borrowed pass, until it's rejected or retested" {
+  expect standing_of(same, each("fail", "fail?", "fail pass?", "fail pass!"), same, "pass")
+    == :failed("a0")
+  expect standing_of(same, "pass fail?", same, "pass") == :failed("a1")
+  expect standing_of(same, "fail!", same, "pass") == :borrowed("b0")
+  expect standing_of(same, "fail pass", same, "fail") == :passed("a1")
+}

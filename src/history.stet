@@ -1,0 +1,52 @@
+// What has happened to one model on one test, and which of its results stands.
+import ./traits { Traits }
+
+pub type Outcome = passed | failed
+pub type Review = pending | verified | rejected
+
+// The parts of a test result that decisions depend on.
+pub data Run { id: Text, outcome: Outcome, review: Review }
+
+// `runs` are in the order that they were reported, so the order of reviews changes nothing.
+pub data History { model_id: Text, traits: Frozen<Traits>, runs: List<Run> = [] }
+
+pub spec fn is_verified_pass(run: Run) -> Bool {
+  run.outcome == :passed and run.review == :verified
+}
+
+pub spec fn is_failure(run: Run) -> Bool { run.outcome == :failed and run.review != :rejected }
+
+// The model has a failure that no later verified pass has cleared.
+pub spec fn is_failing(runs: [Run]) -> Bool {
+  any at in 0..runs.size {
+    is_failure(runs[at]) and every later in at + 1..runs.size { not is_verified_pass(runs[later]) }
+  }
+}
+
+pub spec fn is_passing(runs: [Run]) -> Bool {
+  not is_failing(runs) and any run in runs { is_verified_pass(run) }
+}
+
+// The model is passing, and this result is a verified pass of its own.
+pub spec fn passes_by(runs: [Run], result_id: Str) -> Bool {
+  not is_failing(runs) and any run in runs { run.id == result_id and is_verified_pass(run) }
+}
+
+// A pass has to be verified to count, but a failure counts until it's rejected.
+table counts(outcome: Outcome, review: Review) -> Bool {
+  _       | :verified => true
+  _       | :rejected => false
+  :failed | :pending  => true
+  :passed | :pending  => false
+}
+
+// The result that speaks for this model today.
+pub fn History.deciding_run(self) -> Run? {
+  claim (result?.outcome == :failed) == is_failing(@runs)
+  claim (result?.outcome == :passed) == is_passing(@runs)
+  claim if result is some(run) {
+    @runs.has(run) and (is_verified_pass(run) or is_failure(run))
+  }
+
+  @runs.last_where(run => counts(run.outcome, run.review))
+}
