@@ -4,16 +4,16 @@ import server/http { SignedIn }
 import server/private_rows { Private, Reader }
 import server/saved_state { Tx }
 import server/store
-import ./state { administrator_rank, MakerTable, Role, State }
+import ./state { administrator_rank, MakerTable, Role, Stamp, State }
 
-pub type Action = define_test | retire_test | manage_models
+pub type Action = define_test | retire_test | manage_models | report_result | review_result
 
 // Retiring a test excuses every model from it for good, so that's a product owner's decision.
 table may(role: Role, action: Action) -> Bool {
-  :engineer      | :define_test   => true
-  :product_owner | :retire_test   => true
-  :maker(_)      | :manage_models => true
-  _              | _              => false
+  :engineer      | :define_test or :report_result or :review_result => true
+  :product_owner | :retire_test                     => true
+  :maker(_)      | :manage_models or :report_result => true
+  _              | _                                => false
 }
 
 pub fn permit(state: State, tx: Tx, action: Action) {
@@ -21,6 +21,17 @@ pub fn permit(state: State, tx: Tx, action: Action) {
   if not is_allowed {
     fail error.forbidden("your role can't do that", code: "not_allowed")
   }
+}
+
+// Call this only once the change has been permitted.
+pub fn stamp(state: State, tx: Tx) -> Stamp {
+  person = state.people.get(tx.user_id) else panic("only people with a role are permitted")
+  Stamp { account_id: tx.user_id, name: person.name, at: tx.now }
+}
+
+// Staff have no quota, or a maker could use it up to keep an engineer from reporting a failure.
+pub fn has_quota(state: State, tx: Tx) -> Bool {
+  state.people.get(tx.user_id)?.role is some(:maker(_))
 }
 
 // Even the names of other makers are hidden from a maker.

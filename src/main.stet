@@ -15,6 +15,7 @@ import ./accounts
 import ./catalog
 import ./makers
 import ./models
+import ./results
 import ./state { administrator_rank, database, State }
 
 // A maker's rows can only be read through these two, which each claim whom they let in. The rules
@@ -26,6 +27,7 @@ fn add_routes(edit router: http.Router<Text>) {
   makers.add_routes(edit router)
   catalog.add_routes(edit router)
   models.add_routes(edit router)
+  results.add_routes(edit router)
   router.health("/healthz", () => true)
 }
 
@@ -40,7 +42,7 @@ pub fn main() {
   http_config = http.Config {
     max_body: 65_536,
     staff_role: administrator_rank,
-    logged_params: ["maker_id", "id"],
+    logged_params: ["maker_id", "model_id", "id"],
   }
 
   // Check the settings first, since opening the data may upgrade it, and that can't be undone.

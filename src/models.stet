@@ -43,11 +43,14 @@ fn submit(caller: SignedIn<Text>, request: Request, maker_id: Str, new: NewModel
   })
 }
 
+// A withdrawn model keeps its name if it has results, so that it can't come back without them.
 fn is_name_taken(state: State, viewer: Viewer, name: Str) -> Bool {
   name_key = unicode.name_key(name)
   for row in state.models.all().under(viewer.maker_id()) {
     model = viewer.open(row.value())
-    if unicode.name_key(model.name) == name_key and not model.is_withdrawn { return true }
+    if unicode.name_key(model.name) != name_key { continue }
+    has_results = state.results.count_by(it => it.model, row.key()) > 0
+    if has_results or not model.is_withdrawn { return true }
   }
 
   false

@@ -60,3 +60,11 @@ pub fn Company.add_model(self, name: Str, parts: Str) -> Device {
   id = created(@person.post("{@path}/models", body))
   Device { id, path: "{@path}/models/{id}" }
 }
+
+pub fn result_body(test_id: Str, outcome: Str) -> Text {
+  json.object().put("test_id", test_id).put("outcome", outcome).finish()
+}
+
+pub fn Company.report(self, model: Device, test_id: Str, outcome: Str) -> Text {
+  created(@person.post("{model.path}/results", result_body(test_id, outcome)))
+}

@@ -1,13 +1,22 @@
 // The stored data, and the rules that every change to it has to follow.
+import error
+import json { Json }
 import unicode
 import server/private_rows { Private, read_as }
 import server/saved_state { Tx }
 import server/store
+import ./history { Outcome, Review }
 import ./traits { Tags, Traits }
 
 pub type Name = Text
   where it.size <= 200 and not unicode.trim(it).is_empty(),
     "must have 1 to 200 bytes, and not be blank"
+
+pub type Notes = Text where it.size <= 2_000
+
+pub type Reason = Text
+  where it.size <= 2_000 and not unicode.trim(it).is_empty(),
+    "must have 1 to 2000 bytes, and not be blank"
 
 // A company that makes televisions.
 pub data Maker { name: Name }
@@ -22,6 +31,43 @@ pub data Test { name: Name, tags: Tags, is_retired: Bool = false }
 // firmware is a new model.
 pub data Model { name: Name, traits: Traits, is_withdrawn: Bool = false }
 
+// Who did something, and when. The name is copied, since the account may be removed.
+pub data Stamp is Json { account_id: Text, name: Text, at: Moment }
+
+// A decision that something no longer counts.
+pub data Reversal is Json { by: Stamp, reason: Reason }
+
+pub data TestResult {
+  model_id: Text,
+  test_id: Text,
+  outcome: Outcome,
+  notes: Notes,
+  reported: Stamp,
+  verified: Stamp? = none,
+  rejected: Reversal? = none,
+}
+
+pub fn TestResult.review(self) -> Review {
+  if @rejected is not none {
+    :rejected
+  } else if @verified is not none {
+    :verified
+  } else {
+    :pending
+  }
+}
+
+// Each key begins with the maker's id.
+pub data ResultIndexes { model: store.Index<(Text, Text)>, pending: store.Index<Text> }
+
+pub ResultIndexes is store.Indexes<(Text, Text), Private<TestResult>> {
+  fn add_keys(edit self, key: (Text, Text), stored: Private<TestResult>) {
+    (maker_id, row) = (key.0, stored.read_for_index(@model))
+    @model.add((maker_id, row.model_id))
+    if row.review() == :pending { @pending.add(maker_id) }
+  }
+}
+
 // Rows that belong to a maker, by its id and then their own.
 pub type MakerTable<Row, By: store.Indexes<(Text, Text), Private<Row>>> =
   store.Table<(Text, Text), Private<Row>, store.InMemory, By>
@@ -31,6 +77,7 @@ pub type State {
   pub people: store.Table<Text, Person> = store.Table(),  // by account id
   pub tests: store.Table<Text, Test> = store.Table(),
   pub models: MakerTable<Model, store.NoIndexes> = store.Table(),
+  pub results: MakerTable<TestResult, ResultIndexes> = store.Table(),
 }
 
 pub State is store.Tables
@@ -54,12 +101,17 @@ pub fn State.required_tests(self) -> List<(Text, Test)> {
   @tests.all().to_list().filter(((_, entry)) => not entry.is_retired)
 }
 
+pub fn State.check_required(self, test_id: Str) {
+  entry = @tests.get(test_id) else fail error.not_found("there's no such test")
+  if entry.is_retired { fail error.conflict("the test is retired", code: "retired") }
+}
+
 pub State is saved_state.Stored {
   keeps_members = true
 
   fn rules(before: State, after: State, edit tx: Tx) {
     // A new table won't compile until it's listed here.
-    State { makers, people, tests, models } = after
+    State { makers, people, tests, models, results } = after
     role = before.people.get(tx.user_id)?.role
 
     is_administrator = tx.role >= administrator_rank
@@ -79,6 +131,7 @@ pub State is saved_state.Stored {
     )
 
     kept_apart = before.keeps_apart(tx.user_id, before.models, models)
+      and before.keeps_apart(tx.user_id, before.results, results)
     tx.guard_rule("a maker's rows stay its own, and no other maker changes them", kept_apart)
 
     models_fixed = models.all_changes(before.models, ((maker_id, _), old_row, new_row) => {
@@ -91,6 +144,16 @@ pub State is saved_state.Stored {
     })
 
     tx.guard_rule("a model's maker submits it, and can then only withdraw it", models_fixed)
+
+    results_fixed = results.all_changes(before.results, ((maker_id, _), old_row, new_row) => {
+      reader = read_as(maker_id)
+      row = new_row?.read(reader) else return false
+      was = old_row?.read(reader) else return row.verified is none and row.rejected is none
+      (verified, rejected) = (was.verified else row.verified, was.rejected else row.rejected)
+      role == :engineer and row == TestResult { ..was, verified, rejected }
+    })
+
+    tx.guard_rule("a result changes only by gaining an engineer's review", results_fixed)
   }
 }
 

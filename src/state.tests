@@ -12,7 +12,23 @@ fn sample() -> State {
   state.people.put("bo", Person { name: "Bo", role: :maker("bolt") })
   state.tests.put("playback", playback)
   state.models.put(("acme", "x55"), Private("acme", x55))
+  state.results.put(("acme", "pending"), Private("acme", failure))
+  state.results.put(("acme", "verified"), Private("acme", TestResult {
+    ..failure,
+    verified: stamp,
+  }))
+
   state
+}
+
+const stamp = Stamp { account_id: "someone", name: "Someone", at: Moment.epoch() }
+
+const failure = TestResult {
+  model_id: "x55",
+  test_id: "playback",
+  outcome: :failed,
+  notes: "",
+  reported: stamp,
 }
 
 const x55 = Model { name: "X55", traits: Map.of_pairs([("processor", "mt96")]) }
@@ -60,4 +76,17 @@ fn who_may_make_x55(model: Model) -> List<Text> {
 test "a model can only be withdrawn" {
   expect who_may_make_x55(Model { ..x55, is_withdrawn: true }) == ["ann"]
   expect who_may_make_x55(Model { ..x55, traits: Map.of_pairs([("processor", "rtd2")]) }) == []
+}
+
+fn who_may_save_result(id: Str, row: TestResult) -> List<Text> {
+  who_may(state => state.results.put(("acme", id), Private("acme", row)))
+}
+
+test "a result changes only by gaining an engineer's review" {
+  expect who_may_save_result("new", failure) == ["engineer", "owner", "ann"]
+  expect who_may_save_result("new", TestResult { ..failure, verified: stamp }) == []
+  expect who_may_save_result("pending", TestResult { ..failure, verified: stamp }) == ["engineer"]
+  expect who_may_save_result("pending", TestResult { ..failure, outcome: :passed }) == []
+  expect who_may_save_result("verified", failure) == []
+  expect who_may(state => state.results.remove(("acme", "pending"))) == []
 }
