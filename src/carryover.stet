@@ -46,3 +46,27 @@ pub fn standing(tags: Tags, own: History, siblings: [History]) -> Standing {
 
   :untested
 }
+
+// All that bears on one model and one test.
+pub data Case { test_id: Text, test_name: Text, tags: Tags, own: History, siblings: List<History> }
+
+// How a case was decided, and by which tags.
+pub data Line { test_id: Text, test_name: Text, tags: Tags, standing: Standing }
+
+pub fn Case.line(self) -> Line {
+  Line {
+    test_id: @test_id,
+    test_name: @test_name,
+    tags: @tags,
+    standing: standing(@tags, @own, @siblings),
+  }
+}
+
+// The ids of the models that fail this test with the same parts. They don't stop a pass from being
+// borrowed, but suggest that the test depends on a trait that it isn't tagged with.
+pub fn Case.failing_siblings(self) -> List<Text> {
+  @siblings.filter_map(other => {
+    has_failed = other.deciding_run()?.outcome == :failed
+    if has_failed and match_on(@tags, @own.traits, other.traits) { other.model_id } else { none }
+  })
+}

@@ -13,6 +13,7 @@ import server/saved_state
 import ./access
 import ./accounts
 import ./catalog
+import ./coverage
 import ./makers
 import ./models
 import ./results
@@ -28,6 +29,7 @@ fn add_routes(edit router: http.Router<Text>) {
   catalog.add_routes(edit router)
   models.add_routes(edit router)
   results.add_routes(edit router)
+  coverage.add_routes(edit router)
   router.health("/healthz", () => true)
 }
 

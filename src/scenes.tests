@@ -68,3 +68,13 @@ pub fn result_body(test_id: Str, outcome: Str) -> Text {
 pub fn Company.report(self, model: Device, test_id: Str, outcome: Str) -> Text {
   created(@person.post("{model.path}/results", result_body(test_id, outcome)))
 }
+
+pub fn Team.verify(self, company: Company, result_id: Str) {
+  expect @engineer.post("{company.path}/results/{result_id}/verify", "").status() == 200
+}
+
+// Where a model stands on each test, as in "passed borrowed".
+pub fn Company.statuses(self, model: Device) -> Text {
+  reply = @person.get("{model.path}/coverage")
+  List.filled_by(reply.int_at("tests.size"), i => reply.text_at("tests.{i}.status")).join(" ")
+}

@@ -1,0 +1,72 @@
+// The route that says where a model stands on each test.
+import json { Json }
+import server/http { Request, SignedIn }
+import server/verbs { Verbs }
+import ./access { Viewer }
+import ./carryover { Case, Standing }
+import ./fleet
+import ./results { ResultView }
+import ./state { database, State }
+import ./traits { Tags }
+
+pub fn add_routes(edit router: http.Router<Text>) {
+  router.read("GET /makers/:maker_id/models/:model_id/coverage", show)
+}
+
+pub type Status = passed | borrowed | failed | untested
+
+pub data LineView is Json {
+  test_id: Text,
+  test_name: Text,
+  traits: Tags,
+  status: Status,
+  tested_on: Text? = none,  // a model's name
+  test_result: ResultView? = none,
+  failing_siblings: List<Text>? = none,
+}
+
+fn status_of(standing: Standing) -> Status {
+  match standing {
+    :passed(_) => :passed
+    :borrowed(_) => :borrowed
+    :failed(_) => :failed
+    :untested => :untested
+  }
+}
+
+pub fn line_view(state: State, viewer: Viewer, line: carryover.Line) -> LineView {
+  var view = LineView {
+    test_id: line.test_id,
+    test_name: line.test_name,
+    traits: line.tags,
+    status: status_of(line.standing),
+  }
+
+  match line.standing {
+    :passed(id) | :borrowed(id) | :failed(id) => {
+      row = viewer.find(state.results, id)
+      view.tested_on = viewer.find(state.models, row.model_id).name
+      view.test_result = results.view(id, row)
+    }
+    :untested => {}
+  }
+
+  view
+}
+
+fn case_view(state: State, viewer: Viewer, case: Case) -> LineView {
+  var view = line_view(state, viewer, case.line())
+  if view.status == :borrowed { view.failing_siblings = case.failing_siblings() }
+  view
+}
+
+data CoverageView is Json { tests: List<LineView> }
+
+fn show(caller: SignedIn<Text>, request: Request, maker_id: Str, model_id: Str) -> CoverageView {
+  database.read(request, state => {
+    viewer = access.viewer_for(state, caller, maker_id)
+    _ = viewer.find(state.models, model_id)
+    cases = fleet.load(state, viewer).cases(model_id)
+    CoverageView { tests: cases.map(case => case_view(state, viewer, case)) }
+  })
+}
