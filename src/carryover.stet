@@ -1,16 +1,46 @@
-// Decides where a model stands on a test: by its own results first, and then by those it can
-// borrow.
-import ./history { History, is_failing, is_passing, passes_by }
+// Decides where a model stands on a test: by its own results first, then by those it can borrow,
+// and last by its waivers.
+import ./history { Grant, History, is_failing, is_passing, passes_by }
 import ./traits { is_exact_match, match_on, Tags }
 
 pub type Standing =
   | passed(result_id: Text)
   | borrowed(result_id: Text)
+  | waived(grant: Grant, failure_id: Text?)
   | failed(result_id: Text)
   | untested
 
 // `siblings` are the histories of the same maker's models on the same test. They may include `own`.
-pub fn standing(tags: Tags, own: History, siblings: [History]) -> Standing {
+pub fn standing(tags: Tags, own: History, siblings: [History], now: Moment) -> Standing {
+  // A failure is always shown, with or without a waiver.
+  claim is_failing(own.runs) == (result is :failed(_) | :waived(_, some(_)))
+
+  // A waiver is the model's own, and is in force.
+  claim if result is :waived(grant, _) { own.grants.has(grant) and now < grant.expires_at }
+  claim (result is :passed(_) | :borrowed(_) | :waived(_, _))
+    == is_covered(tags, own, siblings, now)
+
+  found = standing_by_results(tags, own, siblings)
+  grant = own.grant_in_force(now) else return found
+  match found {
+    :failed(id) => :waived(grant, id)
+    :untested => :waived(grant, none)
+    else => found
+  }
+}
+
+pub spec fn is_covered(tags: Tags, own: History, siblings: [History], now: Moment) -> Bool {
+  has_lender = any other in siblings {
+    is_exact_match(tags, own.traits, other.traits) and is_passing(other.runs)
+  }
+
+  has_waiver = any grant in own.grants { now < grant.expires_at }
+  is_passing(own.runs) or (has_lender and not is_failing(own.runs)) or has_waiver
+}
+
+fn standing_by_results(tags: Tags, own: History, siblings: [History]) -> Standing {
+  claim result is not :waived(_, _)
+
   // Its own failure outweighs whatever the others have passed.
   claim (result is :failed(_)) == is_failing(own.runs)
   claim (result is :passed(_)) == is_passing(own.runs)
@@ -53,12 +83,12 @@ pub data Case { test_id: Text, test_name: Text, tags: Tags, own: History, siblin
 // How a case was decided, and by which tags.
 pub data Line { test_id: Text, test_name: Text, tags: Tags, standing: Standing }
 
-pub fn Case.line(self) -> Line {
+pub fn Case.line(self, now: Moment) -> Line {
   Line {
     test_id: @test_id,
     test_name: @test_name,
     tags: @tags,
-    standing: standing(@tags, @own, @siblings),
+    standing: standing(@tags, @own, @siblings, now),
   }
 }
 

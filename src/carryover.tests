@@ -1,9 +1,9 @@
-import ./samples { history_of }
+import ./samples { history_of, now, waived_for }
 
 // Where model a stands on a test of cpu and ram, beside model b.
 fn standing_of(own_parts: Str, own_runs: Str, other_parts: Str, other_runs: Str) -> Standing {
   own = history_of("a", own_parts, own_runs)
-  standing(["cpu", "ram"], own, [own, history_of("b", other_parts, other_runs)])
+  standing(["cpu", "ram"], own, [own, history_of("b", other_parts, other_runs)], now)
 }
 
 const same = "cpu=m ram=2"
@@ -34,4 +34,20 @@ test "a model's own failure outweighs a borrowed pass, until it's rejected or re
   expect standing_of(same, "pass fail?", same, "pass") == :failed("a1")
   expect standing_of(same, "fail!", same, "pass") == :borrowed("b0")
   expect standing_of(same, "fail pass", same, "fail") == :passed("a1")
+}
+
+test "a waiver never carries over" {
+  twin = waived_for(1h, history_of("b", same, each("", "fail", "pass?", "pass fail")))
+  expect standing(["cpu"], history_of("a", same), [twin], now) == :untested
+}
+
+test "the longest waiver counts, up to the moment that it ends" {
+  own = waived_for(1h, waived_for(2h, history_of("a", same, "fail")))
+  expect standing(["cpu"], own, [], now + each(0s, 2h - 1ms)) == :waived(own.grants[0], "a0")
+  expect standing(["cpu"], own, [], now + 2h) == :failed("a0")
+}
+
+test "a pass is better evidence than a waiver" {
+  own = waived_for(1h, history_of("a", same))
+  expect standing(["cpu"], own, [history_of("b", same, "pass")], now) == :borrowed("b0")
 }

@@ -8,12 +8,13 @@ import ./fleet
 import ./results { ResultView }
 import ./state { database, State }
 import ./traits { Tags }
+import ./waivers { WaiverView }
 
 pub fn add_routes(edit router: http.Router<Text>) {
   router.read("GET /makers/:maker_id/models/:model_id/coverage", show)
 }
 
-pub type Status = passed | borrowed | failed | untested
+pub type Status = passed | borrowed | waived | failed | untested
 
 pub data LineView is Json {
   test_id: Text,
@@ -22,6 +23,7 @@ pub data LineView is Json {
   status: Status,
   tested_on: Text? = none,  // a model's name
   test_result: ResultView? = none,
+  waiver: WaiverView? = none,
   failing_siblings: List<Text>? = none,
 }
 
@@ -29,6 +31,7 @@ fn status_of(standing: Standing) -> Status {
   match standing {
     :passed(_) => :passed
     :borrowed(_) => :borrowed
+    :waived(_, _) => :waived
     :failed(_) => :failed
     :untested => :untested
   }
@@ -42,20 +45,21 @@ pub fn line_view(state: State, viewer: Viewer, line: carryover.Line) -> LineView
     status: status_of(line.standing),
   }
 
-  match line.standing {
-    :passed(id) | :borrowed(id) | :failed(id) => {
-      row = viewer.find(state.results, id)
-      view.tested_on = viewer.find(state.models, row.model_id).name
-      view.test_result = results.view(id, row)
-    }
-    :untested => {}
+  if line.standing is :passed(id) | :borrowed(id) | :failed(id) | :waived(_, some(id)) {
+    row = viewer.find(state.results, id)
+    view.tested_on = viewer.find(state.models, row.model_id).name
+    view.test_result = results.view(id, row)
+  }
+
+  if line.standing is :waived(grant, _) {
+    view.waiver = waivers.view(grant.id, viewer.find(state.waivers, grant.id))
   }
 
   view
 }
 
-fn case_view(state: State, viewer: Viewer, case: Case) -> LineView {
-  var view = line_view(state, viewer, case.line())
+fn case_view(state: State, viewer: Viewer, case: Case, now: Moment) -> LineView {
+  var view = line_view(state, viewer, case.line(now))
   if view.status == :borrowed { view.failing_siblings = case.failing_siblings() }
   view
 }
@@ -63,10 +67,11 @@ fn case_view(state: State, viewer: Viewer, case: Case) -> LineView {
 data CoverageView is Json { tests: List<LineView> }
 
 fn show(caller: SignedIn<Text>, request: Request, maker_id: Str, model_id: Str) -> CoverageView {
+  now = Clock.now()
   database.read(request, state => {
     viewer = access.viewer_for(state, caller, maker_id)
     _ = viewer.find(state.models, model_id)
     cases = fleet.load(state, viewer).cases(model_id)
-    CoverageView { tests: cases.map(case => case_view(state, viewer, case)) }
+    CoverageView { tests: cases.map(case => case_view(state, viewer, case, now)) }
   })
 }

@@ -2,7 +2,7 @@
 // stored, so a new result or a changed tag takes effect at once.
 import ./access { Viewer }
 import ./carryover { Case }
-import ./history { History, Run }
+import ./history { Grant, History, Run }
 import ./state { State, Test }
 import ./traits { Traits }
 
@@ -32,6 +32,13 @@ pub fn load(state: State, viewer: Viewer) -> Fleet {
     found = viewer.open(row.value())
     run = Run { id: row.key().1, outcome: found.outcome, review: found.review() }
     fleet.record(found.test_id, found.model_id, history => history.runs.push(run))
+  }
+
+  for row in state.waivers.all().under(viewer.maker_id()) {
+    waiver = viewer.open(row.value())
+    if waiver.revoked is not none { continue }
+    grant = Grant { id: row.key().1, expires_at: waiver.expires_at }
+    fleet.record(waiver.test_id, waiver.model_id, history => history.grants.push(grant))
   }
 
   fleet

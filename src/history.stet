@@ -7,8 +7,16 @@ pub type Review = pending | verified | rejected
 // The parts of a test result that decisions depend on.
 pub data Run { id: Text, outcome: Outcome, review: Review }
 
+// A waiver that hasn't been revoked.
+pub data Grant { id: Text, expires_at: Moment }
+
 // `runs` are in the order that they were reported, so the order of reviews changes nothing.
-pub data History { model_id: Text, traits: Frozen<Traits>, runs: List<Run> = [] }
+pub data History {
+  model_id: Text,
+  traits: Frozen<Traits>,
+  runs: List<Run> = [],
+  grants: List<Grant> = [],
+}
 
 pub spec fn is_verified_pass(run: Run) -> Bool {
   run.outcome == :passed and run.review == :verified
@@ -49,4 +57,13 @@ pub fn History.deciding_run(self) -> Run? {
   }
 
   @runs.last_where(run => counts(run.outcome, run.review))
+}
+
+// Of the waivers in force, the one that lasts longest.
+pub fn History.grant_in_force(self, now: Moment) -> Grant? {
+  claim (result is none) == every grant in @grants { grant.expires_at <= now }
+  claim if result is some(grant) { @grants.has(grant) and now < grant.expires_at }
+
+  longest = try @grants.max_by(grant => grant.expires_at)
+  if now < longest.expires_at { longest } else { none }
 }

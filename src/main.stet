@@ -18,6 +18,7 @@ import ./makers
 import ./models
 import ./results
 import ./state { administrator_rank, database, State }
+import ./waivers
 
 // A maker's rows can only be read through these two, which each claim whom they let in. The rules
 // read them too, but show nothing.
@@ -30,6 +31,7 @@ fn add_routes(edit router: http.Router<Text>) {
   models.add_routes(edit router)
   results.add_routes(edit router)
   coverage.add_routes(edit router)
+  waivers.add_routes(edit router)
   router.health("/healthz", () => true)
 }
 

@@ -1,5 +1,5 @@
 // Short ways to write the values that the tests of decisions need.
-import ./history { History, Run }
+import ./history { Grant, History, Run }
 import ./traits { TraitName, Traits, TraitValue }
 
 // `parts` is written as "processor=mt96 firmware=1.0".
@@ -32,4 +32,12 @@ pub fn history_of(model_id: Str, parts: Str, runs: Str = "") -> History {
   }
 
   made
+}
+
+pub const now: Moment = Moment.epoch()
+
+// Adds a waiver that ends this long after `now`. Its id is that length, such as "1h".
+pub fn waived_for(length: Duration, take history: History) -> History {
+  history.grants.push(Grant { id: "{length}", expires_at: now + length })
+  history
 }

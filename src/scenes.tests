@@ -78,3 +78,16 @@ pub fn Company.statuses(self, model: Device) -> Text {
   reply = @person.get("{model.path}/coverage")
   List.filled_by(reply.int_at("tests.size"), i => reply.text_at("tests.{i}.status")).join(" ")
 }
+
+// A scene starts just after 2027-03-01T09:00:00Z.
+pub fn waiver_body(test_id: Str, until: Str) -> Text {
+  json.object()
+    .put("test_id", test_id)
+    .put("reason", "A fix is due.")
+    .put("expires_at", until)
+    .finish()
+}
+
+pub fn Team.waive(self, model: Device, test_id: Str, until: Str) -> Text {
+  created(@owner.post("{model.path}/waivers", waiver_body(test_id, until)))
+}

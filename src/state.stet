@@ -31,6 +31,12 @@ pub data Test { name: Name, tags: Tags, is_retired: Bool = false }
 // firmware is a new model.
 pub data Model { name: Name, traits: Traits, is_withdrawn: Bool = false }
 
+pub fn Model.check_active(self) {
+  if @is_withdrawn {
+    fail error.conflict("the model is withdrawn", code: "withdrawn")
+  }
+}
+
 // Who did something, and when. The name is copied, since the account may be removed.
 pub data Stamp is Json { account_id: Text, name: Text, at: Moment }
 
@@ -68,6 +74,17 @@ pub ResultIndexes is store.Indexes<(Text, Text), Private<TestResult>> {
   }
 }
 
+pub const max_waiver_days = 366
+
+pub data Waiver {
+  model_id: Text,
+  test_id: Text,
+  reason: Reason,
+  expires_at: Moment,
+  granted: Stamp,
+  revoked: Reversal? = none,
+}
+
 // Rows that belong to a maker, by its id and then their own.
 pub type MakerTable<Row, By: store.Indexes<(Text, Text), Private<Row>>> =
   store.Table<(Text, Text), Private<Row>, store.InMemory, By>
@@ -78,6 +95,7 @@ pub type State {
   pub tests: store.Table<Text, Test> = store.Table(),
   pub models: MakerTable<Model, store.NoIndexes> = store.Table(),
   pub results: MakerTable<TestResult, ResultIndexes> = store.Table(),
+  pub waivers: MakerTable<Waiver, store.NoIndexes> = store.Table(),
 }
 
 pub State is store.Tables
@@ -111,7 +129,7 @@ pub State is saved_state.Stored {
 
   fn rules(before: State, after: State, edit tx: Tx) {
     // A new table won't compile until it's listed here.
-    State { makers, people, tests, models, results } = after
+    State { makers, people, tests, models, results, waivers } = after
     role = before.people.get(tx.user_id)?.role
 
     is_administrator = tx.role >= administrator_rank
@@ -132,6 +150,7 @@ pub State is saved_state.Stored {
 
     kept_apart = before.keeps_apart(tx.user_id, before.models, models)
       and before.keeps_apart(tx.user_id, before.results, results)
+      and before.keeps_apart(tx.user_id, before.waivers, waivers)
     tx.guard_rule("a maker's rows stay its own, and no other maker changes them", kept_apart)
 
     models_fixed = models.all_changes(before.models, ((maker_id, _), old_row, new_row) => {
@@ -154,6 +173,20 @@ pub State is saved_state.Stored {
     })
 
     tx.guard_rule("a result changes only by gaining an engineer's review", results_fixed)
+
+    waivers_end = waivers.all_changes(before.waivers, ((maker_id, _), old_row, new_row) => {
+      reader = read_as(maker_id)
+      waiver = new_row?.read(reader) else return false
+      role == :product_owner and match old_row?.read(reader) {
+        none => waiver.expires_at - tx.now <= 24h * max_waiver_days
+        some(was) => was == Waiver { ..waiver, revoked: none }
+      }
+    })
+
+    tx.guard_rule(
+      "a product owner grants a temporary waiver, and can then only revoke it",
+      waivers_end,
+    )
   }
 }
 

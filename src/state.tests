@@ -18,6 +18,7 @@ fn sample() -> State {
     verified: stamp,
   }))
 
+  state.waivers.put(("acme", "granted"), Private("acme", waiver))
   state
 }
 
@@ -29,6 +30,14 @@ const failure = TestResult {
   outcome: :failed,
   notes: "",
   reported: stamp,
+}
+
+const waiver = Waiver {
+  model_id: "x55",
+  test_id: "playback",
+  reason: "A fix is due.",
+  expires_at: Moment.epoch() + 24h,
+  granted: stamp,
 }
 
 const x55 = Model { name: "X55", traits: Map.of_pairs([("processor", "mt96")]) }
@@ -89,4 +98,16 @@ test "a result changes only by gaining an engineer's review" {
   expect who_may_save_result("pending", TestResult { ..failure, outcome: :passed }) == []
   expect who_may_save_result("verified", failure) == []
   expect who_may(state => state.results.remove(("acme", "pending"))) == []
+}
+
+fn who_may_save_waiver(id: Str, row: Waiver) -> List<Text> {
+  who_may(state => state.waivers.put(("acme", id), Private("acme", row)))
+}
+
+test "a product owner grants a temporary waiver, and can then only revoke it" {
+  revoked = Reversal { by: stamp, reason: "No fix came." }
+  expect who_may_save_waiver("new", waiver) == ["owner"]
+  expect who_may_save_waiver("new", Waiver { ..waiver, expires_at: stamp.at + 24h * 367 }) == []
+  expect who_may_save_waiver("granted", Waiver { ..waiver, revoked }) == ["owner"]
+  expect who_may_save_waiver("granted", Waiver { ..waiver, expires_at: stamp.at + 48h }) == []
 }
