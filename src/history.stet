@@ -59,6 +59,13 @@ pub fn History.deciding_run(self) -> Run? {
   @runs.last_where(run => counts(run.outcome, run.review))
 }
 
+// Whether the model has a pending pass that would stand, if an engineer verified it.
+pub fn History.awaits_verification(self) -> Bool {
+  @runs.last_where(run => run.review != :rejected) is some(latest)
+    and latest.outcome == :passed
+    and latest.review == :pending
+}
+
 // Of the waivers in force, the one that lasts longest.
 pub fn History.grant_in_force(self, now: Moment) -> Grant? {
   claim (result is none) == every grant in @grants { grant.expires_at <= now }

@@ -16,6 +16,7 @@ import ./catalog
 import ./coverage
 import ./makers
 import ./models
+import ./plans
 import ./results
 import ./state { administrator_rank, database, State }
 import ./waivers
@@ -32,6 +33,7 @@ fn add_routes(edit router: http.Router<Text>) {
   results.add_routes(edit router)
   coverage.add_routes(edit router)
   waivers.add_routes(edit router)
+  plans.add_routes(edit router)
   router.health("/healthz", () => true)
 }
 

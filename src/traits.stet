@@ -23,3 +23,10 @@ pub fn match_on(tags: Tags, a: Traits, b: Traits) -> Bool {
 
   tags.all(name => a.get(name) is some(value) and b.get(name) == value)
 }
+
+// A model's values for these tags, or none if it doesn't declare one of them.
+pub fn values_of(tags: Tags, traits: Traits) -> List<Text>? {
+  var values = List<Text>()
+  for name in tags { values.push(try traits.get(name)) }
+  values
+}
