@@ -1,0 +1,96 @@
+// Decides whether a model can be certified, and whether a certificate's evidence still stands.
+import ./carryover { Case, is_covered, Line, Standing }
+import ./history { History, is_failing, passes_by }
+import ./traits { is_exact_match, match_on }
+
+pub type Refusal = no_tests | uncovered(count: Int)
+
+// The very result or waiver that's cited covers this case.
+pub spec fn is_borne_out(cited: Standing, case: Case, now: Moment) -> Bool {
+  match cited {
+    :passed(id) => passes_by(case.own.runs, id)
+    :borrowed(id) => not is_failing(case.own.runs) and any lender in case.siblings {
+      is_exact_match(case.tags, case.own.traits, lender.traits) and passes_by(lender.runs, id)
+    }
+    :waived(grant, _) => case.own.grants.has(grant) and now < grant.expires_at
+    :failed(_) | :untested => false
+  }
+}
+
+// Returns a certificate's lines, one for each case.
+pub fn gather(cases: [Case], now: Moment) -> List<Line> {
+  claim succeeds
+    == (cases.size > 0
+      and every case in cases { is_covered(case.tags, case.own, case.siblings, now) })
+  claim if succeeds {
+    result.size == cases.size and every at in 0..cases.size {
+      result[at].test_id == cases[at].test_id and is_borne_out(result[at].standing, cases[at], now)
+    }
+  }
+
+  if cases.is_empty() { fail Refusal.no_tests }
+  lines = cases.map(case => case.line(now))
+  uncovered = lines.count(line => line.standing is :failed(_) | :untested)
+  if uncovered > 0 { fail Refusal.uncovered(uncovered) }
+  lines
+}
+
+// A certificate ends with the first of its waivers.
+pub fn expiry(lines: [Line]) -> Moment? {
+  lines
+    .filter_map(line => if line.standing is :waived(grant, _) { grant.expires_at } else { none })
+    .min()
+}
+
+pub type Validity = valid | expired | suspended | withdrawn
+
+// `cases` are as things stand now. A line whose test has been retired has no case, and a test that
+// was added later has no line.
+pub fn validity(lines: [Line], cases: [Case], is_withdrawn: Bool, now: Moment) -> Validity {
+  claim (result == :valid)
+    == (not is_withdrawn and every line in lines {
+      (if line.standing is :waived(grant, _) { now < grant.expires_at } else { true })
+        and every case in cases {
+          if case.test_id == line.test_id { is_borne_out(line.standing, case, now) }
+        }
+    })
+
+  if is_withdrawn { return :withdrawn }
+  if expiry(lines) is some(end) and end <= now { return :expired }
+  if lines.all(line => still_holds(line, cases, now)) { :valid } else { :suspended }
+}
+
+pub fn still_holds(line: Line, cases: [Case], now: Moment) -> Bool {
+  claim result == every case in cases {
+    if case.test_id == line.test_id { is_borne_out(line.standing, case, now) }
+  }
+
+  cases.all(case => case.test_id != line.test_id or supports(case, line.standing, now))
+}
+
+fn supports(case: Case, cited: Standing, now: Moment) -> Bool {
+  claim result == is_borne_out(cited, case, now)
+
+  // Whatever was cited, nobody is told that a failing model is fine, unless it has a waiver.
+  claim if result and is_failing(case.own.runs) {
+    any grant in case.own.grants { now < grant.expires_at }
+  }
+
+  match cited {
+    :passed(id) => has_standing_pass(case.own, id)
+    :borrowed(id) => case.own.deciding_run()?.outcome != :failed and case.siblings.any(lender => {
+      has_standing_pass(lender, id) and match_on(case.tags, case.own.traits, lender.traits)
+    })
+    :waived(grant, _) => case.own.grants.has(grant) and now < grant.expires_at
+    :failed(_) | :untested => false
+  }
+}
+
+fn has_standing_pass(history: History, result_id: Str) -> Bool {
+  claim result == passes_by(history.runs, result_id)
+
+  history.deciding_run()?.outcome == :passed
+    and history.runs.any(
+      run => run.id == result_id and run.outcome == :passed and run.review == :verified
+    )
+}

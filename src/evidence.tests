@@ -1,0 +1,44 @@
+import ./samples { history_of, now, waived_for }
+
+// A test of the cpu on model a, which has a twin b.
+fn case_of(test_id: Str, own_runs: Str, twin_runs: Str = "") -> Case {
+  (own, twin) =
+    (history_of("a", "cpu=m ram=2", own_runs), history_of("b", "cpu=m ram=4", twin_runs))
+  Case { test_id, test_name: test_id, tags: ["cpu"], own, siblings: [twin] }
+}
+
+fn waived_case(test_id: Str, length: Duration) -> Case {
+  case = case_of(test_id, "fail")
+  Case { ..case, own: waived_for(length, case.own) }
+}
+
+test "a certificate needs some tests, and all of them covered" {
+  expect gather([], now) fails :no_tests
+  cases = [case_of("1", "pass"), case_of("2", "pass?"), case_of("3", "fail?", "pass")]
+  expect gather(cases, now) fails :uncovered(2)
+}
+
+test "a certificate ends with its first waiver" {
+  cases = [waived_case("1", 2h), case_of("2", "pass"), waived_case("3", 1h)]
+  lines = gather(cases, now)
+  expect expiry(lines) == now + 1h and expiry(lines[1..2]) is none
+  expect validity(lines, cases, false, now + 59m) == :valid
+  expect validity(lines, cases, false, now + 1h) == :expired
+}
+
+test "a borrowed line falls with its lender's pass, a failure of its own or a new tag" {
+  case = case_of("1", "", "pass")
+  later = each(
+    case_of("1", "", "pass!"),
+    case_of("1", "", "pass! pass"),
+    case_of("1", "", "pass fail?"),
+    case_of("1", "fail?", "pass"),
+    Case { ..case_of("1", "", "pass"), tags: ["cpu", "ram"] },
+  )
+  expect validity(gather([case], now), [later], false, now) == :suspended
+}
+
+test "adding or retiring a test leaves a certificate valid" {
+  lines = gather([case_of("1", "pass"), case_of("2", "pass")], now)
+  expect validity(lines, [case_of("2", "pass"), case_of("3", "")], false, now) == :valid
+}
