@@ -6,11 +6,19 @@ import server/saved_state { Tx }
 import server/store
 import ./state { administrator_rank, MakerTable, Role, Stamp, State }
 
-pub type Action = define_test | retire_test | manage_models | report_result | review_result | waive
+pub type Action =
+  | define_test
+  | retire_test
+  | manage_models
+  | report_result
+  | review_result
+  | waive
+  | certify
 
 // Retiring a test excuses every model from it for good, so that's a product owner's decision.
 table may(role: Role, action: Action) -> Bool {
-  :engineer      | :define_test or :report_result or :review_result => true
+  :engineer      | :define_test or :certify         => true
+  :engineer      | :report_result or :review_result => true
   :product_owner | :retire_test or :waive           => true
   :maker(_)      | :manage_models or :report_result => true
   _              | _                                => false

@@ -13,6 +13,7 @@ import server/saved_state
 import ./access
 import ./accounts
 import ./catalog
+import ./certificates
 import ./coverage
 import ./makers
 import ./models
@@ -34,6 +35,7 @@ fn add_routes(edit router: http.Router<Text>) {
   coverage.add_routes(edit router)
   waivers.add_routes(edit router)
   plans.add_routes(edit router)
+  certificates.add_routes(edit router)
   router.health("/healthz", () => true)
 }
 

@@ -5,6 +5,7 @@ import unicode
 import server/private_rows { Private, read_as }
 import server/saved_state { Tx }
 import server/store
+import ./carryover { Line }
 import ./history { Outcome, Review }
 import ./traits { Tags, Traits }
 
@@ -85,6 +86,16 @@ pub data Waiver {
   revoked: Reversal? = none,
 }
 
+pub data Certificate { model_id: Text, issued: Stamp, lines: List<Line> }
+
+pub data CertificateIndexes { model: store.Index<(Text, Text)> }
+
+pub CertificateIndexes is store.Indexes<(Text, Text), Private<Certificate>> {
+  fn add_keys(edit self, key: (Text, Text), stored: Private<Certificate>) {
+    @model.add((key.0, stored.read_for_index(@model).model_id))
+  }
+}
+
 // Rows that belong to a maker, by its id and then their own.
 pub type MakerTable<Row, By: store.Indexes<(Text, Text), Private<Row>>> =
   store.Table<(Text, Text), Private<Row>, store.InMemory, By>
@@ -96,6 +107,7 @@ pub type State {
   pub models: MakerTable<Model, store.NoIndexes> = store.Table(),
   pub results: MakerTable<TestResult, ResultIndexes> = store.Table(),
   pub waivers: MakerTable<Waiver, store.NoIndexes> = store.Table(),
+  pub certificates: MakerTable<Certificate, CertificateIndexes> = store.Table(),
 }
 
 pub State is store.Tables
@@ -129,7 +141,7 @@ pub State is saved_state.Stored {
 
   fn rules(before: State, after: State, edit tx: Tx) {
     // A new table won't compile until it's listed here.
-    State { makers, people, tests, models, results, waivers } = after
+    State { makers, people, tests, models, results, waivers, certificates } = after
     role = before.people.get(tx.user_id)?.role
 
     is_administrator = tx.role >= administrator_rank
@@ -151,6 +163,7 @@ pub State is saved_state.Stored {
     kept_apart = before.keeps_apart(tx.user_id, before.models, models)
       and before.keeps_apart(tx.user_id, before.results, results)
       and before.keeps_apart(tx.user_id, before.waivers, waivers)
+      and before.keeps_apart(tx.user_id, before.certificates, certificates)
     tx.guard_rule("a maker's rows stay its own, and no other maker changes them", kept_apart)
 
     models_fixed = models.all_changes(before.models, ((maker_id, _), old_row, new_row) => {
@@ -187,6 +200,12 @@ pub State is saved_state.Stored {
       "a product owner grants a temporary waiver, and can then only revoke it",
       waivers_end,
     )
+
+    certificates_fixed = certificates.all_changes(before.certificates, (_, old_row, _) => {
+      role == :engineer and old_row is none
+    })
+
+    tx.guard_rule("an engineer issues a certificate, and it never changes", certificates_fixed)
   }
 }
 

@@ -19,6 +19,7 @@ fn sample() -> State {
   }))
 
   state.waivers.put(("acme", "granted"), Private("acme", waiver))
+  state.certificates.put(("acme", "issued"), Private("acme", certificate))
   state
 }
 
@@ -40,6 +41,7 @@ const waiver = Waiver {
   granted: stamp,
 }
 
+const certificate = Certificate { model_id: "x55", issued: stamp, lines: [] }
 const x55 = Model { name: "X55", traits: Map.of_pairs([("processor", "mt96")]) }
 const playback = Test { name: "Playback", tags: ["processor"] }
 
@@ -110,4 +112,11 @@ test "a product owner grants a temporary waiver, and can then only revoke it" {
   expect who_may_save_waiver("new", Waiver { ..waiver, expires_at: stamp.at + 24h * 367 }) == []
   expect who_may_save_waiver("granted", Waiver { ..waiver, revoked }) == ["owner"]
   expect who_may_save_waiver("granted", Waiver { ..waiver, expires_at: stamp.at + 48h }) == []
+}
+
+test "an engineer issues a certificate, and it never changes" {
+  other = Private("acme", Certificate { ..certificate, model_id: "x65" })
+  expect who_may(state => state.certificates.put(("acme", "new"), other)) == ["engineer"]
+  expect who_may(state => state.certificates.put(("acme", "issued"), other)) == []
+  expect who_may(state => state.certificates.remove(("acme", "issued"))) == []
 }

@@ -1,0 +1,114 @@
+// The routes for certificates. What one cites is fixed, but its status is worked out at each read.
+import error
+import format
+import json { Json }
+import server/http { Created, Reply, Request, Response, SignedIn }
+import server/verbs { Verbs }
+import ./access { Viewer }
+import ./carryover { Case }
+import ./coverage { LineView }
+import ./evidence { Validity }
+import ./fleet
+import ./paging { Page, Paging }
+import ./state { Certificate, database, Model, Stamp, State }
+import ./traits { Traits }
+
+pub fn add_routes(edit router: http.Router<Text>) {
+  router.write("POST /makers/:maker_id/models/:model_id/certificates", issue)
+  router.read("GET /makers/:maker_id/models/:model_id/certificates", list)
+  router.read("GET /makers/:maker_id/certificates/:id", show)
+}
+
+data Summary { id: Text, model_id: Text, status: Validity, issued: Stamp, expires_at: Moment? }
+Summary is Json { writes_null = true }
+
+fn summary(id: Str, certificate: Certificate, model: Model, cases: [Case], now: Moment) -> Summary {
+  Summary {
+    id,
+    model_id: certificate.model_id,
+    status: evidence.validity(certificate.lines, cases, model.is_withdrawn, now),
+    issued: certificate.issued,
+    expires_at: evidence.expiry(certificate.lines),
+  }
+}
+
+data EvidenceView is Json { line: format.Flat<LineView>, still_holds: Bool }
+
+data CertificateView is Json {
+  summary: format.Flat<Summary>,
+  model_name: Text,
+  traits: Traits,
+  evidence: List<EvidenceView>,
+}
+
+fn view(state: State, viewer: Viewer, id: Str, cases: [Case], now: Moment) -> CertificateView {
+  certificate = viewer.find(state.certificates, id)
+  model = viewer.find(state.models, certificate.model_id)
+  CertificateView {
+    summary: format.Flat { value: summary(id, certificate, model, cases, now) },
+    model_name: model.name,
+    traits: model.traits,
+    evidence: certificate.lines.map(line => EvidenceView {
+      line: format.Flat { value: coverage.line_view(state, viewer, line) },
+      still_holds: evidence.still_holds(line, cases, now),
+    }),
+  }
+}
+
+fn issue(caller: SignedIn<Text>, request: Request, maker_id: Str, model_id: Str) -> Response {
+  database.write(request, caller, (state, tx) => {
+    viewer = access.writer_for(state, tx, maker_id, :certify)
+    viewer.find(state.models, model_id).check_active()
+    cases = fleet.load(state, viewer).cases(model_id)
+    lines = evidence.gather(cases, tx.now) catch refused { fail explain(refused) }
+
+    latest =
+      state.certificates.all_with_key(it => it.model, viewer.key(model_id)).reversed().limit(1)
+    if latest.values().any(stored => viewer.open(stored).lines == lines) {
+      fail error.conflict("its latest certificate has the same evidence", code: "already_certified")
+    }
+
+    id = tx.new_id()
+    certificate = Certificate { model_id, issued: access.stamp(state, tx), lines }
+    state.certificates.insert(viewer.key(id), viewer.seal(certificate))
+    Created(view(state, viewer, id, cases, tx.now)).respond()
+  })
+}
+
+fn explain(refused: evidence.Refusal) -> error.Error {
+  match refused {
+    :no_tests => error.conflict("no tests are required yet", code: "no_tests")
+    :uncovered(count) => error.conflict(
+      "the model is failing or untested on {count} of the tests",
+      code: "not_covered",
+    )
+  }
+}
+
+fn list(
+  caller: SignedIn<Text>,
+  request: Request,
+  maker_id: Str,
+  model_id: Str,
+  wanted: Paging,
+) -> Page<Summary> {
+  now = Clock.now()
+  database.read(request, state => {
+    viewer = access.viewer_for(state, caller, maker_id)
+    model = viewer.find(state.models, model_id)
+    cases = fleet.load(state, viewer).cases(model_id)
+    rows = state.certificates.all_with_key(it => it.model, viewer.key(model_id)).reversed()
+    Page(rows.page(wanted.from, wanted.limit, ((_, id), stored) => {
+      summary(id, viewer.open(stored), model, cases, now)
+    }))
+  })
+}
+
+fn show(caller: SignedIn<Text>, request: Request, maker_id: Str, id: Str) -> CertificateView {
+  now = Clock.now()
+  database.read(request, state => {
+    viewer = access.viewer_for(state, caller, maker_id)
+    model_id = viewer.find(state.certificates, id).model_id
+    view(state, viewer, id, fleet.load(state, viewer).cases(model_id), now)
+  })
+}

@@ -1,0 +1,97 @@
+import tasks
+import server/scenarios { day, move_clock, power_loss, start }
+import ./scenes { Company, created, hire_team, refusal, with_server }
+
+fn status(company: Company, id: Str) -> Text {
+  company.person.get("{company.path}/certificates/{id}").text_at("status")
+}
+
+test "a certificate lists its evidence, survives a power loss and ends with its waiver"
+    with scenarios {
+  with_server(() => {
+    team = hire_team()
+    acme = team.add_maker("acme")
+    (x55, x65) = (acme.add_model("X55", "cpu=m remote=a"), acme.add_model("X65", "cpu=m remote=b"))
+    path = "{x65.path}/certificates"
+    expect refusal(team.engineer.post(path, "")) == "409 no_tests"
+
+    (playback, keys) = (team.add_test("Playback", ["cpu"]), team.add_test("Keys", ["remote"]))
+    voice = team.add_test("Voice", ["remote"])
+    team.verify(acme, acme.report(x55, playback, "passed"))
+    team.verify(acme, acme.report(x65, keys, "passed"))
+    expect refusal(team.engineer.post(path, "")) == "409 not_covered"
+
+    _ = team.waive(x65, voice, "2027-03-02T00:00:00Z")
+    for person in [acme.person, team.owner] { expect person.post(path, "").status() == 403 }
+    issued = team.engineer.post(path, "")
+    expect issued.text_at("status") == "valid"
+    expect issued.text_at("expires_at") == "2027-03-02T00:00:00.000Z"
+    expect [0, 1, 2].map(i => issued.text_at("evidence.{i}.status"))
+      == ["borrowed", "passed", "waived"]
+    expect issued.text_at("evidence.0.tested_on") == "X55"
+    expect issued.text_at("evidence.0.test_result.verified.name") == "erin"
+    expect issued.text_at("evidence.2.waiver.granted.name") == "olga"
+    expect refusal(team.engineer.post(path, "")) == "409 already_certified"
+
+    power_loss()
+    start([])
+    expect acme.person.get("{acme.path}/certificates/{created(issued)}").body == issued.body
+
+    move_clock(day)
+    team.verify(acme, acme.report(x65, voice, "passed"))
+    expect team.engineer.post(path, "").json_at("expires_at") == "null"
+    listed = acme.person.get(path)
+    expect [0, 1].map(i => listed.text_at("items.{i}.status")) == ["valid", "expired"]
+  })
+}
+
+test "a certificate is suspended while its evidence doesn't stand" with scenarios {
+  with_server(() => {
+    team = hire_team()
+    (acme, playback) = (team.add_maker("acme"), team.add_test("Playback", ["cpu"]))
+    (x55, x65) = (acme.add_model("X55", "cpu=m"), acme.add_model("X65", "cpu=m"))
+    (pass, why) = (acme.report(x55, playback, "passed"), `{"reason":"A mistake."}`)
+    team.verify(acme, pass)
+    id = created(team.engineer.post("{x65.path}/certificates", ""))
+
+    failure = acme.report(x65, playback, "failed")
+    expect status(acme, id) == "suspended"
+    _ = team.engineer.post("{acme.path}/results/{failure}/reject", why)
+    expect acme.person.post("{x55.path}/withdraw", "").status() == 200
+    expect status(acme, id) == "valid"
+    _ = team.engineer.post("{acme.path}/results/{pass}/reject", why)
+    shown = acme.person.get("{acme.path}/certificates/{id}")
+    expect shown.text_at("status") == "suspended"
+      and shown.json_at("evidence.0.still_holds") == "false"
+
+    waiver = team.waive(x65, playback, "2027-04-01T00:00:00Z")
+    second = created(team.engineer.post("{x65.path}/certificates", ""))
+    _ = team.owner.post("{acme.path}/waivers/{waiver}/revoke", why)
+    expect status(acme, second) == "suspended"
+    _ = acme.person.post("{x65.path}/withdraw", "")
+    expect status(acme, second) == "withdrawn"
+    expect refusal(team.engineer.post("{x65.path}/certificates", "")) == "409 withdrawn"
+  })
+}
+
+test "a failure that races with a certificate never leaves a valid one" with scenarios {
+  with_server(() => {
+    team = hire_team()
+    (acme, playback) = (team.add_maker("acme"), team.add_test("Playback", ["cpu"]))
+    team.verify(acme, acme.report(acme.add_model("X55", "cpu=m"), playback, "passed"))
+    x65 = acme.add_model("X65", "cpu=m")
+    (issued, _) = simulate(
+      only: [],
+      () => tasks.all(
+        () => team.engineer.post("{x65.path}/certificates", ""),
+        () => acme.report(x65, playback, "failed"),
+      ),
+    )
+
+    if issued.status() == 201 {
+      expect status(acme, created(issued)) == "suspended"
+    } else {
+      expect refusal(issued) == "409 not_covered"
+    }
+  })
+}
