@@ -19,13 +19,22 @@ pub fn add_routes(edit router: http.Router<Text>) {
   router.read("GET /makers/:maker_id/certificates/:id", show)
 }
 
-data Summary { id: Text, model_id: Text, status: Validity, issued: Stamp, expires_at: Moment? }
+data Summary {
+  id: Text,
+  model_id: Text,
+  model_name: Text,
+  status: Validity,
+  issued: Stamp,
+  expires_at: Moment?,
+}
+
 Summary is Json { writes_null = true }
 
 fn summary(id: Str, certificate: Certificate, model: Model, cases: [Case], now: Moment) -> Summary {
   Summary {
     id,
     model_id: certificate.model_id,
+    model_name: model.name,
     status: evidence.validity(certificate.lines, cases, model.is_withdrawn, now),
     issued: certificate.issued,
     expires_at: evidence.expiry(certificate.lines),
@@ -36,7 +45,6 @@ data EvidenceView is Json { line: format.Flat<LineView>, still_holds: Bool }
 
 data CertificateView is Json {
   summary: format.Flat<Summary>,
-  model_name: Text,
   traits: Traits,
   evidence: List<EvidenceView>,
 }
@@ -46,7 +54,6 @@ fn view(state: State, viewer: Viewer, id: Str, cases: [Case], now: Moment) -> Ce
   model = viewer.find(state.models, certificate.model_id)
   CertificateView {
     summary: format.Flat { value: summary(id, certificate, model, cases, now) },
-    model_name: model.name,
     traits: model.traits,
     evidence: certificate.lines.map(line => EvidenceView {
       line: format.Flat { value: coverage.line_view(state, viewer, line) },
