@@ -147,7 +147,9 @@ pub State is saved_state.Stored {
     is_administrator = tx.role >= administrator_rank
     by_administrator = makers.all_changes(before.makers, (_, _, _) => is_administrator)
       and people.all_changes(before.people, (_, _, _) => is_administrator)
-    tx.guard_rule("only the administrator registers makers and people", by_administrator)
+    kept_by_administrator =
+      tx.keeps_rule("only the administrator registers makers and people", by_administrator)
+    proved require kept_by_administrator
 
     by_staff = tests.all_changes(before.tests, (_, old_test, new_test) => {
       new_test is some(entry)
@@ -155,16 +157,19 @@ pub State is saved_state.Stored {
         and ((old_test?.is_retired else false) == entry.is_retired or role == :product_owner)
     })
 
-    tx.guard_rule(
+    kept_by_staff = tx.keeps_rule(
       "engineers tag tests, product owners retire them, and nobody removes one",
       by_staff,
     )
+    proved require kept_by_staff
 
-    kept_apart = before.keeps_apart(tx.user_id, before.models, models)
+    makers_apart = before.keeps_apart(tx.user_id, before.models, models)
       and before.keeps_apart(tx.user_id, before.results, results)
       and before.keeps_apart(tx.user_id, before.waivers, waivers)
       and before.keeps_apart(tx.user_id, before.certificates, certificates)
-    tx.guard_rule("a maker's rows stay its own, and no other maker changes them", kept_apart)
+    kept_makers_apart =
+      tx.keeps_rule("a maker's rows stay its own, and no other maker changes them", makers_apart)
+    proved require kept_makers_apart
 
     models_fixed = models.all_changes(before.models, ((maker_id, _), old_row, new_row) => {
       reader = read_as(maker_id)
@@ -175,7 +180,9 @@ pub State is saved_state.Stored {
       }
     })
 
-    tx.guard_rule("a model's maker submits it, and can then only withdraw it", models_fixed)
+    kept_models_fixed =
+      tx.keeps_rule("a model's maker submits it, and can then only withdraw it", models_fixed)
+    proved require kept_models_fixed
 
     results_fixed = results.all_changes(before.results, ((maker_id, _), old_row, new_row) => {
       reader = read_as(maker_id)
@@ -185,7 +192,9 @@ pub State is saved_state.Stored {
       role == :engineer and row == TestResult { ..was, verified, rejected }
     })
 
-    tx.guard_rule("a result changes only by gaining an engineer's review", results_fixed)
+    kept_results_fixed =
+      tx.keeps_rule("a result changes only by gaining an engineer's review", results_fixed)
+    proved require kept_results_fixed
 
     waivers_end = waivers.all_changes(before.waivers, ((maker_id, _), old_row, new_row) => {
       reader = read_as(maker_id)
@@ -196,16 +205,19 @@ pub State is saved_state.Stored {
       }
     })
 
-    tx.guard_rule(
+    kept_waivers_end = tx.keeps_rule(
       "a product owner grants a temporary waiver, and can then only revoke it",
       waivers_end,
     )
+    proved require kept_waivers_end
 
     certificates_fixed = certificates.all_changes(before.certificates, (_, old_row, _) => {
       role == :engineer and old_row is none
     })
 
-    tx.guard_rule("an engineer issues a certificate, and it never changes", certificates_fixed)
+    kept_certificates_fixed =
+      tx.keeps_rule("an engineer issues a certificate, and it never changes", certificates_fixed)
+    proved require kept_certificates_fixed
   }
 }
 
