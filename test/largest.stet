@@ -1,0 +1,160 @@
+// Fills the built server to its quotas, with the longest texts, and times each route that looks at
+// a whole maker. Then it kills the server, and reads a certificate back from the disk.
+import error
+import exec
+import json { Json }
+import settings
+import tasks
+import unix
+import web
+
+const model_count = 1_000
+const test_count = 500
+const result_count = 100_000
+const password = "a long passphrase"
+
+data Made is Json { id: Text }
+data Session is Json { token: Text }
+data Certificate is Json { id: Text, status: Text }
+data Plan is Json { device_count: Int }
+
+fn start() -> exec.Child {
+  program = settings.program("PROGRAM") else panic("PROGRAM isn't set")
+  options = exec.Start {
+    output: :pipe,
+    settings: [
+      exec.EnvVar { name: "ADMIN_NAME", value: "admin" },
+      exec.EnvVar { name: "ADMIN_PASSWORD", value: password },
+    ],
+    overrides: exec.any_environment(),
+  }
+
+  :started(server) = exec.start(program, options) else panic("the server didn't start")
+  if Exec.stream(server, :output)?.next() is none { panic("the server didn't start") }
+  server
+}
+
+fn log_in(name: Str) -> web.Client {
+  url = settings.url("URL") else panic("URL isn't set")
+  var client = web.Client { site: web.site(url), timeout: 120s }
+  login = json.object().put("name", name).put("password", password).finish()
+  client.auth = web.bearer_from_secret(copy client.post_json<Session>("/login", login).token, url)
+  client
+}
+
+fn add_account(admin: web.Client, name: Str, role: Str, maker_id: Text? = none) -> web.Client {
+  account = json.object().put("name", name).put("password", password).put("role", role)
+  _ = admin.post_json<Made>("/accounts", account.put("maker_id", maker_id).finish())
+  log_in(name)
+}
+
+fn padded(number: Int, size: Size) -> Text { "{number}".pad_start(size, 'x') }
+
+fn add_test(engineer: web.Client, number: Int) -> Text {
+  tags = List.filled_by(32, at => padded((number + at) % 64, 40))
+  body = json.object().put("name", padded(number, 200)).put("traits", tags).finish()
+  engineer.post_json<Made>("/tests", body).id
+}
+
+fn add_model(person: web.Client, maker_id: Str, number: Int, variety: Int) -> Text {
+  var traits = Map<Text, Text>()
+  for at in 0..64 { traits[padded(at, 40)] = padded(number % variety, 200) }
+  body = json.object().put("name", padded(number, 200)).put("traits", traits).finish()
+  person.post_json<Made>("/makers/{maker_id}/models", body).id
+}
+
+fn report(person: web.Client, maker_id: Str, model_id: Str, test_id: Str, outcome: Str) -> Text {
+  body =
+    json.object().put("test_id", test_id).put("outcome", outcome).put("notes", padded(0, 2_000))
+  person.post_json<Made>("/makers/{maker_id}/models/{model_id}/results", body.finish()).id
+}
+
+fn expect_quota(add: fn() -> Text fails error.Error) {
+  _ = add() catch error.Error { code: "409", .. } { return }
+  panic("a quota wasn't enforced")
+}
+
+fn timed<T: Owned>(label: Str, call: fn() -> T fails error.Error) -> T {
+  began = Clock.monotonic()
+  answer = call()
+  Console.print("{label}: {(Clock.monotonic() - began).ms()} ms")
+  answer
+}
+
+// No two models match, so the plan has every test for every one.
+fn try_unlike_models(admin: web.Client) {
+  maker_id = admin.post_json<Made>("/makers", `{"name":"Unlike"}`).id
+  person = add_account(admin, "unlike", "maker", maker_id)
+  _ = tasks.map_index(model_count, 8, number => add_model(person, maker_id, number, model_count))
+  expect_quota(() => add_model(person, maker_id, model_count, 1))
+  plan = timed("the longest plan", () => {
+    person.request("/makers/{maker_id}/plan?limit=200", web.Request {
+      max_body: 64 << 20,
+    }).parse_json<Plan>()
+  })
+
+  if plan.device_count != model_count { panic("the plan left out a model") }
+}
+
+// All the models match. The first passes every test, the next 199 fail them all, and the rest
+// borrow. Returns the maker's id and the last model's certificate.
+fn try_alike_models(admin: web.Client, engineer: web.Client, tests: [Text]) -> (Text, Certificate) {
+  maker_id = admin.post_json<Made>("/makers", `{"name":"Alike"}`).id
+  person = add_account(admin, "alike", "maker", maker_id)
+  models = timed(
+    "submitting",
+    () => tasks.map_index(model_count, 8, number => add_model(person, maker_id, number, 1)),
+  )
+  results = timed("reporting", () => tasks.map_index(result_count, 32, number => {
+    outcome = if number < test_count { "passed" } else { "failed" }
+    report(person, maker_id, models[number / test_count], tests[number % test_count], outcome)
+  }))
+
+  expect_quota(() => report(person, maker_id, models[2], tests[0], "failed"))
+  _ = report(engineer, maker_id, models[2], tests[0], "failed")
+  for id in results[..test_count] {
+    _ = engineer.post("/makers/{maker_id}/results/{id}/verify", :empty)
+  }
+
+  plan = timed("plan", () => {
+    person.request("/makers/{maker_id}/plan?limit=200", web.Request {
+      max_body: 64 << 20,
+    }).parse_json<Plan>()
+  })
+
+  if plan.device_count != 199 { panic("the plan isn't just the failing models") }
+  borrower = models[model_count - 1]
+  _ = timed("coverage", () => person.get("/makers/{maker_id}/models/{borrower}/coverage"))
+  issued = timed("issuing", () => {
+    engineer.post(
+      "/makers/{maker_id}/models/{borrower}/certificates",
+      :empty,
+    ).parse_json<Certificate>()
+  })
+
+  _ = timed("listing", () => person.get("/makers/{maker_id}/models/{borrower}/certificates"))
+  (maker_id, issued)
+}
+
+fn main() {
+  var server = start()
+  admin = log_in("admin")
+  engineer = add_account(admin, "erin", "engineer")
+  tests = tasks.map_index(test_count, 8, number => add_test(engineer, number))
+  expect_quota(() => add_test(engineer, test_count))
+  try_unlike_models(admin)
+  (maker_id, issued) = try_alike_models(admin, engineer, tests)
+
+  _ = exec.stop(server, :kill, 0s)
+  server = start()
+  kept = timed(
+    "certificate",
+    () => engineer.get_json<Certificate>("/makers/{maker_id}/certificates/{issued.id}"),
+  )
+  if kept.status != "valid" { panic("the certificate isn't valid after a restart") }
+
+  // On Windows, :term is a kill.
+  if exec.stop(server, :term, 30s) is not :exited(0) and Process.system() is not :windows {
+    panic("the server didn't stop cleanly")
+  }
+}
