@@ -33,6 +33,13 @@ test "a certificate lists its evidence, survives a power loss and ends with its 
     expect issued.text_at("evidence.2.waiver.granted.name") == "olga"
     expect refusal(team.engineer.post(path, "")) == "409 already_certified"
 
+    bolt = team.add_maker("bolt")
+    for rest in ["models/{x65.id}/certificates", "certificates/{created(issued)}"] {
+      for maker in [acme, bolt] {
+        expect bolt.person.get("{maker.path}/{rest}").status() == 404
+      }
+    }
+
     power_loss()
     start([])
     expect acme.person.get("{acme.path}/certificates/{created(issued)}").body == issued.body
