@@ -19,3 +19,27 @@
 5. One maker never sees, changes or borrows from another's devices.
 6. A certificate is issued only with evidence for every test, and that evidence is never rewritten.
 7. If every test in the proposed plan passes, no model is left with a gap.
+
+## Other rules
+- The administrator registers makers and accounts, and has no role of their own. They set each
+  first password, so they have to be trusted. For a lost password or a new role, remove the account
+  and add it again. What it did stays on record.
+- Trait names are lower-case letters, digits and underscores. Values match byte for byte, so `2GB`
+  isn't `2 GB`. A trait that a model doesn't declare matches nothing, so it runs that test itself.
+- Every test that isn't retired is required of every model. New tags take effect at once.
+- A model's traits never change. New firmware is a new model, with a new name.
+- Names of makers, required tests and one maker's models are unique, ignoring case. Withdrawing a
+  model frees its name only if it has no results.
+- A withdrawn model leaves the plan, and gets no waivers or certificates. It still lends its passes.
+- A model's latest result that counts decides, in the order of reporting. A model that's failing a
+  test lends no pass of it.
+- An engineer may verify their own report, and may reject a verified result. A rejection is final.
+- A waiver is used only where there's no pass. It also excuses a failure, even a later one.
+- The plan leaves out waived tests, and those that a pending pass would settle. A failing model is
+  retested itself, and that retest stands for its untested siblings.
+- A certificate expires with the first of its waivers, and otherwise doesn't. It's `suspended` while
+  any line no longer holds: the result was rejected, the waiver revoked, the model or its lender is
+  now failing where a pass was cited, or new tags end the match. Other evidence doesn't take that
+  line's place, so issue a new certificate. Lines of retired tests no longer suspend it.
+- Quotas: 500 required tests of up to 32 traits, and for each maker 1,000 models of up to 64 traits
+  and 100,000 results. An engineer can still report past that.

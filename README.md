@@ -1,3 +1,99 @@
 # Television app certification
 
-An HTTP service that certifies television models for a streaming app.
+An HTTP service that certifies television models for a streaming app. Each test is tagged with the
+traits it depends on, and a model borrows a verified pass from any model of the same maker that
+matches it in all of them. The service proposes a short list of devices to test for the rest, and
+issues certificates that list their evidence. NOTES.md has the detailed rules and open questions.
+
+## Running it
+
+    stet build
+    ADMIN_NAME=admin ADMIN_PASSWORD='a long passphrase' tmp/main
+
+It listens on `HOST` and `PORT` (127.0.0.1:8080), and keeps its data in the folder `DATA` (./data).
+In another shell, this certifies one model with a pass from another:
+
+```sh
+post() { curl -sS "127.0.0.1:8080$2" ${1:+-H "Authorization: Bearer $1"} --json "$3"; }
+get() { curl -sS "127.0.0.1:8080$2" -H "Authorization: Bearer $1"; }
+field() { python3 -c "import json, sys; print(json.load(sys.stdin)['$1'])"; }
+password='"password": "a long passphrase"'
+login() { post "" /login '{"name": "'$1'", '"$password}" | field token; }
+
+admin=$(login admin)
+acme=$(post $admin /makers '{"name": "Acme"}' | field id)
+post $admin /accounts '{"name": "erin", "role": "engineer", '"$password}"
+post $admin /accounts '{"name": "ann", "role": "maker", "maker_id": "'$acme'", '"$password}"
+erin=$(login erin) ann=$(login ann) models=/makers/$acme/models
+
+playback=$(post $erin /tests '{"name": "Playback", "traits": ["processor"]}' | field id)
+x55=$(post $ann $models '{"name": "X55", "traits": {"processor": "mt96", "remote": "ir"}}' | field id)
+x65=$(post $ann $models '{"name": "X65", "traits": {"processor": "mt96", "remote": "voice"}}' | field id)
+get $ann /makers/$acme/plan  # Test X55, which also covers X65.
+
+pass=$(post $ann $models/$x55/results '{"test_id": "'$playback'", "outcome": "passed"}' | field id)
+post $erin /makers/$acme/results/$pass/verify
+post $erin $models/$x65/certificates
+```
+
+## Routes
+
+`…` stands for `/makers/:maker_id`. That maker's people, engineers and product owners can read
+what's under it, and anyone else gets 404. A `?` marks an optional field.
+
+| Route | Who | Body, or reply |
+|-|-|-|
+| `POST /login`, `POST /logout` | anyone | `name`, `password`. Login replies with a bearer `token` |
+| `GET /me` | anyone with a role | Their `role`, and `maker_id` |
+| `PUT /me/password` | signed in | `old_password`, `new_password` |
+| `POST /makers` | administrator | `name` |
+| `POST /accounts` | administrator | `name`, `password`, `role` (`engineer`, `product_owner`, `maker`), `maker_id`? |
+| `GET /accounts`, `DELETE /accounts/:id` | administrator | |
+| `GET /makers`, `GET /tests` | signed in | A maker sees only itself |
+| `POST /tests` | engineer | `name`, `traits` (a list of names) |
+| `PUT /tests/:id/traits` | engineer | `traits` |
+| `POST /tests/:id/retire` | product owner | |
+| `POST …/models` | maker | `name`, `traits` (an object of texts) |
+| `POST …/models/:id/withdraw` | maker | |
+| `GET …/models`, `…/models/:id` | | |
+| `GET …/models/:id/coverage` | | Each test is `passed`, `borrowed`, `waived`, `failed` or `untested` |
+| `GET …/plan` | | The devices to test, each with its tests and the models that they'd also cover |
+| `POST …/models/:id/results` | maker, engineer | `test_id`, `outcome` (`passed`, `failed`), `notes`? |
+| `POST …/results/:id/verify` | engineer | |
+| `POST …/results/:id/reject` | engineer | `reason` |
+| `GET …/models/:id/results`, `…/pending-results`, `…/results/:id` | | |
+| `POST …/models/:id/waivers` | product owner | `test_id`, `reason`, `expires_at` (RFC 3339) |
+| `POST …/waivers/:id/revoke` | product owner | `reason` |
+| `GET …/waivers` | | |
+| `POST …/models/:id/certificates` | engineer | |
+| `GET …/models/:id/certificates`, `…/certificates/:id` | | `valid`, `expired`, `suspended` or `withdrawn`. The second has the `evidence` |
+| `GET /healthz` | anyone | |
+
+Lists and the plan take `?limit=` (50, up to 200) and `?from=`, which is the previous page's `next`.
+Errors are `{"error": code, "message": …}`. A write can be retried under an `idempotency-key` header.
+
+## What's proved, and what's only tested
+
+Proved, for any results and waivers that a decision is given:
+- A model borrows only a verified pass, from a model that matches it exactly in each of the test's
+  traits. It's never called untested when it could borrow.
+- A model's own failure is never hidden by a borrowed pass.
+- A model is only excused by a waiver of its own that hasn't expired.
+- A certificate's evidence can be gathered just when there are tests and each is covered. The
+  certificate is called valid only while what it cites stands, for each test that's still required.
+
+Gathering those results and waivers from the store (each under its model and test, in order, with
+its review, and without revoked waivers) is only tested, and so is writing the replies.
+
+Proved of every route:
+- A maker's models, results, waivers and certificates can be opened or changed only for its own
+  people, engineers and product owners. This trusts sign-in. That ids, counts and status codes give
+  nothing away is only tested.
+- Only an engineer reviews a result or issues a certificate. Only a product owner grants a waiver,
+  for 366 days at most.
+- A model's traits, a result's outcome, a waiver's end and a stored certificate are never changed
+  or removed.
+
+Only tested: that following the plan gets every model certified, and that no device on it is spare.
+The plan is greedy, so it may not be the shortest possible. Crashes, disk faults, races and the
+largest sizes are tested too.
