@@ -15,6 +15,24 @@ pub fn standing(tags: Tags, own: History, siblings: [History], now: Moment) -> S
   // A failure is always shown, with or without a waiver.
   claim is_failing(own.runs) == (result is :failed(_) | :waived(_, some(_)))
 
+  // Its own pass is a verified one.
+  claim (result is :passed(_)) == is_passing(own.runs)
+  claim if result is :passed(id) { passes_by(own.runs, id) }
+
+  // What it borrows is a verified pass on the same parts.
+  claim if result is :borrowed(id) {
+    any lender in siblings {
+      is_exact_match(tags, own.traits, lender.traits) and passes_by(lender.runs, id)
+    }
+  }
+
+  // It isn't made to repeat a test that it could borrow.
+  claim if result is :untested {
+    every other in siblings {
+      not (is_exact_match(tags, own.traits, other.traits) and is_passing(other.runs))
+    }
+  }
+
   // A waiver is the model's own, and is in force.
   claim if result is :waived(grant, _) { own.grants.has(grant) and now < grant.expires_at }
   claim (result is :passed(_) | :borrowed(_) | :waived(_, _))
@@ -43,22 +61,6 @@ fn standing_by_results(tags: Tags, own: History, siblings: [History]) -> Standin
 
   // Its own failure outweighs whatever the others have passed.
   claim (result is :failed(_)) == is_failing(own.runs)
-  claim (result is :passed(_)) == is_passing(own.runs)
-  claim if result is :passed(id) { passes_by(own.runs, id) }
-
-  // What it borrows is a verified pass on the same parts.
-  claim if result is :borrowed(id) {
-    any lender in siblings {
-      is_exact_match(tags, own.traits, lender.traits) and passes_by(lender.runs, id)
-    }
-  }
-
-  // It isn't made to repeat a test that it could borrow.
-  claim if result is :untested {
-    every other in siblings {
-      not (is_exact_match(tags, own.traits, other.traits) and is_passing(other.runs))
-    }
-  }
 
   if own.deciding_run() is some(run) {
     return match run.outcome {
