@@ -1,167 +1,259 @@
-// Compares the server with a plain model of SPEC.md, which shares no code with it, and then follows
-// the server's plan to see that it gets every model certified.
+// Takes each step on the server and on the plain model in src/plain.tests, and compares them after
+// every one. Then it follows the server's plan, to see that it gets every model certified.
 import json
+import random
 import server/scenarios { day, move_clock }
-import ./scenes { Company, Device, hire_team, Team, waiver_body, with_server }
+import ./plain { Exam, Excuse, numbers_below, Reference, Report, televisions }
+import ./scenes { Company, Device, hire_team, result_body, Team, waiver_body, with_server }
 
-// Each model's cpu and remote. The first two are twins, and the last two declare no remote.
-const parts: List<List<Text>> = [["m", "a"], ["m", "a"], ["r", "a"], ["m", ""], ["m", ""]]
-const trait_names: List<Text> = ["cpu", "remote"]
-const tag_choices: List<List<Int>> = [[0], [1], [0, 1]]
+const tag_choices: List<List<Text>> = [["cpu"], ["remote"], ["cpu", "remote"]]
 
-type ModelAt = Int where 0 <= it < 5
-type TestAt = Int where 0 <= it < 2
+type ModelAt = Int where 0 <= it < 7
 type TagsAt = Int where 0 <= it < 3
+type Days = Int where 1 <= it <= 3
 
+// A u8 picks one of the tests, results or waivers that there are by then.
 type Step =
-  | report(model: ModelAt, on: TestAt, is_pass: Bool, is_verified: Bool)
+  | report(model: ModelAt, on: u8, is_pass: Bool, is_verified: Bool)
   | verify(u8)
   | reject(u8)
-  | waive(model: ModelAt, on: TestAt)
-  | retag(on: TestAt, tags: TagsAt)
+  | waive(model: ModelAt, on: u8, days: Days)
+  | revoke(u8)
+  | add_test(TagsAt)
+  | retag(on: u8, tags: TagsAt)
+  | retire(u8)
   | withdraw(ModelAt)
   | next_day
 
-data Report {
-  id: Text,
-  model: Int,
-  on: Int,
-  is_pass: Bool,
-  is_verified: Bool,
-  is_rejected: Bool = false,
-}
-
-type Reference {
-  tags: List<Int> = [0, 1],
-  reports: List<Report> = [],
-  waived_today: List<(Int, Int)> = [],
-  withdrawn: List<Int> = [],
-  days: Int = 0,
-}
-
-fn Reference.own_status(self, model: Int, on: Int) -> Text {
-  var status = "untested"
-  for report in @reports {
-    if report.model != model or report.on != on or report.is_rejected { continue }
-    if not report.is_pass { status = "failed" } else if report.is_verified { status = "passed" }
-  }
-
-  status
-}
-
-fn Reference.status(self, model: Int, on: Int) -> Text {
-  own = @own_status(model, on)
-  if own == "passed" { return own }
-  for other in 0..parts.size {
-    is_alike = tag_choices[@tags[on]].all(
-      at => parts[model][at] != "" and parts[model][at] == parts[other][at]
-    )
-    if own != "failed" and is_alike and @own_status(other, on) == "passed" { return "borrowed" }
-  }
-
-  if @waived_today.has((model, on)) { "waived" } else { own }
-}
-
-data World { team: Team, acme: Company, models: List<Device>, test_ids: List<Text> }
+data World { team: Team, makers: List<Company>, models: List<Device>, reference: Reference }
 
 fn World.new() -> World {
   team = hire_team()
-  acme = team.add_maker("acme")
-  models = List.filled_by(parts.size, at => {
-    remote = if parts[at][1] == "" { "" } else { "remote={parts[at][1]}" }
-    acme.add_model("Model {at}", "cpu={parts[at][0]} {remote}")
+  makers: List<Company> = [team.add_maker("acme"), team.add_maker("bolt")]
+  models = List.filled_by(televisions.size, at => {
+    television = televisions[at]
+    remote = if television.remote == "" { "" } else { "remote={television.remote}" }
+    makers[television.maker].add_model("Model {at}", "cpu={television.cpu} {remote}")
   })
 
-  World { team, acme, models, test_ids: trait_names.map(name => team.add_test(name, [name])) }
+  var world = World { team, makers, models, reference: Reference {} }
+  for tags in tag_choices[..2] { world.add_test(tags) }
+  world
 }
 
-fn World.take_step(self, edit reference: Reference, step: Step) {
+fn World.maker_of(self, model: Int) -> read Company { @makers[televisions[model].maker] }
+
+fn World.take_step(edit self, step: Step) {
+  tests = @reference.exams.size
   match step {
-    :report(model, on, is_pass, is_verified) => {
-      id = @acme.report(@models[model], @test_ids[on], if is_pass { "passed" } else { "failed" })
-      if is_verified { @team.verify(@acme, id) }
-      reference.reports.push(Report { id, model, on, is_pass, is_verified })
+    :report(model, on, is_pass, is_verified) => @report(model, on % tests, is_pass, is_verified)
+    :verify(number) | :reject(number) => if not @reference.reports.is_empty() {
+      @review(number % @reference.reports.size, is_accepted: step is :verify(_))
     }
-    :verify(number) | :reject(number) => if not reference.reports.is_empty() {
-      at = Int(number) % reference.reports.size
-      @review(edit reference.reports[at], is_accepted: step is :verify(_))
+    :waive(model, on, days) => @waive(model, on % tests, days)
+    :revoke(number) => if not @reference.excuses.is_empty() {
+      @revoke(number % @reference.excuses.size)
     }
-    :waive(model, on) => {
-      midnight = "2027-03-{(reference.days + 2).zero_pad(2)}T00:00:00Z"
-      reply =
-        @team.owner.post("{@models[model].path}/waivers", waiver_body(@test_ids[on], midnight))
-      is_active = not reference.withdrawn.has(model)
-      expect reply.status() == if is_active { 201 } else { 409 }
-      if is_active { reference.waived_today.push((model, on)) }
-    }
+    :add_test(tags) => @add_test(tag_choices[tags])
     :retag(on, tags) => {
-      body = json.object().put("traits", tag_choices[tags].map(at => trait_names[at])).finish()
-      expect @team.engineer.put("/tests/{@test_ids[on]}/traits", body).status() == 200
-      reference.tags[on] = tags
+      edit exam = @reference.exams[on % tests]
+      exam.tags = tag_choices[tags]
+      body = json.object().put("traits", exam.tags).finish()
+      expect @team.engineer.put("/tests/{exam.id}/traits", body).status() == 200
+    }
+    :retire(on) => {
+      edit exam = @reference.exams[on % tests]
+      exam.is_retired = true
+      expect @team.owner.post("/tests/{exam.id}/retire", "").status() == 200
     }
     :withdraw(model) => {
-      expect @acme.person.post("{@models[model].path}/withdraw", "").status() == 200
-      reference.withdrawn.push(model)
+      expect @maker_of(model).person.post("{@models[model].path}/withdraw", "").status() == 200
+      @reference.withdrawn.push(model)
     }
     // Sessions end after 30 days.
-    :next_day => if reference.days < 28 {
+    :next_day => if @reference.today < 28 {
       move_clock(day)
-      reference.days += 1
-      reference.waived_today.clear()
+      @reference.today += 1
     }
   }
 }
 
-fn World.review(self, edit report: Report, is_accepted: Bool) {
-  path = "{@acme.path}/results/{report.id}"
+fn World.add_test(edit self, tags: List<Text>) {
+  @reference.exams.push(Exam { id: @team.add_test("Test {@reference.exams.size}", tags), tags })
+}
+
+fn World.report(edit self, model: Int, on: Int, is_pass: Bool, is_verified: Bool) {
+  exam = @reference.exams[on]
+  body = result_body(exam.id, if is_pass { "passed" } else { "failed" })
+  reply = @maker_of(model).person.post("{@models[model].path}/results", body)
+  expect reply.status() == if exam.is_retired { 409 } else { 201 }
+  if exam.is_retired { return }
+
+  id = reply.text_at("id")
+  if is_verified { @team.verify(@maker_of(model), id) }
+  @reference.reports.push(Report { id, model, on, is_pass, is_verified })
+}
+
+fn World.review(edit self, at: Int, is_accepted: Bool) {
+  report = copy @reference.reports[at]
+  path = "{@maker_of(report.model).path}/results/{report.id}"
   if is_accepted {
     is_pending = not report.is_verified and not report.is_rejected
     expect @team.engineer.post("{path}/verify", "").status() == if is_pending { 200 } else { 409 }
-    report.is_verified = true
+    @reference.reports[at].is_verified = true
   } else {
     reply = @team.engineer.post("{path}/reject", `{"reason":"Wrong."}`)
     expect reply.status() == if report.is_rejected { 409 } else { 200 }
-    report.is_rejected = true
+    @reference.reports[at].is_rejected = true
+  }
+}
+
+// A scene starts on 1 March 2027.
+fn start_of(day_number: Int) -> Moment { Moment.from_seconds(1_803_859_200) + day * day_number }
+
+fn World.waive(edit self, model: Int, on: Int, days: Int) {
+  (exam, end_day) = (@reference.exams[on], @reference.today + days)
+  body = waiver_body(exam.id, "{start_of(end_day)}")
+  reply = @team.owner.post("{@models[model].path}/waivers", body)
+  is_allowed = not exam.is_retired and not @reference.withdrawn.has(model)
+  expect reply.status() == if is_allowed { 201 } else { 409 }
+  if is_allowed {
+    @reference.excuses.push(Excuse { id: reply.text_at("id"), model, on, end_day })
+  }
+}
+
+fn World.revoke(edit self, at: Int) {
+  excuse = copy @reference.excuses[at]
+  path = "{@maker_of(excuse.model).path}/waivers/{excuse.id}/revoke"
+  expect @team.owner.post(path, `{"reason":"No fix came."}`).status()
+    == if excuse.is_revoked { 409 } else { 200 }
+  @reference.excuses[at].is_revoked = true
+}
+
+// The parts of the server's replies that are compared.
+data Row is json.Json { id: Text }
+
+data ShownLine is json.Json {
+  test_id: Text,
+  traits: List<Text>,
+  status: Text,
+  tested_on: Text? = none,
+  test_result: Row? = none,
+  waiver: Row? = none,
+  failing_siblings: List<Text>? = none,
+}
+
+data Coverage is json.Json { tests: List<ShownLine> }
+
+fn World.coverage(self, model: Int) -> List<ShownLine> {
+  json.decode<Coverage>(@maker_of(model).person.get("{@models[model].path}/coverage").body).tests
+}
+
+// Which of several lenders is cited is the server's choice, as is which of two equal waivers.
+fn World.compare_line(self, model: Int, on: Int, line: ShownLine) {
+  (exam, cited) = (@reference.exams[on], line.test_result?.id)
+  expect line.test_id == exam.id and line.traits == exam.tags
+  expect line.status == @reference.status(model, on)
+  expect line.tested_on
+    == @reference.reports.first_where(it => it.id == cited).map(it => "Model {it.model}")
+
+  if line.status == "borrowed" {
+    expect @reference.loans(model, on).any(id => id == cited)
+    failing = numbers_below(@models.size).filter(other => {
+      @reference.are_alike(model, other, on) and @reference.latest(other, on)?.is_pass == false
+    })
+
+    expect line.failing_siblings?.sorted() == failing.map(other => @models[other].id)
+  } else {
+    expect cited == @reference.latest(model, on)?.id
+  }
+
+  if line.status == "waived" {
+    in_force = @reference.excuses_in_force(model, on)
+    expect in_force.first_where(it => it.id == line.waiver?.id)?.end_day
+      == in_force.map(it => it.end_day).max()
+  } else {
+    expect line.waiver is none
+  }
+}
+
+fn World.compare(self) {
+  required = @reference.required()
+  for model in 0..@models.size {
+    lines = @coverage(model)
+    expect lines.size == required.size
+    for at, on in required { @compare_line(model, on, lines[at]) }
   }
 }
 
 // Passes each test that's proposed, and verifies each pass that's pending.
-fn World.follow_plan(self, reference: Reference) {
-  plan = json.parse(@acme.person.get("{@acme.path}/plan").body)
+fn World.follow_plan(edit self, maker: Int) {
+  before = copy @reference
+  plan = json.parse(@makers[maker].person.get("{@makers[maker].path}/plan").body)
   for pick in plan.at("devices").items() {
     model_id = pick.at("model_id").text()
     model = @models.find_where(it => it.id == model_id) else panic("an unknown model")
     for assigned in pick.at("tests").items() {
       test_id = assigned.at("test_id").text()
-      on = @test_ids.find(test_id) else panic("an unknown test")
-      expect reference.status(model, on) is "failed" | "untested"
-      expect not reference.withdrawn.has(model)
-      @team.verify(@acme, @acme.report(@models[model], test_id, "passed"))
+      on = before.exams.find_where(it => it.id == test_id) else panic("an unknown test")
+      expect before.status(model, on) is "failed" | "untested"
+      expect not before.withdrawn.has(model)
+      @report(model, on, is_pass: true, is_verified: true)
     }
   }
 
-  for report in reference.reports {
-    if report.is_pass and not report.is_verified and not report.is_rejected {
-      @team.verify(@acme, report.id)
-    }
+  for at, report in before.reports {
+    is_pending_pass = report.is_pass and not report.is_verified and not report.is_rejected
+    if is_pending_pass and televisions[report.model].maker == maker { @review(at, true) }
   }
+}
+
+fn play(steps: [Step]) {
+  with_server(() => {
+    var world = World()
+    for step in steps {
+      world.take_step(step)
+      world.compare()
+    }
+
+    for maker in 0..world.makers.size { world.follow_plan(maker) }
+    for at, model in world.models {
+      if world.reference.withdrawn.has(at) { continue }
+      reply = world.team.engineer.post("{model.path}/certificates", "")
+      if world.reference.required().is_empty() {
+        expect reply.text_at("error") == "no_tests"
+      } else {
+        expect reply.text_at("status") == "valid"
+      }
+    }
+  })
 }
 
 test "the server agrees with the model, and its plan leaves no gap" (steps: List<Step>)
     with scenarios {
   set_time_limit(5m)
-  with_server(() => {
-    world = World()
-    var reference = Reference {}
-    for step in steps { world.take_step(edit reference, step) }
-    for at, model in world.models {
-      expect world.acme.statuses(model) == "{reference.status(at, 0)} {reference.status(at, 1)}"
-    }
+  play(steps)
+}
 
-    world.follow_plan(reference)
-    for at, model in world.models {
-      if reference.withdrawn.has(at) { continue }
-      expect world.team.engineer.post("{model.path}/certificates", "").text_at("status") == "valid"
-    }
-  })
+// Drawn lists are short, and soon retire every test. So these walks are mostly results and waivers.
+fn usual_step(edit rng: random.Rng) -> Step {
+  (model, number, tags) = (rng.below(7), u8(rng.below(256)), rng.below(3))
+  match rng.below(40) {
+    0..=15 => :report(model, number, is_pass: rng.below(3) > 0, is_verified: rng.below(2) > 0)
+    16..=19 => :verify(number)
+    20..=23 => :reject(number)
+    24..=29 => :waive(model, number, 1 + rng.below(3))
+    30..=31 => :revoke(number)
+    32..=33 => :retag(number, tags)
+    34 => :add_test(tags)
+    35 => :retire(number)
+    36 => :withdraw(model)
+    else => :next_day
+  }
+}
+
+test "the server agrees with the model over a long history" with scenarios {
+  set_time_limit(5m)
+  var rng = random.new(each(0..4))
+  play(List.filled_by(60, _ => usual_step(edit rng)))
 }

@@ -1,0 +1,85 @@
+// A slow, plain model of SPEC.md and NOTES.md, which shares no code with the server. Makers, models
+// and tests are known by their numbers. src/reference.tests compares the two.
+
+// A remote of "" isn't declared.
+pub data Television { maker: Int, cpu: Text, remote: Text }
+
+// The first two are twins, the next two differ from them in one way each, and the fifth is the
+// fourth's twin. The last two are another maker's, with the same parts as the first.
+pub const televisions: List<Television> = [
+  Television { maker: 0, cpu: "m", remote: "a" },
+  Television { maker: 0, cpu: "m", remote: "a" },
+  Television { maker: 0, cpu: "r", remote: "a" },
+  Television { maker: 0, cpu: "m", remote: "" },
+  Television { maker: 0, cpu: "m", remote: "" },
+  Television { maker: 1, cpu: "m", remote: "a" },
+  Television { maker: 1, cpu: "m", remote: "a" },
+]
+
+pub data Exam { id: Text, tags: List<Text>, is_retired: Bool = false }
+
+pub data Report {
+  id: Text,
+  model: Int,
+  on: Int,
+  is_pass: Bool,
+  is_verified: Bool,
+  is_rejected: Bool = false,
+}
+
+// A waiver. It ends as day `end_day` begins.
+pub data Excuse { id: Text, model: Int, on: Int, end_day: Int, is_revoked: Bool = false }
+
+pub data Reference {
+  exams: List<Exam> = [],
+  reports: List<Report> = [],
+  excuses: List<Excuse> = [],
+  withdrawn: List<Int> = [],
+  today: Int = 0,
+}
+
+pub fn numbers_below(end: Size) -> List<Int> { List.filled_by(end, at => Int(at)) }
+
+pub fn Reference.required(self) -> List<Int> {
+  numbers_below(@exams.size).filter(on => not @exams[on].is_retired)
+}
+
+pub fn Reference.are_alike(self, one: Int, other: Int, on: Int) -> Bool {
+  (a, b) = (televisions[one], televisions[other])
+  a.maker == b.maker and @exams[on].tags.all(tag => {
+    if tag == "cpu" { a.cpu == b.cpu } else { a.remote == b.remote and a.remote != "" }
+  })
+}
+
+// A model's latest result that counts.
+pub fn Reference.latest(self, model: Int, on: Int) -> Report? {
+  var found: Report? = none
+  for report in @reports {
+    if report.model != model or report.on != on or report.is_rejected { continue }
+    if report.is_verified or not report.is_pass { found = report }
+  }
+
+  found
+}
+
+// The ids of the passes that this model could borrow.
+pub fn Reference.loans(self, model: Int, on: Int) -> List<Text> {
+  numbers_below(televisions.size).filter_map(other => {
+    report = try @latest(other, on)
+    if report.is_pass and @are_alike(model, other, on) { report.id } else { none }
+  })
+}
+
+pub fn Reference.excuses_in_force(self, model: Int, on: Int) -> List<Excuse> {
+  @excuses.filter(it => {
+    it.model == model and it.on == on and not it.is_revoked and @today < it.end_day
+  })
+}
+
+pub fn Reference.status(self, model: Int, on: Int) -> Text {
+  own = @latest(model, on)
+  if own?.is_pass == true { return "passed" }
+  if own is none and not @loans(model, on).is_empty() { return "borrowed" }
+  if not @excuses_in_force(model, on).is_empty() { return "waived" }
+  if own is none { "untested" } else { "failed" }
+}
