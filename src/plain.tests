@@ -30,10 +30,15 @@ pub data Report {
 // A waiver. It ends as day `end_day` begins.
 pub data Excuse { id: Text, model: Int, on: Int, end_day: Int, is_revoked: Bool = false }
 
+// One line of a certificate. `status` is the model's when it was issued.
+pub data Citation { on: Int, tags: List<Text>, status: Text, result_id: Text?, excuse_id: Text? }
+pub data Award { id: Text, model: Int, citations: List<Citation> }
+
 pub data Reference {
   exams: List<Exam> = [],
   reports: List<Report> = [],
   excuses: List<Excuse> = [],
+  awards: List<Award> = [],
   withdrawn: List<Int> = [],
   today: Int = 0,
 }
@@ -82,4 +87,40 @@ pub fn Reference.status(self, model: Int, on: Int) -> Text {
   if own is none and not @loans(model, on).is_empty() { return "borrowed" }
   if not @excuses_in_force(model, on).is_empty() { return "waived" }
   if own is none { "untested" } else { "failed" }
+}
+
+pub fn Reference.has_gap(self, model: Int, on: Int) -> Bool {
+  @status(model, on) is "failed" | "untested"
+}
+
+// The error code that asking to certify this model gets, if any.
+pub fn Reference.refusal(self, model: Int, citations: [Citation]) -> Text? {
+  if @withdrawn.has(model) { return "withdrawn" }
+  if @required().is_empty() { return "no_tests" }
+  if @required().any(on => @has_gap(model, on)) { return "not_covered" }
+  previous = try @awards.last_where(it => it.model == model)
+  if previous.citations == citations { "already_certified" } else { none }
+}
+
+pub fn Reference.still_holds(self, model: Int, cited: Citation) -> Bool {
+  if @exams[cited.on].is_retired { return true }
+  if cited.status == "waived" {
+    return @excuses_in_force(model, cited.on).any(it => it.id == cited.excuse_id)
+  }
+
+  pass = @reports.first_where(it => it.id == cited.result_id) else panic("an unknown result")
+  not pass.is_rejected
+    and [model, pass.model].all(either => @latest(either, cited.on)?.is_pass != false)
+    and (pass.model == model or @are_alike(model, pass.model, cited.on))
+}
+
+pub fn Reference.end_day(self, award: Award) -> Int? {
+  used = @excuses.filter(excuse => award.citations.any(it => it.excuse_id == excuse.id))
+  used.map(it => it.end_day).min()
+}
+
+pub fn Reference.award_status(self, award: Award) -> Text {
+  if @withdrawn.has(award.model) { return "withdrawn" }
+  if @end_day(award) is some(end) and end <= @today { return "expired" }
+  if award.citations.all(it => @still_holds(award.model, it)) { "valid" } else { "suspended" }
 }

@@ -3,11 +3,12 @@
 import json
 import random
 import server/scenarios { day, move_clock }
-import ./plain { Exam, Excuse, numbers_below, Reference, Report, televisions }
-import ./scenes { Company, Device, hire_team, result_body, Team, waiver_body, with_server }
+import ./plain { Award, Citation, Exam, Excuse, numbers_below, Reference, Report, televisions }
+import ./scenes { Company, Device, hire_team, refusal, result_body, Team, waiver_body, with_server }
 
 const tag_choices: List<List<Text>> = [["cpu"], ["remote"], ["cpu", "remote"]]
 
+type MakerAt = Int where 0 <= it < 2
 type ModelAt = Int where 0 <= it < 7
 type TagsAt = Int where 0 <= it < 3
 type Days = Int where 1 <= it <= 3
@@ -23,6 +24,8 @@ type Step =
   | retag(on: u8, tags: TagsAt)
   | retire(u8)
   | withdraw(ModelAt)
+  | certify(ModelAt)
+  | follow_plan(MakerAt)
   | next_day
 
 data World { team: Team, makers: List<Company>, models: List<Device>, reference: Reference }
@@ -70,6 +73,8 @@ fn World.take_step(edit self, step: Step) {
       expect @maker_of(model).person.post("{@models[model].path}/withdraw", "").status() == 200
       @reference.withdrawn.push(model)
     }
+    :certify(model) => @certify(model)
+    :follow_plan(maker) => @follow_plan(maker)
     // Sessions end after 30 days.
     :next_day => if @reference.today < 28 {
       move_clock(day)
@@ -141,9 +146,14 @@ data ShownLine is json.Json {
   test_result: Row? = none,
   waiver: Row? = none,
   failing_siblings: List<Text>? = none,
+  still_holds: Bool? = none,
 }
 
 data Coverage is json.Json { tests: List<ShownLine> }
+
+data Summary is json.Json { id: Text, status: Text, expires_at: Moment? }
+data Summaries is json.Json { items: List<Summary> }
+data Evidence is json.Json { evidence: List<ShownLine> }
 
 fn World.coverage(self, model: Int) -> List<ShownLine> {
   json.decode<Coverage>(@maker_of(model).person.get("{@models[model].path}/coverage").body).tests
@@ -177,12 +187,55 @@ fn World.compare_line(self, model: Int, on: Int, line: ShownLine) {
   }
 }
 
+fn World.citation(self, line: ShownLine) -> Citation {
+  Citation {
+    on: @reference.exams.find_where(it => it.id == line.test_id) else panic("an unknown test"),
+    tags: line.traits,
+    status: line.status,
+    result_id: line.test_result?.id,
+    excuse_id: line.waiver?.id,
+  }
+}
+
+// A certificate has to cite what the model's coverage does, which has just been compared.
+fn World.certify(edit self, model: Int) {
+  citations = @coverage(model).map(line => @citation(line))
+  reply = @team.engineer.post("{@models[model].path}/certificates", "")
+  if @reference.refusal(model, citations) is some(code) {
+    expect refusal(reply) == "409 {code}"
+  } else {
+    expect reply.status() == 201 and reply.text_at("status") == "valid"
+    @reference.awards.push(Award { id: reply.text_at("id"), model, citations })
+  }
+}
+
+fn World.compare_certificates(self, model: Int) {
+  maker = @maker_of(model)
+  awards = @reference.awards.filter(it => it.model == model).reversed()
+  listed = json.decode<Summaries>(maker.person.get("{@models[model].path}/certificates").body).items
+  expect listed == awards.map(award => Summary {
+    id: award.id,
+    status: @reference.award_status(award),
+    expires_at: @reference.end_day(award).map(end => start_of(end)),
+  })
+
+  for at, award in awards {
+    shown = maker.person.get("{maker.path}/certificates/{award.id}").body
+    expect json.decode<Summary>(shown) == listed[at]
+    lines = json.decode<Evidence>(shown).evidence
+    expect lines.map(line => @citation(line)) == award.citations
+    expect lines.filter_map(line => line.still_holds)
+      == award.citations.map(cited => @reference.still_holds(model, cited))
+  }
+}
+
 fn World.compare(self) {
   required = @reference.required()
   for model in 0..@models.size {
     lines = @coverage(model)
     expect lines.size == required.size
     for at, on in required { @compare_line(model, on, lines[at]) }
+    @compare_certificates(model)
   }
 }
 
@@ -208,37 +261,40 @@ fn World.follow_plan(edit self, maker: Int) {
   }
 }
 
-fn play(steps: [Step]) {
+// Returns each status that a certificate had along the way.
+fn play(steps: [Step]) -> Set<Text> {
+  var statuses = Set<Text>()
   with_server(() => {
     var world = World()
     for step in steps {
       world.take_step(step)
       world.compare()
+      for award in world.reference.awards { statuses.add(world.reference.award_status(award)) }
     }
 
     for maker in 0..world.makers.size { world.follow_plan(maker) }
-    for at, model in world.models {
-      if world.reference.withdrawn.has(at) { continue }
-      reply = world.team.engineer.post("{model.path}/certificates", "")
-      if world.reference.required().is_empty() {
-        expect reply.text_at("error") == "no_tests"
-      } else {
-        expect reply.text_at("status") == "valid"
-      }
+    for model in 0..world.models.size { world.certify(model) }
+    world.compare()
+    for model in 0..world.models.size {
+      if world.reference.withdrawn.has(model) or world.reference.required().is_empty() { continue }
+      latest = world.reference.awards.last_where(it => it.model == model)
+      expect latest.map(award => world.reference.award_status(award)) == "valid"
     }
   })
+
+  statuses
 }
 
 test "the server agrees with the model, and its plan leaves no gap" (steps: List<Step>)
     with scenarios {
   set_time_limit(5m)
-  play(steps)
+  _ = play(steps)
 }
 
-// Drawn lists are short, and soon retire every test. So these walks are mostly results and waivers.
+// Drawn lists are short, and soon retire every test. So a long history is drawn by these odds.
 fn usual_step(edit rng: random.Rng) -> Step {
   (model, number, tags) = (rng.below(7), u8(rng.below(256)), rng.below(3))
-  match rng.below(40) {
+  match rng.below(54) {
     0..=15 => :report(model, number, is_pass: rng.below(3) > 0, is_verified: rng.below(2) > 0)
     16..=19 => :verify(number)
     20..=23 => :reject(number)
@@ -248,12 +304,19 @@ fn usual_step(edit rng: random.Rng) -> Step {
     34 => :add_test(tags)
     35 => :retire(number)
     36 => :withdraw(model)
+    37..=48 => :certify(model)
+    49..=50 => :follow_plan(rng.below(2))
     else => :next_day
   }
 }
 
 test "the server agrees with the model over a long history" with scenarios {
   set_time_limit(5m)
-  var rng = random.new(each(0..4))
-  play(List.filled_by(60, _ => usual_step(edit rng)))
+  var statuses = Set<Text>()
+  for seed in 0..6 {
+    var rng = random.new(seed)
+    statuses.add_all(play(List.filled_by(100, _ => usual_step(edit rng))))
+  }
+
+  expect statuses.keys().sorted() == ["expired", "suspended", "valid", "withdrawn"]
 }
