@@ -93,6 +93,33 @@ pub fn Reference.has_gap(self, model: Int, on: Int) -> Bool {
   @status(model, on) is "failed" | "untested"
 }
 
+// Each model and test, of one maker's, that stands in the way of a certificate.
+pub fn Reference.gaps(self, maker: Int) -> List<(Int, Int)> {
+  active = numbers_below(televisions.size).filter(model => {
+    televisions[model].maker == maker and not @withdrawn.has(model)
+  })
+
+  active.flat_map(model => @required().filter(on => @has_gap(model, on)).map(on => (model, on)))
+}
+
+// The gaps that verifying every pending pass would leave, and how few it takes to get there. A
+// failing model's pass goes first, since it can also stand for the untested ones.
+pub fn Reference.gaps_after_verifying(self, maker: Int) -> (List<(Int, Int)>, Int) {
+  var after = copy self, needed = 0
+  failing = @gaps(maker).filter(((model, on)) => @status(model, on) == "failed")
+  order = numbers_below(@reports.size)
+    .sorted_by(at => { not failing.has((@reports[at].model, @reports[at].on)) })
+
+  for at in order {
+    if not @reports[at].is_pass or @reports[at].is_verified { continue }
+    gap_count = after.gaps(maker).size
+    after.reports[at].is_verified = true
+    if after.gaps(maker).size < gap_count { needed += 1 }
+  }
+
+  (after.gaps(maker), needed)
+}
+
 // The error code that asking to certify this model gets, if any.
 pub fn Reference.refusal(self, model: Int, citations: [Citation]) -> Text? {
   if @withdrawn.has(model) { return "withdrawn" }

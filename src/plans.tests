@@ -7,6 +7,12 @@ fn summary(company: Company, query: Str = "") -> Text {
   plan.devices.map(pick => "{pick.name}: {pick.tests.map(it => it.test_name).join(" ")}").join("; ")
 }
 
+// For a catalog of one test: each device with the models it also covers, and the passes awaited.
+fn covers(company: Company) -> (List<(Text, List<Text>)>, Int) {
+  plan = json.decode<Plan>(company.person.get("{company.path}/plan").body)
+  (plan.devices.map(pick => (pick.model_id, pick.tests[0].also_covers)), plan.awaiting_verification)
+}
+
 test "two of four models are enough, and none once their passes are in" with scenarios {
   with_server(() => {
     team = hire_team()
@@ -63,5 +69,25 @@ test "each model that doesn't declare a test's trait has to run it" with scenari
     _ = team.add_test("Keys", ["remote"])
     for name in ["A", "B"] { _ = acme.add_model(name, "cpu=m") }
     expect summary(acme) == "A: Keys; B: Keys"
+  })
+}
+
+test "a failing model's retest stands for its untested siblings, even while it's pending"
+    with scenarios {
+  with_server(() => {
+    team = hire_team()
+    (acme, playback) = (team.add_maker("acme"), team.add_test("Playback", ["cpu"]))
+    [a, b, c] = ["A", "B", "C"].map(name => acme.add_model(name, "cpu=m")) else panic("three")
+    for model in [b, c] { _ = acme.report(model, playback, "failed") }
+    expect covers(acme) == ([(b.id, [a.id]), (c.id, [])], 0)
+
+    _ = acme.report(c, playback, "passed")
+    expect covers(acme) == ([(b.id, [])], 1)
+    _ = acme.report(b, playback, "passed")
+    expect covers(acme) == ([], 2)
+
+    // A later failure makes C's pending pass useless.
+    _ = acme.report(c, playback, "failed")
+    expect covers(acme) == ([(c.id, [])], 1)
   })
 }

@@ -46,6 +46,14 @@ fn World.new() -> World {
 
 fn World.maker_of(self, model: Int) -> read Company { @makers[televisions[model].maker] }
 
+fn World.model_at(self, id: Str) -> Int {
+  @models.find_where(it => it.id == id) else panic("an unknown model")
+}
+
+fn World.test_at(self, id: Str) -> Int {
+  @reference.exams.find_where(it => it.id == id) else panic("an unknown test")
+}
+
 fn World.take_step(edit self, step: Step) {
   tests = @reference.exams.size
   match step {
@@ -155,6 +163,10 @@ data Summary is json.Json { id: Text, status: Text, expires_at: Moment? }
 data Summaries is json.Json { items: List<Summary> }
 data Evidence is json.Json { evidence: List<ShownLine> }
 
+data Assignment { test_id: Text, also_covers: List<Text> }
+data Pick { model_id: Text, tests: List<Assignment> }
+data Plan is json.Json { device_count: Int, awaiting_verification: Int, devices: List<Pick> }
+
 fn World.coverage(self, model: Int) -> List<ShownLine> {
   json.decode<Coverage>(@maker_of(model).person.get("{@models[model].path}/coverage").body).tests
 }
@@ -189,7 +201,7 @@ fn World.compare_line(self, model: Int, on: Int, line: ShownLine) {
 
 fn World.citation(self, line: ShownLine) -> Citation {
   Citation {
-    on: @reference.exams.find_where(it => it.id == line.test_id) else panic("an unknown test"),
+    on: @test_at(line.test_id),
     tags: line.traits,
     status: line.status,
     result_id: line.test_result?.id,
@@ -229,7 +241,43 @@ fn World.compare_certificates(self, model: Int) {
   }
 }
 
+fn World.plan(self, maker: Int) -> Plan {
+  json.decode<Plan>(@makers[maker].person.get("{@makers[maker].path}/plan").body)
+}
+
+// The plan has to name each gap once, unless a pending pass would close it, and nothing else.
+fn World.compare_plan(self, maker: Int) {
+  plan = @plan(maker)
+  var named = List<(Int, Int)>(), runs = List<(Int, Int)>()
+  for pick in plan.devices {
+    model = @model_at(pick.model_id)
+    for assigned in pick.tests {
+      on = @test_at(assigned.test_id)
+
+      // Only a failing model repeats a test that a model like it is to run.
+      is_repeat = runs.any(
+        ((other, its)) => its == on
+          and @reference.are_alike(model, other, on)
+          and [model, other].any(either => @reference.status(either, on) == "untested")
+      )
+      expect not is_repeat
+      runs.push((model, on))
+
+      for other in assigned.also_covers.map(id => @model_at(id)) {
+        expect @reference.are_alike(model, other, on) and @reference.status(other, on) == "untested"
+        named.push((other, on))
+      }
+    }
+  }
+
+  (gaps, awaited) = @reference.gaps_after_verifying(maker)
+  expect (runs + named).sorted() == gaps
+  expect plan.awaiting_verification == awaited
+  expect plan.device_count == Set.of(runs.map(run => run.0)).size
+}
+
 fn World.compare(self) {
+  for maker in 0..@makers.size { @compare_plan(maker) }
   required = @reference.required()
   for model in 0..@models.size {
     lines = @coverage(model)
@@ -241,24 +289,18 @@ fn World.compare(self) {
 
 // Passes each test that's proposed, and verifies each pass that's pending.
 fn World.follow_plan(edit self, maker: Int) {
-  before = copy @reference
-  plan = json.parse(@makers[maker].person.get("{@makers[maker].path}/plan").body)
-  for pick in plan.at("devices").items() {
-    model_id = pick.at("model_id").text()
-    model = @models.find_where(it => it.id == model_id) else panic("an unknown model")
-    for assigned in pick.at("tests").items() {
-      test_id = assigned.at("test_id").text()
-      on = before.exams.find_where(it => it.id == test_id) else panic("an unknown test")
-      expect before.status(model, on) is "failed" | "untested"
-      expect not before.withdrawn.has(model)
-      @report(model, on, is_pass: true, is_verified: true)
+  for pick in @plan(maker).devices {
+    for assigned in pick.tests {
+      @report(@model_at(pick.model_id), @test_at(assigned.test_id), true, is_verified: true)
     }
   }
 
-  for at, report in before.reports {
+  for at, report in copy @reference.reports {
     is_pending_pass = report.is_pass and not report.is_verified and not report.is_rejected
     if is_pending_pass and televisions[report.model].maker == maker { @review(at, true) }
   }
+
+  expect @reference.gaps(maker) == []
 }
 
 // Returns each status that a certificate had along the way.
