@@ -5,9 +5,8 @@ import json { Json }
 import server/http { Created, Reply, Request, Response, SignedIn }
 import server/verbs { Verbs }
 import ./access { Viewer }
-import ./carryover { Case }
 import ./coverage { LineView }
-import ./evidence { Validity }
+import ./evidence { Dossier, Validity }
 import ./fleet
 import ./paging { Page, Paging }
 import ./state { Certificate, database, Model, Stamp, State }
@@ -30,12 +29,18 @@ data Summary {
 
 Summary is Json { writes_null = true }
 
-fn summary(id: Str, certificate: Certificate, model: Model, cases: [Case], now: Moment) -> Summary {
+fn summary(
+  id: Str,
+  certificate: Certificate,
+  model: Model,
+  dossier: Dossier,
+  now: Moment,
+) -> Summary {
   Summary {
     id,
     model_id: certificate.model_id,
     model_name: model.name,
-    status: evidence.validity(certificate.lines, cases, model.is_withdrawn, now),
+    status: evidence.validity(certificate.lines, dossier, now),
     issued: certificate.issued,
     expires_at: evidence.expiry(certificate.lines),
   }
@@ -49,15 +54,15 @@ data CertificateView is Json {
   evidence: List<EvidenceView>,
 }
 
-fn view(state: State, viewer: Viewer, id: Str, cases: [Case], now: Moment) -> CertificateView {
+fn view(state: State, viewer: Viewer, id: Str, dossier: Dossier, now: Moment) -> CertificateView {
   certificate = viewer.find(state.certificates, id)
   model = viewer.find(state.models, certificate.model_id)
   CertificateView {
-    summary: format.Flat { value: summary(id, certificate, model, cases, now) },
+    summary: format.Flat { value: summary(id, certificate, model, dossier, now) },
     traits: model.traits,
     evidence: certificate.lines.map(line => EvidenceView {
       line: format.Flat { value: coverage.line_view(state, viewer, line) },
-      still_holds: evidence.still_holds(line, cases, now),
+      still_holds: evidence.still_holds(line, dossier, now),
     }),
   }
 }
@@ -66,8 +71,8 @@ fn issue(caller: SignedIn<Text>, request: Request, maker_id: Str, model_id: Str)
   database.write(request, caller, (state, tx) => {
     viewer = access.writer_for(state, tx, maker_id, :certify)
     viewer.find(state.models, model_id).check_active()
-    cases = fleet.load(state, viewer).cases(model_id)
-    lines = evidence.gather(cases, tx.now) catch refused { fail explain(refused) }
+    dossier = fleet.load(state, viewer).dossier(model_id)
+    lines = evidence.gather(dossier.cases, tx.now) catch refused { fail explain(refused) }
 
     latest =
       state.certificates.all_with_key(it => it.model, viewer.key(model_id)).reversed().limit(1)
@@ -78,7 +83,7 @@ fn issue(caller: SignedIn<Text>, request: Request, maker_id: Str, model_id: Str)
     id = tx.new_id()
     certificate = Certificate { model_id, issued: access.stamp(state, tx), lines }
     state.certificates.insert(viewer.key(id), viewer.seal(certificate))
-    Created(view(state, viewer, id, cases, tx.now)).respond()
+    Created(view(state, viewer, id, dossier, tx.now)).respond()
   })
 }
 
@@ -103,10 +108,10 @@ fn list(
   database.read(request, state => {
     viewer = access.viewer_for(state, caller, maker_id)
     model = viewer.find(state.models, model_id)
-    cases = fleet.load(state, viewer).cases(model_id)
+    dossier = fleet.load(state, viewer).dossier(model_id)
     rows = state.certificates.all_with_key(it => it.model, viewer.key(model_id)).reversed()
     Page(rows.page(wanted.from, wanted.limit, ((_, id), stored) => {
-      summary(id, viewer.open(stored), model, cases, now)
+      summary(id, viewer.open(stored), model, dossier, now)
     }))
   })
 }
@@ -116,6 +121,6 @@ fn show(caller: SignedIn<Text>, request: Request, maker_id: Str, id: Str) -> Cer
   database.read(request, state => {
     viewer = access.viewer_for(state, caller, maker_id)
     model_id = viewer.find(state.certificates, id).model_id
-    view(state, viewer, id, fleet.load(state, viewer).cases(model_id), now)
+    view(state, viewer, id, fleet.load(state, viewer).dossier(model_id), now)
   })
 }

@@ -37,6 +37,16 @@ pub fn gather(cases: [Case], now: Moment) -> List<Line> {
 
 // A certificate ends with the first of its waivers.
 pub fn expiry(lines: [Line]) -> Moment? {
+  claim (result is none) == every line in lines { line.standing is not :waived(_, _) }
+  claim if result is some(end) {
+    (any line in lines {
+      line.standing is :waived(grant, _) and grant.expires_at == end
+    })
+      and every line in lines {
+        if line.standing is :waived(grant, _) { end <= grant.expires_at }
+      }
+  }
+
   lines
     .filter_map(line => if line.standing is :waived(grant, _) { grant.expires_at } else { none })
     .min()
@@ -44,28 +54,46 @@ pub fn expiry(lines: [Line]) -> Moment? {
 
 pub type Validity = valid | expired | suspended | withdrawn
 
-// `cases` are as things stand now. A line whose test has been retired has no case, and a test that
-// was added later has no line.
-pub fn validity(lines: [Line], cases: [Case], is_withdrawn: Bool, now: Moment) -> Validity {
-  claim (result == :valid)
-    == (not is_withdrawn and every line in lines {
-      (if line.standing is :waived(grant, _) { now < grant.expires_at } else { true })
-        and every case in cases {
-          if case.test_id == line.test_id { is_borne_out(line.standing, case, now) }
-        }
-    })
+// One model as things stand now, with a case for each required test.
+pub data Dossier { cases: List<Case>, retired_test_ids: Set<Text>, is_withdrawn: Bool }
 
-  if is_withdrawn { return :withdrawn }
-  if expiry(lines) is some(end) and end <= now { return :expired }
-  if lines.all(line => still_holds(line, cases, now)) { :valid } else { :suspended }
+pub spec fn has_run_out(lines: [Line], now: Moment) -> Bool {
+  any line in lines {
+    line.standing is :waived(grant, _) and grant.expires_at <= now
+  }
 }
 
-pub fn still_holds(line: Line, cases: [Case], now: Moment) -> Bool {
-  claim result == every case in cases {
-    if case.test_id == line.test_id { is_borne_out(line.standing, case, now) }
-  }
+// Only retiring its test excuses a line. One whose case is merely missing doesn't hold.
+pub spec fn is_upheld(line: Line, dossier: Dossier, now: Moment) -> Bool {
+  dossier.retired_test_ids.has(line.test_id)
+    or ((any case in dossier.cases { case.test_id == line.test_id })
+      and every case in dossier.cases {
+        if case.test_id == line.test_id { is_borne_out(line.standing, case, now) }
+      })
+}
 
-  cases.all(case => case.test_id != line.test_id or supports(case, line.standing, now))
+// A test that was added after the certificate has no line, and so makes no difference.
+pub fn validity(lines: [Line], dossier: Dossier, now: Moment) -> Validity {
+  spec is_current = not dossier.is_withdrawn and not has_run_out(lines, now)
+  spec is_sound = every line in lines { is_upheld(line, dossier, now) }
+  claim (result == :withdrawn) == dossier.is_withdrawn
+  claim (result == :expired) == (not dossier.is_withdrawn and has_run_out(lines, now))
+  claim (result == :suspended) == (is_current and not is_sound)
+  claim (result == :valid) == (is_current and is_sound)
+
+  if dossier.is_withdrawn { return :withdrawn }
+  if expiry(lines) is some(end) and end <= now { return :expired }
+  if lines.all(line => still_holds(line, dossier, now)) { :valid } else { :suspended }
+}
+
+pub fn still_holds(line: Line, dossier: Dossier, now: Moment) -> Bool {
+  claim result == is_upheld(line, dossier, now)
+
+  if dossier.retired_test_ids.has(line.test_id) { return true }
+  dossier.cases.any(case => case.test_id == line.test_id)
+    and dossier.cases.all(
+      case => case.test_id != line.test_id or supports(case, line.standing, now)
+    )
 }
 
 fn supports(case: Case, cited: Standing, now: Moment) -> Bool {

@@ -2,6 +2,7 @@
 // stored, so a new result or a changed tag takes effect at once.
 import ./access { Viewer }
 import ./carryover { Case }
+import ./evidence { Dossier }
 import ./history { Grant, History, Run }
 import ./state { State, Test }
 import ./traits { Traits }
@@ -12,11 +13,21 @@ pub data Device { name: Text, traits: Frozen<Traits>, is_withdrawn: Bool }
 pub data Trial { entry: Test, histories: Map<Text, History> = Map() }
 
 // By model id and by test id, oldest first.
-pub data Fleet { devices: Map<Text, Device> = Map(), trials: Map<Text, Trial> = Map() }
+pub data Fleet {
+  devices: Map<Text, Device> = Map(),
+  trials: Map<Text, Trial> = Map(),
+  retired_test_ids: Set<Text> = Set(),
+}
 
 pub fn load(state: State, viewer: Viewer) -> Fleet {
   var fleet = Fleet {}
-  for (test_id, entry) in state.required_tests() { fleet.trials[test_id] = Trial { entry } }
+  for (test_id, entry) in state.tests.all().to_list() {
+    if entry.is_retired {
+      fleet.retired_test_ids.add(test_id)
+    } else {
+      fleet.trials[test_id] = Trial { entry }
+    }
+  }
 
   for row in state.models.all().under(viewer.maker_id()) {
     model = viewer.open(row.value())
@@ -72,4 +83,12 @@ pub fn Fleet.cases(self, model_id: Str) -> List<Case> {
     own: @history(trial, model_id),
     siblings: trial.histories.values(),
   })
+}
+
+pub fn Fleet.dossier(self, model_id: Str) -> Dossier {
+  Dossier {
+    cases: @cases(model_id),
+    retired_test_ids: @retired_test_ids,
+    is_withdrawn: @devices[model_id].is_withdrawn,
+  }
 }
