@@ -1,10 +1,13 @@
 // Gathers one maker's rows into the plain values that decisions are made from. Nothing derived is
 // stored, so a new result or a changed tag takes effect at once.
+part loading
+
 import ./access { Viewer }
 import ./carryover { Case }
 import ./evidence { Dossier }
 import ./history { Grant, History, Run }
-import ./state { State, Test }
+import ./records { is_in_order, Records }
+import ./state { Model, State, Test }
 import ./traits { Traits }
 
 pub data Device { name: Text, traits: Frozen<Traits>, is_withdrawn: Bool }
@@ -13,56 +16,57 @@ pub data Device { name: Text, traits: Frozen<Traits>, is_withdrawn: Bool }
 pub data Trial { entry: Test, histories: Map<Text, History> = Map() }
 
 // By model id and by test id, oldest first.
-pub data Fleet {
-  devices: Map<Text, Device> = Map(),
-  trials: Map<Text, Trial> = Map(),
-  retired_test_ids: Set<Text> = Set(),
+pub type Fleet {
+  pub readonly devices: Map<Text, Device>,
+  pub readonly trials: Map<Text, Trial>,
+  retired_test_ids: Set<Text>,
+}
+  // A history is filed under its own model, and has that model's traits.
+  claim every _, trial in @trials {
+    every model_id, history in trial.histories { is_history_of(@devices, model_id, history) }
+  }
+
+spec fn is_history_of(devices: Map<Text, Device>, model_id: Str, history: History) -> Bool {
+  history.model_id == model_id
+    and devices.get(model_id) is some(device)
+    and identical(history.traits, device.traits)
 }
 
-pub fn load(state: State, viewer: Viewer) -> Fleet {
-  var fleet = Fleet {}
-  for (test_id, entry) in state.tests.all().to_list() {
-    if entry.is_retired {
-      fleet.retired_test_ids.add(test_id)
-    } else {
-      fleet.trials[test_id] = Trial { entry }
-    }
-  }
-
-  for row in state.models.all().under(viewer.maker_id()) {
-    model = viewer.open(row.value())
-    fleet.devices[row.key().1] = Device {
-      name: model.name,
-      traits: Frozen.of(model.traits),
-      is_withdrawn: model.is_withdrawn,
-    }
-  }
-
-  // Ids sort in the order that they were made, which puts each history's runs in order.
-  for row in state.results.all().under(viewer.maker_id()) {
-    found = viewer.open(row.value())
-    run = Run { id: row.key().1, outcome: found.outcome, review: found.review() }
-    fleet.record(found.test_id, found.model_id, history => history.runs.push(run))
-  }
-
-  for row in state.waivers.all().under(viewer.maker_id()) {
-    waiver = viewer.open(row.value())
-    if waiver.revoked is not none { continue }
-    grant = Grant { id: row.key().1, expires_at: waiver.expires_at }
-    fleet.record(waiver.test_id, waiver.model_id, history => history.grants.push(grant))
-  }
-
-  fleet
+spec fn Fleet.runs(self, model_id: Str, test_id: Str) -> [Run] {
+  trial = @trials.get(test_id) else return []
+  if trial.histories.get(model_id) is some(history) { history.runs } else { [] }
 }
 
-// Does nothing for a retired test.
-fn Fleet.record(edit self, test_id: Str, model_id: Str, add: fn(edit History)) {
-  edit trial = @trials.get(test_id) else return
-  if not trial.histories.has(model_id) {
-    trial.histories[model_id] = blank_history(@devices, model_id)
+spec fn Fleet.grants(self, model_id: Str, test_id: Str) -> [Grant] {
+  trial = @trials.get(test_id) else return []
+  if trial.histories.get(model_id) is some(history) { history.grants } else { [] }
+}
+
+// It has every test and each of the maker's models, as they're stored, and no others.
+spec fn Fleet.has_catalog_of(self, records: Records) -> Bool {
+  has_tests = every id: Text {
+    @trials.get(id)?.entry == records.required_test(id)
+      and @retired_test_ids.has(id) == records.is_retired(id)
   }
 
-  add(edit trial.histories[model_id])
+  has_tests and every id: Text { is_device_of(records.model(id), @devices.get(id)) }
+}
+
+spec fn is_device_of(stored: Model?, loaded: Device?) -> Bool {
+  model = stored else return loaded is none
+  loaded is some(device)
+    and identical(device.traits.value, model.traits)
+    and device.is_withdrawn == model.is_withdrawn
+}
+
+// On each required test, it also has each model's own results and waivers, and no others.
+pub spec fn Fleet.mirrors(self, records: Records) -> Bool {
+  @has_catalog_of(records) and every model_id: Text, test_id: Text {
+    if @trials.has(test_id) {
+      records.has_runs(model_id, test_id, @runs(model_id, test_id))
+        and records.has_grants(model_id, test_id, @grants(model_id, test_id))
+    }
+  }
 }
 
 fn blank_history(devices: Map<Text, Device>, model_id: Str) -> History {

@@ -55,6 +55,9 @@ pub data TestResult {
 }
 
 pub fn TestResult.review(self) -> Review {
+  claim (result == :rejected) == (@rejected is not none)
+  claim (result == :verified) == (@verified is not none and @rejected is none)
+
   if @rejected is not none {
     :rejected
   } else if @verified is not none {

@@ -1,0 +1,63 @@
+// What a maker's stored rows say, in words that claims can use. None of this is ever run.
+import server/private_rows { read_as }
+import ./history { Grant, History, Run }
+import ./state { Model, State, Test, TestResult, Waiver }
+
+// One maker's part of the store.
+pub spec data Records { state: State, maker_id: Str }
+
+pub spec fn Records.is_retired(self, test_id: Str) -> Bool {
+  @state.tests.row(test_id)?.is_retired == true
+}
+
+pub spec fn Records.required_test(self, id: Str) -> Test? {
+  if @is_retired(id) { none } else { @state.tests.row(id) }
+}
+
+pub spec fn Records.model(self, id: Str) -> Model? {
+  @state.models.row((@maker_id, id))?.read(read_as(@maker_id))
+}
+
+pub spec fn Records.test_result(self, id: Str) -> TestResult? {
+  @state.results.row((@maker_id, id))?.read(read_as(@maker_id))
+}
+
+pub spec fn Records.waiver(self, id: Str) -> Waiver? {
+  @state.waivers.row((@maker_id, id))?.read(read_as(@maker_id))
+}
+
+// The result with this id, if it's this model's on this test.
+pub spec fn Records.run(self, model_id: Str, test_id: Str, id: Str) -> Run? {
+  row = try @test_result(id)
+  if row.model_id != model_id or row.test_id != test_id { return none }
+  Run { id, outcome: row.outcome, review: row.review() }
+}
+
+// The waiver with this id, if it's this model's on this test, and hasn't been revoked.
+pub spec fn Records.grant(self, model_id: Str, test_id: Str, id: Str) -> Grant? {
+  row = try @waiver(id)
+  if row.model_id != model_id or row.test_id != test_id or row.revoked is not none { return none }
+  Grant { id, expires_at: row.expires_at }
+}
+
+// These are the model's results on this test, with none left out, in the order of their ids.
+pub spec fn Records.has_runs(self, model_id: Str, test_id: Str, runs: [Run]) -> Bool {
+  (every run in runs { @run(model_id, test_id, run.id) == run })
+    and (every id: Text {
+      if @run(model_id, test_id, id) is some(run) { runs.has(run) }
+    })
+    and is_in_order(runs)
+}
+
+pub spec fn is_in_order(runs: [Run]) -> Bool {
+  every later in 0..runs.size {
+    every earlier in 0..later { runs[earlier].id < runs[later].id }
+  }
+}
+
+// These are the model's waivers of this test, with only the revoked ones left out.
+pub spec fn Records.has_grants(self, model_id: Str, test_id: Str, grants: [Grant]) -> Bool {
+  (every grant in grants { @grant(model_id, test_id, grant.id) == grant }) and every id: Text {
+    if @grant(model_id, test_id, id) is some(grant) { grants.has(grant) }
+  }
+}
