@@ -71,7 +71,7 @@ fn issue(caller: SignedIn<Text>, request: Request, maker_id: Str, model_id: Str)
   database.write(request, caller, (state, tx) => {
     viewer = access.writer_for(state, tx, maker_id, :certify)
     viewer.find(state.models, model_id).check_active()
-    dossier = fleet.load(state, viewer).dossier(model_id)
+    dossier = fleet.dossier(state, viewer, model_id)
     lines = evidence.gather(dossier.cases, tx.now) catch refused { fail explain(refused) }
 
     latest =
@@ -108,7 +108,7 @@ fn list(
   database.read(request, state => {
     viewer = access.viewer_for(state, caller, maker_id)
     model = viewer.find(state.models, model_id)
-    dossier = fleet.load(state, viewer).dossier(model_id)
+    dossier = fleet.dossier(state, viewer, model_id)
     rows = state.certificates.all_with_key(it => it.model, viewer.key(model_id)).reversed()
     Page(rows.page(wanted.from, wanted.limit, ((_, id), stored) => {
       summary(id, viewer.open(stored), model, dossier, now)
@@ -121,6 +121,6 @@ fn show(caller: SignedIn<Text>, request: Request, maker_id: Str, id: Str) -> Cer
   database.read(request, state => {
     viewer = access.viewer_for(state, caller, maker_id)
     model_id = viewer.find(state.certificates, id).model_id
-    view(state, viewer, id, fleet.load(state, viewer).dossier(model_id), now)
+    view(state, viewer, id, fleet.dossier(state, viewer, model_id), now)
   })
 }

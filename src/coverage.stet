@@ -71,7 +71,7 @@ fn show(caller: SignedIn<Text>, request: Request, maker_id: Str, model_id: Str) 
   database.read(request, state => {
     viewer = access.viewer_for(state, caller, maker_id)
     _ = viewer.find(state.models, model_id)
-    cases = fleet.load(state, viewer).cases(model_id)
+    cases = fleet.dossier(state, viewer, model_id).cases
     CoverageView { tests: cases.map(case => case_view(state, viewer, case, now)) }
   })
 }

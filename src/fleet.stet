@@ -78,21 +78,31 @@ pub fn Fleet.history(self, trial: Trial, model_id: Str) -> History {
   trial.histories.get(model_id) else blank_history(@devices, model_id)
 }
 
-// One case for each required test.
-pub fn Fleet.cases(self, model_id: Str) -> List<Case> {
-  @trials.map((test_id, trial) => Case {
+// All that coverage and certificates are decided from.
+pub fn dossier(state: State, viewer: Viewer, model_id: Str) -> Dossier {
+  spec records = Records { state, maker_id: viewer.maker_id() }
+  claim records.has_dossier(model_id, result)
+
+  fleet = load(state, viewer)
+  Dossier {
+    cases: fleet.trials.map((test_id, _) => fleet.case(test_id, model_id)),
+    retired_test_ids: fleet.retired_test_ids,
+    is_withdrawn: fleet.devices[model_id].is_withdrawn,
+  }
+}
+
+fn Fleet.case(self, test_id: Str, model_id: Str) -> Case {
+  claim result.test_id == test_id
+  claim every records: Records {
+    if @mirrors(records) { records.has_case(model_id, result) }
+  }
+
+  trial = @trials[test_id]
+  Case {
     test_id,
     test_name: trial.entry.name,
     tags: trial.entry.tags,
     own: @history(trial, model_id),
     siblings: trial.histories.values(),
-  })
-}
-
-pub fn Fleet.dossier(self, model_id: Str) -> Dossier {
-  Dossier {
-    cases: @cases(model_id),
-    retired_test_ids: @retired_test_ids,
-    is_withdrawn: @devices[model_id].is_withdrawn,
   }
 }

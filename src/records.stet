@@ -1,10 +1,12 @@
 // What a maker's stored rows say, in words that claims can use. None of this is ever run.
 import server/private_rows { read_as }
+import ./carryover { Case }
+import ./evidence { Dossier }
 import ./history { Grant, History, Run }
 import ./state { Model, State, Test, TestResult, Waiver }
 
 // One maker's part of the store.
-pub spec data Records { state: State, maker_id: Str }
+pub data Records { state: State, maker_id: Str }
 
 pub spec fn Records.is_retired(self, test_id: Str) -> Bool {
   @state.tests.row(test_id)?.is_retired == true
@@ -60,4 +62,41 @@ pub spec fn Records.has_grants(self, model_id: Str, test_id: Str, grants: [Grant
   (every grant in grants { @grant(model_id, test_id, grant.id) == grant }) and every id: Text {
     if @grant(model_id, test_id, id) is some(grant) { grants.has(grant) }
   }
+}
+
+pub spec fn Records.has_history(self, test_id: Str, history: History) -> Bool {
+  @model(history.model_id) is some(model)
+    and identical(history.traits.value, model.traits)
+    and @has_runs(history.model_id, test_id, history.runs)
+    and @has_grants(history.model_id, test_id, history.grants)
+}
+
+// The case has a required test's tags of today, this model's history on it, and that of every
+// model which has a result for it.
+pub spec fn Records.has_case(self, model_id: Str, case: Case) -> Bool {
+  @required_test(case.test_id) is some(entry)
+    and case.tags == entry.tags
+    and case.test_name == entry.name
+    and case.own.model_id == model_id
+    and @has_history(case.test_id, case.own)
+    and (every sibling in case.siblings { @has_history(case.test_id, sibling) })
+    and every other_id: Text, id: Text {
+      if @run(other_id, case.test_id, id) is not none {
+        any sibling in case.siblings { sibling.model_id == other_id }
+      }
+    }
+}
+
+// The dossier is this model's, and has a case for every required test.
+pub spec fn Records.has_dossier(self, model_id: Str, dossier: Dossier) -> Bool {
+  @model(model_id)?.is_withdrawn == dossier.is_withdrawn
+    and (every case in dossier.cases { @has_case(model_id, case) })
+    and (every test_id: Text {
+      dossier.retired_test_ids.has(test_id) == @is_retired(test_id)
+    })
+    and every test_id: Text {
+      if @required_test(test_id) is not none {
+        any case in dossier.cases { case.test_id == test_id }
+      }
+    }
 }
