@@ -1,0 +1,120 @@
+// The rules in NOTES.md, said of the stored rows. Each lemma takes what `fleet.dossier` is proved
+// to return, and so joins the proofs about loading to those about deciding. None of this is ever
+// run.
+part proofs/promises
+
+import ./carryover { Case, Line, Standing }
+import ./evidence { Dossier, has_run_out, is_borne_out, is_upheld, validity }
+import ./history { History, is_failing, is_failure, is_verified_pass, passes_by }
+import ./records { Records }
+import ./traits { is_exact_match }
+import ./state
+
+// An engineer has verified this pass of the model's, and hasn't rejected it since.
+pub spec fn has_pass(records: Records, model_id: Str, test_id: Str, id: Str) -> Bool {
+  records.test_result(id) is some(row)
+    and row.model_id == model_id
+    and row.test_id == test_id
+    and row.outcome == :passed
+    and row.verified is not none
+    and row.rejected is none
+}
+
+pub spec fn has_failure(records: Records, model_id: Str, test_id: Str, id: Str) -> Bool {
+  records.test_result(id) is some(row)
+    and row.model_id == model_id
+    and row.test_id == test_id
+    and row.outcome == :failed
+    and row.rejected is none
+}
+
+// The model has failed this test, and hasn't passed it since. Later results have later ids.
+pub spec fn is_failed(records: Records, model_id: Str, test_id: Str) -> Bool {
+  any id: Text {
+    has_failure(records, model_id, test_id, id) and every later: Text {
+      if id < later { not has_pass(records, model_id, test_id, later) }
+    }
+  }
+}
+
+pub spec fn are_alike(records: Records, one_id: Str, other_id: Str, test_id: Str) -> Bool {
+  records.required_test(test_id) is some(entry)
+    and records.model(one_id) is some(one)
+    and records.model(other_id) is some(other)
+    and is_exact_match(entry.tags, one.traits, other.traits)
+}
+
+// The stored result or waiver that's cited covers this model on this test.
+pub spec fn is_evidence(
+  records: Records,
+  model_id: Str,
+  test_id: Str,
+  cited: Standing,
+  now: Moment,
+) -> Bool {
+  match cited {
+    :passed(id) =>
+      has_pass(records, model_id, test_id, id) and not is_failed(records, model_id, test_id)
+    :borrowed(id) => records.test_result(id) is some(row)
+      and has_pass(records, row.model_id, test_id, id)
+      and are_alike(records, model_id, row.model_id, test_id)
+      and not is_failed(records, row.model_id, test_id)
+      and not is_failed(records, model_id, test_id)
+    :waived(grant, _) => records.waiver(grant.id) is some(waiver)
+      and waiver.model_id == model_id
+      and waiver.test_id == test_id
+      and waiver.revoked is none
+      and waiver.expires_at == grant.expires_at
+      and now < waiver.expires_at
+    :failed(_) | :untested => false
+  }
+}
+
+// Rules 1 to 4: whatever a model is shown to be covered by is evidence, a failure is always shown,
+// and a model is only left uncovered if the store has no evidence for it.
+pub proof fn coverage_is_true(records: Records, model_id: Str, case: Case, now: Moment) {
+  require records.has_case(model_id, case)
+
+  spec shown = case.line(now).standing
+  claim if shown is :failed(_) | :untested {
+    every cited: Standing { not is_evidence(records, model_id, case.test_id, cited, now) }
+  } else {
+    is_evidence(records, model_id, case.test_id, shown, now)
+  }
+
+  claim is_failed(records, model_id, case.test_id) == (shown is :failed(_) | :waived(_, some(_)))
+
+  failing_agrees(records, case.test_id, case.own)
+  prove every cited: Standing {
+    is_borne_out(cited, case, now) == is_evidence(records, model_id, case.test_id, cited, now)
+  } by {
+    evidence_agrees(records, model_id, case, cited, now)
+  }
+}
+
+spec fn stands(records: Records, model_id: Str, line: Line, now: Moment) -> Bool {
+  records.is_retired(line.test_id)
+    or (records.required_test(line.test_id) is not none
+      and is_evidence(records, model_id, line.test_id, line.standing, now))
+}
+
+// A certificate that hasn't expired or been withdrawn is valid just while each of its lines is
+// still evidence, or is for a retired test.
+pub proof fn status_is_true(
+  records: Records,
+  certificate: state.Certificate,
+  dossier: Dossier,
+  now: Moment,
+) {
+  require records.has_dossier(certificate.model_id, dossier)
+  claim (validity(certificate.lines, dossier, now) == :valid)
+    == (records.model(certificate.model_id)?.is_withdrawn == false
+      and not has_run_out(certificate.lines, now)
+      and every line in certificate.lines { stands(records, certificate.model_id, line, now) })
+
+  prove every line in certificate.lines {
+    is_upheld(line, dossier, now) == stands(records, certificate.model_id, line, now)
+  } by {
+    upheld_agrees(records, certificate.model_id, dossier, line, now)
+  }
+}
