@@ -9,6 +9,8 @@ import ./coverage { LineView }
 import ./evidence { Dossier, Validity }
 import ./fleet
 import ./paging { Page, Paging }
+import ./promises
+import ./records { Records }
 import ./state { Certificate, database, Model, Stamp, State }
 import ./traits { Traits }
 
@@ -72,19 +74,45 @@ fn issue(caller: SignedIn<Text>, request: Request, maker_id: Str, model_id: Str)
     viewer = access.writer_for(state, tx, maker_id, :certify)
     viewer.find(state.models, model_id).check_active()
     dossier = fleet.dossier(state, viewer, model_id)
-    lines = evidence.gather(dossier.cases, tx.now) catch refused { fail explain(refused) }
+    certificate = draw_up(dossier, model_id, access.stamp(state, tx)) catch refused {
+      fail explain(refused)
+    }
 
     latest =
       state.certificates.all_with_key(it => it.model, viewer.key(model_id)).reversed().limit(1)
-    if latest.values().any(stored => viewer.open(stored).lines == lines) {
+    if latest.values().any(stored => viewer.open(stored).lines == certificate.lines) {
       fail error.conflict("its latest certificate has the same evidence", code: "already_certified")
     }
 
     id = tx.new_id()
-    certificate = Certificate { model_id, issued: access.stamp(state, tx), lines }
     state.certificates.insert(viewer.key(id), viewer.seal(certificate))
     Created(view(state, viewer, id, dossier, tx.now)).respond()
   })
+}
+
+fn draw_up(dossier: Dossier, model_id: Str, issued: Stamp) -> Certificate {
+  claim every records: Records {
+    if succeeds and records.has_dossier(model_id, dossier) and not dossier.is_withdrawn {
+      promises.is_certifiable(records, result, issued.at)
+    }
+  }
+
+  lines = evidence.gather(dossier.cases, issued.at)
+  prove every records: Records {
+    if records.has_dossier(model_id, dossier) {
+      every at in 0..lines.size {
+        promises.is_true_line(records, model_id, lines[at], issued.at)
+      }
+    }
+  } by {
+    prove every at in 0..lines.size {
+      promises.is_true_line(records, model_id, lines[at], issued.at)
+    } by {
+      promises.evidence_agrees(records, model_id, dossier.cases[at], lines[at].standing, issued.at)
+    }
+  }
+
+  Certificate { model_id, issued, lines }
 }
 
 fn explain(refused: evidence.Refusal) -> error.Error {

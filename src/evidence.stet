@@ -24,7 +24,9 @@ pub fn gather(cases: [Case], now: Moment) -> List<Line> {
       and every case in cases { is_covered(case.tags, case.own, case.siblings, now) })
   claim if succeeds {
     result.size == cases.size and every at in 0..cases.size {
-      result[at].test_id == cases[at].test_id and is_borne_out(result[at].standing, cases[at], now)
+      result[at].test_id == cases[at].test_id
+        and result[at].tags == cases[at].tags
+        and is_borne_out(result[at].standing, cases[at], now)
     }
   }
 

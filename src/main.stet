@@ -18,7 +18,6 @@ import ./coverage
 import ./makers
 import ./models
 import ./plans
-import ./promises
 import ./results
 import ./state { administrator_rank, database, State }
 import ./waivers

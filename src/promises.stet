@@ -118,3 +118,20 @@ pub proof fn status_is_true(
     upheld_agrees(records, certificate.model_id, dossier, line, now)
   }
 }
+
+pub spec fn is_true_line(records: Records, model_id: Str, line: Line, now: Moment) -> Bool {
+  records.required_test(line.test_id)?.tags == line.tags
+    and is_evidence(records, model_id, line.test_id, line.standing, now)
+}
+
+// Rule 6, which `State.rules` requires of every new certificate.
+pub spec fn is_certifiable(records: Records, certificate: state.Certificate, now: Moment) -> Bool {
+  records.model(certificate.model_id)?.is_withdrawn == false
+    and certificate.lines.size > 0
+    and (every line in certificate.lines { is_true_line(records, certificate.model_id, line, now) })
+    and every test_id: Text {
+      if records.required_test(test_id) is not none {
+        any line in certificate.lines { line.test_id == test_id }
+      }
+    }
+}

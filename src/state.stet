@@ -5,8 +5,11 @@ import unicode
 import server/private_rows { Private, read_as }
 import server/saved_state { Tx }
 import server/store
+import ./audit
 import ./carryover { Line }
 import ./history { Outcome, Review }
+import ./promises
+import ./records { Records }
 import ./traits { Tags, Traits }
 
 pub type Name = Text
@@ -221,6 +224,26 @@ pub State is saved_state.Stored {
     kept_certificates_fixed =
       tx.keeps_rule("an engineer issues a certificate, and it never changes", certificates_fixed)
     proved require kept_certificates_fixed
+
+    has_evidence = certificates.all_changes(before.certificates, ((maker_id, _), _, new_row) => {
+      reader = read_as(maker_id)
+      new_row?.read(reader) is some(certificate)
+        and audit.has_evidence(before, reader, certificate, tx.now)
+    })
+
+    kept_evidence =
+      tx.keeps_rule("a certificate has its model's evidence for every required test", has_evidence)
+    proved require kept_evidence
+
+    // This adds that no failure is hidden, which would take a walk over the results to test.
+    if not tx.skips_proof {
+      proved require every maker_id: Text, id: Text {
+        if before.certificates.row((maker_id, id)) is none
+            and certificates.row((maker_id, id))?.read(read_as(maker_id)) is some(certificate) {
+          promises.is_certifiable(Records { state: before, maker_id }, certificate, tx.now)
+        }
+      }
+    }
   }
 }
 

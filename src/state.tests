@@ -1,5 +1,7 @@
 // These tests break each rule in `State.rules` on purpose. The routes never do, so nothing else
 // would notice if a rule were weakened or removed.
+import ./carryover { Standing }
+import ./history { Grant }
 
 const everyone: List<Text> = ["admin", "engineer", "owner", "ann", "bo", ""]
 
@@ -20,7 +22,47 @@ fn sample() -> State {
 
   state.waivers.put(("acme", "granted"), Private("acme", waiver))
   state.certificates.put(("acme", "issued"), Private("acme", certificate))
+  add_evidence(edit state)
   state
+}
+
+// X65 is X55's twin, and has passed both tests. Each other row falls short in the way that it says.
+fn add_evidence(edit state: State) {
+  state.tests.put("keys", Test { ..playback, name: "Keys" })
+  state.tests.put("retired", Test { ..playback, is_retired: true })
+  for (id, model) in [
+    ("x65", x55),
+    ("withdrawn", Model { ..x55, is_withdrawn: true }),
+    ("unlike", Model { ..x55, traits: Map.of_pairs([("processor", "rtd2")]) }),
+  ] {
+    state.models.put(("acme", id), Private("acme", model))
+  }
+
+  pass = TestResult { ..failure, model_id: "x65", outcome: :passed, verified: stamp }
+  reversal = Reversal { by: stamp, reason: "A mistake." }
+  for (id, row) in [
+    ("pass", pass),
+    ("keys pass", TestResult { ..pass, test_id: "keys" }),
+    ("retired pass", TestResult { ..pass, test_id: "retired" }),
+    ("pending pass", TestResult { ..pass, verified: none }),
+    ("rejected pass", TestResult { ..pass, rejected: reversal }),
+    ("unlike pass", TestResult { ..pass, model_id: "unlike" }),
+    ("twin's failure", TestResult { ..pass, outcome: :failed }),
+  ] {
+    state.results.put(("acme", id), Private("acme", row))
+  }
+
+  for (id, row) in [
+    ("twin's", Waiver { ..waiver, model_id: "x65" }),
+    ("for keys", Waiver { ..waiver, test_id: "keys" }),
+    ("revoked", Waiver { ..waiver, revoked: reversal }),
+    ("ended", Waiver { ..waiver, expires_at: stamp.at }),
+  ] {
+    state.waivers.put(("acme", id), Private("acme", row))
+  }
+
+  state.models.put(("bolt", "x65"), Private("bolt", x55))
+  state.results.put(("bolt", "rival's pass"), Private("bolt", pass))
 }
 
 const stamp = Stamp { account_id: "someone", name: "Someone", at: Moment.epoch() }
@@ -114,9 +156,59 @@ test "a product owner grants a temporary waiver, and can then only revoke it" {
   expect who_may_save_waiver("granted", Waiver { ..waiver, expires_at: stamp.at + 48h }) == []
 }
 
+fn line_for(test_id: Str, standing: Standing) -> Line {
+  Line { test_id, test_name: test_id, tags: playback.tags, standing }
+}
+
+// A certificate's lines, of which the one for Keys is sound.
+fn citing(for_playback: Standing) -> List<Line> {
+  [line_for("playback", for_playback), line_for("keys", :borrowed("keys pass"))]
+}
+
 test "an engineer issues a certificate, and it never changes" {
-  other = Private("acme", Certificate { ..certificate, model_id: "x65" })
+  other =
+    Private("acme", Certificate { ..certificate, model_id: "x65", lines: citing(:passed("pass")) })
   expect who_may(state => state.certificates.put(("acme", "new"), other)) == ["engineer"]
   expect who_may(state => state.certificates.put(("acme", "issued"), other)) == []
   expect who_may(state => state.certificates.remove(("acme", "issued"))) == []
+}
+
+fn can_certify(model_id: Str, lines: List<Line>) -> Bool {
+  row = Private("acme", Certificate { model_id, issued: stamp, lines })
+  is_allowed("engineer", state => state.certificates.put(("acme", "new"), row))
+}
+
+test "a certificate is for an active model, and lists just the required tests" {
+  sound = citing(:borrowed("pass"))
+  expect can_certify("x65", sound)
+  expect not can_certify(each("withdrawn", "unknown"), sound)
+  expect not can_certify("x65", each([], [sound[0]], [sound[1]], [sound[0], sound[0]]))
+  expect not can_certify("x65", sound + [line_for("retired", :passed("retired pass"))])
+  expect not can_certify("x65", [Line { ..sound[0], tags: ["memory"] }, sound[1]])
+  expect not can_certify("x65", citing(each(Standing.untested, :failed("twin's failure"))))
+}
+
+test "a certificate cites only a verified pass of that test, on its model or a match" {
+  unusable = each(
+    "keys pass",
+    "pending pass",
+    "rejected pass",
+    "unlike pass",
+    "twin's failure",
+    "rival's pass",
+  )
+  expect not can_certify("x65", citing(:passed(unusable)))
+  expect not can_certify("x65", citing(:borrowed(unusable)))
+  expect not can_certify("x55", citing(:passed("pass")))
+}
+
+fn citing_waiver(id: Str, expires_at: Moment = waiver.expires_at) -> List<Line> {
+  citing(:waived(Grant { id, expires_at }, none))
+}
+
+test "a certificate cites only its model's own waiver of that test, while it's in force" {
+  expect can_certify("x55", citing_waiver("granted"))
+  expect not can_certify("x55", citing_waiver(each("twin's", "for keys", "revoked", "unknown")))
+  expect not can_certify("x55", citing_waiver("ended", stamp.at))
+  expect not can_certify("x55", citing_waiver("granted", waiver.expires_at + 1h))
 }

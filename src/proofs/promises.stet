@@ -15,7 +15,7 @@ proof fn pass_agrees(records: Records, test_id: Str, history: History, id: Str) 
   failing_agrees(records, test_id, history)
 }
 
-proof fn evidence_agrees(
+pub proof fn evidence_agrees(
   records: Records,
   model_id: Str,
   case: Case,
