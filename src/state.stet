@@ -217,6 +217,23 @@ pub State is saved_state.Stored {
     )
     proved require kept_waivers_end
 
+    // `fleet.load` would panic on a row whose model it can't find, and lock its maker out.
+    results_attached = results.all_changes(before.results, ((maker_id, _), old_row, new_row) => {
+      row = new_row?.read(read_as(maker_id)) else return false
+      old_row is not none or (models.has((maker_id, row.model_id)) and tests.has(row.test_id))
+    })
+
+    waivers_attached = waivers.all_changes(before.waivers, ((maker_id, _), old_row, new_row) => {
+      row = new_row?.read(read_as(maker_id)) else return false
+      old_row is not none or (models.has((maker_id, row.model_id)) and tests.has(row.test_id))
+    })
+
+    kept_rows_attached = tx.keeps_rule(
+      "a result or a waiver names a test and one of its maker's models",
+      results_attached and waivers_attached,
+    )
+    proved require kept_rows_attached
+
     certificates_fixed = certificates.all_changes(before.certificates, (_, old_row, _) => {
       role == :engineer and old_row is none
     })

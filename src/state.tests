@@ -14,6 +14,7 @@ fn sample() -> State {
   state.people.put("bo", Person { name: "Bo", role: :maker("bolt") })
   state.tests.put("playback", playback)
   state.models.put(("acme", "x55"), Private("acme", x55))
+  state.models.put(("bolt", "b1"), Private("bolt", x55))
   state.results.put(("acme", "pending"), Private("acme", failure))
   state.results.put(("acme", "verified"), Private("acme", TestResult {
     ..failure,
@@ -154,6 +155,12 @@ test "a product owner grants a temporary waiver, and can then only revoke it" {
   expect who_may_save_waiver("new", Waiver { ..waiver, expires_at: stamp.at + 24h * 367 }) == []
   expect who_may_save_waiver("granted", Waiver { ..waiver, revoked }) == ["owner"]
   expect who_may_save_waiver("granted", Waiver { ..waiver, expires_at: stamp.at + 48h }) == []
+}
+
+test "a result or a waiver names a test and one of its maker's models" {
+  (model_id, test_id) = each(("unknown", "playback"), ("b1", "playback"), ("x55", "unknown"))
+  expect who_may_save_result("new", TestResult { ..failure, model_id, test_id }) == []
+  expect who_may_save_waiver("new", Waiver { ..waiver, model_id, test_id }) == []
 }
 
 fn line_for(test_id: Str, standing: Standing) -> Line {
