@@ -26,7 +26,20 @@ pub fn match_on(tags: Tags, a: Traits, b: Traits) -> Bool {
 
 // A model's values for these tags, or none if it doesn't declare one of them.
 pub fn values_of(tags: Tags, traits: Traits) -> List<Text>? {
+  claim (result is not none) == is_exact_match(tags, traits, traits)
+  claim if result is some(values) { has_values(tags, traits, values) }
+
   var values = List<Text>()
   for name in tags { values.push(try traits.get(name)) }
   values
+}
+
+pub spec fn has_values(tags: Tags, traits: Traits, values: [Text]) -> Bool {
+  values.size == tags.size and every at, name in tags { traits.get(name) == values[at] }
+}
+
+// So grouping models by their values is the same as matching them.
+pub proof fn values_decide_match(tags: Tags, a: Traits, values: [Text], b: Traits, others: [Text]) {
+  require has_values(tags, a, values), has_values(tags, b, others)
+  claim (values == others) == is_exact_match(tags, a, b)
 }
