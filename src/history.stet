@@ -40,6 +40,15 @@ pub spec fn passes_by(runs: [Run], result_id: Str) -> Bool {
   not is_failing(runs) and any run in runs { run.id == result_id and is_verified_pass(run) }
 }
 
+// The model has a pending pass, and has reported nothing since but what was rejected.
+pub spec fn has_pending_pass(runs: [Run]) -> Bool {
+  any at in 0..runs.size {
+    runs[at].outcome == :passed
+      and runs[at].review == :pending
+      and every later in at + 1..runs.size { runs[later].review == :rejected }
+  }
+}
+
 // A pass has to be verified to count, but a failure counts until it's rejected.
 table counts(outcome: Outcome, review: Review) -> Bool {
   _       | :verified => true
@@ -61,6 +70,8 @@ pub fn History.deciding_run(self) -> Run? {
 
 // Whether the model has a pending pass that would stand, if an engineer verified it.
 pub fn History.awaits_verification(self) -> Bool {
+  claim result == has_pending_pass(@runs)
+
   @runs.last_where(run => run.review != :rejected) is some(latest)
     and latest.outcome == :passed
     and latest.review == :pending
