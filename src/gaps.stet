@@ -3,6 +3,7 @@ import ./carryover { is_covered, standing }
 import ./families { is_family }
 import ./fleet { Fleet }
 import ./history { has_pending_pass, History, is_failing }
+import ./records { Records }
 import ./shortlist { Candidates }
 import ./traits { is_exact_match, Tags }
 
@@ -96,6 +97,10 @@ pub fn find(fleet: Fleet, now: Moment) -> Outstanding {
 
 pub fn survey(fleet: Fleet, test_id: Str, now: Moment) -> Survey {
   claim result.test_id == test_id and result.now == now
+  claim result.histories.map(history => history.model_id) == fleet.devices.keys()
+  claim every records: Records {
+    if fleet.mirrors(records) { records.has_survey(result) }
+  }
 
   trial = fleet.trials[test_id]
   Survey {

@@ -4,7 +4,7 @@ import server/http { Request, SignedIn }
 import server/verbs { Verbs }
 import ./access
 import ./fleet { Fleet }
-import ./gaps
+import ./gaps { Gap }
 import ./paging { PageSize }
 import ./shortlist
 import ./state { database }
@@ -30,23 +30,62 @@ fn show(caller: SignedIn<Text>, request: Request, maker_id: Str, wanted: Wanted)
   })
 }
 
+// The gaps that one device is to fill, by their places in the list.
+pub data Job { device: Size, gaps: List<Size> }
+
+// Each gap goes to one of its candidates, and none is left out.
+pub spec fn is_schedule_for(jobs: [Job], all_gaps: [Gap]) -> Bool {
+  (every job in jobs {
+    every at in job.gaps {
+      at < all_gaps.size and all_gaps[at].candidates.has(job.device)
+    }
+  })
+    and every at in 0..all_gaps.size {
+      any job in jobs { job.gaps.has(at) }
+    }
+}
+
+// The busiest device comes first.
+fn schedule(all_gaps: [Gap], device_count: Size) -> List<Job> {
+  claim is_schedule_for(result, all_gaps)
+
+  var work = List.filled(device_count, List<Size>())
+  assigned = shortlist.assign(all_gaps.map(gap => gap.candidates), device_count)
+  for at, device in assigned {
+    invariant work.size == device_count
+    invariant every done in 0..at {
+      assigned[done] < device_count and work[assigned[done]].has(done)
+    }
+
+    invariant every owner, own in work {
+      every gap in own { gap < at and assigned[gap] == owner }
+    }
+
+    work[device].push(at)
+  }
+
+  var jobs = List<Job>()
+  for device, own in work {
+    invariant every job in jobs { job.device < device and job.gaps == work[job.device] }
+    invariant every done in 0..device {
+      work[done].is_empty() or any job in jobs { job.gaps == work[done] }
+    }
+
+    if not own.is_empty() { jobs.push(Job { device, gaps: own }) }
+  }
+
+  jobs.sort_by(job => -job.gaps.size)
+  jobs
+}
+
 fn propose(loaded: Fleet, wanted: Wanted, now: Moment) -> Plan {
   outstanding = gaps.find(loaded, now)
   model_ids = loaded.devices.keys()
-  var work = List.filled(model_ids.size, List<Size>())
-  for gap, device in shortlist.assign(outstanding.gaps.map(gap => gap.candidates), model_ids.size) {
-    work[device].push(gap)
-  }
-
-  var chosen = List<Size>()
-  for device, own_gaps in work {
-    if not own_gaps.is_empty() { chosen.push(device) }
-  }
-
-  chosen.sort_by(device => -work[device].size)
-  shown = chosen[min(wanted.from, chosen.size)..].first_items(wanted.limit)
-  devices = shown.map(device => {
-    tests = work[device].map(at => {
+  jobs = schedule(outstanding.gaps, model_ids.size)
+  shown = jobs[min(wanted.from, jobs.size)..].first_items(wanted.limit)
+  devices = shown.map(job => {
+    device = job.device
+    tests = job.gaps.map(at => {
       gap = outstanding.gaps[at]
       also_covers = gap.covers.filter(other => other != device).map(other => model_ids[other])
       Assignment {
@@ -61,9 +100,9 @@ fn propose(loaded: Fleet, wanted: Wanted, now: Moment) -> Plan {
 
   end = wanted.from + shown.size
   Plan {
-    device_count: chosen.size,
+    device_count: jobs.size,
     awaiting_verification: outstanding.awaited,
     devices,
-    next: if end < chosen.size { end } else { none },
+    next: if end < jobs.size { end } else { none },
   }
 }

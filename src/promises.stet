@@ -3,9 +3,13 @@
 // run.
 part proofs/promises
 
-import ./carryover { Case, Line, Standing }
+import ./carryover { Case, is_covered, Line, Standing }
 import ./evidence { Dossier, has_run_out, is_borne_out, is_upheld, validity }
-import ./history { History, is_failing, is_failure, is_verified_pass, passes_by }
+import ./gaps { Gap, Survey }
+import ./history {
+  has_pending_pass, Run, History, is_failing, is_failure, is_passing, is_verified_pass, passes_by,
+}
+import ./plans { is_schedule_for, Job }
 import ./records { Records }
 import ./traits { is_exact_match }
 import ./state
@@ -134,4 +138,70 @@ pub spec fn is_certifiable(records: Records, certificate: state.Certificate, now
         any line in certificate.lines { line.test_id == test_id }
       }
     }
+}
+
+// What the plan takes for a gap is one in the store: an active model has no evidence for the test.
+pub proof fn gap_is_true(records: Records, survey: Survey, device: Size) {
+  require records.has_survey(survey), device < survey.histories.size
+
+  spec model_id = survey.histories[device].model_id
+  claim survey.has_gap(device)
+    == (records.model(model_id)?.is_withdrawn == false and every cited: Standing {
+      not is_evidence(records, model_id, survey.test_id, cited, survey.now)
+    })
+
+  covered_agrees(records, survey, device)
+}
+
+// Each pending pass has been verified, and if the test was run, a verified pass has been added.
+spec fn has_moved_on(before: History, after: History, was_run: Bool) -> Bool {
+  identical(after.traits, before.traits)
+    and after.grants == before.grants
+    and after.runs.size == before.runs.size + (if was_run { 1 } else { 0 })
+    and (not was_run or is_verified_pass(after.runs[before.runs.size]))
+    and every at, run in before.runs {
+      after.runs[at]
+        == if run.outcome == :passed and run.review == :pending {
+          Run { ..run, review: :verified }
+        } else {
+          run
+        }
+    }
+}
+
+spec fn is_assigned(jobs: [Job], gaps: [Gap], test_id: Str, device: Int) -> Bool {
+  any job in jobs {
+    job.device == device and any at in job.gaps { gaps.get(at)?.test_id == test_id }
+  }
+}
+
+// Rule 7: once the plan's runs have passed and the pending passes are verified, each active model
+// is covered. `gaps.find` and `plans.schedule` claim what the first line requires.
+pub proof fn plan_leaves_no_gap(
+  survey: Survey,
+  gaps: [Gap],
+  jobs: [Job],
+  after: [History],
+  device: Size,
+) {
+  require survey.is_met_by(gaps), is_schedule_for(jobs, gaps)
+  require after.size == survey.histories.size
+  require every at, before in survey.histories {
+    has_moved_on(before, after[at], is_assigned(jobs, gaps, survey.test_id, at))
+  }
+
+  require device < after.size and survey.is_active[device]
+  claim is_covered(survey.tags, after[device], after, survey.now)
+
+  prove every at, before in survey.histories {
+    has_improved(before, after[at], is_assigned(jobs, gaps, survey.test_id, at))
+  } by {
+    moving_on_improves(before, after[at], is_assigned(jobs, gaps, survey.test_id, at))
+  }
+
+  prove if survey.needs_run(device) {
+    any tested in 0..after.size {
+      is_assigned(jobs, gaps, survey.test_id, tested) and survey.settles(tested, device)
+    }
+  }
 }

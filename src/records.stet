@@ -2,6 +2,7 @@
 import server/private_rows { read_as }
 import ./carryover { Case }
 import ./evidence { Dossier }
+import ./gaps { Survey }
 import ./history { Grant, History, Run }
 import ./state { Model, State, Test, TestResult, Waiver }
 
@@ -81,7 +82,7 @@ pub spec fn Records.has_case(self, model_id: Str, case: Case) -> Bool {
     and @has_history(case.test_id, case.own)
     and (every sibling in case.siblings { @has_history(case.test_id, sibling) })
     and every other_id: Text, id: Text {
-      if @run(other_id, case.test_id, id) is not none {
+      if @model(other_id) is not none and @run(other_id, case.test_id, id) is not none {
         any sibling in case.siblings { sibling.model_id == other_id }
       }
     }
@@ -97,6 +98,21 @@ pub spec fn Records.has_dossier(self, model_id: Str, dossier: Dossier) -> Bool {
     and every test_id: Text {
       if @required_test(test_id) is not none {
         any case in dossier.cases { case.test_id == test_id }
+      }
+    }
+}
+
+// The survey has a required test's tags of today, and the history on it of each of the maker's
+// models.
+pub spec fn Records.has_survey(self, survey: Survey) -> Bool {
+  @required_test(survey.test_id)?.tags == survey.tags
+    and (every device, history in survey.histories {
+      @has_history(survey.test_id, history)
+        and @model(history.model_id)?.is_withdrawn == not survey.is_active[device]
+    })
+    and every model_id: Text {
+      if @model(model_id) is not none {
+        any history in survey.histories { history.model_id == model_id }
       }
     }
 }

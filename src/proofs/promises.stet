@@ -28,7 +28,9 @@ pub proof fn evidence_agrees(
   failing_agrees(records, case.test_id, case.own)
   if cited is :passed(id) { pass_agrees(records, case.test_id, case.own, id) }
   if cited is :borrowed(id) {
-    prove if records.test_result(id) is some(row) and row.test_id == case.test_id {
+    prove if records.test_result(id) is some(row)
+        and row.test_id == case.test_id
+        and records.model(row.model_id) is not none {
       records.run(row.model_id, case.test_id, id) is not none
         and any sibling in case.siblings { sibling.model_id == row.model_id }
     }
@@ -53,4 +55,44 @@ proof fn upheld_agrees(records: Records, model_id: Str, dossier: Dossier, line: 
   } by {
     evidence_agrees(records, model_id, case, line.standing, now)
   }
+}
+
+proof fn covered_agrees(records: Records, survey: Survey, device: Size) {
+  require records.has_survey(survey), device < survey.histories.size
+
+  spec own = survey.histories[device]
+  claim is_covered(survey.tags, own, survey.histories, survey.now) == any cited: Standing {
+    is_evidence(records, own.model_id, survey.test_id, cited, survey.now)
+  }
+
+  entry = records.required_test(survey.test_id) else return
+  case = Case {
+    test_id: survey.test_id,
+    test_name: entry.name,
+    tags: survey.tags,
+    own,
+    siblings: survey.histories,
+  }
+
+  prove every cited: Standing {
+    is_borne_out(cited, case, survey.now)
+      == is_evidence(records, own.model_id, survey.test_id, cited, survey.now)
+  } by {
+    evidence_agrees(records, own.model_id, case, cited, survey.now)
+  }
+
+  prove is_covered(survey.tags, own, survey.histories, survey.now)
+    == is_borne_out(case.line(survey.now).standing, case, survey.now)
+}
+
+spec fn has_improved(before: History, after: History, was_run: Bool) -> Bool {
+  (is_failing(before.runs) or not is_failing(after.runs))
+    and if was_run or is_passing(before.runs) or has_pending_pass(before.runs) {
+      is_passing(after.runs)
+    }
+}
+
+proof fn moving_on_improves(before: History, after: History, was_run: Bool) {
+  require has_moved_on(before, after, was_run)
+  claim has_improved(before, after, was_run)
 }
