@@ -47,6 +47,5 @@ pub fn group(tags: Tags, histories: [History]) -> List<List<Size>> {
     }
   }
 
-  prove every _, family in by_values { is_family(tags, histories, family) }
   by_values.values() + loners
 }

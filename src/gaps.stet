@@ -119,7 +119,6 @@ fn Survey.outstanding(self) -> Outstanding {
   var outstanding = Outstanding {}
   all_families = families.group(@tags, @histories)
   for at, family in all_families {
-    invariant every gap in outstanding.gaps { gap.test_id == @test_id and @is_real(gap) }
     invariant every done in 0..at {
       every device in all_families[done] {
         if @needs_run(device) { @is_listed(outstanding.gaps, device) }

@@ -52,7 +52,6 @@ fn schedule(all_gaps: [Gap], device_count: Size) -> List<Job> {
   var work = List.filled(device_count, List<Size>())
   assigned = shortlist.assign(all_gaps.map(gap => gap.candidates), device_count)
   for at, device in assigned {
-    invariant work.size == device_count
     invariant every done in 0..at {
       assigned[done] < device_count and work[assigned[done]].has(done)
     }
@@ -66,7 +65,6 @@ fn schedule(all_gaps: [Gap], device_count: Size) -> List<Job> {
 
   var jobs = List<Job>()
   for device, own in work {
-    invariant every job in jobs { job.device < device and job.gaps == work[job.device] }
     invariant every done in 0..device {
       work[done].is_empty() or any job in jobs { job.gaps == work[done] }
     }

@@ -6,15 +6,6 @@ proof fn failing_agrees(records: Records, test_id: Str, history: History) {
   claim is_failing(history.runs) == is_failed(records, history.model_id, test_id)
 }
 
-proof fn pass_agrees(records: Records, test_id: Str, history: History, id: Str) {
-  require records.has_history(test_id, history)
-  claim passes_by(history.runs, id)
-    == (has_pass(records, history.model_id, test_id, id)
-      and not is_failed(records, history.model_id, test_id))
-
-  failing_agrees(records, test_id, history)
-}
-
 pub proof fn evidence_agrees(
   records: Records,
   model_id: Str,
@@ -26,23 +17,6 @@ pub proof fn evidence_agrees(
   claim is_borne_out(cited, case, now) == is_evidence(records, model_id, case.test_id, cited, now)
 
   failing_agrees(records, case.test_id, case.own)
-  if cited is :passed(id) { pass_agrees(records, case.test_id, case.own, id) }
-  if cited is :borrowed(id) {
-    prove if records.test_result(id) is some(row)
-        and row.test_id == case.test_id
-        and records.model(row.model_id) is not none {
-      records.run(row.model_id, case.test_id, id) is not none
-        and any sibling in case.siblings { sibling.model_id == row.model_id }
-    }
-
-    prove every lender in case.siblings {
-      passes_by(lender.runs, id)
-        == (has_pass(records, lender.model_id, case.test_id, id)
-          and not is_failed(records, lender.model_id, case.test_id))
-    } by {
-      pass_agrees(records, case.test_id, lender, id)
-    }
-  }
 }
 
 proof fn upheld_agrees(records: Records, model_id: Str, dossier: Dossier, line: Line, now: Moment) {
