@@ -1,9 +1,9 @@
-// Looks up what a new certificate cites, for `State.rules`. It shares no code with what gathers the
-// evidence, and reads only the rows that are named, so it's quick however many a maker has.
+// Looks up what a new certificate cites, for `State.rules`. It doesn't use what gathered the
+// evidence, and reads only the results and waivers that are cited, however many a maker has.
 import server/private_rows { Reader }
 import ./carryover { Line }
-import ./records { Records }
 import ./promises { is_certifiable }
+import ./records { Records }
 import ./state { Certificate, State }
 
 // Whether it has a line for every required test and no other, each citing a verified pass that this

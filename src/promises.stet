@@ -1,18 +1,15 @@
-// The rules in NOTES.md, said of the stored rows. Each lemma takes what `fleet.dossier` is proved
-// to return, and so joins the proofs about loading to those about deciding. None of this is ever
-// run.
+// The rules in NOTES.md, said of the stored rows. The lemmas join the proofs about loading to those
+// about deciding: each requires what src/fleet.stet or src/gaps.stet claims. None of this is run.
 part proofs/promises
 
 import ./carryover { Case, is_covered, Line, Standing }
 import ./evidence { Dossier, has_run_out, is_borne_out, is_upheld, validity }
 import ./gaps { Gap, Survey }
-import ./history {
-  has_pending_pass, Run, History, is_failing, is_failure, is_passing, is_verified_pass, passes_by,
-}
+import ./history { has_pending_pass, History, is_failing, is_passing, is_verified_pass, Run }
 import ./plans { is_schedule_for, Job }
 import ./records { Records }
+import ./state { Certificate }
 import ./traits { is_exact_match }
-import ./state
 
 // An engineer has verified this pass of the model's, and hasn't rejected it since.
 pub spec fn has_pass(records: Records, model_id: Str, test_id: Str, id: Str) -> Bool {
@@ -102,11 +99,11 @@ spec fn stands(records: Records, model_id: Str, line: Line, now: Moment) -> Bool
       and is_evidence(records, model_id, line.test_id, line.standing, now))
 }
 
-// A certificate that hasn't expired or been withdrawn is valid just while each of its lines is
-// still evidence, or is for a retired test.
+// A certificate is valid just while it hasn't expired or been withdrawn, and each of its lines is
+// still evidence or is for a retired test.
 pub proof fn status_is_true(
   records: Records,
-  certificate: state.Certificate,
+  certificate: Certificate,
   dossier: Dossier,
   now: Moment,
 ) {
@@ -129,7 +126,7 @@ pub spec fn is_true_line(records: Records, model_id: Str, line: Line, now: Momen
 }
 
 // Rule 6, which `State.rules` requires of every new certificate.
-pub spec fn is_certifiable(records: Records, certificate: state.Certificate, now: Moment) -> Bool {
+pub spec fn is_certifiable(records: Records, certificate: Certificate, now: Moment) -> Bool {
   records.model(certificate.model_id)?.is_withdrawn == false
     and certificate.lines.size > 0
     and (every line in certificate.lines { is_true_line(records, certificate.model_id, line, now) })
