@@ -362,3 +362,35 @@ test "the server agrees with the model over a long history" with scenarios {
 
   expect statuses.keys().sorted() == ["expired", "suspended", "valid", "withdrawn"]
 }
+
+// What may have happened to a model on the first test.
+fn pasts(model: ModelAt) -> List<List<Step>> {
+  (pass, pending_pass, failure) = (
+    Step.report(model, 0, true, true),
+    Step.report(model, 0, true, false),
+    Step.report(model, 0, false, false),
+  )
+  [
+    [],
+    [pass],
+    [pending_pass],
+    [failure],
+    [failure, pending_pass],
+    [pending_pass, failure],
+    [failure, :waive(model, 0, 1), pending_pass],
+    [pending_pass, :withdraw(model)],
+  ]
+}
+
+// Drawn histories seldom have failures and pending passes in one family at once.
+test "the plan agrees with the model for every mix of pasts in one family" with scenarios {
+  set_time_limit(5m)
+  (first, second, third) = (each(0..8), each(0..8), each(0..8))
+  if not (first <= second <= third) { return }
+  with_server(() => {
+    var world = World()
+    for step in pasts(0)[first] + pasts(1)[second] + pasts(3)[third] { world.take_step(step) }
+    world.compare_plan(0)
+    world.follow_plan(0)
+  })
+}
