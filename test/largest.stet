@@ -136,6 +136,13 @@ fn try_alike_models(admin: web.Client, engineer: web.Client, tests: [Text]) -> (
   (maker_id, issued)
 }
 
+// A quota that counted other makers' rows would tell a maker how many they have.
+fn try_newcomer(admin: web.Client, test_id: Str) {
+  maker_id = admin.post_json<Made>("/makers", `{"name":"Newcomer"}`).id
+  person = add_account(admin, "newcomer", "maker", maker_id)
+  _ = report(person, maker_id, add_model(person, maker_id, 0, 1), test_id, "passed")
+}
+
 fn main() {
   var server = start()
   admin = log_in("admin")
@@ -144,6 +151,7 @@ fn main() {
   expect_quota(() => add_test(engineer, test_count))
   try_unlike_models(admin)
   (maker_id, issued) = try_alike_models(admin, engineer, tests)
+  try_newcomer(admin, tests[0])
 
   _ = exec.stop(server, :kill, 0s)
   server = start()
