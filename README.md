@@ -74,26 +74,42 @@ Errors are `{"error": code, "message": …}`. A write can be retried under an `i
 
 ## What's proved, and what's only tested
 
-Proved, for any results and waivers that a decision is given:
-- A model borrows only a verified pass, from a model that matches it exactly in each of the test's
-  traits. It's never called untested when it could borrow.
+Proved, for any rows that the store holds (src/promises.stet has the statements):
+- A model borrows only a verified pass of that test, from a model of the same maker that isn't
+  failing it and matches exactly in each of its traits.
 - A model's own failure is never hidden by a borrowed pass.
-- A model is only excused by a waiver of its own that hasn't expired.
-- A certificate's evidence can be gathered just when there are tests and each is covered. The
-  certificate is called valid only while what it cites stands, for each test that's still required.
+- A model is only excused by its own waiver of that test, which hasn't expired or been revoked.
+- Coverage takes in every required test, and a model is only called failed or untested when the
+  store has no evidence for it.
+- A certificate's `expires_at` is the end of its first waiver. It's `withdrawn` if its model is, and
+  otherwise `expired` from that moment. Until then it's `valid` just while each line still stands or
+  is for a retired test, and `suspended` if not.
+- The plan gives runs only to active models that have a gap which no pending pass would close. Once
+  those runs have passed and been verified, along with the pending passes, no active model has a
+  gap. That's for the whole plan, and while nothing else changes, such as a waiver's ending.
 
-Gathering those results and waivers from the store (each under its model and test, in order, with
-its review, and without revoked waivers) is only tested, and so is writing the replies.
+These proofs go from the stored rows to the decision. They trust the store's tables, and that later
+results get later ids. That each route passes on the right model and time, and writes the decision
+into its reply and its pages, is only tested.
 
 Proved of every route:
 - A maker's models, results, waivers and certificates can be opened or changed only for its own
-  people, engineers and product owners. This trusts sign-in. That ids, counts and status codes give
-  nothing away is only tested.
+  people, engineers and product owners. This trusts sign-in. That ids, counts, quotas and status
+  codes give nothing away is only tested.
 - Only an engineer reviews a result or issues a certificate. Only a product owner grants a waiver,
   for 366 days at most.
+- A certificate is stored only for an active model, with a line for every required test and no
+  other. Each line cites evidence for that model, by the first three rules above.
+- A new result or waiver names a test, and one of its maker's models.
 - A model's traits, a result's outcome, a waiver's end and a stored certificate are never changed
   or removed.
 
-Only tested: that following the plan gets every model certified, and that no device on it is spare.
-The plan is greedy, so it may not be the shortest possible. Crashes, disk faults, races and the
-largest sizes are tested too.
+The rules about changes are also checked at every write, except that only the proof shows that a
+certificate hides no failure. Gathering a certificate's evidence is proved to succeed just when
+there are tests and each is covered. That the routes accept valid requests is only tested.
+
+Only tested, mostly against a plain model of the rules after each step of a drawn history:
+- Which failure a line shows, which of several passes or waivers it cites, and `failing_siblings`.
+- The plan's `awaiting_verification`, that it names each gap only once, and that no device on it is
+  spare. It's greedy, so it may not be the shortest possible.
+- Crashes, disk faults, races and the largest sizes.
