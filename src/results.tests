@@ -55,6 +55,8 @@ test "a model can't shed a failure by being withdrawn and submitted again" with 
     expect acme.person.post("{model.path}/withdraw", "").status() == 200
     again = `{"name":"X55","traits":{"cpu":"m"}}`
     expect refusal(acme.person.post("{acme.path}/models", again)) == "409 taken"
+    disguised = `{"name":"X55\u200b","traits":{"cpu":"m"}}`
+    expect acme.person.post("{acme.path}/models", disguised).status() == 409
   })
 }
 
