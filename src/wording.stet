@@ -1,0 +1,1 @@
+// Names, as the person who reads them sees them.
