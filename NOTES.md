@@ -28,8 +28,9 @@
   isn't `2 GB`. A trait that a model doesn't declare matches nothing, so it runs that test itself.
 - Every test that isn't retired is required of every model. New tags take effect at once.
 - A model's traits never change. New firmware is a new model, with a new name.
-- Names of makers, required tests and one maker's models are unique, ignoring case. Withdrawing a
-  model frees its name only if it has no results.
+- Names of makers, required tests and one maker's models are unique, ignoring case, invisible
+  characters, and the kind and number of spaces. A new name can't have a control character.
+  Withdrawing a model frees its name only if it has no results.
 - A withdrawn model leaves the plan, and gets no waivers or certificates. It still lends its passes.
 - A model's latest result that counts decides, in the order of reporting. A model that's failing a
   test lends no pass of it.

@@ -1,13 +1,13 @@
 // The routes for the catalog: the tests that every model has to pass. All makers share it.
 import error
 import json { Json }
-import unicode
 import server/http { Created, Reply, Request, Response, SignedIn }
 import server/verbs { Verbs }
 import ./access
 import ./paging { Page, Paging }
-import ./state { database, Name, Test }
+import ./state { database, Test }
 import ./traits { Tags }
+import ./wording { NewName }
 
 const max_required_tests = 500
 
@@ -30,7 +30,7 @@ fn list(_: SignedIn<Text>, request: Request, wanted: Paging) -> Page<TestView> {
   })
 }
 
-data NewTest is Json { name: Name, traits: Tags }
+data NewTest is Json { name: NewName, traits: Tags }
 
 fn add(caller: SignedIn<Text>, request: Request, new: NewTest) -> Response {
   database.write(request, caller, (state, tx) => {
@@ -40,8 +40,8 @@ fn add(caller: SignedIn<Text>, request: Request, new: NewTest) -> Response {
       fail error.conflict("at most {max_required_tests} tests can be required", code: "quota")
     }
 
-    name_key = unicode.name_key(new.name)
-    if required.any(((_, other)) => unicode.name_key(other.name) == name_key) {
+    name_key = wording.name_key(new.name)
+    if required.any(((_, other)) => wording.name_key(other.name) == name_key) {
       fail error.conflict("a test already has that name", code: "taken")
     }
 

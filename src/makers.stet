@@ -1,25 +1,25 @@
 // The routes for the companies that submit televisions.
 import error
 import json { Json }
-import unicode
 import server/http { Created, Reply, Request, Response, SignedIn, Staff }
 import server/verbs { Verbs }
 import ./access
 import ./paging { Page, Paging }
-import ./state { database, Maker, Name }
+import ./state { database, Maker }
+import ./wording { NewName }
 
 pub fn add_routes(edit router: http.Router<Text>) {
   router.write("POST /makers", register)
   router.read("GET /makers", list)
 }
 
-data NewMaker is Json { name: Name }
+data NewMaker is Json { name: NewName }
 data MakerView is Json { id: Text, name: Text }
 
 fn register(caller: Staff<Text>, request: Request, new: NewMaker) -> Response {
   database.write(request, caller, (state, tx) => {
-    name_key = unicode.name_key(new.name)
-    if state.makers.all().values().any(maker => unicode.name_key(maker.name) == name_key) {
+    name_key = wording.name_key(new.name)
+    if state.makers.all().values().any(maker => wording.name_key(maker.name) == name_key) {
       fail error.conflict("a maker already has that name", code: "taken")
     }
 

@@ -1,13 +1,13 @@
 // The routes for the television models that a maker submits.
 import error
 import json { Json }
-import unicode
 import server/http { Created, Reply, Request, Response, SignedIn }
 import server/verbs { Verbs }
 import ./access { Viewer }
 import ./paging { Page, Paging }
-import ./state { database, Model, Name, State }
+import ./state { database, Model, State }
 import ./traits { Traits }
+import ./wording { NewName }
 
 const max_models = 1_000
 
@@ -24,7 +24,7 @@ fn view(id: Str, model: Model) -> ModelView {
   ModelView { id, name: model.name, traits: model.traits, is_withdrawn: model.is_withdrawn }
 }
 
-data NewModel is Json { name: Name, traits: Traits }
+data NewModel is Json { name: NewName, traits: Traits }
 
 fn submit(caller: SignedIn<Text>, request: Request, maker_id: Str, new: NewModel) -> Response {
   database.write(request, caller, (state, tx) => {
@@ -45,10 +45,10 @@ fn submit(caller: SignedIn<Text>, request: Request, maker_id: Str, new: NewModel
 
 // A withdrawn model keeps its name if it has results, so that it can't come back without them.
 fn is_name_taken(state: State, viewer: Viewer, name: Str) -> Bool {
-  name_key = unicode.name_key(name)
+  name_key = wording.name_key(name)
   for row in state.models.all().under(viewer.maker_id()) {
     model = viewer.open(row.value())
-    if unicode.name_key(model.name) != name_key { continue }
+    if wording.name_key(model.name) != name_key { continue }
     has_results = state.results.count_by(it => it.model, row.key()) > 0
     if has_results or not model.is_withdrawn { return true }
   }
