@@ -55,3 +55,13 @@ test "a waiver has to end within 366 days" with scenarios {
     }
   })
 }
+
+test "a waiver needs a reason that can be read" with scenarios {
+  with_server(() => {
+    team = hire_team()
+    x55 = team.add_maker("acme").add_model("X55", "cpu=m")
+    body = waiver_body(team.add_test("Playback", ["cpu"]), "2027-04-01T00:00:00Z")
+    unexplained = body.replace("A fix is due.", "\u{200b}")
+    expect team.owner.post("{x55.path}/waivers", unexplained).status() == 400
+  })
+}
