@@ -1,7 +1,7 @@
 import json
 import server/scenarios
 import ./samples { traits_of }
-import ./scenes { Company, hire_team, Team, with_server }
+import ./scenes { Company, hire_team, Team, waiver_body, with_server }
 
 // The statuses from giving this name to a maker, a test and a model.
 fn name_each(team: Team, company: Company, name: Str) -> List<Int> {
@@ -47,6 +47,27 @@ test "names that can be told apart are accepted, in any script" with scenarios {
     acme = team.add_maker("acme")
     for name in ["Né 5", "Ne 5", "Né5", "Né-5", "海信 55\u{2033}", "نمایش\u{200c}گر"] {
       expect name_each(team, acme, name) == [201, 201, 201]
+    }
+  })
+}
+
+test "every text that's required has to show something" with scenarios {
+  with_server(() => {
+    team = hire_team()
+    (acme, playback) = (team.add_maker("acme"), team.add_test("Playback", ["cpu"]))
+    (x55, until) = (acme.add_model("X55", "cpu=m"), "2027-04-01T00:00:00Z")
+    (failure, waiver) = (acme.report(x55, playback, "failed"), team.waive(x55, playback, until))
+    for char in "{invisible}{spaces}{controls}".chars {
+      blank = "{char} {char}"
+      expect name_each(team, acme, blank) == [400, 400, 400]
+
+      why = json.object().put("reason", blank).finish()
+      grant = waiver_body(playback, until).replace(`"A fix is due."`, json.quote(blank))
+      model = `{"name":"X65","traits":{"cpu":` + json.quote(blank) + "}}"
+      expect team.engineer.post("{acme.path}/results/{failure}/reject", why).status() == 400
+      expect team.owner.post("{acme.path}/waivers/{waiver}/revoke", why).status() == 400
+      expect team.owner.post("{x55.path}/waivers", grant).status() == 400
+      expect acme.person.post("{acme.path}/models", model).status() == 400
     }
   })
 }
