@@ -7,7 +7,7 @@ import ./access { Viewer }
 import ./paging { Page, Paging }
 import ./state { database, Model, State }
 import ./traits { Traits }
-import ./wording { NewName }
+import ./wording { NewName, NewTraits }
 
 const max_models = 1_000
 
@@ -24,7 +24,7 @@ fn view(id: Str, model: Model) -> ModelView {
   ModelView { id, name: model.name, traits: model.traits, is_withdrawn: model.is_withdrawn }
 }
 
-data NewModel is Json { name: NewName, traits: Traits }
+data NewModel is Json { name: NewName, traits: NewTraits }
 
 fn submit(caller: SignedIn<Text>, request: Request, maker_id: Str, new: NewModel) -> Response {
   database.write(request, caller, (state, tx) => {

@@ -6,7 +6,8 @@ import server/verbs { Verbs }
 import ./access
 import ./history { Outcome, Review }
 import ./paging { Page, Paging }
-import ./state { database, Notes, Reason, Reversal, Stamp, TestResult }
+import ./state { database, Notes, Reversal, Stamp, TestResult }
+import ./wording { NewReason }
 
 const max_results = 100_000
 
@@ -108,7 +109,7 @@ fn verify(caller: SignedIn<Text>, request: Request, maker_id: Str, id: Str) -> R
   })
 }
 
-data Rejection is Json { reason: Reason }
+data Rejection is Json { reason: NewReason }
 
 // A verified result can be rejected too, as when a test rig turns out to have been faulty.
 fn reject(

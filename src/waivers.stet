@@ -5,7 +5,8 @@ import server/http { Created, Reply, Request, Response, SignedIn }
 import server/verbs { Verbs }
 import ./access
 import ./paging { Page, Paging }
-import ./state { database, max_waiver_days, Reason, Reversal, Stamp, Waiver }
+import ./state { database, max_waiver_days, Reversal, Stamp, Waiver }
+import ./wording { NewReason }
 
 pub fn add_routes(edit router: http.Router<Text>) {
   router.write("POST /makers/:maker_id/models/:model_id/waivers", grant)
@@ -28,7 +29,7 @@ pub fn view(id: Str, waiver: Waiver) -> WaiverView {
   WaiverView { id, model_id, test_id, reason, expires_at, granted, revoked }
 }
 
-data NewWaiver is Json { test_id: Text, reason: Reason, expires_at: Moment }
+data NewWaiver is Json { test_id: Text, reason: NewReason, expires_at: Moment }
 
 fn grant(
   caller: SignedIn<Text>,
@@ -69,7 +70,7 @@ fn list(
   })
 }
 
-data Revocation is Json { reason: Reason }
+data Revocation is Json { reason: NewReason }
 
 fn revoke(
   caller: SignedIn<Text>,
