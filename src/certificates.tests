@@ -102,3 +102,20 @@ test "a failure that races with a certificate never leaves a valid one" with sce
     }
   })
 }
+
+test "a certificate shows a twin's failure beside the pass that it borrows" with scenarios {
+  with_server(() => {
+    team = hire_team()
+    (acme, playback) = (team.add_maker("acme"), team.add_test("Playback", ["cpu"]))
+    [a, b, c] = ["A", "B", "C"].map(name => acme.add_model(name, "cpu=m")) else panic("three")
+    team.verify(acme, acme.report(a, playback, "passed"))
+    _ = acme.report(b, playback, "failed")
+    issued = team.engineer.post("{c.path}/certificates", "")
+    expect issued.json_at("evidence.0.failing_siblings") == json.encode([b.id])
+
+    // A model isn't its own sibling.
+    _ = acme.report(c, playback, "failed")
+    shown = team.owner.get("{acme.path}/certificates/{created(issued)}")
+    expect shown.json_at("evidence.0.failing_siblings") == json.encode([b.id])
+  })
+}
