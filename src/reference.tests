@@ -179,13 +179,9 @@ fn World.compare_line(self, model: Int, on: Int, line: ShownLine) {
   expect line.tested_on
     == @reference.reports.first_where(it => it.id == cited).map(it => "Model {it.model}")
 
+  @compare_failing_siblings(model, line)
   if line.status == "borrowed" {
     expect @reference.loans(model, on).any(id => id == cited)
-    failing = numbers_below(@models.size).filter(other => {
-      @reference.are_alike(model, other, on) and @reference.latest(other, on)?.is_pass == false
-    })
-
-    expect line.failing_siblings?.sorted() == failing.map(other => @models[other].id)
   } else {
     expect cited == @reference.latest(model, on)?.id
   }
@@ -196,6 +192,22 @@ fn World.compare_line(self, model: Int, on: Int, line: ShownLine) {
       == in_force.map(it => it.end_day).max()
   } else {
     expect line.waiver is none
+  }
+}
+
+// Wherever a borrowed pass of a required test is shown, so are the matching models that fail it.
+fn World.compare_failing_siblings(self, model: Int, line: ShownLine) {
+  on = @test_at(line.test_id)
+  failing = numbers_below(@models.size).filter(other => {
+    other != model
+      and @reference.are_alike(model, other, on)
+      and @reference.latest(other, on)?.is_pass == false
+  })
+
+  if line.status == "borrowed" and not @reference.exams[on].is_retired {
+    expect line.failing_siblings?.sorted() == failing.map(other => @models[other].id)
+  } else {
+    expect line.failing_siblings is none
   }
 }
 
@@ -236,6 +248,7 @@ fn World.compare_certificates(self, model: Int) {
     expect json.decode<Summary>(shown) == listed[at]
     lines = json.decode<Evidence>(shown).evidence
     expect lines.map(line => @citation(line)) == award.citations
+    for line in lines { @compare_failing_siblings(model, line) }
     expect lines.filter_map(line => line.still_holds)
       == award.citations.map(cited => @reference.still_holds(model, cited))
   }
