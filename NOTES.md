@@ -4,7 +4,7 @@
 1. **Should one model's failure stop its siblings from borrowing?** Say A passes, B fails, and C
    matches both. SPEC.md only lets a model's *own* failure outweigh a pass, so C borrows from A.
    But a maker could then submit B again under a new name, and borrow. So B's failure is shown
-   beside C's borrowed pass, and only an engineer can issue the certificate.
+   beside C's borrowed pass, in its coverage and on its certificate, which only an engineer issues.
 2. **Does a failure count before it's verified?** We took the safer answer: it counts from when
    it's reported, until an engineer rejects it or verifies a pass reported later on that model.
 3. **How long is "temporary"?** We allow a waiver 366 days at most. Another can follow it.

@@ -94,11 +94,11 @@ pub fn Case.line(self, now: Moment) -> Line {
   }
 }
 
-// The ids of the models that fail this test with the same parts. They don't stop a pass from being
-// borrowed, but suggest that the test depends on a trait that it isn't tagged with.
+// The ids of the other models that fail this test with the same parts. They don't stop a pass from
+// being borrowed, but suggest that the test depends on a trait that it isn't tagged with.
 pub fn Case.failing_siblings(self) -> List<Text> {
   @siblings.filter_map(other => {
-    has_failed = other.deciding_run()?.outcome == :failed
+    has_failed = other.model_id != @own.model_id and other.deciding_run()?.outcome == :failed
     if has_failed and match_on(@tags, @own.traits, other.traits) { other.model_id } else { none }
   })
 }

@@ -63,7 +63,7 @@ fn view(state: State, viewer: Viewer, id: Str, dossier: Dossier, now: Moment) ->
     summary: format.Flat { value: summary(id, certificate, model, dossier, now) },
     traits: model.traits,
     evidence: certificate.lines.map(line => EvidenceView {
-      line: format.Flat { value: coverage.line_view(state, viewer, line) },
+      line: format.Flat { value: coverage.line_view(state, viewer, line, dossier.cases) },
       still_holds: evidence.still_holds(line, dossier, now),
     }),
   }

@@ -37,7 +37,8 @@ fn status_of(standing: Standing) -> Status {
   }
 }
 
-pub fn line_view(state: State, viewer: Viewer, line: carryover.Line) -> LineView {
+// `cases` are today's, so a certificate's line has none if its test is retired.
+pub fn line_view(state: State, viewer: Viewer, line: carryover.Line, cases: [Case]) -> LineView {
   var view = LineView {
     test_id: line.test_id,
     test_name: line.test_name,
@@ -55,12 +56,10 @@ pub fn line_view(state: State, viewer: Viewer, line: carryover.Line) -> LineView
     view.waiver = waivers.view(grant.id, viewer.find(state.waivers, grant.id))
   }
 
-  view
-}
+  if view.status == :borrowed {
+    view.failing_siblings = cases.first_where(it => it.test_id == line.test_id)?.failing_siblings()
+  }
 
-fn case_view(state: State, viewer: Viewer, case: Case, now: Moment) -> LineView {
-  var view = line_view(state, viewer, case.line(now))
-  if view.status == :borrowed { view.failing_siblings = case.failing_siblings() }
   view
 }
 
@@ -72,6 +71,6 @@ fn show(caller: SignedIn<Text>, request: Request, maker_id: Str, model_id: Str) 
     viewer = access.viewer_for(state, caller, maker_id)
     _ = viewer.find(state.models, model_id)
     cases = fleet.dossier(state, viewer, model_id).cases
-    CoverageView { tests: cases.map(case => case_view(state, viewer, case, now)) }
+    CoverageView { tests: cases.map(case => line_view(state, viewer, case.line(now), cases)) }
   })
 }
