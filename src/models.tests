@@ -1,5 +1,5 @@
 import tasks
-import server/scenarios
+import server/scenarios { stored_rows }
 import ./scenes { hire_team, refusal, with_server }
 
 const x55 = `{"name":"X55","traits":{"processor":"mt96"}}`
@@ -62,5 +62,19 @@ test "of two submissions of one name at the same time, one succeeds" with scenar
       () => tasks.map_index(2, _ => acme.person.post("{acme.path}/models", x55).status()),
     )
     expect statuses.sorted() == [201, 409]
+  })
+}
+
+test "withdrawing a model again stores nothing, whatever its idempotency key" with scenarios {
+  with_server(() => {
+    acme = hire_team().add_maker("acme")
+    path = "{acme.add_model("X55", "cpu=m").path}/withdraw"
+    first = acme.person.with_header("idempotency-key", "first").post(path, "")
+    row_count = stored_rows().size
+    for key in ["first", "second"] {
+      expect acme.person.with_header("idempotency-key", key).post(path, "").body == first.body
+    }
+
+    expect stored_rows().size == row_count
   })
 }
