@@ -4,7 +4,7 @@ import json
 import tasks
 import server/access_test { Customer }
 import server/request_search
-import server/scenarios { Reply, anonymous, as_user }
+import server/scenarios { Reply, anonymous, as_user, fill_in_path, served_routes, stored_rows }
 import server/two_worlds
 import ./scenes {
   add_account, Company, created, Device, hire_team, log_in, result_body, Team, with_server,
@@ -115,3 +115,34 @@ test "a maker can't tell that a rival has models with the same processor" with s
     )
   })
 }
+
+test "a maker's writes store nothing, unless they count against a quota" with scenarios {
+  set_time_limit(5m)
+  with_server(() => {
+    team = hire_team()
+    (acme, playback) = (team.add_maker("acme"), team.add_test("Playback", ["cpu"]))
+    x55 = acme.add_model("X55", "cpu=m")
+    ids = [acme.id, x55.id, playback, acme.report(x55, playback, "failed")]
+    bodies: List<Text> = [
+      "",
+      `{"name":"X65","traits":{"cpu":"m"}}`,
+      result_body(playback, "passed"),
+    ]
+    var key = 0
+    for (method, pattern) in served_routes() {
+      if method == "GET" or pattern is "/login" | "/logout" { continue }
+      for path in fill_in_path(pattern, ids) {
+        for body in bodies {
+          key += 1
+          (stored, counted) = (stored_rows().size, rows_under_quota())
+          _ = acme.person.with_header("idempotency-key", "key-{key}").call(method, path, body)
+          expect stored_rows().size == stored or rows_under_quota() > counted
+        }
+      }
+    }
+
+    expect rows_under_quota() == 4
+  })
+}
+
+fn rows_under_quota() -> Int { stored_rows("models").size + stored_rows("results").size }
