@@ -2,6 +2,7 @@
 import error
 import json { Json }
 import server/http { Created, Reply, Request, Response, SignedIn }
+import server/rules
 import server/verbs { Verbs }
 import ./access { Viewer }
 import ./paging { Page, Paging }
@@ -75,8 +76,10 @@ fn show(caller: SignedIn<Text>, request: Request, maker_id: Str, id: Str) -> Mod
   })
 }
 
+// A repeat has the same effect and reply anyway, and no quota would limit the replies kept for
+// keys.
 fn withdraw(caller: SignedIn<Text>, request: Request, maker_id: Str, id: Str) -> Response {
-  database.write(request, caller, (state, tx) => {
+  database.write(request, rules.caller(caller).ignore_idempotency_key(), (state, tx) => {
     viewer = access.writer_for(state, tx, maker_id, :manage_models)
     model = Model { ..viewer.find(state.models, id), is_withdrawn: true }
     state.models.put(viewer.key(id), viewer.seal(model))
