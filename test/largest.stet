@@ -25,6 +25,7 @@ fn start() -> exec.Child {
     settings: [
       exec.EnvVar { name: "ADMIN_NAME", value: "admin" },
       exec.EnvVar { name: "ADMIN_PASSWORD", value: password },
+      exec.EnvVar { name: "STET_MEMORY", value: "1G" },
     ],
     overrides: exec.any_environment(),
   }
@@ -94,6 +95,39 @@ fn try_unlike_models(admin: web.Client) {
   })
 
   if plan.device_count != model_count { panic("the plan left out a model") }
+  try_crowding_out(admin, person, "/makers/{maker_id}/plan?limit=1")
+}
+
+fn time_to_get(person: web.Client, path: Url) -> Duration {
+  began = Clock.monotonic()
+  _ = person.get(path)
+  Clock.monotonic() - began
+}
+
+// However many long plans one account asks for, another maker's short one waits for none of them.
+fn try_crowding_out(admin: web.Client, greedy: web.Client, long_plan: Url) {
+  maker_id = admin.post_json<Made>("/makers", `{"name":"Neighbor"}`).id
+  neighbor = add_account(admin, "neighbor", "maker", maker_id)
+  for number in 0..60 { _ = add_model(neighbor, maker_id, number, 5) }
+  long = time_to_get(greedy, long_plan)
+  end = Clock.monotonic() + long * 5  // They take a while to fill the server's memory.
+  (_, short) = tasks.all(
+    () => tasks.map_index(16, 16, _ => {
+      _ = greedy.get(long_plan) catch error.Error { code: "429" | "503", .. } { return }
+    }),
+    () => {
+      var slowest = 0s
+      while Clock.monotonic() < end {
+        slowest = max(slowest, time_to_get(neighbor, "/makers/{maker_id}/plan"))
+      }
+
+      slowest
+    },
+  )
+
+  if short >= long {
+    panic("a short plan took {short}, behind long ones of {long}")
+  }
 }
 
 // All the models match. The first passes every test, the next 199 fail them all, and the rest
