@@ -44,3 +44,4 @@
   line's place, so issue a new certificate. Lines of retired tests no longer suspend it.
 - Quotas: 500 required tests of up to 32 traits, and for each maker 1,000 models of up to 64 traits
   and 100,000 results. An engineer can still report past that.
+- An account's plans are worked out one at a time. One that has waited 10 s gets 429 `busy`.

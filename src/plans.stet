@@ -1,6 +1,8 @@
 // The route that proposes which devices a maker should test next, and on what.
+import error
 import json { Json }
 import server/http { Request, SignedIn }
+import server/slots
 import server/verbs { Verbs }
 import ./access
 import ./fleet { Fleet }
@@ -23,11 +25,16 @@ pub Plan is Json { writes_null = true }
 // A plan is usually short, but if no two models are alike, it has every test for every one.
 data Wanted is http.Query { from: Size = 0, limit: PageSize = 50 }
 
+// The largest plan takes seconds and about 100 MB, so an account's are worked out one at a time.
 fn show(caller: SignedIn<Text>, request: Request, maker_id: Str, wanted: Wanted) -> Plan {
-  now = Clock.now()
-  database.read(request, state => {
-    propose(fleet.load(state, access.viewer_for(state, caller, maker_id)), wanted, now)
+  plan = slots.run_when_free("plans of {caller.id}", () => 1, 10s, () => {
+    now = Clock.now()
+    database.read(request, state => {
+      propose(fleet.load(state, access.viewer_for(state, caller, maker_id)), wanted, now)
+    })
   })
+
+  plan else fail error.new(429, "your earlier plans are still being worked out", code: "busy")
 }
 
 // The gaps that one device is to fill, by their places in the list.

@@ -1,3 +1,4 @@
+import tasks
 import server/scenarios { day, move_clock }
 import ./scenes { Company, hire_team, with_server }
 
@@ -89,5 +90,16 @@ test "a failing model's retest stands for its untested siblings, even while it's
     // A later failure makes C's pending pass useless.
     _ = acme.report(c, playback, "failed")
     expect covers(acme) == ([(c.id, [])], 1)
+  })
+}
+
+test "plans that one account asks for at the same time are all answered" with scenarios {
+  with_server(() => {
+    team = hire_team()
+    acme = team.add_maker("acme")
+    _ = team.add_test("Playback", ["cpu"])
+    _ = acme.add_model("A", "cpu=m")
+    plans = simulate(only: [], () => tasks.map_index(4, _ => summary(acme)))
+    expect plans.all(plan => plan == "A: Playback")
   })
 }
