@@ -1,6 +1,6 @@
 // Decides where a model stands on a test: by its own results first, then by those it can borrow,
 // and last by its waivers.
-import ./history { Grant, History, is_failing, is_passing, passes_by }
+import ./history { fails_by, Grant, History, is_failing, is_passing, passes_by }
 import ./traits { is_exact_match, match_on, Tags }
 
 pub type Standing =
@@ -14,6 +14,7 @@ pub type Standing =
 pub fn standing(tags: Tags, own: History, siblings: [History], now: Moment) -> Standing {
   // A failure is always shown, with or without a waiver.
   claim is_failing(own.runs) == (result is :failed(_) | :waived(_, some(_)))
+  claim if result is :failed(id) | :waived(_, some(id)) { fails_by(own.runs, id) }
 
   // Its own pass is a verified one.
   claim (result is :passed(_)) == is_passing(own.runs)

@@ -108,6 +108,12 @@ fn draw_up(dossier: Dossier, model_id: Str, issued: Stamp) -> Certificate {
     prove every at in 0..lines.size {
       promises.is_true_line(records, model_id, lines[at], issued.at)
     } by {
+      promises.owning_up_agrees(
+        records,
+        lines[at].test_id,
+        dossier.cases[at].own,
+        lines[at].standing,
+      )
       promises.evidence_agrees(records, model_id, dossier.cases[at], lines[at].standing, issued.at)
     }
   }

@@ -1,6 +1,6 @@
 // Decides whether a model can be certified, and whether a certificate's evidence still stands.
 import ./carryover { Case, is_covered, Line, Standing }
-import ./history { History, is_failing, passes_by }
+import ./history { fails_by, History, is_failing, passes_by }
 import ./traits { is_exact_match, match_on }
 
 pub type Refusal = no_tests | uncovered(count: Int)
@@ -17,6 +17,15 @@ pub spec fn is_borne_out(cited: Standing, case: Case, now: Moment) -> Bool {
   }
 }
 
+// It cites a failure that stands, if the model has any.
+pub spec fn owns_up(cited: Standing, own: History) -> Bool {
+  if cited is :failed(id) | :waived(_, some(id)) {
+    fails_by(own.runs, id)
+  } else {
+    not is_failing(own.runs)
+  }
+}
+
 // Returns a certificate's lines, one for each case.
 pub fn gather(cases: [Case], now: Moment) -> List<Line> {
   claim succeeds
@@ -25,8 +34,10 @@ pub fn gather(cases: [Case], now: Moment) -> List<Line> {
   claim if succeeds {
     result.size == cases.size and every at in 0..cases.size {
       result[at].test_id == cases[at].test_id
+        and result[at].test_name == cases[at].test_name
         and result[at].tags == cases[at].tags
         and is_borne_out(result[at].standing, cases[at], now)
+        and owns_up(result[at].standing, cases[at].own)
     }
   }
 

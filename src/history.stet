@@ -31,6 +31,15 @@ pub spec fn is_failing(runs: [Run]) -> Bool {
   }
 }
 
+// This result is such a failure.
+pub spec fn fails_by(runs: [Run], result_id: Str) -> Bool {
+  any at in 0..runs.size {
+    runs[at].id == result_id
+      and is_failure(runs[at])
+      and every later in at + 1..runs.size { not is_verified_pass(runs[later]) }
+  }
+}
+
 pub spec fn is_passing(runs: [Run]) -> Bool {
   not is_failing(runs) and any run in runs { is_verified_pass(run) }
 }
@@ -62,7 +71,7 @@ pub fn History.deciding_run(self) -> Run? {
   claim (result?.outcome == :failed) == is_failing(@runs)
   claim (result?.outcome == :passed) == is_passing(@runs)
   claim if result is some(run) {
-    @runs.has(run) and (is_verified_pass(run) or is_failure(run))
+    @runs.has(run) and (is_verified_pass(run) or (is_failure(run) and fails_by(@runs, run.id)))
   }
 
   @runs.last_where(run => counts(run.outcome, run.review))

@@ -3,7 +3,7 @@
 part proofs/promises
 
 import ./carryover { Case, is_covered, Line, Standing }
-import ./evidence { Dossier, has_run_out, is_borne_out, is_upheld, validity }
+import ./evidence { Dossier, has_run_out, is_borne_out, is_upheld, owns_up, validity }
 import ./gaps { Gap, Survey }
 import ./history { has_pending_pass, History, is_failing, is_passing, is_verified_pass, Run }
 import ./plans { is_schedule_for, Job }
@@ -71,6 +71,23 @@ pub spec fn is_evidence(
   }
 }
 
+// If the model is failing, a failure of its own that no pass has cleared is cited, even beside a
+// waiver. Otherwise none is.
+pub spec fn hides_no_failure(
+  records: Records,
+  model_id: Str,
+  test_id: Str,
+  cited: Standing,
+) -> Bool {
+  if cited is :failed(id) | :waived(_, some(id)) {
+    has_failure(records, model_id, test_id, id) and every later: Text {
+      if id < later { not has_pass(records, model_id, test_id, later) }
+    }
+  } else {
+    not is_failed(records, model_id, test_id)
+  }
+}
+
 // Rules 1 to 4: whatever a model is shown to be covered by is evidence, a failure is always shown,
 // and a model is only left uncovered if the store has no evidence for it.
 pub proof fn coverage_is_true(records: Records, model_id: Str, case: Case, now: Moment) {
@@ -84,8 +101,10 @@ pub proof fn coverage_is_true(records: Records, model_id: Str, case: Case, now: 
   }
 
   claim is_failed(records, model_id, case.test_id) == (shown is :failed(_) | :waived(_, some(_)))
+  claim hides_no_failure(records, model_id, case.test_id, shown)
 
   failing_agrees(records, case.test_id, case.own)
+  owning_up_agrees(records, case.test_id, case.own, shown)
   prove every cited: Standing {
     is_borne_out(cited, case, now) == is_evidence(records, model_id, case.test_id, cited, now)
   } by {
@@ -122,7 +141,9 @@ pub proof fn status_is_true(
 
 pub spec fn is_true_line(records: Records, model_id: Str, line: Line, now: Moment) -> Bool {
   records.required_test(line.test_id)?.tags == line.tags
+    and records.required_test(line.test_id)?.name == line.test_name
     and is_evidence(records, model_id, line.test_id, line.standing, now)
+    and hides_no_failure(records, model_id, line.test_id, line.standing)
 }
 
 // Rule 6, which `State.rules` requires of every new certificate.
