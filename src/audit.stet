@@ -24,7 +24,7 @@ fn is_backed(state: State, reader: Reader, model_id: Str, line: Line, now: Momen
   }
 
   entry = state.tests.get(line.test_id) else return false
-  if entry.is_retired or entry.tags != line.tags { return false }
+  if entry.is_retired or entry.name != line.test_name or entry.tags != line.tags { return false }
   match line.standing {
     :passed(id) => tested_model_id(state, reader, line.test_id, id) == model_id
     :borrowed(id) => {

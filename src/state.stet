@@ -169,6 +169,16 @@ pub State is saved_state.Stored {
     )
     proved require kept_by_staff
 
+    tests_fixed = tests.all_changes(before.tests, (_, old_test, new_test) => {
+      was = old_test else return true
+      new_test is some(entry)
+        and entry.name == was.name
+        and (entry.is_retired or not was.is_retired)
+    })
+
+    kept_tests_fixed = tx.keeps_rule("a test keeps its name, and is retired for good", tests_fixed)
+    proved require kept_tests_fixed
+
     makers_apart = before.keeps_apart(tx.user_id, before.models, models)
       and before.keeps_apart(tx.user_id, before.results, results)
       and before.keeps_apart(tx.user_id, before.waivers, waivers)
@@ -241,6 +251,35 @@ pub State is saved_state.Stored {
     kept_certificates_fixed =
       tx.keeps_rule("an engineer issues a certificate, and it never changes", certificates_fixed)
     proved require kept_certificates_fixed
+
+    own = before.people.get(tx.user_id).map(person => {
+      Stamp { account_id: tx.user_id, name: person.name, at: tx.now }
+    })
+
+    results_stamped = results.all_changes(before.results, ((maker_id, _), old_row, new_row) => {
+      reader = read_as(maker_id)
+      row = new_row?.read(reader) else return false
+      was = old_row?.read(reader) else return own == row.reported
+      (row.verified == was.verified or row.verified == own)
+        and (row.rejected == was.rejected or row.rejected?.by == own)
+    })
+
+    waivers_stamped = waivers.all_changes(before.waivers, ((maker_id, _), old_row, new_row) => {
+      waiver = new_row?.read(read_as(maker_id)) else return false
+      (old_row is not none or own == waiver.granted)
+        and (waiver.revoked is none or waiver.revoked?.by == own)
+    })
+
+    certificates_stamped = certificates.all_changes(
+      before.certificates,
+      ((maker_id, _), _, row) => { row?.read(read_as(maker_id))?.issued == own },
+    )
+
+    kept_stamps = tx.keeps_rule(
+      "a new stamp says who made the change, and when",
+      results_stamped and waivers_stamped and certificates_stamped,
+    )
+    proved require kept_stamps
 
     has_evidence = certificates.all_changes(before.certificates, ((maker_id, _), _, new_row) => {
       reader = read_as(maker_id)

@@ -88,11 +88,17 @@ const certificate = Certificate { model_id: "x55", issued: stamp, lines: [] }
 const x55 = Model { name: "X55", traits: Map.of_pairs([("processor", "mt96")]) }
 const playback = Test { name: "Playback", tags: ["processor"] }
 
-// Returns whether the rules let `user_id` make this edit.
+// Returns whether the rules let someone with `user_id`'s role make this edit. They act under the
+// account in `stamp`, so that it's their role that decides.
 fn is_allowed(user_id: Str, make_edit: fn(edit State)) -> Bool {
-  before = sample()
+  var before = sample(), account_id: Text = user_id
+  if before.people.get(user_id)?.role is some(role) {
+    account_id = stamp.account_id
+    before.people.put(account_id, Person { name: stamp.name, role })
+  }
+
   rank = if user_id == "admin" { administrator_rank } else { 0 }
-  var after = copy before, tx = saved_state.fake_tx(user_id, Moment.epoch(), rank)
+  var after = copy before, tx = saved_state.fake_tx(account_id, Moment.epoch(), rank)
   make_edit(edit after)
   saved_state.run_rules(before, after, edit tx)
   tx.broken_rule is none
@@ -115,6 +121,11 @@ test "engineers tag tests, product owners retire them, and nobody removes one" {
   expect who_may(state => state.tests.put("playback", Test { ..playback, is_retired: true }))
     == ["owner"]
   expect who_may(state => state.tests.remove("playback")) == []
+}
+
+test "a test keeps its name, and is retired for good" {
+  expect who_may(state => state.tests.put("playback", Test { ..playback, name: "Other" })) == []
+  expect who_may(state => state.tests.put("retired", playback)) == []
 }
 
 test "a maker's rows stay its own" {
@@ -164,7 +175,8 @@ test "a result or a waiver names a test and one of its maker's models" {
 }
 
 fn line_for(test_id: Str, standing: Standing) -> Line {
-  Line { test_id, test_name: test_id, tags: playback.tags, standing }
+  entry = sample().tests.get(test_id) else panic("an unknown test")
+  Line { test_id, test_name: entry.name, tags: entry.tags, standing }
 }
 
 // A certificate's lines, of which the one for Keys is sound.
@@ -180,6 +192,23 @@ test "an engineer issues a certificate, and it never changes" {
   expect who_may(state => state.certificates.remove(("acme", "issued"))) == []
 }
 
+test "a new stamp says who made the change, and when" {
+  forged = each(
+    Stamp { ..stamp, account_id: "engineer" },
+    Stamp { ..stamp, name: "Erin" },
+    Stamp { ..stamp, at: stamp.at - 1h },
+  )
+  reversal = Reversal { by: forged, reason: "A mistake." }
+  expect who_may_save_result("new", TestResult { ..failure, reported: forged }) == []
+  expect who_may_save_result("pending", TestResult { ..failure, verified: forged }) == []
+  expect who_may_save_result("pending", TestResult { ..failure, rejected: reversal }) == []
+  expect who_may_save_waiver("new", Waiver { ..waiver, granted: forged }) == []
+  expect who_may_save_waiver("granted", Waiver { ..waiver, revoked: reversal }) == []
+
+  row = Certificate { model_id: "x65", issued: forged, lines: citing(:passed("pass")) }
+  expect who_may(state => state.certificates.put(("acme", "new"), Private("acme", row))) == []
+}
+
 fn can_certify(model_id: Str, lines: List<Line>) -> Bool {
   row = Private("acme", Certificate { model_id, issued: stamp, lines })
   is_allowed("engineer", state => state.certificates.put(("acme", "new"), row))
@@ -192,6 +221,7 @@ test "a certificate is for an active model, and lists just the required tests" {
   expect not can_certify("x65", each([], [sound[0]], [sound[1]], [sound[0], sound[0]]))
   expect not can_certify("x65", sound + [line_for("retired", :passed("retired pass"))])
   expect not can_certify("x65", [Line { ..sound[0], tags: ["memory"] }, sound[1]])
+  expect not can_certify("x65", [Line { ..sound[0], test_name: "Keys" }, sound[1]])
   expect not can_certify("x65", citing(each(Standing.untested, :failed("twin's failure"))))
 }
 
