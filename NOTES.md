@@ -5,11 +5,18 @@
    matches both. SPEC.md only lets a model's *own* failure outweigh a pass, so C borrows from A.
    But a maker could then submit B again under a new name, and borrow. So B's failure is shown
    beside C's borrowed pass, in its coverage and on its certificate, which only an engineer issues.
+   C can even be certified under B's name: with a look-alike letter from another alphabet, or if B
+   was withdrawn before its failure was reported. The alternative is to count a failure against
+   every model whose traits are all the same.
 2. **Does a failure count before it's verified?** We took the safer answer: it counts from when
    it's reported, until an engineer rejects it or verifies a pass reported later on that model.
 3. **How long is "temporary"?** We allow a waiver 366 days at most. Another can follow it.
 4. **Does a new test end the certificates issued before it?** We say no: a certificate speaks for
-   the tests that it lists.
+   the tests that it lists. So it stays valid even if its model fails the new one.
+5. **Should an administrator be removable?** Starting with a new `ADMIN_NAME` adds one, but the old
+   one can still sign in and add accounts. The alternative is for the new one to replace the old.
+6. **Should withdrawn models count toward the quota?** They do, and each firmware is a new model, so
+   a maker that reaches 1,000 can never submit another. The alternative is a quota for each year.
 
 ## Rules that must always hold
 1. A model borrows a pass only from a model that matches it exactly in every trait of that test.
@@ -35,7 +42,8 @@
 - A model's latest result that counts decides, in the order of reporting. A model that's failing a
   test lends no pass of it.
 - An engineer may verify their own report, and may reject a verified result. A rejection is final.
-- A waiver is used only where there's no pass. It also excuses a failure, even a later one.
+- A waiver is used only where there's no pass. It also excuses a failure, even a later one. It
+  ends by the machine's clock, so setting that back puts an ended one in force again.
 - The plan leaves out waived tests, and those that a pending pass would settle. A failing model is
   retested itself, and that retest stands for its untested siblings.
 - A certificate expires with the first of its waivers, and otherwise doesn't. It's `suspended` while

@@ -77,7 +77,8 @@ Errors are `{"error": code, "message": …}`. A write can be retried under an `i
 Proved, for any rows that the store holds (src/promises.stet has the statements):
 - A model borrows only a verified pass of that test, from a model of the same maker that isn't
   failing it and matches exactly in each of its traits.
-- A model's own failure is never hidden by a borrowed pass.
+- A model's own failure is never hidden by a borrowed pass. A failing model's coverage cites a
+  failure of its own that no pass has cleared, even beside a waiver.
 - A model is only excused by its own waiver of that test, which hasn't expired or been revoked.
 - Coverage takes in every required test, and a model is only called failed or untested when the
   store has no evidence for it.
@@ -99,7 +100,10 @@ Proved of every route:
 - Only an engineer reviews a result or issues a certificate. Only a product owner grants a waiver,
   for 366 days at most.
 - A certificate is stored only for an active model, with a line for every required test and no
-  other. Each line cites evidence for that model, by the first three rules above.
+  other. Each line has its test's name and traits, and cites evidence for that model, by the first
+  three rules above. A waived line doesn't gain a failure that's reported later.
+- Each report, review, waiver, revocation and certificate records who really made it, and when.
+- A test is never renamed or removed, and a retired one stays retired.
 - A new result or waiver names a test, and one of its maker's models.
 - A model's traits, a result's outcome, a waiver's end and a stored certificate are never changed
   or removed.
@@ -109,7 +113,10 @@ certificate hides no failure. Gathering a certificate's evidence is proved to su
 there are tests and each is covered. That the routes accept valid requests is only tested.
 
 Only tested, mostly against a plain model of the rules after each step of a drawn history:
-- Which failure a line shows, which of several passes or waivers it cites, and `failing_siblings`.
-- The plan's `awaiting_verification`, that it names each gap only once, and that no device on it is
-  spare. It's greedy, so it may not be the shortest possible.
-- Crashes, disk faults, races and the largest sizes.
+- Which of several failures, passes or waivers a line cites, and `failing_siblings`.
+- The plan's `awaiting_verification`, that it names each gap only once, and that each device on it
+  has a run that no other could be given. It's greedy, and gives no device a test that it's excused
+  from, so it may not be the shortest possible.
+- That names are unique, and that names, reasons and trait values aren't blank.
+- Crashes, disk faults, races, the largest sizes, and that one account's plans don't hold up
+  another's.
