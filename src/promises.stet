@@ -103,7 +103,6 @@ pub proof fn coverage_is_true(records: Records, model_id: Str, case: Case, now: 
   claim is_failed(records, model_id, case.test_id) == (shown is :failed(_) | :waived(_, some(_)))
   claim hides_no_failure(records, model_id, case.test_id, shown)
 
-  failing_agrees(records, case.test_id, case.own)
   owning_up_agrees(records, case.test_id, case.own, shown)
   prove every cited: Standing {
     is_borne_out(cited, case, now) == is_evidence(records, model_id, case.test_id, cited, now)

@@ -9,8 +9,6 @@ proof fn failing_agrees(records: Records, test_id: Str, history: History) {
 pub proof fn owning_up_agrees(records: Records, test_id: Str, own: History, cited: Standing) {
   require records.has_history(test_id, own), owns_up(cited, own)
   claim hides_no_failure(records, own.model_id, test_id, cited)
-
-  failing_agrees(records, test_id, own)
 }
 
 pub proof fn evidence_agrees(
