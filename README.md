@@ -3,7 +3,7 @@
 An HTTP service that certifies television models for a streaming app. Each test is tagged with the
 traits it depends on, and a model borrows a verified pass from any model of the same maker that
 matches it in all of them. The service proposes a short list of devices to test for the rest, and
-issues certificates that list their evidence. NOTES.md has the detailed rules and open questions.
+issues certificates that list their evidence. NOTES.md has the detailed rules.
 
 ## Running it
 
