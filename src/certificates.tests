@@ -1,6 +1,6 @@
 import tasks
 import server/scenarios { day, move_clock, power_loss, start }
-import ./scenes { Company, created, hire_team, refusal, with_server }
+import ./scenes { Company, created, hire_team, refusal, result_body, with_server }
 
 fn status(company: Company, id: Str) -> Text {
   company.person.get("{company.path}/certificates/{id}").text_at("status")
@@ -117,5 +117,21 @@ test "a certificate shows a twin's failure beside the pass that it borrows" with
     _ = acme.report(c, playback, "failed")
     shown = team.owner.get("{acme.path}/certificates/{created(issued)}")
     expect shown.json_at("evidence.0.failing_siblings") == json.encode([b.id])
+  })
+}
+
+test "a failed model isn't certified by being submitted again, under any name" with scenarios {
+  name = each("X55", "X55 Plus")
+  with_server(() => {
+    team = hire_team()
+    (acme, playback) = (team.add_maker("acme"), team.add_test("Playback", ["cpu"]))
+    team.verify(acme, acme.report(acme.add_model("X43", "cpu=m size=43"), playback, "passed"))
+    first = acme.add_model("X55", "cpu=m size=55")
+    expect acme.person.post("{first.path}/withdraw", "").status() == 200
+    second = acme.add_model(name, "cpu=m size=55")
+    _ = created(team.engineer.post("{first.path}/results", result_body(playback, "failed")))
+
+    reply = team.engineer.post("{second.path}/certificates", "")
+    expect reply.status() == 409 and reply.text_at("error") == "not_covered"
   })
 }
