@@ -5,7 +5,8 @@
 pub data Television { maker: Int, cpu: Text, remote: Text }
 
 // The first two are twins, the next two differ from them in one way each, and the fifth is the
-// fourth's twin. The last two are another maker's, with the same parts as the first.
+// fourth's twin. The next two are another maker's, with the same parts as the first. The last is
+// one more twin of the first.
 pub const televisions: List<Television> = [
   Television { maker: 0, cpu: "m", remote: "a" },
   Television { maker: 0, cpu: "m", remote: "a" },
@@ -14,6 +15,7 @@ pub const televisions: List<Television> = [
   Television { maker: 0, cpu: "m", remote: "" },
   Television { maker: 1, cpu: "m", remote: "a" },
   Television { maker: 1, cpu: "m", remote: "a" },
+  Television { maker: 0, cpu: "m", remote: "a" },
 ]
 
 pub data Exam { id: Text, tags: List<Text>, is_retired: Bool = false }
@@ -67,8 +69,17 @@ pub fn Reference.latest(self, model: Int, on: Int) -> Report? {
   found
 }
 
+pub fn Reference.failing_twins(self, model: Int, on: Int) -> List<Int> {
+  numbers_below(televisions.size).filter(other => {
+    other != model
+      and televisions[other] == televisions[model]
+      and @latest(other, on)?.is_pass == false
+  })
+}
+
 // The ids of the passes that this model could borrow.
 pub fn Reference.loans(self, model: Int, on: Int) -> List<Text> {
+  if not @failing_twins(model, on).is_empty() { return [] }
   numbers_below(televisions.size).filter_map(other => {
     report = try @latest(other, on)
     if report.is_pass and @are_alike(model, other, on) { report.id } else { none }
@@ -102,22 +113,39 @@ pub fn Reference.gaps(self, maker: Int) -> List<(Int, Int)> {
   active.flat_map(model => @required().filter(on => @has_gap(model, on)).map(on => (model, on)))
 }
 
-// The gaps that verifying every pending pass would leave, and how few it takes to get there. A
-// failing model's pass goes first, since it can also stand for the untested ones.
-pub fn Reference.gaps_after_verifying(self, maker: Int) -> (List<(Int, Int)>, Int) {
-  var after = copy self, needed = 0
-  failing = @gaps(maker).filter(((model, on)) => @status(model, on) == "failed")
-  order = numbers_below(@reports.size)
-    .sorted_by(at => { not failing.has((@reports[at].model, @reports[at].on)) })
-
-  for at in order {
-    if not @reports[at].is_pass or @reports[at].is_verified { continue }
-    gap_count = after.gaps(maker).size
-    after.reports[at].is_verified = true
-    if after.gaps(maker).size < gap_count { needed += 1 }
+pub fn Reference.after_verifying(self) -> Reference {
+  var after = copy self
+  for edit report in after.reports {
+    if report.is_pass { report.is_verified = true }
   }
 
-  (after.gaps(maker), needed)
+  after
+}
+
+// Each of `runs` is a model and a test.
+pub fn Reference.after_passing(self, runs: [(Int, Int)]) -> Reference {
+  passes = runs.map(((model, on)) => Report { id: "", model, on, is_pass: true, is_verified: true })
+  Reference { ..self, reports: @reports + passes }
+}
+
+// How many pending passes a plan of these runs can't do without, either to close a gap now or once
+// the runs have passed. A failing model's is given up last, since it can also stand for the others.
+pub fn Reference.awaited(self, maker: Int, runs: [(Int, Int)]) -> Int {
+  var after = @after_verifying(), needed = 0
+  left = after.gaps(maker)
+  pending = numbers_below(@reports.size)
+    .filter(at => @reports[at] != after.reports[at])
+    .sorted_by(at => @latest(@reports[at].model, @reports[at].on)?.is_pass == false)
+
+  for at in pending {
+    after.reports[at].is_verified = false
+    if after.gaps(maker) != left or not after.after_passing(runs).gaps(maker).is_empty() {
+      after.reports[at].is_verified = true
+      needed += 1
+    }
+  }
+
+  needed
 }
 
 // The error code that asking to certify this model gets, if any.
@@ -138,7 +166,8 @@ pub fn Reference.still_holds(self, model: Int, cited: Citation) -> Bool {
   pass = @reports.first_where(it => it.id == cited.result_id) else panic("an unknown result")
   not pass.is_rejected
     and [model, pass.model].all(either => @latest(either, cited.on)?.is_pass != false)
-    and (pass.model == model or @are_alike(model, pass.model, cited.on))
+    and (pass.model == model
+      or (@are_alike(model, pass.model, cited.on) and @failing_twins(model, cited.on).is_empty()))
 }
 
 pub fn Reference.end_day(self, award: Award) -> Int? {

@@ -45,6 +45,16 @@ pub spec fn are_alike(records: Records, one_id: Str, other_id: Str, test_id: Str
     and is_exact_match(entry.tags, one.traits, other.traits)
 }
 
+// The other model declares the same traits with the same values, and is failing this test. Their
+// names make no difference, and nor does a withdrawal or a waiver.
+pub spec fn is_failed_twin(records: Records, model_id: Str, other_id: Str, test_id: Str) -> Bool {
+  other_id != model_id
+    and records.model(model_id) is some(one)
+    and records.model(other_id) is some(other)
+    and one.traits == other.traits
+    and is_failed(records, other_id, test_id)
+}
+
 // The stored result or waiver that's cited covers this model on this test.
 pub spec fn is_evidence(
   records: Records,
@@ -61,6 +71,7 @@ pub spec fn is_evidence(
       and are_alike(records, model_id, row.model_id, test_id)
       and not is_failed(records, row.model_id, test_id)
       and not is_failed(records, model_id, test_id)
+      and every other_id: Text { not is_failed_twin(records, model_id, other_id, test_id) }
     :waived(grant, _) => records.waiver(grant.id) is some(waiver)
       and waiver.model_id == model_id
       and waiver.test_id == test_id

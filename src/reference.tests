@@ -9,7 +9,7 @@ import ./scenes { Company, Device, hire_team, refusal, result_body, Team, waiver
 const tag_choices: List<List<Text>> = [["cpu"], ["remote"], ["cpu", "remote"]]
 
 type MakerAt = Int where 0 <= it < 2
-type ModelAt = Int where 0 <= it < 7
+type ModelAt = Int where 0 <= it < 8
 type TagsAt = Int where 0 <= it < 3
 type Days = Int where 1 <= it <= 3
 
@@ -36,7 +36,9 @@ fn World.new() -> World {
   models = List.filled_by(televisions.size, at => {
     television = televisions[at]
     remote = if television.remote == "" { "" } else { "remote={television.remote}" }
-    makers[television.maker].add_model("Model {at}", "cpu={television.cpu} {remote}")
+    cpu = "cpu={television.cpu}"
+    parts = if at % 2 == 0 { "{cpu} {remote}" } else { "{remote} {cpu}" }
+    makers[television.maker].add_model("Model {at}", parts)
   })
 
   var world = World { team, makers, models, reference: Reference {} }
@@ -260,32 +262,29 @@ fn World.plan(self, maker: Int) -> Plan {
 
 // The plan has to name each gap once, unless a pending pass would close it, and nothing else.
 fn World.compare_plan(self, maker: Int) {
-  plan = @plan(maker)
+  (plan, verified) = (@plan(maker), @reference.after_verifying())
   var named = List<(Int, Int)>(), runs = List<(Int, Int)>()
   for pick in plan.devices {
     model = @model_at(pick.model_id)
     for assigned in pick.tests {
       on = @test_at(assigned.test_id)
-
-      // Only a failing model repeats a test that a model like it is to run.
-      is_repeat = runs.any(
-        ((other, its)) => its == on
-          and @reference.are_alike(model, other, on)
-          and [model, other].any(either => @reference.status(either, on) == "untested")
-      )
-      expect not is_repeat
       runs.push((model, on))
-
       for other in assigned.also_covers.map(id => @model_at(id)) {
         expect @reference.are_alike(model, other, on) and @reference.status(other, on) == "untested"
+        in_the_way = verified.failing_twins(other, on)
+        expect in_the_way.is_empty() or in_the_way.has(model)
         named.push((other, on))
       }
     }
   }
 
-  (gaps, awaited) = @reference.gaps_after_verifying(maker)
-  expect (runs + named).sorted() == gaps
-  expect plan.awaiting_verification == awaited
+  // No model is given a test that the other runs would let it borrow.
+  for run in runs {
+    expect verified.after_passing(runs.filter(other => other != run)).has_gap(run.0, run.1)
+  }
+
+  expect (runs + named).sorted() == verified.gaps(maker)
+  expect plan.awaiting_verification == @reference.awaited(maker, runs)
   expect plan.device_count == Set.of(runs.map(run => run.0)).size
 }
 
@@ -348,7 +347,7 @@ test "the server agrees with the model, and its plan leaves no gap" (steps: List
 
 // Drawn lists are short, and soon retire every test. So a long history is drawn by these odds.
 fn usual_step(edit rng: random.Rng) -> Step {
-  (model, number, tags) = (rng.below(7), u8(rng.below(256)), rng.below(3))
+  (model, number, tags) = (rng.below(8), u8(rng.below(256)), rng.below(3))
   match rng.below(54) {
     0..=15 => :report(model, number, is_pass: rng.below(3) > 0, is_verified: rng.below(2) > 0)
     16..=19 => :verify(number)
@@ -392,18 +391,33 @@ fn pasts(model: ModelAt) -> List<List<Step>> {
     [pending_pass, failure],
     [failure, :waive(model, 0, 1), pending_pass],
     [pending_pass, :withdraw(model)],
+    [failure, :waive(model, 0, 1)],
+    [failure, :withdraw(model)],
+    [failure, :withdraw(model), pending_pass],
   ]
+}
+
+fn compare_plan_after(steps: [Step]) {
+  with_server(() => {
+    var world = World()
+    for step in steps { world.take_step(step) }
+    world.compare_plan(0)
+    world.follow_plan(0)
+  })
 }
 
 // Drawn histories seldom have failures and pending passes in one family at once.
 test "the plan agrees with the model for every mix of pasts in one family" with scenarios {
-  set_time_limit(5m)
-  (first, second, third) = (each(0..8), each(0..8), each(0..8))
+  set_time_limit(10m)
+  (first, second, third) = (each(0..11), each(0..11), each(0..11))
+  if first <= second {
+    compare_plan_after(pasts(0)[first] + pasts(1)[second] + pasts(3)[third])
+  }
+}
+
+test "the plan agrees with the model for every mix of pasts among three twins" with scenarios {
+  set_time_limit(10m)
+  (first, second, third) = (each(0..11), each(0..11), each(0..11))
   if not (first <= second <= third) { return }
-  with_server(() => {
-    var world = World()
-    for step in pasts(0)[first] + pasts(1)[second] + pasts(3)[third] { world.take_step(step) }
-    world.compare_plan(0)
-    world.follow_plan(0)
-  })
+  compare_plan_after(pasts(0)[first] + pasts(1)[second] + pasts(7)[third])
 }
