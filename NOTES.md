@@ -28,6 +28,8 @@
   verifies a pass reported later on that model.
 - A model's latest result that counts decides, in the order of reporting. A model that's failing a
   test lends no pass of it.
+- A twin's failure stops a model from borrowing even if it's unverified or waived. The model's own
+  results and waivers still count, and with neither it's `untested`.
 - An engineer may verify their own report, and may reject a verified result. A rejection is final.
 - A waiver is used only where there's no pass. It also excuses a failure, even a later one. It lasts
   366 days at most, and another can follow it. It ends by the machine's clock, so setting that back
@@ -35,10 +37,14 @@
 - The plan leaves out waived tests, and those that a pending pass would settle. A failing model is
   retested itself, and that retest stands for its untested siblings. The plan needn't be the
   shortest possible.
+- A model whose failing twins all have a retest on the plan or a pass pending waits for those, and
+  is listed under the first such retest. Otherwise it runs the test itself. `awaiting_verification`
+  counts the pending passes that the plan relies on, even a withdrawn or waived twin's.
 - A certificate expires with the first of its waivers, and otherwise doesn't. It's `suspended` while
   any line no longer holds: the result was rejected, the waiver revoked, the model or its lender is
-  now failing where a pass was cited, or new tags end the match. Other evidence doesn't take that
-  line's place, so issue a new certificate. Lines of retired tests no longer suspend it.
+  now failing where a pass was cited, a twin is failing where one was borrowed, or new tags end the
+  match. Other evidence doesn't take that line's place, so issue a new certificate. Lines of retired
+  tests no longer suspend it.
 - A certificate speaks for the tests that it lists. One that's added later never affects its status,
   even if the model fails it, and is shown in `later_tests`.
 - Quotas: 500 required tests of up to 32 traits, and for each maker 1,000 models of up to 64 traits

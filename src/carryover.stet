@@ -20,16 +20,16 @@ pub fn standing(tags: Tags, own: History, siblings: [History], now: Moment) -> S
   claim (result is :passed(_)) == is_passing(own.runs)
   claim if result is :passed(id) { passes_by(own.runs, id) }
 
-  // What it borrows is a verified pass on the same parts.
+  // What it borrows is a verified pass on the same parts, and no twin of it is failing.
   claim if result is :borrowed(id) {
-    any lender in siblings {
+    not is_barred(own, siblings) and any lender in siblings {
       is_exact_match(tags, own.traits, lender.traits) and passes_by(lender.runs, id)
     }
   }
 
   // It isn't made to repeat a test that it could borrow.
   claim if result is :untested {
-    every other in siblings {
+    is_barred(own, siblings) or every other in siblings {
       not (is_exact_match(tags, own.traits, other.traits) and is_passing(other.runs))
     }
   }
@@ -48,13 +48,26 @@ pub fn standing(tags: Tags, own: History, siblings: [History], now: Moment) -> S
   }
 }
 
+// The model or a twin of it is failing, so it borrows nothing.
+pub spec fn is_barred(own: History, siblings: [History]) -> Bool {
+  is_failing(own.runs)
+    or any other in siblings { other.design == own.design and is_failing(other.runs) }
+}
+
+pub fn may_borrow(own: History, siblings: [History]) -> Bool {
+  claim result == not is_barred(own, siblings)
+
+  not own.has_failed()
+    and not siblings.any(other => other.design == own.design and other.has_failed())
+}
+
 pub spec fn is_covered(tags: Tags, own: History, siblings: [History], now: Moment) -> Bool {
   has_lender = any other in siblings {
     is_exact_match(tags, own.traits, other.traits) and is_passing(other.runs)
   }
 
   has_waiver = any grant in own.grants { now < grant.expires_at }
-  is_passing(own.runs) or (has_lender and not is_failing(own.runs)) or has_waiver
+  is_passing(own.runs) or (has_lender and not is_barred(own, siblings)) or has_waiver
 }
 
 fn standing_by_results(tags: Tags, own: History, siblings: [History]) -> Standing {
@@ -70,6 +83,7 @@ fn standing_by_results(tags: Tags, own: History, siblings: [History]) -> Standin
     }
   }
 
+  if not may_borrow(own, siblings) { return :untested }
   for lender in siblings {
     run = lender.deciding_run() else continue
     if run.outcome == :passed and match_on(tags, own.traits, lender.traits) {
@@ -95,11 +109,12 @@ pub fn Case.line(self, now: Moment) -> Line {
   }
 }
 
-// The ids of the other models that fail this test with the same parts. They don't stop a pass from
-// being borrowed, but suggest that the test depends on a trait that it isn't tagged with.
+// The ids of the other models that fail this test with the same parts. Only a twin stops a pass
+// from being borrowed, but the rest suggest that the test depends on a trait that it isn't tagged
+// with.
 pub fn Case.failing_siblings(self) -> List<Text> {
   @siblings.filter_map(other => {
-    has_failed = other.model_id != @own.model_id and other.deciding_run()?.outcome == :failed
+    has_failed = other.model_id != @own.model_id and other.has_failed()
     if has_failed and match_on(@tags, @own.traits, other.traits) { other.model_id } else { none }
   })
 }

@@ -51,3 +51,14 @@ test "a pass is better evidence than a waiver" {
   own = waived_for(1h, history_of("a", same))
   expect standing(["cpu"], own, [history_of("b", same, "pass")], now) == :borrowed("b0")
 }
+
+test "a twin's failure stops a model from borrowing, even if it's unverified or waived" {
+  (own, lender) = (history_of("a", same), history_of("b", "cpu=m ram=4", "pass"))
+  twin = waived_for(each(0s, 1h), history_of("c", same, each("fail", "pass fail?", "fail pass?")))
+  expect standing(["cpu"], own, [lender, twin], now) == :untested
+  expect standing(["cpu"], history_of("a", same, "pass"), [lender, twin], now) == :passed("a0")
+  expect standing(["cpu"], waived_for(1h, own), [lender, twin], now) is :waived(_, none)
+
+  cleared = history_of("c", same, each("fail!", "fail pass"))
+  expect standing(["cpu"], own, [lender, cleared], now) == :borrowed("b0")
+}

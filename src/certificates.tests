@@ -103,11 +103,12 @@ test "a failure that races with a certificate never leaves a valid one" with sce
   })
 }
 
-test "a certificate shows a twin's failure beside the pass that it borrows" with scenarios {
+test "a certificate shows a sibling's failure beside the pass that it borrows" with scenarios {
   with_server(() => {
     team = hire_team()
     (acme, playback) = (team.add_maker("acme"), team.add_test("Playback", ["cpu"]))
-    [a, b, c] = ["A", "B", "C"].map(name => acme.add_model(name, "cpu=m")) else panic("three")
+    [a, b, c] =
+      ["A", "B", "C"].map(name => acme.add_model(name, "cpu=m size={name}")) else panic("three")
     team.verify(acme, acme.report(a, playback, "passed"))
     _ = acme.report(b, playback, "failed")
     issued = team.engineer.post("{c.path}/certificates", "")

@@ -27,7 +27,8 @@ test "a failure counts against its own model, and is shown to its siblings" with
   with_server(() => {
     team = hire_team()
     (acme, playback) = (team.add_maker("acme"), team.add_test("Playback", ["cpu"]))
-    [a, b, c] = ["A", "B", "C"].map(name => acme.add_model(name, "cpu=m")) else panic("three")
+    [a, b, c] =
+      ["A", "B", "C"].map(name => acme.add_model(name, "cpu=m size={name}")) else panic("three")
     team.verify(acme, acme.report(a, playback, "passed"))
     (earlier, failure) = (acme.report(b, playback, "passed"), acme.report(b, playback, "failed"))
 

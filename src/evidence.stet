@@ -1,5 +1,5 @@
 // Decides whether a model can be certified, and whether a certificate's evidence still stands.
-import ./carryover { Case, is_covered, Line, Standing }
+import ./carryover { Case, is_barred, is_covered, Line, may_borrow, Standing }
 import ./history { fails_by, History, is_failing, passes_by }
 import ./traits { is_exact_match, match_on }
 
@@ -9,7 +9,7 @@ pub type Refusal = no_tests | uncovered(count: Int)
 pub spec fn is_borne_out(cited: Standing, case: Case, now: Moment) -> Bool {
   match cited {
     :passed(id) => passes_by(case.own.runs, id)
-    :borrowed(id) => not is_failing(case.own.runs) and any lender in case.siblings {
+    :borrowed(id) => not is_barred(case.own, case.siblings) and any lender in case.siblings {
       is_exact_match(case.tags, case.own.traits, lender.traits) and passes_by(lender.runs, id)
     }
     :waived(grant, _) => case.own.grants.has(grant) and now < grant.expires_at
@@ -119,7 +119,7 @@ fn supports(case: Case, cited: Standing, now: Moment) -> Bool {
 
   match cited {
     :passed(id) => has_standing_pass(case.own, id)
-    :borrowed(id) => case.own.deciding_run()?.outcome != :failed and case.siblings.any(lender => {
+    :borrowed(id) => may_borrow(case.own, case.siblings) and case.siblings.any(lender => {
       has_standing_pass(lender, id) and match_on(case.tags, case.own.traits, lender.traits)
     })
     :waived(grant, _) => case.own.grants.has(grant) and now < grant.expires_at

@@ -1,10 +1,10 @@
 import ./samples { history_of, now, waived_for }
 
-// A test of the cpu on model a, which has a twin b.
-fn case_of(test_id: Str, own_runs: Str, twin_runs: Str = "") -> Case {
-  (own, twin) =
-    (history_of("a", "cpu=m ram=2", own_runs), history_of("b", "cpu=m ram=4", twin_runs))
-  Case { test_id, test_name: test_id, tags: ["cpu"], own, siblings: [twin] }
+// A test of the cpu on model a, which has a sibling b.
+fn case_of(test_id: Str, own_runs: Str, sibling_runs: Str = "") -> Case {
+  (own, sibling) =
+    (history_of("a", "cpu=m ram=2", own_runs), history_of("b", "cpu=m ram=4", sibling_runs))
+  Case { test_id, test_name: test_id, tags: ["cpu"], own, siblings: [sibling] }
 }
 
 fn waived_case(test_id: Str, length: Duration) -> Case {
@@ -30,13 +30,14 @@ test "a certificate ends with its first waiver" {
   expect validity(lines, dossier_of(cases), now + 1h) == :expired
 }
 
-test "a borrowed line falls with its lender's pass, a failure of its own or a new tag" {
+test "a borrowed line falls with its lender's pass, its own or a twin's failure, or a new tag" {
   case = case_of("1", "", "pass")
   later = each(
     case_of("1", "", "pass!"),
     case_of("1", "", "pass! pass"),
     case_of("1", "", "pass fail?"),
     case_of("1", "fail?", "pass"),
+    Case { ..case, siblings: case.siblings + [history_of("c", "cpu=m ram=2", "fail?")] },
     Case { ..case_of("1", "", "pass"), tags: ["cpu", "ram"] },
   )
   expect validity(gather([case], now), dossier_of([later]), now) == :suspended

@@ -4,13 +4,14 @@ part loading
 
 import ./access { Viewer }
 import ./carryover { Case }
+import ./designs { Designs }
 import ./evidence { Dossier }
 import ./history { Grant, History, Run }
 import ./records { is_in_order, Records }
 import ./state { Model, State, Test }
 import ./traits { Traits }
 
-pub data Device { name: Text, traits: Frozen<Traits>, is_withdrawn: Bool }
+pub data Device { name: Text, traits: Frozen<Traits>, design: Size, is_withdrawn: Bool }
 
 // A required test, with the histories of the models that have any on it, by model id.
 pub data Trial { entry: Test, histories: Map<Text, History> = Map() }
@@ -71,7 +72,7 @@ pub spec fn Fleet.mirrors(self, records: Records) -> Bool {
 
 fn blank_history(devices: Map<Text, Device>, model_id: Str) -> History {
   device = devices.get(model_id) else panic("a model is never removed")
-  History { model_id, traits: device.traits }
+  History { model_id, traits: device.traits, design: device.design }
 }
 
 pub fn Fleet.history(self, trial: Trial, model_id: Str) -> History {

@@ -27,17 +27,40 @@ pub spec fn Survey.has_gap(self, device: Size) -> Bool {
   @is_active[device] and not is_covered(@tags, @histories[device], @histories, @now)
 }
 
-// A new pass on the first device would cover the second.
+// The first device is the second or its twin, and has a failure that no pending pass would clear.
+pub spec fn Survey.holds_up(self, twin: Size, device: Size) -> Bool {
+  @histories[twin].design == @histories[device].design
+    and is_failing(@histories[twin].runs)
+    and not has_pending_pass(@histories[twin].runs)
+}
+
+pub spec fn Survey.is_held_up(self, device: Size) -> Bool {
+  any twin in 0..@histories.size { @holds_up(twin, device) }
+}
+
+// It's held up by a twin that won't be retested, because that one is withdrawn or waived.
+pub spec fn Survey.is_stuck(self, device: Size) -> Bool {
+  any twin in 0..@histories.size { @holds_up(twin, device) and not @has_gap(twin) }
+}
+
+pub spec fn Survey.are_alike(self, device: Size, other: Size) -> Bool {
+  is_exact_match(@tags, @histories[device].traits, @histories[other].traits)
+}
+
+// A new pass on the first device would cover the second, once the second's failing twins have
+// passed their own retests.
 pub spec fn Survey.settles(self, tested: Size, device: Size) -> Bool {
   tested == device
     or (not is_failing(@histories[device].runs)
-      and is_exact_match(@tags, @histories[device].traits, @histories[tested].traits))
+      and not @is_stuck(device)
+      and @are_alike(device, tested))
 }
 
 pub spec fn Survey.is_awaited(self, device: Size) -> Bool {
-  any tested in 0..@histories.size {
-    has_pending_pass(@histories[tested].runs) and @settles(tested, device)
-  }
+  has_pending_pass(@histories[device].runs)
+    or (not @is_held_up(device) and any tested in 0..@histories.size {
+      has_pending_pass(@histories[tested].runs) and @are_alike(device, tested)
+    })
 }
 
 // The device has a gap that no pending pass would close.
@@ -112,12 +135,35 @@ pub fn survey(fleet: Fleet, test_id: Str, now: Moment) -> Survey {
   }
 }
 
+// The designs that can't borrow, because a device of theirs is failing.
+data Barred {
+  today: Set<Size> = Set(),
+  after_reviews: Set<Size> = Set(),  // even once the pending passes are verified
+  after_retests: Set<Size> = Set(),  // even once the plan's retests have passed too
+}
+
+fn Survey.barred(self) -> Barred {
+  var barred = Barred {}
+  for device, history in @histories {
+    if not history.has_failed() { continue }
+    barred.today.add(history.design)
+    if history.awaits_verification() { continue }
+    barred.after_reviews.add(history.design)
+    is_retested = @is_active[device] and history.grant_in_force(@now) is none
+    if not is_retested { barred.after_retests.add(history.design) }
+  }
+
+  barred
+}
+
+fn Survey.design(self, device: Size) -> Size { @histories[device].design }
+
 fn Survey.outstanding(self) -> Outstanding {
   claim every gap in result.gaps { gap.test_id == @test_id }
   claim @is_met_by(result.gaps)
 
   var outstanding = Outstanding {}
-  all_families = families.group(@tags, @histories)
+  (barred, all_families) = (@barred(), families.group(@tags, @histories))
   for at, family in all_families {
     invariant every done in 0..at {
       every device in all_families[done] {
@@ -125,113 +171,77 @@ fn Survey.outstanding(self) -> Outstanding {
       }
     }
 
-    (failing, untested) = @uncovered_in(family)
-    @add_family(edit outstanding, family, failing, untested)
+    uncovered = @uncovered_in(family, barred)
+    outstanding.awaited += @awaited_in(family, uncovered, barred)
+    outstanding.gaps.append(@gaps_in(family, uncovered, barred))
   }
 
   outstanding
 }
 
-// Returns the family's devices that have a gap: those that are failing, and the rest.
-fn Survey.uncovered_in(self, family: [Size]) -> (List<Size>, List<Size>) {
+// Returns the family's devices that have a gap.
+fn Survey.uncovered_in(self, family: [Size], barred: Barred) -> List<Size> {
   proved require is_family(@tags, @histories, family)
-  claim @splits(family, result.0, result.1)
 
-  lenders = @lenders_in(family)
-  var failing = List<Size>(), untested = List<Size>()
-  for at, device in family {
-    invariant @splits(family[..at], failing, untested)
-
-    if not @is_active[device] { continue }
-    prove is_covered(@tags, @histories[device], lenders, @now)
-      == is_covered(@tags, @histories[device], @histories, @now)
-    match standing(@tags, @histories[device], lenders, @now) {
-      :failed(_) => failing.push(device)
-      :untested => untested.push(device)
-      :passed(_) | :borrowed(_) | :waived(_, _) => {}
-    }
-  }
-
-  (failing, untested)
-}
-
-spec fn Survey.splits(self, devices: [Size], failing: [Size], untested: [Size]) -> Bool {
-  every device: Size {
-    is_gap = devices.has(device) and device < @histories.size and @has_gap(device)
-    failing.has(device) == (is_gap and is_failing(@histories[device].runs))
-      and untested.has(device) == (is_gap and not is_failing(@histories[device].runs))
-  }
-}
-
-fn Survey.lenders_in(self, family: [Size]) -> List<History> {
-  family.filter_map(device => {
-    if @histories[device].deciding_run()?.outcome == :passed { @histories[device] } else { none }
+  lender = @lender_in(family)
+  family.filter(device => {
+    lenders = if barred.today.has(@design(device)) { lender[..0] } else { lender[..] }
+    @is_active[device]
+      and standing(@tags, @histories[device], lenders, @now) is :failed(_) | :untested
   })
 }
 
-// A failing device can only be cleared by its own retest. The untested ones need one pass between
-// them, which a retest or a pending pass already supplies.
-fn Survey.add_family(
-  self,
-  edit outstanding: Outstanding,
-  family: [Size],
-  failing: [Size],
-  take untested: List<Size>,
-) {
-  proved require is_family(@tags, @histories, family) and @splits(family, failing, untested)
-  proved require every gap in outstanding.gaps { gap.test_id == @test_id and @is_real(gap) }
-  claim every gap in outstanding.gaps { gap.test_id == @test_id and @is_real(gap) }
-  claim every device: Size {
-    if @is_listed(old outstanding.gaps, device) { @is_listed(outstanding.gaps, device) }
-  }
+// One is as good as another, since they all match.
+fn Survey.lender_in(self, family: [Size]) -> List<History> {
+  device =
+    family.first_where(it => @histories[it].deciding_run()?.outcome == :passed) else return []
+  [@histories[device]]
+}
 
-  claim every device in family {
-    if @needs_run(device) { @is_listed(outstanding.gaps, device) }
-  }
+// Whether only a pass of its own will close this device's gap. One that has a pass pending doesn't
+// wait for its twins' retests.
+fn Survey.needs_own_pass(self, device: Size, barred: Barred) -> Bool {
+  history = @histories[device]
+  history.has_failed()
+    or barred.after_retests.has(history.design)
+    or (history.awaits_verification() and barred.after_reviews.has(history.design))
+}
 
-  awaiting = Set.of(family.filter(device => @histories[device].awaits_verification()))
-  if not awaiting.is_empty() {
-    awaited_retests = failing.count(device => awaiting.has(device))
-    outstanding.awaited += if untested.is_empty() {
-      awaited_retests
+// How many of the family's pending passes the plan relies on.
+fn Survey.awaited_in(self, family: [Size], uncovered: [Size], barred: Barred) -> Int {
+  pending = family.filter(device => @histories[device].awaits_verification())
+  if pending.is_empty() { return 0 }
+
+  own = Set.of(uncovered.filter(device => @needs_own_pass(device, barred)))
+  borrowing = Set.of(uncovered.filter(device => not own.has(device)).map(device => @design(device)))
+  needed = pending.count(device => {
+    own.has(device) or (@histories[device].has_failed() and borrowing.has(@design(device)))
+  })
+
+  needs_lender = borrowing.any(design => not barred.after_reviews.has(design))
+  if needs_lender { max(needed, 1) } else { needed }
+}
+
+// The devices that can borrow need one pass between them, which a pending pass or another device's
+// own run already supplies. One that waits for its twins' retests goes with the first of those.
+fn Survey.gaps_in(self, family: [Size], uncovered: [Size], barred: Barred) -> List<Gap> {
+  has_pending = family.any(device => @histories[device].awaits_verification())
+  needy = uncovered.filter(device => {
+    not @histories[device].awaits_verification()
+      and (not has_pending or barred.after_reviews.has(@design(device)))
+  })
+
+  if needy.is_empty() { return [] }
+  runners = needy.filter(device => @needs_own_pass(device, barred))
+  first = runners.first() else return [Gap { test_id: @test_id, candidates: needy, covers: needy }]
+  first_by_design = Map.of(runners.reversed(), device => (@design(device), device))
+  by_runner = needy.group_by(device => {
+    if @needs_own_pass(device, barred) {
+      device
     } else {
-      max(awaited_retests, 1)
+      first_by_design.get(@design(device)) else first
     }
+  })
 
-    untested.clear()
-  }
-
-  retests = failing.filter(member => not awaiting.has(member))
-  prove every device in retests { @needs_run(device) }
-  prove every device in untested {
-    @needs_run(device) and every tested in family { @settles(tested, device) }
-  }
-
-  prove every device in family {
-    if @needs_run(device) { retests.has(device) or untested.has(device) }
-  }
-
-  spec waiting = untested
-  for at, device in retests {
-    invariant untested == if at == 0 { waiting } else { [] }
-    invariant every gap in outstanding.gaps { gap.test_id == @test_id and @is_real(gap) }
-    invariant every other: Size {
-      if @is_listed(old outstanding.gaps, other)
-          or retests[..at].has(other)
-          or (at > 0 and waiting.has(other)) {
-        @is_listed(outstanding.gaps, other)
-      }
-    }
-
-    untested.push(device)
-    outstanding.gaps.push(Gap {
-      test_id: @test_id,
-      candidates: [device],
-      covers: replace(edit untested, []),
-    })
-  }
-
-  if not untested.is_empty() {
-    outstanding.gaps.push(Gap { test_id: @test_id, candidates: untested, covers: untested })
-  }
+  by_runner.map((runner, covers) => Gap { test_id: @test_id, candidates: [runner], covers })
 }

@@ -14,6 +14,7 @@ pub data Grant { id: Text, expires_at: Moment }
 pub data History {
   model_id: Text,
   traits: Frozen<Traits>,
+  design: Size,  // the same for twins, and for no others
   runs: List<Run> = [],
   grants: List<Grant> = [],
 }
@@ -75,6 +76,12 @@ pub fn History.deciding_run(self) -> Run? {
   }
 
   @runs.last_where(run => counts(run.outcome, run.review))
+}
+
+pub fn History.has_failed(self) -> Bool {
+  claim result == is_failing(@runs)
+
+  @deciding_run()?.outcome == :failed
 }
 
 // Whether the model has a pending pass that would stand, if an engineer verified it.

@@ -42,7 +42,7 @@ fn load_devices(state: State, viewer: Viewer) -> Map<Text, Device> {
   spec records = Records { state, maker_id: viewer.maker_id() }
   claim every id: Text { is_device_of(records.model(id), result.get(id)) }
 
-  var devices = Map<Text, Device>()
+  var devices = Map<Text, Device>(), designs = Designs()
   for row in state.models.all().under(viewer.maker_id()) {
     invariant every id: Text {
       _rest.rows_left().has((records.maker_id, id))
@@ -53,6 +53,7 @@ fn load_devices(state: State, viewer: Viewer) -> Map<Text, Device> {
     devices[row.key().1] = Device {
       name: model.name,
       traits: Frozen.of(model.traits),
+      design: designs.number_of(model.traits),
       is_withdrawn: model.is_withdrawn,
     }
   }

@@ -78,7 +78,8 @@ test "a failing model's retest stands for its untested siblings, even while it's
   with_server(() => {
     team = hire_team()
     (acme, playback) = (team.add_maker("acme"), team.add_test("Playback", ["cpu"]))
-    [a, b, c] = ["A", "B", "C"].map(name => acme.add_model(name, "cpu=m")) else panic("three")
+    [a, b, c] =
+      ["A", "B", "C"].map(name => acme.add_model(name, "cpu=m size={name}")) else panic("three")
     for model in [b, c] { _ = acme.report(model, playback, "failed") }
     expect covers(acme) == ([(b.id, [a.id]), (c.id, [])], 0)
 

@@ -367,7 +367,7 @@ fn usual_step(edit rng: random.Rng) -> Step {
 test "the server agrees with the model over a long history" with scenarios {
   set_time_limit(5m)
   var statuses = Set<Text>()
-  for seed in 0..6 {
+  for seed in 0..10 {
     var rng = random.new(seed)
     statuses.add_all(play(List.filled_by(100, _ => usual_step(edit rng))))
   }

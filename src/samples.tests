@@ -1,4 +1,5 @@
 // Short ways to write the values that the tests of decisions need.
+import crc
 import ./history { Grant, History, Run }
 import ./traits { TraitName, Traits, TraitValue }
 
@@ -16,7 +17,8 @@ pub fn traits_of(parts: Str) -> Traits {
 // `runs` is written as "fail pass?", where ? is pending and ! is rejected. Model a's runs get the
 // ids a0, a1 and so on.
 pub fn history_of(model_id: Str, parts: Str, runs: Str = "") -> History {
-  var made = History { model_id, traits: Frozen.of(traits_of(parts)) }
+  design = Size(crc.crc32(0, parts.words().list().sorted().join(" ")))
+  var made = History { model_id, traits: Frozen.of(traits_of(parts)), design }
   for word in runs.words() {
     made.runs.push(Run {
       id: "{model_id}{made.runs.size}",
