@@ -5,6 +5,12 @@ traits it depends on, and a model borrows a verified pass from any model of the 
 matches it in all of them. The service proposes a short list of devices to test for the rest, and
 issues certificates that list their evidence. NOTES.md has the detailed rules.
 
+A model borrows no pass of a test that its *twin* is failing: a model of the same maker with exactly
+the same traits and values, withdrawn or not. **One that differs in any trait is no twin,** even if
+no test is tagged with that trait. So a maker can submit a failed television again with one trait
+added or changed, and borrow. If they still match in the test's traits, the failure is shown in
+`failing_siblings`, which an engineer should read before issuing a certificate.
+
 ## Running it
 
     stet build
@@ -68,6 +74,10 @@ what's under it, and anyone else gets 404. A `?` marks an optional field.
 | `POST …/models/:id/certificates` | engineer | |
 | `GET …/models/:id/certificates`, `…/certificates/:id` | | `valid`, `expired`, `suspended` or `withdrawn`. The second has the `evidence` |
 | `GET /healthz` | anyone | |
+
+Each line for a required test, in coverage or on a certificate, has `failing_twins`: the ids of the
+model's twins that are failing it today, oldest first. A borrowed line also has `failing_siblings`,
+the failing models that match in that test's traits.
 
 Lists and the plan take `?limit=` (50, up to 200) and `?from=`, which is the previous page's `next`.
 Errors are `{"error": code, "message": …}`. A write can be retried under an `idempotency-key` header.

@@ -118,3 +118,14 @@ pub fn Case.failing_siblings(self) -> List<Text> {
     if has_failed and match_on(@tags, @own.traits, other.traits) { other.model_id } else { none }
   })
 }
+
+// The ids of the model's twins that are failing this test, oldest first.
+pub fn Case.failing_twins(self) -> List<Text> {
+  var ids: List<Text> = @siblings.filter_map(other => {
+    is_twin = other.design == @own.design and other.model_id != @own.model_id
+    if is_twin and other.has_failed() { other.model_id } else { none }
+  })
+
+  ids.sort()  // Siblings come in the order of their first results, and ids in that of submission.
+  ids
+}

@@ -25,6 +25,7 @@ pub data LineView is Json {
   test_result: ResultView? = none,
   waiver: WaiverView? = none,
   failing_siblings: List<Text>? = none,
+  failing_twins: List<Text>? = none,
 }
 
 fn status_of(standing: Standing) -> Status {
@@ -56,8 +57,9 @@ pub fn line_view(state: State, viewer: Viewer, line: carryover.Line, cases: [Cas
     view.waiver = waivers.view(grant.id, viewer.find(state.waivers, grant.id))
   }
 
-  if view.status == :borrowed {
-    view.failing_siblings = cases.first_where(it => it.test_id == line.test_id)?.failing_siblings()
+  if cases.first_where(it => it.test_id == line.test_id) is some(case) {
+    view.failing_twins = case.failing_twins()
+    if view.status == :borrowed { view.failing_siblings = case.failing_siblings() }
   }
 
   view

@@ -156,6 +156,7 @@ data ShownLine is json.Json {
   test_result: Row? = none,
   waiver: Row? = none,
   failing_siblings: List<Text>? = none,
+  failing_twins: List<Text>? = none,
   still_holds: Bool? = none,
 }
 
@@ -181,7 +182,7 @@ fn World.compare_line(self, model: Int, on: Int, line: ShownLine) {
   expect line.tested_on
     == @reference.reports.first_where(it => it.id == cited).map(it => "Model {it.model}")
 
-  @compare_failing_siblings(model, line)
+  @compare_failing_models(model, line)
   if line.status == "borrowed" {
     expect @reference.loans(model, on).any(id => id == cited)
   } else {
@@ -198,8 +199,12 @@ fn World.compare_line(self, model: Int, on: Int, line: ShownLine) {
 }
 
 // Wherever a borrowed pass of a required test is shown, so are the matching models that fail it.
-fn World.compare_failing_siblings(self, model: Int, line: ShownLine) {
+// Any line of a required test has the twins that do.
+fn World.compare_failing_models(self, model: Int, line: ShownLine) {
   on = @test_at(line.test_id)
+  twins = @reference.failing_twins(model, on).map(other => @models[other].id)
+  expect line.failing_twins == if @reference.exams[on].is_retired { none } else { some(twins) }
+
   failing = numbers_below(@models.size).filter(other => {
     other != model
       and @reference.are_alike(model, other, on)
@@ -250,7 +255,7 @@ fn World.compare_certificates(self, model: Int) {
     expect json.decode<Summary>(shown) == listed[at]
     lines = json.decode<Evidence>(shown).evidence
     expect lines.map(line => @citation(line)) == award.citations
-    for line in lines { @compare_failing_siblings(model, line) }
+    for line in lines { @compare_failing_models(model, line) }
     expect lines.filter_map(line => line.still_holds)
       == award.citations.map(cited => @reference.still_holds(model, cited))
   }

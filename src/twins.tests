@@ -1,0 +1,159 @@
+// Scenes of how one model's failure bears on its twins, in coverage, certificates and the plan.
+import json
+import tasks
+import server/scenarios { Reply }
+import ./plans { Plan }
+import ./scenes { Company, created, Device, hire_team, refusal, result_body, Team, with_server }
+
+// X43 has passed Playback, the only test. X55 and X55B are twins.
+data Range { team: Team, acme: Company, playback: Text, x55: Device, x55b: Device, x65: Device }
+
+fn with_range(scene: fn(Range)) {
+  with_server(() => {
+    team = hire_team()
+    (acme, playback) = (team.add_maker("acme"), team.add_test("Playback", ["processor"]))
+    team.verify(
+      acme,
+      acme.report(acme.add_model("X43", "processor=mt96 size=43"), playback, "passed"),
+    )
+    x55 = acme.add_model("X55", "processor=mt96 size=55")
+    x55b = acme.add_model("X55B", "processor=mt96 size=55")
+    x65 = acme.add_model("X65", "processor=mt96 size=65")
+    scene(Range { team, acme, playback, x55, x55b, x65 })
+  })
+}
+
+fn Range.report(self, model: Device, outcome: Str) -> Text {
+  @acme.report(model, @playback, outcome)
+}
+
+fn Range.certify(self, model: Device) -> Reply {
+  @team.engineer.post("{model.path}/certificates", "")
+}
+
+fn Range.certificate(self, id: Str) -> Reply { @acme.person.get("{@acme.path}/certificates/{id}") }
+
+fn Range.coverage(self, model: Device) -> Reply { @acme.person.get("{model.path}/coverage") }
+
+fn ids_at(reply: Reply, path: Str) -> List<Text> { json.decode<List<Text>>(reply.json_at(path)) }
+
+// The model's status, and its failing twins.
+fn Range.line(self, model: Device) -> (Text, List<Text>) {
+  reply = @coverage(model)
+  (reply.text_at("tests.0.status"), ids_at(reply, "tests.0.failing_twins"))
+}
+
+// Each device on the plan, with the models that it also covers.
+fn Range.plan(self) -> List<(Text, List<Text>)> {
+  plan = json.decode<Plan>(@acme.person.get("{@acme.path}/plan").body)
+  plan.devices.map(pick => (pick.model_id, pick.tests[0].also_covers))
+}
+
+test "a failure stops a twin from borrowing, and no other model" with scenarios {
+  with_range(range => {
+    Range { x55, x55b, x65, .. } = range
+    _ = range.report(x55, "failed")
+    expect range.line(x55) == ("failed", [])
+    expect range.line(x55b) == ("untested", [x55.id])
+    expect refusal(range.certify(x55b)) == "409 not_covered"
+    expect range.line(x65) == ("borrowed", [])
+    expect ids_at(range.coverage(x65), "tests.0.failing_siblings") == [x55.id]
+    expect range.plan() == [(x55.id, [x55b.id])]
+  })
+}
+
+test "each twin of a withdrawn model that has failed runs the test itself" with scenarios {
+  with_range(range => {
+    Range { team, acme, playback, x55, x55b, .. } = range
+    expect acme.person.post("{x55.path}/withdraw", "").status() == 200
+    again = acme.add_model("X55", "size=55 processor=mt96")
+    _ = created(team.engineer.post("{x55.path}/results", result_body(playback, "failed")))
+    for model in [x55b, again] { expect range.line(model) == ("untested", [x55.id]) }
+    expect range.plan() == [(x55b.id, []), (again.id, [])]
+
+    team.verify(acme, range.report(x55b, "passed"))
+    expect range.line(x55b) == ("passed", [x55.id]) and range.certify(x55b).status() == 201
+    expect range.line(again) == ("untested", [x55.id])
+    expect range.plan() == [(again.id, [])]
+  })
+}
+
+test "a certificate is suspended while a twin is failing, even under a waiver" with scenarios {
+  with_range(range => {
+    Range { team, acme, playback, x55, x55b, .. } = range
+    id = created(range.certify(x55b))
+    failure = range.report(x55, "failed")
+    shown = range.certificate(id)
+    expect shown.text_at("status") == "suspended"
+    expect shown.json_at("evidence.0.still_holds") == "false"
+    expect ids_at(shown, "evidence.0.failing_twins") == [x55.id]
+
+    _ = team.waive(x55, playback, "2027-04-01T00:00:00Z")
+    expect range.certificate(id).text_at("status") == "suspended"
+    expect range.plan() == [(x55b.id, [])]
+
+    _ = team.engineer.post("{acme.path}/results/{failure}/reject", `{"reason":"A faulty rig."}`)
+    expect range.certificate(id).text_at("status") == "valid"
+    expect range.plan() == []
+  })
+}
+
+test "a model's own waiver counts while its twin is failing" with scenarios {
+  with_range(range => {
+    Range { team, playback, x55, x55b, .. } = range
+    _ = range.report(x55, "failed")
+    _ = team.waive(x55b, playback, "2027-04-01T00:00:00Z")
+    expect range.line(x55b) == ("waived", [x55.id])
+    expect not range.coverage(x55b).contains("test_result")
+    expect range.certify(x55b).text_at("status") == "valid"
+    expect range.plan() == [(x55.id, [])]
+  })
+}
+
+test "a twin's pending pass stands for the model, which borrows once it's verified" with scenarios {
+  with_range(range => {
+    Range { team, acme, x55, x55b, .. } = range
+    _ = range.report(x55, "failed")
+    pass = range.report(x55, "passed")
+    expect range.line(x55b) == ("untested", [x55.id]) and range.plan() == []
+    team.verify(acme, pass)
+    expect range.line(x55b) == ("borrowed", [])
+  })
+}
+
+test "another maker's model is no twin" with scenarios {
+  with_range(range => {
+    bolt = range.team.add_maker("bolt")
+    _ = bolt.report(bolt.add_model("X55", "processor=mt96 size=55"), range.playback, "failed")
+    for model in [range.x55, range.x55b] { expect range.line(model) == ("borrowed", []) }
+  })
+}
+
+test "failing twins are listed oldest first, and the model goes with a twin's retest"
+    with scenarios {
+  with_range(range => {
+    Range { acme, x55, x55b, x65, .. } = range
+    [x55c, x65b] = [("X55C", 55), ("X65B", 65)].map(((name, size)) => {
+      acme.add_model(name, "processor=mt96 size={size}")
+    }) else panic("two")
+
+    for model in [x65, x55b, x55] { _ = range.report(model, "failed") }
+    expect range.line(x55c) == ("untested", [x55.id, x55b.id])
+    expect range.plan() == [(x55.id, [x55c.id]), (x55b.id, []), (x65.id, [x65b.id])]
+  })
+}
+
+test "a twin's failure that races with a certificate never leaves a valid one" with scenarios {
+  with_range(range => {
+    (issued, _) = simulate(
+      only: [],
+      () => tasks.all(() => range.certify(range.x55b), () => range.report(range.x55, "failed")),
+    )
+
+    if issued.status() == 201 {
+      expect range.certificate(created(issued)).text_at("status") == "suspended"
+    } else {
+      expect refusal(issued) == "409 not_covered"
+    }
+  })
+}
