@@ -1,5 +1,5 @@
-import server/scenarios { anonymous }
-import ./scenes { hire_team, with_server }
+import server/scenarios { anonymous, start }
+import ./scenes { add_account, hire_team, with_server }
 
 test "only the administrator manages accounts" with scenarios {
   with_server(() => {
@@ -45,5 +45,36 @@ test "a person replaces the password that the administrator gave them" with scen
     expect anonymous().with_login(reply).get("/me").text_at("role") == "engineer"
     expect anonymous().post("/login", `{"name":"erin","password":"erin passphrase"}`).status()
       == 401
+  })
+}
+
+fn start_as(name: Str) {
+  start(["ADMIN_NAME={name}", "ADMIN_PASSWORD={name} passphrase"])
+}
+
+fn try_login(name: Str) -> scenarios.Reply {
+  anonymous()
+    .post("/login", json.object().put("name", name).put("password", "{name} passphrase").finish())
+}
+
+test "a new administrator replaces the old one, whose makers and accounts stay" with scenarios {
+  with_server(() => {
+    team = hire_team()
+    acme = team.add_maker("acme")
+    start_as("erin")
+    _ = add_account(team.admin, "eli", "engineer")
+
+    start_as("root2")
+    root = scenes.log_in("root2")
+    for later in 0..3 {
+      if later == 1 { start_as("admin") }
+      if later == 2 { start(["ADMIN_PASSWORD=admin passphrase"]) }
+      spy = `{"name":"spy","password":"spy passphrase","role":"engineer"}`
+      expect team.admin.post("/accounts", spy).status() == 401
+      expect try_login("admin").status() == 401
+      _ = add_account(root, "new{later}", "engineer")
+      expect scenes.log_in("erin").get("{acme.path}/models").status() == 200
+      expect acme.person.get("{acme.path}/models").status() == 200
+    }
   })
 }
