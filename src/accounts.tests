@@ -1,4 +1,4 @@
-import server/scenarios { anonymous, start }
+import server/scenarios { TestClient, anonymous, start }
 import ./scenes { add_account, hire_team, with_server }
 
 test "only the administrator manages accounts" with scenarios {
@@ -76,5 +76,55 @@ test "a new administrator replaces the old one, whose makers and accounts stay" 
       expect scenes.log_in("erin").get("{acme.path}/models").status() == 200
       expect acme.person.get("{acme.path}/models").status() == 200
     }
+  })
+}
+
+// Each kind of start, with the administrator that it would add if the name is still unused.
+const launches: List<(List<Text>, Text?)> = [
+  (["ADMIN_NAME=admin", "ADMIN_PASSWORD=admin passphrase"], "admin"),
+  (["ADMIN_NAME=root2", "ADMIN_PASSWORD=root2 passphrase"], "root2"),
+  (["ADMIN_NAME=root3", "ADMIN_PASSWORD=root3 passphrase"], "root3"),
+  (["ADMIN_NAME=ADMIN", "ADMIN_PASSWORD=admin passphrase"], none),
+  (["ADMIN_NAME=erin", "ADMIN_PASSWORD=erin passphrase"], none),
+  (["ADMIN_NAME=root2", "ADMIN_PASSWORD=short"], none),
+  (["ADMIN_NAME=root2"], none),
+  (["ADMIN_PASSWORD=root2 passphrase"], none),
+]
+
+test "after any three starts, the last administrator to be added is the only one" with scenarios {
+  set_time_limit(5m)
+  chosen = [each(launches), each(launches), each(launches)]
+  with_server(() => {
+    team = hire_team()
+    var tokens = Map<Text, TestClient>(), latest: Text = "admin"
+    tokens[latest] = team.admin
+    for (settings, candidate) in chosen {
+      start(settings)
+      if candidate is some(name) and not tokens.has(name) {
+        latest = name
+        tokens[name] = scenes.log_in(name)
+      }
+
+      for name in ["admin", "root2", "root3"] {
+        status = if name == latest { 200 } else { 401 }
+        expect try_login(name).status() == status
+        if tokens.get(name) is some(token) { expect token.get("/accounts").status() == status }
+      }
+
+      expect team.engineer.get("/accounts").status() == 403
+    }
+  })
+}
+
+test "whatever fails while an administrator is replaced, there's exactly one" with scenarios {
+  set_time_limit(5m)
+  with_server(() => {
+    _ = hire_team()
+    simulate(() => start_as("root2"))
+
+    start(["ADMIN_PASSWORD=root2 passphrase"])  // This adds nobody.
+    expect ["admin", "root2"].map(name => try_login(name).status()).sorted() == [200, 401]
+    start_as("root2")
+    expect ["admin", "root2"].map(name => try_login(name).status()) == [401, 200]
   })
 }
