@@ -42,6 +42,12 @@ post $erin /makers/$acme/results/$pass/verify
 post $erin $models/$x65/certificates
 ```
 
+**To replace the administrator,** as when the password is lost, start the service with an
+`ADMIN_NAME` that hasn't been used, and its `ADMIN_PASSWORD`. All earlier administrators are removed
+for good, and their logins and tokens get 401. The makers and accounts that they added stay, so look
+through `GET /accounts` if you didn't trust them. A start with no name, a name already used or a
+refused password adds nobody and removes nobody, so check that the new one can log in.
+
 ## Routes
 
 `…` stands for `/makers/:maker_id`. That maker's people, engineers and product owners can read

@@ -7,7 +7,7 @@ import server/http { Anyone, Created, NoLimit, Reply, Request, Response, SignedI
 import server/members
 import server/verbs { Verbs }
 import ./paging { Page, Paging }
-import ./state { database, Person, Role }
+import ./state { administrator_rank, database, Person, Role }
 
 pub fn add_routes(edit router: http.Router<Text>) {
   router.write("POST /logout", log_out)
@@ -21,6 +21,25 @@ pub fn add_routes(edit router: http.Router<Text>) {
     group.write("PUT /me/password", change_password)
     group.write("POST /accounts", add)
   })
+}
+
+// Adds the administrator that the settings name, if that name is unused. The earlier ones go in the
+// same change, so no crash leaves two or none. The library never uses a name again.
+pub fn replace_administrator() {
+  members.add_admin_from_env_with(
+    "ADMIN_NAME",
+    "ADMIN_PASSWORD",
+    database,
+    administrator_rank,
+    (draft, added) => {
+      for member in draft.tx.members.list().items {
+        if member.role >= administrator_rank and member.id != added.id {
+          // No caller outranks an administrator. Whoever starts the service is trusted with this.
+          members.remove_account(edit draft.tx, member.id, members.allowed_by_app(), database)
+        }
+      }
+    },
+  )
 }
 
 // server/members limits the rate of logins itself.

@@ -68,7 +68,7 @@ test "a new administrator replaces the old one, whose makers and accounts stay" 
     root = scenes.log_in("root2")
     for later in 0..3 {
       if later == 1 { start_as("admin") }
-      if later == 2 { start(["ADMIN_PASSWORD=admin passphrase"]) }
+      if later == 2 { start(["ADMIN_NAME="]) }
       spy = `{"name":"spy","password":"spy passphrase","role":"engineer"}`
       expect team.admin.post("/accounts", spy).status() == 401
       expect try_login("admin").status() == 401
@@ -79,7 +79,8 @@ test "a new administrator replaces the old one, whose makers and accounts stay" 
   })
 }
 
-// Each kind of start, with the administrator that it would add if the name is still unused.
+// Each kind of start, with the administrator that it would add if the name is still unused. A
+// scene's variables carry over to later starts, so an empty one stands for one that isn't set.
 const launches: List<(List<Text>, Text?)> = [
   (["ADMIN_NAME=admin", "ADMIN_PASSWORD=admin passphrase"], "admin"),
   (["ADMIN_NAME=root2", "ADMIN_PASSWORD=root2 passphrase"], "root2"),
@@ -87,8 +88,8 @@ const launches: List<(List<Text>, Text?)> = [
   (["ADMIN_NAME=ADMIN", "ADMIN_PASSWORD=admin passphrase"], none),
   (["ADMIN_NAME=erin", "ADMIN_PASSWORD=erin passphrase"], none),
   (["ADMIN_NAME=root2", "ADMIN_PASSWORD=short"], none),
-  (["ADMIN_NAME=root2"], none),
-  (["ADMIN_PASSWORD=root2 passphrase"], none),
+  (["ADMIN_NAME=root2", "ADMIN_PASSWORD="], none),
+  (["ADMIN_NAME=", "ADMIN_PASSWORD=root2 passphrase"], none),
 ]
 
 test "after any three starts, the last administrator to be added is the only one" with scenarios {
@@ -122,7 +123,7 @@ test "whatever fails while an administrator is replaced, there's exactly one" wi
     _ = hire_team()
     simulate(() => start_as("root2"))
 
-    start(["ADMIN_PASSWORD=root2 passphrase"])  // This adds nobody.
+    start(["ADMIN_NAME="])
     expect ["admin", "root2"].map(name => try_login(name).status()).sorted() == [200, 401]
     start_as("root2")
     expect ["admin", "root2"].map(name => try_login(name).status()) == [401, 200]
