@@ -78,12 +78,13 @@ what's under it, and anyone else gets 404. A `?` marks an optional field.
 | `POST …/waivers/:id/revoke` | product owner | `reason` |
 | `GET …/waivers` | | |
 | `POST …/models/:id/certificates` | engineer | |
-| `GET …/models/:id/certificates`, `…/certificates/:id` | | `valid`, `expired`, `suspended` or `withdrawn`. The second has the `evidence` |
+| `GET …/models/:id/certificates`, `…/certificates/:id` | | `valid`, `expired`, `suspended` or `withdrawn`. The second has the `evidence` and `later_tests` |
 | `GET /healthz` | anyone | |
 
 Each line for a required test, in coverage or on a certificate, has `failing_twins`: the ids of the
 model's twins that are failing it today, oldest first. A borrowed line also has `failing_siblings`,
-the failing models that match in that test's traits.
+the failing models that match in that test's traits. A certificate's `later_tests` are those that are
+required today and have no line on it, each with `test_id`, `test_name` and its `status` in coverage.
 
 Lists and the plan take `?limit=` (50, up to 200) and `?from=`, which is the previous page's `next`.
 Errors are `{"error": code, "message": …}`. A write can be retried under an `idempotency-key` header.

@@ -5,7 +5,7 @@ import json { Json }
 import server/http { Created, Reply, Request, Response, SignedIn }
 import server/verbs { Verbs }
 import ./access { Viewer }
-import ./coverage { LineView }
+import ./coverage { LineView, Status }
 import ./evidence { Dossier, Validity }
 import ./fleet
 import ./paging { Page, Paging }
@@ -49,11 +49,13 @@ fn summary(
 }
 
 data EvidenceView is Json { line: format.Flat<LineView>, still_holds: Bool }
+data LaterTest is Json { test_id: Text, test_name: Text, status: Status }
 
 data CertificateView is Json {
   summary: format.Flat<Summary>,
   traits: Traits,
   evidence: List<EvidenceView>,
+  later_tests: List<LaterTest>,
 }
 
 fn view(state: State, viewer: Viewer, id: Str, dossier: Dossier, now: Moment) -> CertificateView {
@@ -65,6 +67,11 @@ fn view(state: State, viewer: Viewer, id: Str, dossier: Dossier, now: Moment) ->
     evidence: certificate.lines.map(line => EvidenceView {
       line: format.Flat { value: coverage.line_view(state, viewer, line, dossier.cases) },
       still_holds: evidence.still_holds(line, dossier, now),
+    }),
+    later_tests: evidence.later_lines(certificate.lines, dossier, now).map(line => LaterTest {
+      test_id: line.test_id,
+      test_name: line.test_name,
+      status: coverage.status_of(line.standing),
     }),
   }
 }

@@ -6,6 +6,11 @@ fn status(company: Company, id: Str) -> Text {
   company.person.get("{company.path}/certificates/{id}").text_at("status")
 }
 
+fn later_tests(company: Company, id: Str) -> List<LaterTest> {
+  shown = company.person.get("{company.path}/certificates/{id}")
+  json.decode<List<LaterTest>>(shown.json_at("later_tests"))
+}
+
 test "a certificate lists its evidence, survives a power loss and ends with its waiver"
     with scenarios {
   with_server(() => {
@@ -134,5 +139,26 @@ test "a failed model isn't certified by being submitted again, under any name" w
 
     reply = team.engineer.post("{second.path}/certificates", "")
     expect reply.status() == 409 and reply.text_at("error") == "not_covered"
+  })
+}
+
+test "a certificate tells of the tests added since, and stays valid" with scenarios {
+  with_server(() => {
+    team = hire_team()
+    (acme, playback) = (team.add_maker("acme"), team.add_test("Playback", ["cpu"]))
+    team.verify(acme, acme.report(acme.add_model("X43", "cpu=m size=43"), playback, "passed"))
+    x65 = acme.add_model("X65", "cpu=m size=65")
+    issued = team.engineer.post("{x65.path}/certificates", "")
+    id = created(issued)
+    expect issued.json_at("later_tests") == "[]"
+
+    subtitles = team.add_test("Subtitles", ["cpu"])
+    later = LaterTest { test_id: subtitles, test_name: "Subtitles", status: :untested }
+    expect later_tests(acme, id) == [later] and status(acme, id) == "valid"
+    _ = acme.report(x65, subtitles, "failed")
+    expect later_tests(acme, id) == [LaterTest { ..later, status: :failed }]
+    expect status(acme, id) == "valid"
+    expect team.owner.post("/tests/{subtitles}/retire", "").status() == 200
+    expect later_tests(acme, id) == [] and status(acme, id) == "valid"
   })
 }

@@ -28,7 +28,7 @@ pub data LineView is Json {
   failing_twins: List<Text>? = none,
 }
 
-fn status_of(standing: Standing) -> Status {
+pub fn status_of(standing: Standing) -> Status {
   match standing {
     :passed(_) => :passed
     :borrowed(_) => :borrowed

@@ -99,6 +99,13 @@ pub fn validity(lines: [Line], dossier: Dossier, now: Moment) -> Validity {
   if lines.all(line => still_holds(line, dossier, now)) { :valid } else { :suspended }
 }
 
+// Where the model stands today on each required test that its certificate has no line for.
+pub fn later_lines(lines: [Line], dossier: Dossier, now: Moment) -> List<Line> {
+  dossier.cases.filter_map(case => {
+    if lines.any(line => line.test_id == case.test_id) { none } else { case.line(now) }
+  })
+}
+
 pub fn still_holds(line: Line, dossier: Dossier, now: Moment) -> Bool {
   claim result == is_upheld(line, dossier, now)
 

@@ -164,7 +164,8 @@ data Coverage is json.Json { tests: List<ShownLine> }
 
 data Summary is json.Json { id: Text, status: Text, expires_at: Moment? }
 data Summaries is json.Json { items: List<Summary> }
-data Evidence is json.Json { evidence: List<ShownLine> }
+data LaterTest { test_id: Text, test_name: Text, status: Text }
+data Evidence is json.Json { evidence: List<ShownLine>, later_tests: List<LaterTest> }
 
 data Assignment { test_id: Text, also_covers: List<Text> }
 data Pick { model_id: Text, tests: List<Assignment> }
@@ -253,11 +254,18 @@ fn World.compare_certificates(self, model: Int) {
   for at, award in awards {
     shown = maker.person.get("{maker.path}/certificates/{award.id}").body
     expect json.decode<Summary>(shown) == listed[at]
-    lines = json.decode<Evidence>(shown).evidence
+    Evidence { evidence: lines, later_tests } = json.decode<Evidence>(shown)
     expect lines.map(line => @citation(line)) == award.citations
     for line in lines { @compare_failing_models(model, line) }
     expect lines.filter_map(line => line.still_holds)
       == award.citations.map(cited => @reference.still_holds(model, cited))
+
+    later = @reference.required().filter(on => not award.citations.any(cited => cited.on == on))
+    expect later_tests == later.map(on => LaterTest {
+      test_id: @reference.exams[on].id,
+      test_name: "Test {on}",
+      status: @reference.status(model, on),
+    })
   }
 }
 
