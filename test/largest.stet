@@ -52,14 +52,16 @@ fn add_account(admin: web.Client, name: Str, role: Str, maker_id: Text? = none) 
 fn padded(number: Int, size: Size) -> Text { "{number}".pad_start(size, 'x') }
 
 fn add_test(engineer: web.Client, number: Int) -> Text {
-  tags = List.filled_by(32, at => padded((number + at) % 64, 40))
+  tags = List.filled_by(32, at => padded((number + at) % 63, 40))
   body = json.object().put("name", padded(number, 200)).put("traits", tags).finish()
   engineer.post_json<Made>("/tests", body).id
 }
 
-fn add_model(person: web.Client, maker_id: Str, number: Int, variety: Int) -> Text {
+// No test is tagged with the last trait, so models that differ only in `trim` are siblings.
+fn add_model(person: web.Client, maker_id: Str, number: Int, variety: Int, trim: Int = 0) -> Text {
   var traits = Map<Text, Text>()
-  for at in 0..64 { traits[padded(at, 40)] = padded(number % variety, 200) }
+  for at in 0..63 { traits[padded(at, 40)] = padded(number % variety, 200) }
+  traits[padded(63, 40)] = padded(trim, 200)
   body = json.object().put("name", padded(number, 200)).put("traits", traits).finish()
   person.post_json<Made>("/makers/{maker_id}/models", body).id
 }
@@ -130,15 +132,16 @@ fn try_crowding_out(admin: web.Client, greedy: web.Client, long_plan: Url) {
   }
 }
 
-// All the models match. The first passes every test, the next 199 fail them all, and the rest
-// borrow. Returns the maker's id and the last model's certificate.
+// All the models match. The first passes every test, and the next 199 fail them all. The rest
+// are twins of those, apart from the last, which borrows. Returns the maker's id and its
+// certificate.
 fn try_alike_models(admin: web.Client, engineer: web.Client, tests: [Text]) -> (Text, Certificate) {
   maker_id = admin.post_json<Made>("/makers", `{"name":"Alike"}`).id
   person = add_account(admin, "alike", "maker", maker_id)
-  models = timed(
-    "submitting",
-    () => tasks.map_index(model_count, 8, number => add_model(person, maker_id, number, 1)),
-  )
+  models = timed("submitting", () => tasks.map_index(model_count, 8, number => {
+    add_model(person, maker_id, number, 1, trim: if 0 < number < model_count - 1 { 1 } else { 0 })
+  }))
+
   results = timed("reporting", () => tasks.map_index(result_count, 32, number => {
     outcome = if number < test_count { "passed" } else { "failed" }
     report(person, maker_id, models[number / test_count], tests[number % test_count], outcome)
@@ -157,7 +160,8 @@ fn try_alike_models(admin: web.Client, engineer: web.Client, tests: [Text]) -> (
   })
 
   if plan.device_count != 199 { panic("the plan isn't just the failing models") }
-  borrower = models[model_count - 1]
+  (twin, borrower) = (models[model_count - 2], models[model_count - 1])
+  _ = timed("a twin's coverage", () => person.get("/makers/{maker_id}/models/{twin}/coverage"))
   _ = timed("coverage", () => person.get("/makers/{maker_id}/models/{borrower}/coverage"))
   issued = timed("issuing", () => {
     engineer.post(
