@@ -4,7 +4,7 @@ part loading
 
 import ./access { Viewer }
 import ./carryover { Case }
-import ./designs { Designs }
+import ./designs { Designs, numbers_decide_twins }
 import ./evidence { Dossier }
 import ./history { Grant, History, Run }
 import ./records { is_in_order, Records }
@@ -22,6 +22,8 @@ pub type Fleet {
   pub readonly trials: Map<Text, Trial>,
   retired_test_ids: Set<Text>,
 }
+  claim designs_tell_twins(@devices)
+
   // A history is filed under its own model, and has that model's traits.
   claim every _, trial in @trials {
     every model_id, history in trial.histories { is_history_of(@devices, model_id, history) }
@@ -31,6 +33,7 @@ spec fn is_history_of(devices: Map<Text, Device>, model_id: Str, history: Histor
   history.model_id == model_id
     and devices.get(model_id) is some(device)
     and identical(history.traits, device.traits)
+    and history.design == device.design
 }
 
 spec fn Fleet.runs(self, model_id: Str, test_id: Str) -> [Run] {
@@ -58,6 +61,12 @@ spec fn is_device_of(stored: Model?, loaded: Device?) -> Bool {
   loaded is some(device)
     and identical(device.traits.value, model.traits)
     and device.is_withdrawn == model.is_withdrawn
+}
+
+spec fn designs_tell_twins(devices: Map<Text, Device>) -> Bool {
+  every _, a in devices {
+    every _, b in devices { (a.design == b.design) == (a.traits.value == b.traits.value) }
+  }
 }
 
 // On each required test, it also has each model's own results and waivers, and no others.

@@ -1,8 +1,8 @@
 // Works out which tests still have to be run for a maker, once all that can be is borrowed.
-import ./carryover { is_covered, standing }
+import ./carryover { is_barred, is_covered, standing }
 import ./families { is_family }
 import ./fleet { Fleet }
-import ./history { has_pending_pass, History, is_failing }
+import ./history { design_tells_twins, has_pending_pass, History, is_failing }
 import ./records { Records }
 import ./shortlist { Candidates }
 import ./traits { is_exact_match, Tags }
@@ -22,6 +22,12 @@ pub data Survey {
   is_active: List<Bool>,
   now: Moment,
 } where histories.size == is_active.size
+
+pub spec fn Survey.tells_twins(self) -> Bool {
+  every a in @histories {
+    every b in @histories { design_tells_twins(a, b) }
+  }
+}
 
 pub spec fn Survey.has_gap(self, device: Size) -> Bool {
   @is_active[device] and not is_covered(@tags, @histories[device], @histories, @now)
@@ -53,7 +59,16 @@ pub spec fn Survey.settles(self, tested: Size, device: Size) -> Bool {
   tested == device
     or (not is_failing(@histories[device].runs)
       and not @is_stuck(device)
-      and @are_alike(device, tested))
+      and @are_alike(device, tested)
+      and (not @is_held_up(device) or @holds_up(tested, device)))
+}
+
+// Its twins' retests, along with the pending passes, would let it borrow.
+pub spec fn Survey.can_wait(self, device: Size) -> Bool {
+  not is_failing(@histories[device].runs)
+    and @is_held_up(device)
+    and not @is_stuck(device)
+    and @are_alike(device, device)
 }
 
 pub spec fn Survey.is_awaited(self, device: Size) -> Bool {
@@ -69,10 +84,11 @@ pub spec fn Survey.needs_run(self, device: Size) -> Bool {
 }
 
 // The gap covers only devices that need a run, and any of its candidates, which are among them,
-// would settle them all.
+// would settle them all. No candidate could wait for its twins instead.
 pub spec fn Survey.is_real(self, gap: Gap) -> Bool {
   (every tested in gap.candidates { gap.covers.has(tested) })
     and (every device in gap.covers { @needs_run(device) })
+    and (every tested in gap.candidates { not @can_wait(tested) })
     and every device in gap.covers {
       every tested in gap.candidates { @settles(tested, device) }
     }
@@ -119,7 +135,7 @@ pub fn find(fleet: Fleet, now: Moment) -> Outstanding {
 }
 
 pub fn survey(fleet: Fleet, test_id: Str, now: Moment) -> Survey {
-  claim result.test_id == test_id and result.now == now
+  claim result.test_id == test_id and result.now == now and result.tells_twins()
   claim result.histories.map(history => history.model_id) == fleet.devices.keys()
   claim every records: Records {
     if fleet.mirrors(records) { records.has_survey(result) }
@@ -142,9 +158,36 @@ data Barred {
   after_retests: Set<Size> = Set(),  // even once the plan's retests have passed too
 }
 
+spec fn Survey.is_told_by(self, barred: Barred) -> Bool {
+  every device, history in @histories {
+    barred.today.has(history.design) == is_barred(history, @histories)
+      and barred.after_reviews.has(history.design) == @is_held_up(device)
+      and barred.after_retests.has(history.design) == @is_stuck(device)
+  }
+}
+
 fn Survey.barred(self) -> Barred {
+  claim @is_told_by(result)
+
   var barred = Barred {}
   for device, history in @histories {
+    invariant every design: Size {
+      barred.today.has(design) == any twin in 0..device {
+        @design(twin) == design and is_failing(@histories[twin].runs)
+      }
+    }
+
+    invariant every design: Size {
+      barred.after_reviews.has(design)
+        == any twin in 0..device { @design(twin) == design and @holds_up(twin, twin) }
+    }
+
+    invariant every design: Size {
+      barred.after_retests.has(design) == any twin in 0..device {
+        @design(twin) == design and @holds_up(twin, twin) and not @has_gap(twin)
+      }
+    }
+
     if not history.has_failed() { continue }
     barred.today.add(history.design)
     if history.awaits_verification() { continue }
@@ -159,6 +202,7 @@ fn Survey.barred(self) -> Barred {
 fn Survey.design(self, device: Size) -> Size { @histories[device].design }
 
 fn Survey.outstanding(self) -> Outstanding {
+  proved require @tells_twins()
   claim every gap in result.gaps { gap.test_id == @test_id }
   claim @is_met_by(result.gaps)
 
@@ -173,22 +217,38 @@ fn Survey.outstanding(self) -> Outstanding {
 
     uncovered = @uncovered_in(family, barred)
     outstanding.awaited += @awaited_in(family, uncovered, barred)
-    outstanding.gaps.append(@gaps_in(family, uncovered, barred))
+    outstanding.gaps.append(@gaps_in(family, @needy_in(family, uncovered, barred), barred))
   }
 
   outstanding
 }
 
+spec fn Survey.are_uncovered(self, family: [Size], uncovered: [Size]) -> Bool {
+  every device: Size {
+    uncovered.has(device) == (family.has(device) and device < @histories.size and @has_gap(device))
+  }
+}
+
 // Returns the family's devices that have a gap.
 fn Survey.uncovered_in(self, family: [Size], barred: Barred) -> List<Size> {
-  proved require is_family(@tags, @histories, family)
+  proved require is_family(@tags, @histories, family) and @is_told_by(barred)
+  claim @are_uncovered(family, result)
 
   lender = @lender_in(family)
-  family.filter(device => {
-    lenders = if barred.today.has(@design(device)) { lender[..0] } else { lender[..] }
-    @is_active[device]
-      and standing(@tags, @histories[device], lenders, @now) is :failed(_) | :untested
-  })
+  var uncovered = List<Size>()
+  for at, device in family {
+    invariant @are_uncovered(family[..at], uncovered)
+
+    if not @is_active[device] { continue }
+    lenders: [History] = if barred.today.has(@design(device)) { [] } else { lender }
+    prove is_covered(@tags, @histories[device], lenders, @now)
+      == is_covered(@tags, @histories[device], @histories, @now)
+    if standing(@tags, @histories[device], lenders, @now) is :failed(_) | :untested {
+      uncovered.push(device)
+    }
+  }
+
+  uncovered
 }
 
 // One is as good as another, since they all match.
@@ -222,26 +282,88 @@ fn Survey.awaited_in(self, family: [Size], uncovered: [Size], barred: Barred) ->
   if needs_lender { max(needed, 1) } else { needed }
 }
 
-// The devices that can borrow need one pass between them, which a pending pass or another device's
-// own run already supplies. One that waits for its twins' retests goes with the first of those.
-fn Survey.gaps_in(self, family: [Size], uncovered: [Size], barred: Barred) -> List<Gap> {
+// Returns the family's devices that have a gap which no pending pass would close.
+fn Survey.needy_in(self, family: [Size], uncovered: [Size], barred: Barred) -> List<Size> {
+  proved require is_family(@tags, @histories, family) and @is_told_by(barred)
+  proved require @are_uncovered(family, uncovered)
+  claim @are_needy(family, result)
+
   has_pending = family.any(device => @histories[device].awaits_verification())
-  needy = uncovered.filter(device => {
+  uncovered.filter(device => {
     not @histories[device].awaits_verification()
       and (not has_pending or barred.after_reviews.has(@design(device)))
   })
+}
+
+spec fn Survey.are_needy(self, family: [Size], needy: [Size]) -> Bool {
+  every device: Size {
+    needy.has(device) == (family.has(device) and @needs_run(device))
+  }
+}
+
+// The devices that can borrow need one pass between them, which another's own run may supply.
+fn Survey.gaps_in(self, family: [Size], needy: List<Size>, barred: Barred) -> List<Gap> {
+  proved require is_family(@tags, @histories, family) and @is_told_by(barred)
+  proved require @tells_twins() and @are_needy(family, needy)
+  claim every gap in result { gap.test_id == @test_id and @is_real(gap) }
+  claim every device in needy { @is_listed(result, device) }
 
   if needy.is_empty() { return [] }
   runners = needy.filter(device => @needs_own_pass(device, barred))
-  first = runners.first() else return [Gap { test_id: @test_id, candidates: needy, covers: needy }]
-  first_by_design = Map.of(runners.reversed(), device => (@design(device), device))
-  by_runner = needy.group_by(device => {
-    if @needs_own_pass(device, barred) {
-      device
-    } else {
-      first_by_design.get(@design(device)) else first
-    }
-  })
+  prove every device: Size {
+    runners.has(device)
+      == (needy.has(device) and (is_failing(@histories[device].runs) or @is_stuck(device)))
+  }
 
-  by_runner.map((runner, covers) => Gap { test_id: @test_id, candidates: [runner], covers })
+  prove every device in needy {
+    if @can_wait(device) {
+      any twin in runners { @holds_up(twin, device) }
+    }
+  }
+
+  if runners.is_empty() {
+    prove every device in needy { not @can_wait(device) }
+    prove every device in needy {
+      every tested in needy { @settles(tested, device) }
+    }
+
+    return [Gap { test_id: @test_id, candidates: needy, covers: needy }]
+  }
+
+  var by_runner = Map<Size, List<Size>>()
+  for at, device in needy {
+    invariant every runner, covers in by_runner {
+      runners.has(runner) and every other in covers { needy.has(other) and @settles(runner, other) }
+    }
+
+    invariant every done in needy[..at] {
+      if runners.has(done) {
+        by_runner.get(done) is some(covers) and covers.has(done)
+      } else {
+        any _, covers in by_runner { covers.has(done) }
+      }
+    }
+
+    runner = if @needs_own_pass(device, barred) { device } else { @runner_for(device, runners) }
+    prove runners.has(runner) and @settles(runner, device)
+    by_runner.get_or_insert(runner, []).push(device)
+  }
+
+  gaps = by_runner.map((runner, covers) => Gap { test_id: @test_id, candidates: [runner], covers })
+  prove every _, covers in by_runner {
+    any gap in gaps { gap.test_id == @test_id and gap.covers == covers }
+  }
+
+  gaps
+}
+
+// A borrower goes with its first twin's retest, or else with the first run of all.
+fn Survey.runner_for(self, device: Size, runners: [Size]) -> Size {
+  proved require device < @histories.size and every runner in runners { runner < @histories.size }
+  claim runners.has(result)
+  claim every twin in runners {
+    if @design(twin) == @design(device) { @design(result) == @design(device) }
+  }
+
+  runners.first_where(runner => @design(runner) == @design(device)) else runners[0]
 }

@@ -19,6 +19,11 @@ pub data History {
   grants: List<Grant> = [],
 }
 
+// The two have the same design just if they declare the same traits with the same values.
+pub spec fn design_tells_twins(a: History, b: History) -> Bool {
+  (a.design == b.design) == (a.traits.value == b.traits.value)
+}
+
 pub spec fn is_verified_pass(run: Run) -> Bool {
   run.outcome == :passed and run.review == :verified
 }

@@ -41,6 +41,7 @@ spec fn is_filed(stored: Test?, trial: Trial?, is_retired: Bool) -> Bool {
 fn load_devices(state: State, viewer: Viewer) -> Map<Text, Device> {
   spec records = Records { state, maker_id: viewer.maker_id() }
   claim every id: Text { is_device_of(records.model(id), result.get(id)) }
+  claim designs_tell_twins(result)
 
   var devices = Map<Text, Device>(), designs = Designs()
   for row in state.models.all().under(viewer.maker_id()) {
@@ -49,6 +50,8 @@ fn load_devices(state: State, viewer: Viewer) -> Map<Text, Device> {
         or is_device_of(records.model(id), devices.get(id))
     }
 
+    invariant every _, device in devices { designs.has(device.traits.value, device.design) }
+
     model = viewer.open(row.value())
     devices[row.key().1] = Device {
       name: model.name,
@@ -56,6 +59,12 @@ fn load_devices(state: State, viewer: Viewer) -> Map<Text, Device> {
       design: designs.number_of(model.traits),
       is_withdrawn: model.is_withdrawn,
     }
+  }
+
+  prove every _, a in devices {
+    every _, b in devices { (a.design == b.design) == (a.traits.value == b.traits.value) }
+  } by {
+    numbers_decide_twins(designs, a.traits.value, a.design, b.traits.value, b.design)
   }
 
   devices

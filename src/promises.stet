@@ -184,6 +184,7 @@ pub proof fn gap_is_true(records: Records, survey: Survey, device: Size) {
 // Each pending pass has been verified, and if the test was run, a verified pass has been added.
 spec fn has_moved_on(before: History, after: History, was_run: Bool) -> Bool {
   identical(after.traits, before.traits)
+    and after.design == before.design
     and after.grants == before.grants
     and after.runs.size == before.runs.size + (if was_run { 1 } else { 0 })
     and (not was_run or is_verified_pass(after.runs[before.runs.size]))

@@ -3,7 +3,7 @@ import server/private_rows { read_as }
 import ./carryover { Case }
 import ./evidence { Dossier }
 import ./gaps { Survey }
-import ./history { Grant, History, Run }
+import ./history { design_tells_twins, Grant, History, Run }
 import ./state { Model, State, Test, TestResult, Waiver }
 
 // One maker's part of the store.
@@ -81,6 +81,7 @@ pub spec fn Records.has_case(self, model_id: Str, case: Case) -> Bool {
     and case.own.model_id == model_id
     and @has_history(case.test_id, case.own)
     and (every sibling in case.siblings { @has_history(case.test_id, sibling) })
+    and (every sibling in case.siblings { design_tells_twins(case.own, sibling) })
     and every other_id: Text, id: Text {
       if @model(other_id) is not none and @run(other_id, case.test_id, id) is not none {
         any sibling in case.siblings { sibling.model_id == other_id }
@@ -110,6 +111,7 @@ pub spec fn Records.has_survey(self, survey: Survey) -> Bool {
       @has_history(survey.test_id, history)
         and @model(history.model_id)?.is_withdrawn == not survey.is_active[device]
     })
+    and survey.tells_twins()
     and every model_id: Text {
       if @model(model_id) is not none {
         any history in survey.histories { history.model_id == model_id }
