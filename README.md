@@ -96,15 +96,19 @@ Proved, for any rows that the store holds (src/promises.stet has the statements)
   failing it and matches exactly in each of its traits.
 - A model's own failure is never hidden by a borrowed pass. A failing model's coverage cites a
   failure of its own that no pass has cleared, even beside a waiver.
+- No model is covered by a borrowed pass, in coverage or on a valid certificate, while it or a twin
+  is failing that required test. `failing_twins` has all of the twins that are, and nothing else.
 - A model is only excused by its own waiver of that test, which hasn't expired or been revoked.
 - Coverage takes in every required test, and a model is only called failed or untested when the
   store has no evidence for it.
 - A certificate's `expires_at` is the end of its first waiver. It's `withdrawn` if its model is, and
   otherwise `expired` from that moment. Until then it's `valid` just while each line still stands or
-  is for a retired test, and `suspended` if not.
-- The plan gives runs only to active models that have a gap which no pending pass would close. Once
-  those runs have passed and been verified, along with the pending passes, no active model has a
-  gap. That's for the whole plan, and while nothing else changes, such as a waiver's ending.
+  is for a retired test, and `suspended` if not. `later_tests` has just the required tests that it
+  has no line for, each as coverage decides it.
+- The plan gives runs only to active models that have a gap which no pending pass would close, and
+  none to a model that its twins' retests would let borrow. Once those runs have passed and been
+  verified, along with the pending passes, no active model has a gap. That's for the whole plan, and
+  while nothing else changes, such as a waiver's ending.
 
 These proofs go from the stored rows to the decision. They trust the store's tables, and that later
 results get later ids. That each route passes on the right model and time, and writes the decision
@@ -118,7 +122,7 @@ Proved of every route:
   for 366 days at most.
 - A certificate is stored only for an active model, with a line for every required test and no
   other. Each line has its test's name and traits, and cites evidence for that model, by the first
-  three rules above. A waived line doesn't gain a failure that's reported later.
+  four rules above. A waived line doesn't gain a failure that's reported later.
 - Each report, review, waiver, revocation and certificate records who really made it, and when.
 - A test is never renamed or removed, and a retired one stays retired.
 - A new result or waiver names a test, and one of its maker's models.
@@ -126,14 +130,18 @@ Proved of every route:
   or removed.
 
 The rules about changes are also checked at every write, except that only the proof shows that a
-certificate hides no failure. Gathering a certificate's evidence is proved to succeed just when
-there are tests and each is covered. That the routes accept valid requests is only tested.
+certificate hides no failure of its model's, and borrows past none of a twin's. Gathering a
+certificate's evidence is proved to succeed just when there are tests and each is covered. That the
+routes accept valid requests is only tested.
 
 Only tested, mostly against a plain model of the rules after each step of a drawn history:
-- Which of several failures, passes or waivers a line cites, and `failing_siblings`.
+- Which of several failures, passes or waivers a line cites, `failing_siblings`, and the order of
+  `later_tests`.
 - The plan's `awaiting_verification`, that it names each gap only once, and that each device on it
   has a run that no other could be given. It's greedy, and gives no device a test that it's excused
   from, so it may not be the shortest possible.
 - That names are unique, and that names, reasons and trait values aren't blank.
+- That a new administrator shuts the old ones out, and that there's exactly one after any three
+  starts, or a crash during one.
 - Crashes, disk faults, races, the largest sizes, and that one account's plans don't hold up
   another's.

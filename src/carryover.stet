@@ -121,6 +121,14 @@ pub fn Case.failing_siblings(self) -> List<Text> {
 
 // The ids of the model's twins that are failing this test, oldest first.
 pub fn Case.failing_twins(self) -> List<Text> {
+  claim result.is_sorted()
+  claim every id: Text {
+    result.has(id)
+      == (id != @own.model_id and any other in @siblings {
+        other.model_id == id and other.design == @own.design and is_failing(other.runs)
+      })
+  }
+
   var ids: List<Text> = @siblings.filter_map(other => {
     is_twin = other.design == @own.design and other.model_id != @own.model_id
     if is_twin and other.has_failed() { other.model_id } else { none }

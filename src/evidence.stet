@@ -101,6 +101,15 @@ pub fn validity(lines: [Line], dossier: Dossier, now: Moment) -> Validity {
 
 // Where the model stands today on each required test that its certificate has no line for.
 pub fn later_lines(lines: [Line], dossier: Dossier, now: Moment) -> List<Line> {
+  claim every case in dossier.cases {
+    (any line in lines { line.test_id == case.test_id }) or result.has(case.line(now))
+  }
+
+  claim every later in result {
+    (any case in dossier.cases { later == case.line(now) })
+      and every line in lines { line.test_id != later.test_id }
+  }
+
   dossier.cases.filter_map(case => {
     if lines.any(line => line.test_id == case.test_id) { none } else { case.line(now) }
   })

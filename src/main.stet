@@ -26,6 +26,9 @@ import ./waivers
 // read them too, but show nothing.
 claim never uses private_rows.read_as except [access.viewer_for, access.writer_for, State.rules]
 
+// This permission covers even an administrator's account, so no route gets it.
+claim never uses members.allowed_by_app except [accounts.replace_administrator]
+
 fn add_routes(edit router: http.Router<Text>) {
   accounts.add_routes(edit router)
   makers.add_routes(edit router)

@@ -122,6 +122,19 @@ pub proof fn coverage_is_true(records: Records, model_id: Str, case: Case, now: 
   }
 }
 
+// A line names all of the model's failing twins, and nothing else.
+pub proof fn failing_twins_are_true(records: Records, model_id: Str, case: Case, other_id: Text) {
+  require records.has_case(model_id, case)
+  claim case.failing_twins().has(other_id)
+    == is_failed_twin(records, model_id, other_id, case.test_id)
+
+  prove every sibling in case.siblings {
+    is_failing(sibling.runs) == is_failed(records, sibling.model_id, case.test_id)
+  } by {
+    failing_agrees(records, case.test_id, sibling)
+  }
+}
+
 spec fn stands(records: Records, model_id: Str, line: Line, now: Moment) -> Bool {
   records.is_retired(line.test_id)
     or (records.required_test(line.test_id) is not none
