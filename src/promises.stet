@@ -130,8 +130,6 @@ pub proof fn failing_twins_are_true(records: Records, model_id: Str, case: Case,
 
   prove every sibling in case.siblings {
     is_failing(sibling.runs) == is_failed(records, sibling.model_id, case.test_id)
-  } by {
-    failing_agrees(records, case.test_id, sibling)
   }
 }
 
