@@ -46,7 +46,8 @@ post $erin $models/$x65/certificates
 `ADMIN_NAME` that hasn't been used, and its `ADMIN_PASSWORD`. All earlier administrators are removed
 for good, and their logins and tokens get 401. The makers and accounts that they added stay, so look
 through `GET /accounts` if you didn't trust them. A start with no name, a name already used or a
-refused password adds nobody and removes nobody, so check that the new one can log in.
+refused password adds nobody and removes nobody, so check that the new one can log in. If
+older data has several administrators, they all stay until a start adds another.
 
 ## Routes
 
