@@ -146,3 +146,7 @@ Only tested, mostly against a plain model of the rules after each step of a draw
   starts, or a crash during one.
 - Crashes, disk faults, races, the largest sizes, and that one account's plans don't hold up
   another's.
+
+The last two are tried by slow/largest.stet, which the gate doesn't run. After `stet build`:
+
+    PROGRAM=tmp/main DATA=$(mktemp -d) PORT=8090 URL=http://127.0.0.1:8090 stet run slow/largest.stet
