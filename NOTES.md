@@ -2,9 +2,9 @@
 
 ## Rules that must always hold
 1. A model borrows a pass only from a model that matches it exactly in every trait of that test.
-2. No model is covered by a borrowed pass, in coverage or on a valid certificate, while it or a twin
-   is failing that required test. Twins are one maker's models that declare exactly the same traits
-   with the same values, in any order, withdrawn or not.
+2. A model's own failure is never hidden by a borrowed pass. No model is covered by one, in coverage
+   or on a valid certificate, while it or a twin is failing that required test. Twins are one
+   maker's models that declare exactly the same traits and values, in any order, withdrawn or not.
 3. No pass counts until an engineer has verified it.
 4. Only a product owner grants a waiver. It covers one test on one model, and it ends.
 5. One maker never sees, changes or borrows from another's devices.

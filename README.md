@@ -84,8 +84,9 @@ what's under it, and anyone else gets 404. A `?` marks an optional field.
 
 Each line for a required test, in coverage or on a certificate, has `failing_twins`: the ids of the
 model's twins that are failing it today, oldest first. A borrowed line also has `failing_siblings`,
-the failing models that match in that test's traits. A certificate's `later_tests` are those that are
-required today and have no line on it, each with `test_id`, `test_name` and its `status` in coverage.
+the failing models that match in that test's traits. A certificate's `later_tests` are the tests
+that are required today and have no line on it, each with `test_id`, `test_name` and the `status`
+that coverage gives it.
 
 Lists and the plan take `?limit=` (50, up to 200) and `?from=`, which is the previous page's `next`.
 Errors are `{"error": code, "message": …}`. A write can be retried under an `idempotency-key` header.
