@@ -11,6 +11,10 @@
 6. A certificate is issued only with evidence for every test, and that evidence is never rewritten.
 7. If every test in the proposed plan passes, no model is left with a gap.
 8. Replacing an administrator shuts the old ones out, and never leaves the service without one.
+9. No model is covered by a borrowed pass, in coverage or on a valid certificate, while it inherits
+   a failure of that required test. It does if it has no result that counts, and the nearest earlier
+   version that has one is failing, whichever traits changed.
+10. An update makes all of its versions or none, and rewrites nothing about the old ones.
 
 ## Other rules
 - The administrator registers makers and accounts, and has no role of their own. They set each
@@ -19,10 +23,15 @@
 - Trait names are lower-case letters, digits and underscores. Values match byte for byte, so `2GB`
   isn't `2 GB`. A trait that a model doesn't declare matches nothing, so it runs that test itself.
 - Every test that isn't retired is required of every model. New tags take effect at once.
-- A model's traits never change. New firmware is a new model, with a new name.
-- Names of makers, required tests and one maker's models are unique, ignoring case, invisible
-  characters, and the kind and number of spaces. A new name can't have a control character.
-  Withdrawing a model frees its name only if it has no results.
+- A model's traits never change. An update makes the next version of a television: a new model with
+  the same name and trait names, and no results, waivers or certificates. Only the latest version
+  can be updated, even if it's withdrawn. The old one carries on until it's withdrawn.
+- An update sets at least one trait, or gets 400. Its 409 names the model at fault by name, version
+  and id, except for `quota`, which is about the whole update.
+- Names of makers, required tests and one maker's televisions are unique, ignoring case, invisible
+  characters, and the kind and number of spaces. A new name can't have a control character. A
+  television's name is free only when every version is withdrawn and none has results. If one update
+  would bring back two withdrawn televisions of the same name, the second is `taken`.
 - A withdrawn model leaves the plan, and gets no waivers or certificates. It still lends its passes.
 - A failure counts from when it's reported, even unverified, until an engineer rejects it or
   verifies a pass reported later on that model.
@@ -30,6 +39,9 @@
   test lends no pass of it.
 - A twin's failure stops a model from borrowing even if it's unverified or waived. The model's own
   results and waivers still count, and with neither it's `untested`.
+- A failure is inherited even if it's unverified or waived, or its version withdrawn. The model is
+  then `untested`, or `waived` by its own waiver. Inheriting isn't failing, so it affects no twin or
+  sibling.
 - An engineer may verify their own report, and may reject a verified result. A rejection is final.
 - A waiver is used only where there's no pass. It also excuses a failure, even a later one. It lasts
   366 days at most, and another can follow it. It ends by the machine's clock, so setting that back
@@ -37,16 +49,21 @@
 - The plan leaves out waived tests, and those that a pending pass would settle. A failing model is
   retested itself, and that retest stands for its untested siblings. The plan needn't be the
   shortest possible.
-- A model whose failing twins all have a retest on the plan or a pass pending waits for those, and
-  is listed under the first such retest. Otherwise it runs the test itself. `awaiting_verification`
-  counts the pending passes that the plan relies on, even a withdrawn or waived twin's.
+- A model that inherits a failure runs the test itself, unless it's waived or its own pass is
+  pending. It doesn't wait for an earlier version's retest or pending pass. Its run stands for its
+  untested siblings.
+- Any other model whose failing twins all have a retest on the plan or a pass pending waits for
+  those, and is listed under the first such retest. Otherwise it runs the test itself.
+  `awaiting_verification` counts the pending passes that the plan relies on, even a withdrawn or
+  waived twin's.
 - A certificate expires with the first of its waivers, and otherwise doesn't. It's `suspended` while
   any line no longer holds: the result was rejected, the waiver revoked, the model or its lender is
-  now failing where a pass was cited, a twin is failing where one was borrowed, or new tags end the
-  match. Other evidence doesn't take that line's place, so issue a new certificate. Lines of retired
-  tests no longer suspend it.
+  now failing where a pass was cited, a twin is failing or the model inherits a failure where one
+  was borrowed, or new tags end the match. Other evidence doesn't take that line's place, so issue a
+  new certificate. Lines of retired tests no longer suspend it.
 - A certificate speaks for the tests that it lists. One that's added later never affects its status,
   even if the model fails it, and is shown in `later_tests`.
 - Quotas: 500 required tests of up to 32 traits, and for each maker 1,000 models of up to 64 traits
-  and 100,000 results. Withdrawn models count. An engineer can still report past that.
+  and 100,000 results. Every version counts as a model, withdrawn or not. An engineer can still
+  report past the results' quota.
 - An account's plans are worked out one at a time. One that has waited 10 s gets 429 `busy`.
