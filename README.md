@@ -145,6 +145,7 @@ Only tested, mostly against a plain model of the rules after each step of a draw
 - That names are unique, and that names, reasons and trait values aren't blank.
 - That a new administrator shuts the old ones out, and that there's exactly one after any three
   starts, or a crash during one.
+- The three quotas, which the gate fills in the built server (test/quotas.stet).
 - Crashes, disk faults, races, the largest sizes, and that one account's plans don't hold up
   another's.
 

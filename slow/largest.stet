@@ -3,51 +3,15 @@
 import error
 import exec
 import json { Json }
-import settings
 import tasks
 import unix
 import web
+import ../test/driver {
+  add_account, expect_quota, log_in, Made, model_count, result_count, start, test_count,
+}
 
-const model_count = 1_000
-const test_count = 500
-const result_count = 100_000
-const password = "a long passphrase"
-
-data Made is Json { id: Text }
-data Session is Json { token: Text }
 data Certificate is Json { id: Text, status: Text }
 data Plan is Json { device_count: Int }
-
-fn start() -> exec.Child {
-  program = settings.program("PROGRAM") else panic("PROGRAM isn't set")
-  options = exec.Start {
-    output: :pipe,
-    settings: [
-      exec.EnvVar { name: "ADMIN_NAME", value: "admin" },
-      exec.EnvVar { name: "ADMIN_PASSWORD", value: password },
-      exec.EnvVar { name: "STET_MEMORY", value: "1G" },
-    ],
-    overrides: exec.any_environment(),
-  }
-
-  :started(server) = exec.start(program, options) else panic("the server didn't start")
-  if Exec.stream(server, :output)?.next() is none { panic("the server didn't start") }
-  server
-}
-
-fn log_in(name: Str) -> web.Client {
-  url = settings.url("URL") else panic("URL isn't set")
-  var client = web.Client { site: web.site(url), timeout: 120s }
-  login = json.object().put("name", name).put("password", password).finish()
-  client.auth = web.bearer_from_secret(copy client.post_json<Session>("/login", login).token, url)
-  client
-}
-
-fn add_account(admin: web.Client, name: Str, role: Str, maker_id: Text? = none) -> web.Client {
-  account = json.object().put("name", name).put("password", password).put("role", role)
-  _ = admin.post_json<Made>("/accounts", account.put("maker_id", maker_id).finish())
-  log_in(name)
-}
 
 fn padded(number: Int, size: Size) -> Text { "{number}".pad_start(size, 'x') }
 
@@ -70,11 +34,6 @@ fn report(person: web.Client, maker_id: Str, model_id: Str, test_id: Str, outcom
   body =
     json.object().put("test_id", test_id).put("outcome", outcome).put("notes", padded(0, 2_000))
   person.post_json<Made>("/makers/{maker_id}/models/{model_id}/results", body.finish()).id
-}
-
-fn expect_quota(add: fn() -> Text fails error.Error) {
-  _ = add() catch error.Error { code: "409", .. } { return }
-  panic("a quota wasn't enforced")
 }
 
 fn timed<T: Owned>(label: Str, call: fn() -> T fails error.Error) -> T {
