@@ -68,7 +68,9 @@ what's under it, and anyone else gets 404. A `?` marks an optional field.
 | `POST /tests/:id/retire` | product owner | |
 | `POST …/models` | maker | `name`, `traits` (an object of texts) |
 | `POST …/models/:id/withdraw` | maker | |
-| `GET …/models`, `…/models/:id` | | |
+| `POST …/updates` | maker | `model_ids` (1 to 200), `traits` (the new values). Replies with the new `models` |
+| `GET …/models`, `…/models/:id` | | A model has its `version`, and from the second on `updated_from` |
+| `GET …/models/:id/versions` | | All of that television's versions, oldest first |
 | `GET …/models/:id/coverage` | | Each test is `passed`, `borrowed`, `waived`, `failed` or `untested` |
 | `GET …/plan` | | The devices to test, each with its tests and the models that they'd also cover |
 | `POST …/models/:id/results` | maker, engineer | `test_id`, `outcome` (`passed`, `failed`), `notes`? |
@@ -81,6 +83,10 @@ what's under it, and anyone else gets 404. A `?` marks an optional field.
 | `POST …/models/:id/certificates` | engineer | |
 | `GET …/models/:id/certificates`, `…/certificates/:id` | | `valid`, `expired`, `suspended` or `withdrawn`. The second has the `evidence` and `later_tests` |
 | `GET /healthz` | anyone | |
+
+A refused update makes nothing. Its first model at fault decides: 404 if it isn't the maker's, and
+otherwise the first 409 that fits of `superseded`, `taken`, `unknown_trait` and `no_change`. Last
+comes 409 `quota`.
 
 Each line for a required test, in coverage or on a certificate, has `failing_twins`: the ids of the
 model's twins that are failing it today, oldest first. A borrowed line also has `failing_siblings`,

@@ -20,6 +20,7 @@ import ./models
 import ./plans
 import ./results
 import ./state { administrator_rank, database, State }
+import ./updates
 import ./waivers
 
 // A maker's rows can only be read through these two, which each claim whom they let in. The rules
@@ -34,6 +35,7 @@ fn add_routes(edit router: http.Router<Text>) {
   makers.add_routes(edit router)
   catalog.add_routes(edit router)
   models.add_routes(edit router)
+  updates.add_routes(edit router)
   results.add_routes(edit router)
   coverage.add_routes(edit router)
   waivers.add_routes(edit router)

@@ -7,7 +7,8 @@ import server/request_search
 import server/scenarios { Reply, anonymous, as_user, fill_in_path, served_routes, stored_rows }
 import server/two_worlds
 import ./scenes {
-  add_account, Company, created, Device, hire_team, log_in, result_body, Team, with_server,
+  add_account, Company, created, Device, hire_team, log_in, result_body, Team, update_body,
+  with_server,
 }
 
 fn report_once(company: Company, model: Device, test_id: Str, number: Int) -> Reply {
@@ -48,6 +49,7 @@ fn with_catalog(scene: fn()) {
 fn certify_a_model(team: Team, company: Company, name: Str) -> Reply {
   borrower = company.add_model("{name} 65", "cpu=m remote={name}")
   lender = company.add_model("{name} 55", "cpu=m remote={name}")
+  _ = company.update(lender, "cpu=n remote=new")
   required = company.person.get("{borrower.path}/coverage")
   first_id = required.text_at("tests.0.test_id")
   waiver = team.waive(lender, first_id, "2027-04-01T00:00:00Z")
@@ -127,6 +129,7 @@ test "a maker's writes store nothing, unless they count against a quota" with sc
       "",
       `{"name":"X65","traits":{"cpu":"m"}}`,
       result_body(playback, "passed"),
+      update_body([x55], "cpu=n"),
     ]
     var key = 0
     for (method, pattern) in served_routes() {
@@ -141,7 +144,7 @@ test "a maker's writes store nothing, unless they count against a quota" with sc
       }
     }
 
-    expect rows_under_quota() == 4
+    expect rows_under_quota() == 5
   })
 }
 

@@ -16,13 +16,23 @@ pub fn add_routes(edit router: http.Router<Text>) {
   router.write("POST /makers/:maker_id/models", submit)
   router.read("GET /makers/:maker_id/models", list)
   router.read("GET /makers/:maker_id/models/:id", show)
+  router.read("GET /makers/:maker_id/models/:id/versions", list_versions)
   router.write("POST /makers/:maker_id/models/:id/withdraw", withdraw)
 }
 
-data ModelView is Json { id: Text, name: Text, traits: Traits, is_withdrawn: Bool }
+pub data ModelView is Json {
+  id: Text,
+  name: Text,
+  version: Int,
+  updated_from: Text?,
+  traits: Traits,
+  is_withdrawn: Bool,
+}
 
-fn view(id: Str, model: Model) -> ModelView {
-  ModelView { id, name: model.name, traits: model.traits, is_withdrawn: model.is_withdrawn }
+pub fn view(id: Str, model: Model) -> ModelView {
+  Model { name, traits, is_withdrawn, lineage } = model
+  (version, updated_from) = (model.version(), lineage?.previous_id)
+  ModelView { id, name, version, updated_from, traits, is_withdrawn }
 }
 
 data NewModel is Json { name: NewName, traits: NewTraits }
@@ -30,11 +40,8 @@ data NewModel is Json { name: NewName, traits: NewTraits }
 fn submit(caller: SignedIn<Text>, request: Request, maker_id: Str, new: NewModel) -> Response {
   database.write(request, caller, (state, tx) => {
     viewer = access.writer_for(state, tx, maker_id, :manage_models)
-    if state.models.count_under(maker_id) >= max_models {
-      fail error.conflict("a maker can submit at most {max_models} models", code: "quota")
-    }
-
-    if is_name_taken(state, viewer, new.name) {
+    check_room(state, viewer, 1)
+    if name_holders(state, viewer).has(wording.name_key(new.name)) {
       fail error.conflict("one of your models already has that name", code: "taken")
     }
 
@@ -44,17 +51,24 @@ fn submit(caller: SignedIn<Text>, request: Request, maker_id: Str, new: NewModel
   })
 }
 
-// A withdrawn model keeps its name if it has results, so that it can't come back without them.
-fn is_name_taken(state: State, viewer: Viewer, name: Str) -> Bool {
-  name_key = wording.name_key(name)
+// Fails unless the maker's quota has room for this many more models.
+pub fn check_room(state: State, viewer: Viewer, count: Size) {
+  if state.models.count_under(viewer.maker_id()) > max_models - count {
+    fail error.conflict("a maker can submit at most {max_models} models", code: "quota")
+  }
+}
+
+// The ids of the televisions that hold each name, by its key. A withdrawn version holds its name if
+// it has results, so that it can't come back without them.
+pub fn name_holders(state: State, viewer: Viewer) -> Map<Text, Set<Text>> {
+  var holders = Map<Text, Set<Text>>()
   for row in state.models.all().under(viewer.maker_id()) {
     model = viewer.open(row.value())
-    if wording.name_key(model.name) != name_key { continue }
-    has_results = state.results.count_by(it => it.model, row.key()) > 0
-    if has_results or not model.is_withdrawn { return true }
+    if model.is_withdrawn and state.results.count_by(it => it.model, row.key()) == 0 { continue }
+    holders.get_or_insert(wording.name_key(model.name), Set()).add(model.television_id(row.key().1))
   }
 
-  false
+  holders
 }
 
 fn list(
@@ -73,6 +87,21 @@ fn list(
 fn show(caller: SignedIn<Text>, request: Request, maker_id: Str, id: Str) -> ModelView {
   database.read(request, state => {
     view(id, access.viewer_for(state, caller, maker_id).find(state.models, id))
+  })
+}
+
+fn list_versions(
+  caller: SignedIn<Text>,
+  request: Request,
+  maker_id: Str,
+  id: Str,
+  wanted: Paging,
+) -> Page<ModelView> {
+  database.read(request, state => {
+    viewer = access.viewer_for(state, caller, maker_id)
+    television_id = viewer.find(state.models, id).television_id(id)
+    rows = state.models.all_with_key(it => it.television, viewer.key(television_id))
+    Page(rows.page(wanted.from, wanted.limit, (key, stored) => view(key.1, viewer.open(stored))))
   })
 }
 

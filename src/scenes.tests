@@ -61,6 +61,31 @@ pub fn Company.add_model(self, name: Str, parts: Str) -> Device {
   Device { id, path: "{@path}/models/{id}" }
 }
 
+pub fn update_body(models: [Device], parts: Str) -> Text {
+  json.object().put("model_ids", models.map(it => it.id)).put("traits", traits_of(parts)).finish()
+}
+
+pub fn Company.try_update(self, models: [Device], parts: Str) -> Reply {
+  @person.post("{@path}/updates", update_body(models, parts))
+}
+
+// The model whose id is at this place in a reply.
+pub fn Company.model_at(self, reply: Reply, place: Str) -> Device {
+  id = reply.text_at("{place}.id")
+  Device { id, path: "{@path}/models/{id}" }
+}
+
+// Returns the next version.
+pub fn Company.update(self, model: Device, parts: Str) -> Device {
+  reply = @try_update([model], parts)
+  expect reply.status() == 201
+  @model_at(reply, "models.0")
+}
+
+pub fn Company.withdraw(self, model: Device) {
+  expect @person.post("{model.path}/withdraw", "").status() == 200
+}
+
 pub fn result_body(test_id: Str, outcome: Str) -> Text {
   json.object().put("test_id", test_id).put("outcome", outcome).finish()
 }
@@ -90,4 +115,24 @@ pub fn waiver_body(test_id: Str, until: Str) -> Text {
 
 pub fn Team.waive(self, model: Device, test_id: Str, until: Str) -> Text {
   created(@owner.post("{model.path}/waivers", waiver_body(test_id, until)))
+}
+
+// Acme has two televisions that differ only in size, and X43 has passed all three tests.
+pub data Lineup { team: Team, acme: Company, playback: Text, boot: Text, x43: Device, x55: Device }
+
+pub fn with_lineup(scene: fn(Lineup)) {
+  with_server(() => {
+    team = hire_team()
+    acme = team.add_maker("acme")
+    playback = team.add_test("Playback", ["processor", "firmware"])
+    boot = team.add_test("Boot", ["processor"])
+    remote = team.add_test("Remote", ["remote"])
+    x43 = acme.add_model("X43", "processor=mt96 firmware=1 remote=ir size=43")
+    x55 = acme.add_model("X55", "processor=mt96 firmware=1 remote=ir size=55")
+    for test_id in [playback, boot, remote] {
+      team.verify(acme, acme.report(x43, test_id, "passed"))
+    }
+
+    scene(Lineup { team, acme, playback, boot, x43, x55 })
+  })
 }

@@ -32,12 +32,31 @@ pub data Person { name: Text, role: Role }
 pub data Test { name: Name, tags: Tags, is_retired: Bool = false }
 
 // A model's traits never change, so each result stays true of the parts that were tested. New
-// firmware is a new model.
-pub data Model { name: Name, traits: Traits, is_withdrawn: Bool = false }
+// firmware is a new model, which is the next version of the same television.
+pub data Model { name: Name, traits: Traits, is_withdrawn: Bool = false, lineage: Lineage? = none }
+
+// Where a version after the first came from. A television is known by its first version's id.
+pub data Lineage { television_id: Text, previous_id: Text, version: Int }
+
+pub fn Model.version(self) -> Int { @lineage?.version else 1 }
+
+// `id` is this model's own.
+pub fn Model.television_id(self, id: Str) -> Text { @lineage?.television_id else id }
 
 pub fn Model.check_active(self) {
   if @is_withdrawn {
     fail error.conflict("the model is withdrawn", code: "withdrawn")
+  }
+}
+
+// Each key begins with the maker's id. A version has at most one successor.
+pub data ModelIndexes { television: store.Index<(Text, Text)>, previous: store.Index<(Text, Text)> }
+
+pub ModelIndexes is store.Indexes<(Text, Text), Private<Model>> {
+  fn add_keys(edit self, key: (Text, Text), stored: Private<Model>) {
+    (maker_id, model) = (key.0, stored.read_for_index(@television))
+    @television.add((maker_id, model.television_id(key.1)))
+    if model.lineage is some(lineage) { @previous.add_unique((maker_id, lineage.previous_id)) }
   }
 }
 
@@ -110,7 +129,7 @@ pub type State {
   pub makers: store.Table<Text, Maker> = store.Table(),
   pub people: store.Table<Text, Person> = store.Table(),  // by account id
   pub tests: store.Table<Text, Test> = store.Table(),
-  pub models: MakerTable<Model, store.NoIndexes> = store.Table(),
+  pub models: MakerTable<Model, ModelIndexes> = store.Table(),
   pub results: MakerTable<TestResult, ResultIndexes> = store.Table(),
   pub waivers: MakerTable<Waiver, store.NoIndexes> = store.Table(),
   pub certificates: MakerTable<Certificate, CertificateIndexes> = store.Table(),
@@ -199,6 +218,24 @@ pub State is saved_state.Stored {
     kept_models_fixed =
       tx.keeps_rule("a model's maker submits it, and can then only withdraw it", models_fixed)
     proved require kept_models_fixed
+
+    versions_follow = models.all_changes(before.models, ((maker_id, _), old_row, new_row) => {
+      reader = read_as(maker_id)
+      model = new_row?.read(reader) else return false
+      Lineage { television_id, previous_id, version } = model.lineage else return true
+      old_row is not none
+        or (before.models.get((maker_id, previous_id))?.read(reader) is some(previous)
+          and model.name == previous.name
+          and television_id == previous.television_id(previous_id)
+          and version > previous.version()
+          and version - 1 == previous.version())
+    })
+
+    kept_versions_follow = tx.keeps_rule(
+      "a new version has the name and television of the one before, and the next number",
+      versions_follow,
+    )
+    proved require kept_versions_follow
 
     results_fixed = results.all_changes(before.results, ((maker_id, _), old_row, new_row) => {
       reader = read_as(maker_id)

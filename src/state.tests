@@ -143,6 +143,26 @@ test "a model can only be withdrawn" {
   expect who_may_make_x55(Model { ..x55, traits: Map.of_pairs([("processor", "rtd2")]) }) == []
 }
 
+fn who_may_add_version(name: Name, lineage: Lineage) -> List<Text> {
+  model = Model { ..x55, name, lineage }
+  who_may(state => state.models.put(("acme", "new"), Private("acme", model)))
+}
+
+test "a new version has the name and television of the one before, and the next number" {
+  sound = Lineage { television_id: "x55", previous_id: "x55", version: 2 }
+  expect who_may_add_version("X55", sound) == ["ann"]
+  expect who_may_add_version("Other", sound) == []
+  expect who_may_make_x55(Model { ..x55, lineage: sound }) == []
+
+  unsound = each(
+    Lineage { ..sound, version: 1 },
+    Lineage { ..sound, version: 3 },
+    Lineage { ..sound, television_id: "x65" },
+    Lineage { ..sound, television_id: "b1", previous_id: "b1" },
+  )
+  expect who_may_add_version("X55", unsound) == []
+}
+
 fn who_may_save_result(id: Str, row: TestResult) -> List<Text> {
   who_may(state => state.results.put(("acme", id), Private("acme", row)))
 }

@@ -1,0 +1,192 @@
+import tasks
+import server/scenarios
+import ./scenes { Company, Device, Lineup, refusal, update_body, with_lineup }
+import ./samples
+
+// The ids of a television's versions.
+fn versions(company: Company, model: Device, query: Str = "") -> List<Text> {
+  page = company.person.get("{model.path}/versions{query}")
+  List.filled_by(page.int_at("items.size"), at => page.text_at("items.{at}.id"))
+}
+
+fn try_submitting_x55(company: Company) -> scenarios.Reply {
+  company.person.post("{company.path}/models", `{"name":"X55","traits":{"firmware":"1"}}`)
+}
+
+test "an update makes each model's next version, and leaves the old ones alone" with scenarios {
+  with_lineup(lineup => {
+    Lineup { acme, x43, x55, .. } = lineup
+    before = [x43, x55].map(model => acme.person.get(model.path).body)
+    reply = acme.try_update([x55, x43], "firmware=2")
+    expect reply.status() == 201 and reply.int_at("models.size") == 2
+    for at, (previous, size) in [(x55, 55), (x43, 43)] {
+      v2 = acme.model_at(reply, "models.{at}")
+      shown = acme.person.get(v2.path)
+      expect shown.body == reply.json_at("models.{at}")
+      expect shown.text_at("name") == "X{size}" and shown.int_at("version") == 2
+      expect shown.text_at("updated_from") == previous.id
+      expect json.decode<Traits>(shown.json_at("traits"))
+        == samples.traits_of("processor=mt96 firmware=2 remote=ir size={size}")
+      expect acme.person.get("{v2.path}/results").int_at("items.size") == 0
+      for either in [previous, v2] { expect versions(acme, either) == [previous.id, v2.id] }
+    }
+
+    expect [x43, x55].map(model => acme.person.get(model.path).body) == before
+    first = acme.person.get(x55.path)
+    expect first.int_at("version") == 1 and not first.contains("updated_from")
+  })
+}
+
+test "versions are listed oldest first, in pages" with scenarios {
+  with_lineup(lineup => {
+    Lineup { acme, x55, .. } = lineup
+    v2 = acme.update(x55, "firmware=2 remote=ir")
+    v3 = acme.update(v2, "firmware=1")
+    expect acme.person.get(v3.path).int_at("version") == 3
+    expect versions(acme, v3, "?limit=2") == [x55.id, v2.id]
+    next = acme.person.get("{v3.path}/versions?limit=2").text_at("next")
+    expect versions(acme, x55, "?from={next}") == [v3.id]
+    expect acme.person.get("{acme.path}/models/nothing/versions").status() == 404
+  })
+}
+
+test "a refused update makes nothing, and its first model at fault decides" with scenarios {
+  with_lineup(lineup => {
+    Lineup { team, acme, x43, x55, .. } = lineup
+    rival = team.add_maker("bolt").add_model("B1", "firmware=1")
+    expect refusal(acme.try_update([x43, x55], "firmwre=2")) == "409 unknown_trait"
+    expect refusal(acme.try_update([x43, x55], "firmware=1")) == "409 no_change"
+    for person in [team.engineer, team.owner] {
+      expect person.post("{acme.path}/updates", update_body([x43, x55], "firmware=2")).status()
+        == 403
+    }
+
+    expect acme.try_update([x43, rival], "firmware=2").status() == 404
+    expect acme.try_update([rival, x43], "firmware=1").status() == 404
+    expect refusal(acme.try_update([x43, rival], "firmware=1")) == "409 no_change"
+
+    v2 = acme.update(x55, "firmware=2")
+    refused = acme.try_update([x43, x55], "firmware=2")
+    expect refusal(refused) == "409 superseded"
+    expect refused.text_at("message") == "X55 (version 1, id {x55.id}) has a later version"
+    expect refusal(acme.try_update([x55, x43], "firmwre=2")) == "409 superseded"
+    expect refusal(acme.try_update([x43, v2], "firmware=2")) == "409 no_change"
+    expect versions(acme, x43) == [x43.id]
+  })
+}
+
+test "an update names 1 to 200 models, none twice, and some sound traits" with scenarios {
+  with_lineup(lineup => {
+    Lineup { acme, x43, .. } = lineup
+    unknown = List.filled_by(201, at => Device { id: "{at}", path: "" })
+    for bad in [[], [x43, x43], unknown] {
+      expect acme.try_update(bad, "firmware=2").status() == 400
+    }
+
+    expect acme.try_update(unknown[..200], "firmware=2").status() == 404
+    for bad in [`{}`, `{"firmware":" "}`, `{"firmware":"\u200b"}`, `{"Firmware":"2"}`, `null`] {
+      body = update_body([x43], "firmware=2").replace(`{"firmware":"2"}`, bad)
+      expect acme.person.post("{acme.path}/updates", body).status() == 400
+    }
+  })
+}
+
+test "every version counts as a model, and the quota is checked last" with scenarios {
+  set_time_limit(5m)
+  with_lineup(lineup => {
+    Lineup { acme, x43, x55, .. } = lineup
+    v2 = acme.update(x55, "firmware=2")
+    var others = List.filled_by(166, at => acme.add_model("{at}", "firmware=1"))
+    for firmware in 2..=6 {
+      reply = acme.try_update(others, "firmware={firmware}")
+      others = List.filled_by(others.size, at => acme.model_at(reply, "models.{at}"))
+    }
+
+    // Acme has 999 models.
+    expect refusal(acme.try_update([x43, v2], "firmware=3")) == "409 quota"
+    expect refusal(acme.try_update([x43, v2], "firmware=2")) == "409 no_change"
+    expect versions(acme, x43) == [x43.id]
+    _ = acme.update(v2, "firmware=3")
+    expect refusal(acme.try_update([x43], "firmware=3")) == "409 quota"
+  })
+}
+
+test "a withdrawn model can be updated, until another television takes its name" with scenarios {
+  with_lineup(lineup => {
+    Lineup { acme, x55, .. } = lineup
+    acme.withdraw(x55)
+    v2 = acme.update(x55, "firmware=2")
+    expect acme.person.get(v2.path).json_at("is_withdrawn") == "false"
+    expect refusal(try_submitting_x55(acme)) == "409 taken"
+
+    acme.withdraw(v2)
+    again = acme.add_model("X55", "firmware=1")
+    expect acme.person.get(again.path).int_at("version") == 1
+    expect versions(acme, again) == [again.id]
+    for parts in ["firmware=3", "firmwre=3"] {
+      expect refusal(acme.try_update([v2], parts)) == "409 taken"
+    }
+
+    expect refusal(acme.try_update([x55], "firmware=3")) == "409 superseded"
+  })
+}
+
+test "any version that's active or has results holds the name for its television" with scenarios {
+  with_lineup(lineup => {
+    Lineup { acme, boot, x55, .. } = lineup
+    v2 = acme.update(x55, "firmware=2")
+    acme.withdraw(v2)
+    expect refusal(try_submitting_x55(acme)) == "409 taken"
+    _ = acme.report(x55, boot, "failed")
+    acme.withdraw(x55)
+    expect refusal(try_submitting_x55(acme)) == "409 taken"
+    expect acme.try_update([v2], "firmware=3").status() == 201
+  })
+}
+
+test "one update can't bring back two televisions of the same name" with scenarios {
+  with_lineup(lineup => {
+    Lineup { acme, boot, x55, .. } = lineup
+    acme.withdraw(x55)
+    again = acme.add_model("x55", "firmware=1")
+    acme.withdraw(again)
+    refused = acme.try_update([x55, again], "firmware=2")
+    expect refusal(refused) == "409 taken" and refused.text_at("message").contains(again.id)
+
+    // A late result for the other television doesn't stop an active one from being updated.
+    v2 = acme.update(x55, "firmware=2")
+    _ = acme.report(again, boot, "failed")
+    expect acme.try_update([v2], "firmware=3").status() == 201
+  })
+}
+
+test "of two updates of one model at the same time, one succeeds" with scenarios {
+  with_lineup(lineup => {
+    Lineup { acme, x43, x55, .. } = lineup
+    (both, one) = simulate(
+      only: [],
+      () => tasks.all(
+        () => acme.try_update([x43, x55], "firmware=2"),
+        () => acme.try_update([x55], "firmware=3"),
+      ),
+    )
+
+    expect refusal(if both.status() == 201 { one } else { both }) == "409 superseded"
+    expect versions(acme, x55).size == 2
+    expect versions(acme, x43).size == if both.status() == 201 { 2 } else { 1 }
+  })
+}
+
+test "whatever fails, an update makes all of its versions or none, and only once" with scenarios {
+  set_time_limit(5m)
+  with_lineup(lineup => {
+    Lineup { acme, x43, x55, .. } = lineup
+    keyed = Company { ..acme, person: acme.person.with_header("idempotency-key", "once") }
+    reply = simulate(() => keyed.try_update([x43, x55], "firmware=2"))
+    counts = [x43, x55].map(model => versions(acme, model).size)
+    expect counts == [2, 2] or (counts == [1, 1] and reply.end is not :status(201))
+
+    expect keyed.try_update([x43, x55], "firmware=2").status() == 201
+    expect [x43, x55].map(model => versions(acme, model).size) == [2, 2]
+  })
+}
