@@ -88,6 +88,9 @@ A refused update makes nothing. Its first model at fault decides: 404 if it isn'
 otherwise the first 409 that fits of `superseded`, `taken`, `unknown_trait` and `no_change`. Last
 comes 409 `quota`.
 
+Versions share a name, so a plan's devices have a `version`, a certificate has `model_version`, and
+`tested_on` comes with `tested_on_version`.
+
 Each line for a required test, in coverage or on a certificate, has `failing_twins`: the ids of the
 model's twins that are failing it today, oldest first. A borrowed line also has `failing_siblings`,
 the failing models that match in that test's traits. A certificate's `later_tests` are the tests

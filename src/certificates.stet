@@ -24,6 +24,7 @@ data Summary {
   id: Text,
   model_id: Text,
   model_name: Text,
+  model_version: Int,
   status: Validity,
   issued: Stamp,
   expires_at: Moment?,
@@ -42,6 +43,7 @@ fn summary(
     id,
     model_id: certificate.model_id,
     model_name: model.name,
+    model_version: model.version(),
     status: evidence.validity(certificate.lines, dossier, now),
     issued: certificate.issued,
     expires_at: evidence.expiry(certificate.lines),

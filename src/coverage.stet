@@ -22,6 +22,7 @@ pub data LineView is Json {
   traits: Tags,
   status: Status,
   tested_on: Text? = none,  // a model's name
+  tested_on_version: Int? = none,
   test_result: ResultView? = none,
   waiver: WaiverView? = none,
   failing_siblings: List<Text>? = none,
@@ -49,7 +50,9 @@ pub fn line_view(state: State, viewer: Viewer, line: carryover.Line, cases: [Cas
 
   if line.standing is :passed(id) | :borrowed(id) | :failed(id) | :waived(_, some(id)) {
     row = viewer.find(state.results, id)
-    view.tested_on = viewer.find(state.models, row.model_id).name
+    tested = viewer.find(state.models, row.model_id)
+    view.tested_on = tested.name
+    view.tested_on_version = tested.version()
     view.test_result = results.view(id, row)
   }
 

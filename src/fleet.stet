@@ -11,7 +11,13 @@ import ./records { is_in_order, Records }
 import ./state { Model, State, Test }
 import ./traits { Traits }
 
-pub data Device { name: Text, traits: Frozen<Traits>, design: Size, is_withdrawn: Bool }
+pub data Device {
+  name: Text,
+  version: Int,
+  traits: Frozen<Traits>,
+  design: Size,
+  is_withdrawn: Bool,
+}
 
 // A required test, with the histories of the models that have any on it, by model id.
 pub data Trial { entry: Test, histories: Map<Text, History> = Map() }

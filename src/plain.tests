@@ -7,7 +7,7 @@ pub data Television { maker: Int, cpu: Text, remote: Text }
 // The first two are twins, the next two differ from them in one way each, and the fifth is the
 // fourth's twin. The next two are another maker's, with the same parts as the first. The last is
 // one more twin of the first.
-pub const televisions: List<Television> = [
+const first_versions: List<Television> = [
   Television { maker: 0, cpu: "m", remote: "a" },
   Television { maker: 0, cpu: "m", remote: "a" },
   Television { maker: 0, cpu: "r", remote: "a" },
@@ -37,6 +37,8 @@ pub data Citation { on: Int, tags: List<Text>, status: Text, result_id: Text?, e
 pub data Award { id: Text, model: Int, citations: List<Citation> }
 
 pub data Reference {
+  televisions: List<Television> = first_versions,
+  updated_from: Map<Int, Int> = Map(),
   exams: List<Exam> = [],
   reports: List<Report> = [],
   excuses: List<Excuse> = [],
@@ -52,10 +54,30 @@ pub fn Reference.required(self) -> List<Int> {
 }
 
 pub fn Reference.are_alike(self, one: Int, other: Int, on: Int) -> Bool {
-  (a, b) = (televisions[one], televisions[other])
+  (a, b) = (@televisions[one], @televisions[other])
   a.maker == b.maker and @exams[on].tags.all(tag => {
     if tag == "cpu" { a.cpu == b.cpu } else { a.remote == b.remote and a.remote != "" }
   })
+}
+
+// Nearest first.
+pub fn Reference.earlier_versions(self, model: Int) -> List<Int> {
+  previous = @updated_from.get(model) else return []
+  [previous] + @earlier_versions(previous)
+}
+
+pub fn Reference.version(self, model: Int) -> Int { @earlier_versions(model).size + 1 }
+
+pub fn Reference.name(self, model: Int) -> Text {
+  "Model {@earlier_versions(model).last() else model}"
+}
+
+// The error code that updating this model to these parts gets, if any. No name is ever reused here.
+pub fn Reference.update_refusal(self, model: Int, updated: Television) -> Text? {
+  was = @televisions[model]
+  if @updated_from.values().has(model) { return "superseded" }
+  if was.remote == "" and updated.remote != "" { return "unknown_trait" }
+  if was == updated { "no_change" } else { none }
 }
 
 // A model's latest result that counts.
@@ -70,9 +92,9 @@ pub fn Reference.latest(self, model: Int, on: Int) -> Report? {
 }
 
 pub fn Reference.failing_twins(self, model: Int, on: Int) -> List<Int> {
-  numbers_below(televisions.size).filter(other => {
+  numbers_below(@televisions.size).filter(other => {
     other != model
-      and televisions[other] == televisions[model]
+      and @televisions[other] == @televisions[model]
       and @latest(other, on)?.is_pass == false
   })
 }
@@ -80,7 +102,7 @@ pub fn Reference.failing_twins(self, model: Int, on: Int) -> List<Int> {
 // The ids of the passes that this model could borrow.
 pub fn Reference.loans(self, model: Int, on: Int) -> List<Text> {
   if not @failing_twins(model, on).is_empty() { return [] }
-  numbers_below(televisions.size).filter_map(other => {
+  numbers_below(@televisions.size).filter_map(other => {
     report = try @latest(other, on)
     if report.is_pass and @are_alike(model, other, on) { report.id } else { none }
   })
@@ -106,8 +128,8 @@ pub fn Reference.has_gap(self, model: Int, on: Int) -> Bool {
 
 // Each model and test, of one maker's, that stands in the way of a certificate.
 pub fn Reference.gaps(self, maker: Int) -> List<(Int, Int)> {
-  active = numbers_below(televisions.size).filter(model => {
-    televisions[model].maker == maker and not @withdrawn.has(model)
+  active = numbers_below(@televisions.size).filter(model => {
+    @televisions[model].maker == maker and not @withdrawn.has(model)
   })
 
   active.flat_map(model => @required().filter(on => @has_gap(model, on)).map(on => (model, on)))

@@ -17,7 +17,7 @@ pub fn add_routes(edit router: http.Router<Text>) {
 
 // `also_covers` has the ids of the models that would borrow the pass.
 pub data Assignment { test_id: Text, test_name: Text, also_covers: List<Text> }
-pub data Pick { model_id: Text, name: Text, tests: List<Assignment> }
+pub data Pick { model_id: Text, name: Text, version: Int, tests: List<Assignment> }
 
 pub data Plan { device_count: Int, awaiting_verification: Int, devices: List<Pick>, next: Int? }
 pub Plan is Json { writes_null = true }
@@ -100,7 +100,8 @@ fn propose(loaded: Fleet, wanted: Wanted, now: Moment) -> Plan {
       }
     })
 
-    Pick { model_id: model_ids[device], name: loaded.devices[model_ids[device]].name, tests }
+    picked = loaded.devices[model_ids[device]]
+    Pick { model_id: model_ids[device], name: picked.name, version: picked.version, tests }
   })
 
   end = wanted.from + shown.size

@@ -3,17 +3,21 @@
 import json
 import random
 import server/scenarios { day, move_clock }
-import ./plain { Award, Citation, Exam, Excuse, numbers_below, Reference, Report, televisions }
+import ./plain { Award, Citation, Exam, Excuse, numbers_below, Reference, Report }
 import ./scenes { Company, Device, hire_team, refusal, result_body, Team, waiver_body, with_server }
 
 const tag_choices: List<List<Text>> = [["cpu"], ["remote"], ["cpu", "remote"]]
 
+const changes: List<Text> = ["cpu=m", "cpu=r", "remote=a", "remote=b"]
+
 type MakerAt = Int where 0 <= it < 2
-type ModelAt = Int where 0 <= it < 8
+type ModelAt = Int where 0 <= it < 12
+type ChangeAt = Int where 0 <= it < 4
 type TagsAt = Int where 0 <= it < 3
 type Days = Int where 1 <= it <= 3
 
-// A u8 picks one of the tests, results or waivers that there are by then.
+// A u8 picks one of the tests, results or waivers that there are by then, and a ModelAt one of the
+// models. Those after the first eight are made by updates.
 type Step =
   | report(model: ModelAt, on: u8, is_pass: Bool, is_verified: Bool)
   | verify(u8)
@@ -24,6 +28,7 @@ type Step =
   | retag(on: u8, tags: TagsAt)
   | retire(u8)
   | withdraw(ModelAt)
+  | update(model: ModelAt, change: ChangeAt)
   | certify(ModelAt)
   | follow_plan(MakerAt)
   | next_day
@@ -33,6 +38,7 @@ data World { team: Team, makers: List<Company>, models: List<Device>, reference:
 fn World.new() -> World {
   team = hire_team()
   makers: List<Company> = [team.add_maker("acme"), team.add_maker("bolt")]
+  televisions = Reference {}.televisions
   models = List.filled_by(televisions.size, at => {
     television = televisions[at]
     remote = if television.remote == "" { "" } else { "remote={television.remote}" }
@@ -46,7 +52,7 @@ fn World.new() -> World {
   world
 }
 
-fn World.maker_of(self, model: Int) -> read Company { @makers[televisions[model].maker] }
+fn World.maker_of(self, model: Int) -> read Company { @makers[@reference.televisions[model].maker] }
 
 fn World.model_at(self, id: Str) -> Int {
   @models.find_where(it => it.id == id) else panic("an unknown model")
@@ -57,13 +63,14 @@ fn World.test_at(self, id: Str) -> Int {
 }
 
 fn World.take_step(edit self, step: Step) {
-  tests = @reference.exams.size
+  (tests, models) = (@reference.exams.size, @models.size)
   match step {
-    :report(model, on, is_pass, is_verified) => @report(model, on % tests, is_pass, is_verified)
+    :report(model, on, is_pass, is_verified) =>
+      @report(model % models, on % tests, is_pass, is_verified)
     :verify(number) | :reject(number) => if not @reference.reports.is_empty() {
       @review(number % @reference.reports.size, is_accepted: step is :verify(_))
     }
-    :waive(model, on, days) => @waive(model, on % tests, days)
+    :waive(model, on, days) => @waive(model % models, on % tests, days)
     :revoke(number) => if not @reference.excuses.is_empty() {
       @revoke(number % @reference.excuses.size)
     }
@@ -80,10 +87,11 @@ fn World.take_step(edit self, step: Step) {
       expect @team.owner.post("/tests/{exam.id}/retire", "").status() == 200
     }
     :withdraw(model) => {
-      expect @maker_of(model).person.post("{@models[model].path}/withdraw", "").status() == 200
-      @reference.withdrawn.push(model)
+      @maker_of(model % models).withdraw(@models[model % models])
+      @reference.withdrawn.push(model % models)
     }
-    :certify(model) => @certify(model)
+    :update(model, change) => @update(model % models, changes[change])
+    :certify(model) => @certify(model % models)
     :follow_plan(maker) => @follow_plan(maker)
     // Sessions end after 30 days.
     :next_day => if @reference.today < 28 {
@@ -95,6 +103,20 @@ fn World.take_step(edit self, step: Step) {
 
 fn World.add_test(edit self, tags: List<Text>) {
   @reference.exams.push(Exam { id: @team.add_test("Test {@reference.exams.size}", tags), tags })
+}
+
+fn World.update(edit self, model: Int, change: Str) {
+  var updated = copy @reference.televisions[model]
+  if change.strip_prefix("cpu=") is some(cpu) { updated.cpu = cpu }
+  if change.strip_prefix("remote=") is some(remote) { updated.remote = remote }
+  reply = @maker_of(model).try_update([@models[model]], change)
+  if @reference.update_refusal(model, updated) is some(code) {
+    expect refusal(reply) == "409 {code}"
+  } else {
+    @reference.updated_from[@models.size] = model
+    @reference.televisions.push(updated)
+    @models.push(@maker_of(model).model_at(reply, "models.0"))
+  }
 }
 
 fn World.report(edit self, model: Int, on: Int, is_pass: Bool, is_verified: Bool) {
@@ -153,6 +175,7 @@ data ShownLine is json.Json {
   traits: List<Text>,
   status: Text,
   tested_on: Text? = none,
+  tested_on_version: Int? = none,
   test_result: Row? = none,
   waiver: Row? = none,
   failing_siblings: List<Text>? = none,
@@ -162,13 +185,13 @@ data ShownLine is json.Json {
 
 data Coverage is json.Json { tests: List<ShownLine> }
 
-data Summary is json.Json { id: Text, status: Text, expires_at: Moment? }
+data Summary is json.Json { id: Text, model_version: Int, status: Text, expires_at: Moment? }
 data Summaries is json.Json { items: List<Summary> }
 data LaterTest { test_id: Text, test_name: Text, status: Text }
 data Evidence is json.Json { evidence: List<ShownLine>, later_tests: List<LaterTest> }
 
 data Assignment { test_id: Text, also_covers: List<Text> }
-data Pick { model_id: Text, tests: List<Assignment> }
+data Pick { model_id: Text, version: Int, tests: List<Assignment> }
 data Plan is json.Json { device_count: Int, awaiting_verification: Int, devices: List<Pick> }
 
 fn World.coverage(self, model: Int) -> List<ShownLine> {
@@ -180,8 +203,9 @@ fn World.compare_line(self, model: Int, on: Int, line: ShownLine) {
   (exam, cited) = (@reference.exams[on], line.test_result?.id)
   expect line.test_id == exam.id and line.traits == exam.tags
   expect line.status == @reference.status(model, on)
-  expect line.tested_on
-    == @reference.reports.first_where(it => it.id == cited).map(it => "Model {it.model}")
+  tested = @reference.reports.first_where(it => it.id == cited)?.model
+  expect line.tested_on == tested.map(it => @reference.name(it))
+  expect line.tested_on_version == tested.map(it => @reference.version(it))
 
   @compare_failing_models(model, line)
   if line.status == "borrowed" {
@@ -247,6 +271,7 @@ fn World.compare_certificates(self, model: Int) {
   listed = json.decode<Summaries>(maker.person.get("{@models[model].path}/certificates").body).items
   expect listed == awards.map(award => Summary {
     id: award.id,
+    model_version: @reference.version(model),
     status: @reference.award_status(award),
     expires_at: @reference.end_day(award).map(end => start_of(end)),
   })
@@ -279,6 +304,7 @@ fn World.compare_plan(self, maker: Int) {
   var named = List<(Int, Int)>(), runs = List<(Int, Int)>()
   for pick in plan.devices {
     model = @model_at(pick.model_id)
+    expect pick.version == @reference.version(model)
     for assigned in pick.tests {
       on = @test_at(assigned.test_id)
       runs.push((model, on))
@@ -322,7 +348,7 @@ fn World.follow_plan(edit self, maker: Int) {
 
   for at, report in copy @reference.reports {
     is_pending_pass = report.is_pass and not report.is_verified and not report.is_rejected
-    if is_pending_pass and televisions[report.model].maker == maker { @review(at, true) }
+    if is_pending_pass and @reference.televisions[report.model].maker == maker { @review(at, true) }
   }
 
   expect @reference.gaps(maker) == []
@@ -360,8 +386,8 @@ test "the server agrees with the model, and its plan leaves no gap" (steps: List
 
 // Drawn lists are short, and soon retire every test. So a long history is drawn by these odds.
 fn usual_step(edit rng: random.Rng) -> Step {
-  (model, number, tags) = (rng.below(8), u8(rng.below(256)), rng.below(3))
-  match rng.below(54) {
+  (model, number, tags) = (rng.below(12), u8(rng.below(256)), rng.below(3))
+  match rng.below(62) {
     0..=15 => :report(model, number, is_pass: rng.below(3) > 0, is_verified: rng.below(2) > 0)
     16..=19 => :verify(number)
     20..=23 => :reject(number)
@@ -373,6 +399,7 @@ fn usual_step(edit rng: random.Rng) -> Step {
     36 => :withdraw(model)
     37..=48 => :certify(model)
     49..=50 => :follow_plan(rng.below(2))
+    51..=58 => :update(model, rng.below(4))
     else => :next_day
   }
 }
