@@ -11,6 +11,12 @@ no test is tagged with that trait. So a maker can submit a failed television aga
 added or changed, and borrow. If they still match in the test's traits, the failure is shown in
 `failing_siblings`, which an engineer should read before issuing a certificate.
 
+An update, as for new firmware, makes the next *version* of a television. A model with no result of
+its own that counts *inherits* a failure if the nearest earlier version that has one is failing,
+whichever traits changed. It then borrows no pass of that test, and the plan gives it the test
+itself. **A television that's submitted afresh has no earlier versions,** so it inherits nothing. A
+maker who retypes a failed television under a new name, with new firmware, still sheds its history.
+
 ## Running it
 
     stet build
@@ -92,7 +98,8 @@ Versions share a name, so a plan's devices have a `version`, a certificate has `
 `tested_on` comes with `tested_on_version`.
 
 Each line for a required test, in coverage or on a certificate, has `failing_twins`: the ids of the
-model's twins that are failing it today, oldest first. A borrowed line also has `failing_siblings`,
+model's twins that are failing it today, oldest first. If the model inherits a failure, the line has
+`inherited_failure`, the failing version's id. A borrowed line also has `failing_siblings`,
 the failing models that match in that test's traits. A certificate's `later_tests` are the tests
 that are required today and have no line on it, each with `test_id`, `test_name` and the `status`
 that coverage gives it.

@@ -1,6 +1,7 @@
 // Decides where a model stands on a test: by its own results first, then by those it can borrow,
 // and last by its waivers.
 import ./history { fails_by, Grant, History, is_failing, is_passing, passes_by }
+import ./inheritance { inherited_failure, inherits }
 import ./traits { is_exact_match, match_on, Tags }
 
 pub type Standing =
@@ -20,7 +21,7 @@ pub fn standing(tags: Tags, own: History, siblings: [History], now: Moment) -> S
   claim (result is :passed(_)) == is_passing(own.runs)
   claim if result is :passed(id) { passes_by(own.runs, id) }
 
-  // What it borrows is a verified pass on the same parts, and no twin of it is failing.
+  // What it borrows is a verified pass on the same parts, and no failure bars it.
   claim if result is :borrowed(id) {
     not is_barred(own, siblings) and any lender in siblings {
       is_exact_match(tags, own.traits, lender.traits) and passes_by(lender.runs, id)
@@ -48,9 +49,10 @@ pub fn standing(tags: Tags, own: History, siblings: [History], now: Moment) -> S
   }
 }
 
-// The model or a twin of it is failing, so it borrows nothing.
+// The model or a twin of it is failing, or it inherits a failure, so it borrows nothing.
 pub spec fn is_barred(own: History, siblings: [History]) -> Bool {
   is_failing(own.runs)
+    or inherits(own, siblings)
     or any other in siblings { other.design == own.design and is_failing(other.runs) }
 }
 
@@ -58,6 +60,7 @@ pub fn may_borrow(own: History, siblings: [History]) -> Bool {
   claim result == not is_barred(own, siblings)
 
   not own.has_failed()
+    and inherited_failure(own, siblings) is none
     and not siblings.any(other => other.design == own.design and other.has_failed())
 }
 
@@ -108,6 +111,8 @@ pub fn Case.line(self, now: Moment) -> Line {
     standing: standing(@tags, @own, @siblings, now),
   }
 }
+
+pub fn Case.inherited_failure(self) -> Text? { inherited_failure(@own, @siblings) }
 
 // The ids of the other models that fail this test with the same parts. Only a twin stops a pass
 // from being borrowed, but the rest suggest that the test depends on a trait that it isn't tagged

@@ -27,6 +27,7 @@ pub data LineView is Json {
   waiver: WaiverView? = none,
   failing_siblings: List<Text>? = none,
   failing_twins: List<Text>? = none,
+  inherited_failure: Text? = none,  // an earlier version's id
 }
 
 pub fn status_of(standing: Standing) -> Status {
@@ -62,6 +63,7 @@ pub fn line_view(state: State, viewer: Viewer, line: carryover.Line, cases: [Cas
 
   if cases.first_where(it => it.test_id == line.test_id) is some(case) {
     view.failing_twins = case.failing_twins()
+    view.inherited_failure = case.inherited_failure()
     if view.status == :borrowed { view.failing_siblings = case.failing_siblings() }
   }
 

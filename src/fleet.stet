@@ -13,6 +13,7 @@ import ./traits { Traits }
 
 pub data Device {
   name: Text,
+  television_id: Text,
   version: Int,
   traits: Frozen<Traits>,
   design: Size,
@@ -40,6 +41,7 @@ spec fn is_history_of(devices: Map<Text, Device>, model_id: Str, history: Histor
     and devices.get(model_id) is some(device)
     and identical(history.traits, device.traits)
     and history.design == device.design
+    and history.television_id == device.television_id
 }
 
 spec fn Fleet.runs(self, model_id: Str, test_id: Str) -> [Run] {
@@ -87,7 +89,12 @@ pub spec fn Fleet.mirrors(self, records: Records) -> Bool {
 
 fn blank_history(devices: Map<Text, Device>, model_id: Str) -> History {
   device = devices.get(model_id) else panic("a model is never removed")
-  History { model_id, traits: device.traits, design: device.design }
+  History {
+    model_id,
+    television_id: device.television_id,
+    traits: device.traits,
+    design: device.design,
+  }
 }
 
 pub fn Fleet.history(self, trial: Trial, model_id: Str) -> History {

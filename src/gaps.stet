@@ -3,6 +3,7 @@ import ./carryover { is_barred, is_covered, standing }
 import ./families { is_family }
 import ./fleet { Fleet }
 import ./history { design_tells_twins, has_pending_pass, History, is_failing }
+import ./inheritance { find_heirs, inherits, is_oldest_first }
 import ./records { Records }
 import ./shortlist { Candidates }
 import ./traits { is_exact_match, Tags }
@@ -33,6 +34,11 @@ pub spec fn Survey.has_gap(self, device: Size) -> Bool {
   @is_active[device] and not is_covered(@tags, @histories[device], @histories, @now)
 }
 
+// The device is failing or inherits a failure, so the plan looks to no other's pass for it.
+pub spec fn Survey.is_suspect(self, device: Size) -> Bool {
+  is_failing(@histories[device].runs) or inherits(@histories[device], @histories)
+}
+
 // The first device is the second or its twin, and has a failure that no pending pass would clear.
 pub spec fn Survey.holds_up(self, twin: Size, device: Size) -> Bool {
   @histories[twin].design == @histories[device].design
@@ -57,7 +63,7 @@ pub spec fn Survey.are_alike(self, device: Size, other: Size) -> Bool {
 // passed their own retests.
 pub spec fn Survey.settles(self, tested: Size, device: Size) -> Bool {
   tested == device
-    or (not is_failing(@histories[device].runs)
+    or (not @is_suspect(device)
       and not @is_stuck(device)
       and @are_alike(device, tested)
       and (not @is_held_up(device) or @holds_up(tested, device)))
@@ -65,7 +71,7 @@ pub spec fn Survey.settles(self, tested: Size, device: Size) -> Bool {
 
 // Its twins' retests, along with the pending passes, would let it borrow.
 pub spec fn Survey.can_wait(self, device: Size) -> Bool {
-  not is_failing(@histories[device].runs)
+  not @is_suspect(device)
     and @is_held_up(device)
     and not @is_stuck(device)
     and @are_alike(device, device)
@@ -73,7 +79,7 @@ pub spec fn Survey.can_wait(self, device: Size) -> Bool {
 
 pub spec fn Survey.is_awaited(self, device: Size) -> Bool {
   has_pending_pass(@histories[device].runs)
-    or (not @is_held_up(device) and any tested in 0..@histories.size {
+    or (not @is_suspect(device) and not @is_held_up(device) and any tested in 0..@histories.size {
       has_pending_pass(@histories[tested].runs) and @are_alike(device, tested)
     })
 }
@@ -136,6 +142,7 @@ pub fn find(fleet: Fleet, now: Moment) -> Outstanding {
 
 pub fn survey(fleet: Fleet, test_id: Str, now: Moment) -> Survey {
   claim result.test_id == test_id and result.now == now and result.tells_twins()
+  claim is_oldest_first(result.histories)
   claim result.histories.map(history => history.model_id) == fleet.devices.keys()
   claim every records: Records {
     if fleet.mirrors(records) { records.has_survey(result) }
@@ -151,8 +158,10 @@ pub fn survey(fleet: Fleet, test_id: Str, now: Moment) -> Survey {
   }
 }
 
-// The designs that can't borrow, because a device of theirs is failing.
+// The devices that can't borrow because they inherit a failure, and the designs that can't because
+// a device of theirs is failing.
 data Barred {
+  heirs: Set<Size>,
   today: Set<Size> = Set(),
   after_reviews: Set<Size> = Set(),  // even once the pending passes are verified
   after_retests: Set<Size> = Set(),  // even once the plan's retests have passed too
@@ -160,16 +169,19 @@ data Barred {
 
 spec fn Survey.is_told_by(self, barred: Barred) -> Bool {
   every device, history in @histories {
-    barred.today.has(history.design) == is_barred(history, @histories)
+    barred.heirs.has(device) == inherits(history, @histories)
+      and (barred.heirs.has(device) or barred.today.has(history.design))
+        == is_barred(history, @histories)
       and barred.after_reviews.has(history.design) == @is_held_up(device)
       and barred.after_retests.has(history.design) == @is_stuck(device)
   }
 }
 
 fn Survey.barred(self) -> Barred {
+  proved require is_oldest_first(@histories)
   claim @is_told_by(result)
 
-  var barred = Barred {}
+  var barred = Barred { heirs: find_heirs(@histories) }
   for device, history in @histories {
     invariant every design: Size {
       barred.today.has(design) == any twin in 0..device {
@@ -202,7 +214,7 @@ fn Survey.barred(self) -> Barred {
 fn Survey.design(self, device: Size) -> Size { @histories[device].design }
 
 fn Survey.outstanding(self) -> Outstanding {
-  proved require @tells_twins()
+  proved require @tells_twins() and is_oldest_first(@histories)
   claim every gap in result.gaps { gap.test_id == @test_id }
   claim @is_met_by(result.gaps)
 
@@ -240,7 +252,8 @@ fn Survey.uncovered_in(self, family: [Size], barred: Barred) -> List<Size> {
     invariant @are_uncovered(family[..at], uncovered)
 
     if not @is_active[device] { continue }
-    lenders: [History] = if barred.today.has(@design(device)) { [] } else { lender }
+    cannot_borrow = barred.heirs.has(device) or barred.today.has(@design(device))
+    lenders: [History] = if cannot_borrow { [] } else { lender }
     prove is_covered(@tags, @histories[device], lenders, @now)
       == is_covered(@tags, @histories[device], @histories, @now)
     if standing(@tags, @histories[device], lenders, @now) is :failed(_) | :untested {
@@ -259,10 +272,11 @@ fn Survey.lender_in(self, family: [Size]) -> List<History> {
 }
 
 // Whether only a pass of its own will close this device's gap. One that has a pass pending doesn't
-// wait for its twins' retests.
+// wait for its twins' retests, and an heir never waits for an earlier version's.
 fn Survey.needs_own_pass(self, device: Size, barred: Barred) -> Bool {
   history = @histories[device]
   history.has_failed()
+    or barred.heirs.has(device)
     or barred.after_retests.has(history.design)
     or (history.awaits_verification() and barred.after_reviews.has(history.design))
 }
@@ -291,7 +305,7 @@ fn Survey.needy_in(self, family: [Size], uncovered: [Size], barred: Barred) -> L
   has_pending = family.any(device => @histories[device].awaits_verification())
   uncovered.filter(device => {
     not @histories[device].awaits_verification()
-      and (not has_pending or barred.after_reviews.has(@design(device)))
+      and (not has_pending or barred.heirs.has(device) or barred.after_reviews.has(@design(device)))
   })
 }
 
@@ -311,8 +325,7 @@ fn Survey.gaps_in(self, family: [Size], needy: List<Size>, barred: Barred) -> Li
   if needy.is_empty() { return [] }
   runners = needy.filter(device => @needs_own_pass(device, barred))
   prove every device: Size {
-    runners.has(device)
-      == (needy.has(device) and (is_failing(@histories[device].runs) or @is_stuck(device)))
+    runners.has(device) == (needy.has(device) and (@is_suspect(device) or @is_stuck(device)))
   }
 
   prove every device in needy {
@@ -357,13 +370,17 @@ fn Survey.gaps_in(self, family: [Size], needy: List<Size>, barred: Barred) -> Li
   gaps
 }
 
-// A borrower goes with its first twin's retest, or else with the first run of all.
+// A borrower goes with its first failing twin's retest, or else with the first run of all.
 fn Survey.runner_for(self, device: Size, runners: [Size]) -> Size {
   proved require device < @histories.size and every runner in runners { runner < @histories.size }
   claim runners.has(result)
   claim every twin in runners {
-    if @design(twin) == @design(device) { @design(result) == @design(device) }
+    if @is_failing_twin(twin, device) { @is_failing_twin(result, device) }
   }
 
-  runners.first_where(runner => @design(runner) == @design(device)) else runners[0]
+  runners.first_where(runner => @is_failing_twin(runner, device)) else runners[0]
+}
+
+fn Survey.is_failing_twin(self, twin: Size, device: Size) -> Bool {
+  @design(twin) == @design(device) and @histories[twin].has_failed()
 }

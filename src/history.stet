@@ -13,6 +13,7 @@ pub data Grant { id: Text, expires_at: Moment }
 // `runs` are in the order that they were reported, so the order of reviews changes nothing.
 pub data History {
   model_id: Text,
+  television_id: Text,  // the same for all of a television's versions
   traits: Frozen<Traits>,
   design: Size,  // the same for twins, and for no others
   runs: List<Run> = [],

@@ -55,6 +55,7 @@ fn load_devices(state: State, viewer: Viewer) -> Map<Text, Device> {
     model = viewer.open(row.value())
     devices[row.key().1] = Device {
       name: model.name,
+      television_id: model.television_id(row.key().1),
       version: model.version(),
       traits: Frozen.of(model.traits),
       design: designs.number_of(model.traits),

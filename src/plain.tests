@@ -45,6 +45,7 @@ pub data Reference {
   awards: List<Award> = [],
   withdrawn: List<Int> = [],
   today: Int = 0,
+  must_run: List<(Int, Int)> = [],  // models and tests that a plan may not borrow for
 }
 
 pub fn numbers_below(end: Size) -> List<Int> { List.filled_by(end, at => Int(at)) }
@@ -99,9 +100,21 @@ pub fn Reference.failing_twins(self, model: Int, on: Int) -> List<Int> {
   })
 }
 
+// The version whose failure this model inherits.
+pub fn Reference.inherited_failure(self, model: Int, on: Int) -> Int? {
+  if @latest(model, on) is not none { return none }
+  for earlier in @earlier_versions(model) {
+    report = @latest(earlier, on) else continue
+    return if report.is_pass { none } else { earlier }
+  }
+
+  none
+}
+
 // The ids of the passes that this model could borrow.
 pub fn Reference.loans(self, model: Int, on: Int) -> List<Text> {
   if not @failing_twins(model, on).is_empty() { return [] }
+  if @inherited_failure(model, on) is not none or @must_run.has((model, on)) { return [] }
   numbers_below(@televisions.size).filter_map(other => {
     report = try @latest(other, on)
     if report.is_pass and @are_alike(model, other, on) { report.id } else { none }
@@ -135,8 +148,16 @@ pub fn Reference.gaps(self, maker: Int) -> List<(Int, Int)> {
   active.flat_map(model => @required().filter(on => @has_gap(model, on)).map(on => (model, on)))
 }
 
+// What a plan may count on. A model that inherits a failure today is given the test itself,
+// whatever becomes of its earlier versions.
 pub fn Reference.after_verifying(self) -> Reference {
   var after = copy self
+  for model in 0..@televisions.size {
+    for on in @required() {
+      if @inherited_failure(model, on) is not none { after.must_run.push((model, on)) }
+    }
+  }
+
   for edit report in after.reports {
     if report.is_pass { report.is_verified = true }
   }
@@ -189,7 +210,9 @@ pub fn Reference.still_holds(self, model: Int, cited: Citation) -> Bool {
   not pass.is_rejected
     and [model, pass.model].all(either => @latest(either, cited.on)?.is_pass != false)
     and (pass.model == model
-      or (@are_alike(model, pass.model, cited.on) and @failing_twins(model, cited.on).is_empty()))
+      or (@are_alike(model, pass.model, cited.on)
+        and @failing_twins(model, cited.on).is_empty()
+        and @inherited_failure(model, cited.on) is none))
 }
 
 pub fn Reference.end_day(self, award: Award) -> Int? {

@@ -180,6 +180,7 @@ data ShownLine is json.Json {
   waiver: Row? = none,
   failing_siblings: List<Text>? = none,
   failing_twins: List<Text>? = none,
+  inherited_failure: Text? = none,
   still_holds: Bool? = none,
 }
 
@@ -224,11 +225,13 @@ fn World.compare_line(self, model: Int, on: Int, line: ShownLine) {
 }
 
 // Wherever a borrowed pass of a required test is shown, so are the matching models that fail it.
-// Any line of a required test has the twins that do.
+// Any line of a required test has the twins that do, and the version whose failure it inherits.
 fn World.compare_failing_models(self, model: Int, line: ShownLine) {
   on = @test_at(line.test_id)
   twins = @reference.failing_twins(model, on).map(other => @models[other].id)
   expect line.failing_twins == if @reference.exams[on].is_retired { none } else { some(twins) }
+  source = @reference.inherited_failure(model, on).map(earlier => @models[earlier].id)
+  expect line.inherited_failure == if @reference.exams[on].is_retired { none } else { source }
 
   failing = numbers_below(@models.size).filter(other => {
     other != model
@@ -312,6 +315,7 @@ fn World.compare_plan(self, maker: Int) {
         expect @reference.are_alike(model, other, on) and @reference.status(other, on) == "untested"
         in_the_way = verified.failing_twins(other, on)
         expect in_the_way.is_empty() or in_the_way.has(model)
+        expect @reference.inherited_failure(other, on) is none
         named.push((other, on))
       }
     }
@@ -460,4 +464,13 @@ test "the plan agrees with the model for every mix of pasts among three twins" w
   (first, second, third) = (each(0..11), each(0..11), each(0..11))
   if not (first <= second <= third) { return }
   compare_plan_after(pasts(0)[first] + pasts(1)[second] + pasts(7)[third])
+}
+
+// Model 8 is model 2's second version, and a twin of models 0, 1 and 7.
+test "the plan agrees with the model for every mix of pasts in two versions and a twin"
+    with scenarios {
+  set_time_limit(10m)
+  (first, second, twin) = (each(0..11), each(0..11), each(0..11))
+  update: List<Step> = [:update(2, 0)]
+  compare_plan_after(update + pasts(2)[first] + pasts(8)[second] + pasts(1)[twin])
 }

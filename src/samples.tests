@@ -18,7 +18,13 @@ pub fn traits_of(parts: Str) -> Traits {
 // ids a0, a1 and so on.
 pub fn history_of(model_id: Str, parts: Str, runs: Str = "") -> History {
   design = Size(crc.crc32(0, parts.words().list().sorted().join(" ")))
-  var made = History { model_id, traits: Frozen.of(traits_of(parts)), design }
+  var made = History {
+    model_id,
+    television_id: model_id,
+    traits: Frozen.of(traits_of(parts)),
+    design,
+  }
+
   for word in runs.words() {
     made.runs.push(Run {
       id: "{model_id}{made.runs.size}",

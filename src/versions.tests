@@ -1,8 +1,9 @@
 // Scenes of how a television's earlier versions bear on its later ones.
 import json
+import tasks
 import server/scenarios { Reply }
 import ./plans { Plan }
-import ./scenes { created, Device, Lineup, with_lineup }
+import ./scenes { created, Device, Lineup, refusal, with_lineup }
 
 fn Lineup.certify(self, model: Device) -> Reply {
   @team.engineer.post("{model.path}/certificates", "")
@@ -23,6 +24,25 @@ fn Lineup.runs(self) -> Text {
       "{pick.name} v{pick.version}: {pick.tests.map(it => it.test_name).join(" ")}"
     })
     .join("; ")
+}
+
+fn Lineup.pass(self, model: Device, test_id: Str) -> Text {
+  id = @acme.report(model, test_id, "passed")
+  @team.verify(@acme, id)
+  id
+}
+
+fn Lineup.reject(self, result_id: Str) {
+  path = "{@acme.path}/results/{result_id}/reject"
+  expect @team.engineer.post(path, `{"reason":"A faulty rig."}`).status() == 200
+}
+
+data ShownLine is json.Json { status: Text, inherited_failure: Text? = none }
+
+// The model's status on Boot, and the version whose failure it inherits.
+fn Lineup.on_boot(self, model: Device) -> (Text, Text?) {
+  line = json.decode<ShownLine>(@coverage(model).json_at("tests.1"))
+  (line.status, line.inherited_failure)
 }
 
 test "new firmware borrows what it can, and the old version stays certified" with scenarios {
@@ -46,5 +66,138 @@ test "new firmware borrows what it can, and the old version stays certified" wit
     expect lineup.plan().devices[0].tests[0].also_covers == [x55_v2.id]
     expect lineup.certificate(id).body == before.body and before.text_at("status") == "valid"
     expect before.int_at("model_version") == 1 and before.text_at("traits.firmware") == "1"
+  })
+}
+
+test "a failure follows the television, even once its version is withdrawn" with scenarios {
+  with_lineup(lineup => {
+    Lineup { acme, playback, boot, x55, .. } = lineup
+    _ = acme.report(x55, boot, "failed")
+    v2 = acme.update(x55, "firmware=2")
+    acme.withdraw(x55)
+    expect lineup.on_boot(v2) == ("untested", x55.id)
+    expect lineup.runs() == "X55 v2: Playback Boot"
+
+    _ = lineup.pass(v2, playback)
+    expect refusal(lineup.certify(v2)) == "409 not_covered"
+    _ = lineup.pass(v2, boot)
+    issued = lineup.certify(v2)
+    expect issued.status() == 201 and issued.int_at("model_version") == 2
+    expect not issued.contains("inherited_failure")
+  })
+}
+
+test "a model that inherits a failure runs the test itself, whatever has passed" with scenarios {
+  with_lineup(lineup => {
+    Lineup { acme, playback, x43, x55, .. } = lineup
+    _ = acme.report(x55, playback, "failed")
+    reply = acme.try_update([x43, x55], "firmware=2")
+    (x43_v2, x55_v2) = (acme.model_at(reply, "models.0"), acme.model_at(reply, "models.1"))
+    expect lineup.plan().devices[1].tests[0].also_covers == [x43_v2.id]
+
+    _ = lineup.pass(x43_v2, playback)
+    expect acme.statuses(x55_v2) == "untested borrowed borrowed"
+    expect lineup.runs() == "X55 v1: Playback; X55 v2: Playback"
+
+    _ = acme.report(x55_v2, playback, "passed")
+    expect lineup.runs() == "X55 v1: Playback" and lineup.plan().awaiting_verification == 1
+  })
+}
+
+test "the plan doesn't wait for an earlier version's pending pass" with scenarios {
+  with_lineup(lineup => {
+    Lineup { team, acme, boot, x55, .. } = lineup
+    v2 = acme.update(x55, "size=56")
+    _ = acme.report(x55, boot, "failed")
+    pass = acme.report(x55, boot, "passed")
+    expect lineup.runs() == "X55 v2: Boot" and lineup.plan().awaiting_verification == 1
+    team.verify(acme, pass)
+    expect lineup.runs() == "" and lineup.on_boot(v2) == ("borrowed", none)
+  })
+}
+
+test "a late failure suspends a later version's certificate, and never goes back" with scenarios {
+  with_lineup(lineup => {
+    Lineup { acme, playback, boot, x55, .. } = lineup
+    v2 = acme.update(x55, "firmware=2")
+    _ = lineup.pass(v2, playback)
+    id = created(lineup.certify(v2))
+    failure = acme.report(x55, boot, "failed")
+    shown = lineup.certificate(id)
+    expect shown.text_at("status") == "suspended"
+    expect shown.text_at("evidence.1.inherited_failure") == x55.id
+    expect shown.json_at("evidence.1.still_holds") == "false"
+
+    lineup.reject(failure)
+    expect lineup.certificate(id).text_at("status") == "valid"
+    _ = acme.report(v2, boot, "failed")
+    expect lineup.on_boot(x55) == ("borrowed", none)
+  })
+}
+
+test "a failure is inherited down to the next version that has a result" with scenarios {
+  with_lineup(lineup => {
+    Lineup { acme, boot, x55, .. } = lineup
+    _ = acme.report(x55, boot, "failed")
+    v2 = acme.update(x55, "firmware=2")
+    v3 = acme.update(v2, "firmware=3")
+    for model in [v2, v3] { expect lineup.on_boot(model) == ("untested", x55.id) }
+
+    pass = lineup.pass(v2, boot)
+    expect lineup.on_boot(v3) == ("borrowed", none)
+    lineup.reject(pass)
+    expect lineup.on_boot(v3) == ("untested", x55.id)
+  })
+}
+
+test "a waived failure is inherited, and only the model's own waiver excuses it" with scenarios {
+  with_lineup(lineup => {
+    Lineup { team, acme, playback, boot, x55, .. } = lineup
+    _ = acme.report(x55, boot, "failed")
+    _ = team.waive(x55, boot, "2027-04-01T00:00:00Z")
+    v2 = acme.update(x55, "firmware=2")
+    expect lineup.on_boot(v2) == ("untested", x55.id)
+
+    _ = team.waive(v2, boot, "2027-04-01T00:00:00Z")
+    expect lineup.on_boot(v2) == ("waived", x55.id) and lineup.runs() == "X55 v2: Playback"
+    _ = lineup.pass(v2, playback)
+    issued = lineup.certify(v2)
+    expect issued.text_at("status") == "valid"
+    expect issued.text_at("evidence.1.inherited_failure") == x55.id
+  })
+}
+
+test "inheriting affects no twin, which goes with a failing twin's retest" with scenarios {
+  with_lineup(lineup => {
+    Lineup { acme, boot, x55, .. } = lineup
+    _ = acme.report(x55, boot, "failed")
+    v2 = acme.update(x55, "size=56")
+    acme.withdraw(x55)
+    parts = "processor=mt96 firmware=1 remote=ir size=56"
+    (twin, other_twin) = (acme.add_model("X56", parts), acme.add_model("X56B", parts))
+    expect lineup.on_boot(twin) == ("borrowed", none)
+    expect lineup.coverage(twin).json_at("tests.1.failing_twins") == "[]"
+
+    _ = acme.report(other_twin, boot, "failed")
+    expect lineup.plan().devices.map(pick => (pick.model_id, pick.tests[0].also_covers))
+      == [(v2.id, []), (other_twin.id, [twin.id])]
+  })
+}
+
+test "an earlier version's failure that races with a certificate never leaves a valid one"
+    with scenarios {
+  with_lineup(lineup => {
+    Lineup { acme, boot, x55, .. } = lineup
+    v2 = acme.update(x55, "size=56")
+    (issued, _) = simulate(
+      only: [],
+      () => tasks.all(() => lineup.certify(v2), () => acme.report(x55, boot, "failed")),
+    )
+
+    if issued.status() == 201 {
+      expect lineup.certificate(created(issued)).text_at("status") == "suspended"
+    } else {
+      expect refusal(issued) == "409 not_covered"
+    }
   })
 }
