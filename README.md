@@ -78,6 +78,7 @@ what's under it, and anyone else gets 404. A `?` marks an optional field.
 | `GET …/models`, `…/models/:id` | | A model has its `version`, and from the second on `updated_from` |
 | `GET …/models/:id/versions` | | All of that television's versions, oldest first |
 | `GET …/models/:id/coverage` | | Each test is `passed`, `borrowed`, `waived`, `failed` or `untested` |
+| `GET …/models/:id/gaps` | | `changed_traits`, and the `tests` that are `failed` or `untested`, each with a `reason` |
 | `GET …/plan` | | The devices to test, each with its tests and the models that they'd also cover |
 | `POST …/models/:id/results` | maker, engineer | `test_id`, `outcome` (`passed`, `failed`), `notes`? |
 | `POST …/results/:id/verify` | engineer | |
@@ -103,6 +104,11 @@ model's twins that are failing it today, oldest first. If the model inherits a f
 the failing models that match in that test's traits. A certificate's `later_tests` are the tests
 that are required today and have no line on it, each with `test_id`, `test_name` and the `status`
 that coverage gives it.
+
+A model's `changed_traits` are those whose values differ from its previous version's. A gap's
+`reason` is the first that fits of `failed`, `inherited_failure`, `failing_twin`, `traits_changed`
+(the test is tagged with one of those traits), `waived_before` (the previous version is `waived`
+today) and `no_evidence`.
 
 Lists and the plan take `?limit=` (50, up to 200) and `?from=`, which is the previous page's `next`.
 Errors are `{"error": code, "message": …}`. A write can be retried under an `idempotency-key` header.

@@ -48,8 +48,8 @@ fn with_catalog(scene: fn()) {
 // Gives a maker a row of every kind. The access test may have changed the catalog by now.
 fn certify_a_model(team: Team, company: Company, name: Str) -> Reply {
   borrower = company.add_model("{name} 65", "cpu=m remote={name}")
-  lender = company.add_model("{name} 55", "cpu=m remote={name}")
-  _ = company.update(lender, "cpu=n remote=new")
+  lender = company.add_model("{name} 55", "cpu=m remote={name} {name}=1")
+  _ = company.person.get("{company.update(lender, "cpu=n {name}=2").path}/gaps")
   required = company.person.get("{borrower.path}/coverage")
   first_id = required.text_at("tests.0.test_id")
   waiver = team.waive(lender, first_id, "2027-04-01T00:00:00Z")

@@ -139,6 +139,24 @@ pub fn Reference.has_gap(self, model: Int, on: Int) -> Bool {
   @status(model, on) is "failed" | "untested"
 }
 
+pub fn Reference.changed_traits(self, model: Int) -> List<Text> {
+  previous = @updated_from.get(model) else return []
+  var names = List<Text>()
+  if @televisions[previous].cpu != @televisions[model].cpu { names.push("cpu") }
+  if @televisions[previous].remote != @televisions[model].remote { names.push("remote") }
+  names
+}
+
+// Why a model that has a gap has it.
+pub fn Reference.reason(self, model: Int, on: Int) -> Text {
+  if @status(model, on) == "failed" { return "failed" }
+  if @inherited_failure(model, on) is not none { return "inherited_failure" }
+  if not @failing_twins(model, on).is_empty() { return "failing_twin" }
+  if @changed_traits(model).any(name => @exams[on].tags.has(name)) { return "traits_changed" }
+  previous = @updated_from.get(model) else return "no_evidence"
+  if @status(previous, on) == "waived" { "waived_before" } else { "no_evidence" }
+}
+
 // Each model and test, of one maker's, that stands in the way of a certificate.
 pub fn Reference.gaps(self, maker: Int) -> List<(Int, Int)> {
   active = numbers_below(@televisions.size).filter(model => {

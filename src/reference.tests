@@ -186,6 +186,9 @@ data ShownLine is json.Json {
 
 data Coverage is json.Json { tests: List<ShownLine> }
 
+data Gap { test_id: Text, test_name: Text, reason: Text }
+data Gaps is json.Json { changed_traits: List<Text>, tests: List<Gap> }
+
 data Summary is json.Json { id: Text, model_version: Int, status: Text, expires_at: Moment? }
 data Summaries is json.Json { items: List<Summary> }
 data LaterTest { test_id: Text, test_name: Text, status: Text }
@@ -244,6 +247,17 @@ fn World.compare_failing_models(self, model: Int, line: ShownLine) {
   } else {
     expect line.failing_siblings is none
   }
+}
+
+fn World.compare_gaps(self, model: Int) {
+  shown = json.decode<Gaps>(@maker_of(model).person.get("{@models[model].path}/gaps").body)
+  expect shown.changed_traits == @reference.changed_traits(model)
+  expect shown.tests
+    == @reference.required().filter(on => @reference.has_gap(model, on)).map(on => Gap {
+      test_id: @reference.exams[on].id,
+      test_name: "Test {on}",
+      reason: @reference.reason(model, on),
+    })
 }
 
 fn World.citation(self, line: ShownLine) -> Citation {
@@ -338,6 +352,7 @@ fn World.compare(self) {
     lines = @coverage(model)
     expect lines.size == required.size
     for at, on in required { @compare_line(model, on, lines[at]) }
+    @compare_gaps(model)
     @compare_certificates(model)
   }
 }

@@ -104,6 +104,16 @@ pub fn Company.statuses(self, model: Device) -> Text {
   List.filled_by(reply.int_at("tests.size"), i => reply.text_at("tests.{i}.status")).join(" ")
 }
 
+// A model's changed traits and its gaps, as in "[firmware] Playback traits_changed, Boot failed".
+pub fn Company.gaps(self, model: Device) -> Text {
+  reply = @person.get("{model.path}/gaps")
+  tests = List.filled_by(reply.int_at("tests.size"), i => {
+    "{reply.text_at("tests.{i}.test_name")} {reply.text_at("tests.{i}.reason")}"
+  })
+
+  "[{json.decode<List<Text>>(reply.json_at("changed_traits")).join(" ")}] {tests.join(", ")}"
+}
+
 // A scene starts just after 2027-03-01T09:00:00Z.
 pub fn waiver_body(test_id: Str, until: Str) -> Text {
   json.object()

@@ -54,6 +54,7 @@ test "new firmware borrows what it can, and the old version stays certified" wit
     (x43_v2, x55_v2) = (acme.model_at(reply, "models.0"), acme.model_at(reply, "models.1"))
     for model in [x43_v2, x55_v2] {
       expect acme.statuses(model) == "untested borrowed borrowed"
+      expect acme.gaps(model) == "[firmware] Playback traits_changed"
       for at in [1, 2] {
         expect lineup.coverage(model).text_at("tests.{at}.tested_on") == "X43"
         expect lineup.coverage(model).int_at("tests.{at}.tested_on_version") == 1
@@ -76,6 +77,7 @@ test "a failure follows the television, even once its version is withdrawn" with
     v2 = acme.update(x55, "firmware=2")
     acme.withdraw(x55)
     expect lineup.on_boot(v2) == ("untested", x55.id)
+    expect acme.gaps(v2) == "[firmware] Playback traits_changed, Boot inherited_failure"
     expect lineup.runs() == "X55 v2: Playback Boot"
 
     _ = lineup.pass(v2, playback)
@@ -97,6 +99,8 @@ test "a model that inherits a failure runs the test itself, whatever has passed"
 
     _ = lineup.pass(x43_v2, playback)
     expect acme.statuses(x55_v2) == "untested borrowed borrowed"
+    expect acme.gaps(x55_v2) == "[firmware] Playback inherited_failure"
+    expect acme.gaps(x55) == "[] Playback failed"
     expect lineup.runs() == "X55 v1: Playback; X55 v2: Playback"
 
     _ = acme.report(x55_v2, playback, "passed")
