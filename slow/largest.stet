@@ -11,6 +11,7 @@ import ../test/driver {
 }
 
 data Certificate is Json { id: Text, status: Text }
+data Update is Json { models: List<Made> }
 data Plan is Json { device_count: Int }
 
 fn padded(number: Int, size: Size) -> Text { "{number}".pad_start(size, 'x') }
@@ -28,6 +29,21 @@ fn add_model(person: web.Client, maker_id: Str, number: Int, variety: Int, trim:
   traits[padded(63, 40)] = padded(trim, 200)
   body = json.object().put("name", padded(number, 200)).put("traits", traits).finish()
   person.post_json<Made>("/makers/{maker_id}/models", body).id
+}
+
+// Sets the traits from `first_trait` on, and returns the ids of the new versions.
+fn update(
+  person: web.Client,
+  maker_id: Str,
+  model_ids: List<Text>,
+  first_trait: Size,
+  value: Int,
+) -> List<Text> {
+  var traits = Map<Text, Text>()
+  for at in first_trait..64 { traits[padded(at, 40)] = padded(value, 200) }
+  body = json.object().put("model_ids", model_ids).put("traits", traits).finish()
+  request = web.Request { method: "POST", body: :json(body), max_body: 64 << 20 }
+  person.request("/makers/{maker_id}/updates", request).parse_json<Update>().models.map(it => it.id)
 }
 
 fn report(person: web.Client, maker_id: Str, model_id: Str, test_id: Str, outcome: Str) -> Text {
@@ -133,6 +149,54 @@ fn try_alike_models(admin: web.Client, engineer: web.Client, tests: [Text]) -> (
   (maker_id, issued)
 }
 
+// The largest updates fill a maker's quota.
+fn try_wide_updates(admin: web.Client) {
+  maker_id = admin.post_json<Made>("/makers", `{"name":"Wide"}`).id
+  person = add_account(admin, "wide", "maker", maker_id)
+  var latest = tasks.map_index(200, 8, number => add_model(person, maker_id, number, 1))
+  for value in 1..model_count / 200 {
+    latest = timed("updating", () => update(person, maker_id, latest, 0, value))
+  }
+
+  expect_quota(() => update(person, maker_id, latest, 0, 0)[0])
+}
+
+// One television has all the versions, and they all match. The first 199 fail every test, and the
+// rest inherit that until the next one's passes are verified.
+fn try_many_versions(admin: web.Client, engineer: web.Client, tests: [Text]) {
+  maker_id = admin.post_json<Made>("/makers", `{"name":"Versions"}`).id
+  person = add_account(admin, "versions", "maker", maker_id)
+  var versions: List<Text> = [add_model(person, maker_id, 0, 1)]
+  for at in 1..model_count {
+    versions.append(update(person, maker_id, [versions[at - 1]], 63, at))
+  }
+
+  results = tasks.map_index(result_count, 32, number => {
+    outcome = if number < result_count - test_count { "failed" } else { "passed" }
+    report(person, maker_id, versions[number / test_count], tests[number % test_count], outcome)
+  })
+
+  plan = timed("the heirs' plan", () => {
+    person.request("/makers/{maker_id}/plan?limit=200", web.Request {
+      max_body: 64 << 20,
+    }).parse_json<Plan>()
+  })
+
+  if plan.device_count != model_count - 1 { panic("the plan left out a version") }
+  last: Url = "/makers/{maker_id}/models/{versions[model_count - 1]}"
+  _ = timed("an heir's coverage", () => person.get("{last}/coverage"))
+  _ = timed("an heir's gaps", () => person.get("{last}/gaps"))
+  _ = timed("versions", () => {
+    person.request("{last}/versions?limit=200", web.Request { max_body: 64 << 20 })
+  })
+
+  for id in results.last_items(test_count) {
+    _ = engineer.post("/makers/{maker_id}/results/{id}/verify", :empty)
+  }
+
+  _ = timed("issuing to the last version", () => engineer.post("{last}/certificates", :empty))
+}
+
 // A quota that counted other makers' rows would tell a maker how many they have.
 fn try_newcomer(admin: web.Client, test_id: Str) {
   maker_id = admin.post_json<Made>("/makers", `{"name":"Newcomer"}`).id
@@ -157,6 +221,12 @@ fn main() {
     () => engineer.get_json<Certificate>("/makers/{maker_id}/certificates/{issued.id}"),
   )
   if kept.status != "valid" { panic("the certificate isn't valid after a restart") }
+
+  // The rows have to fit in half of the memory, and these add a second full maker.
+  _ = exec.stop(server, :kill, 0s)
+  server = start("2G")
+  try_wide_updates(admin)
+  try_many_versions(admin, engineer, tests)
 
   // On Windows, :term is a kill.
   if exec.stop(server, :term, 30s) is not :exited(0) and Process.system() is not :windows {

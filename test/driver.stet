@@ -15,14 +15,14 @@ const password = "a long passphrase"
 pub data Made is Json { id: Text }
 data Session is Json { token: Text }
 
-pub fn start() -> exec.Child {
+pub fn start(memory: Setting = "1G") -> exec.Child {
   program = settings.program("PROGRAM") else panic("PROGRAM isn't set")
   options = exec.Start {
     output: :pipe,
     settings: [
       exec.EnvVar { name: "ADMIN_NAME", value: "admin" },
       exec.EnvVar { name: "ADMIN_PASSWORD", value: password },
-      exec.EnvVar { name: "STET_MEMORY", value: "1G" },
+      exec.EnvVar { name: "STET_MEMORY", value: memory },
     ],
     overrides: exec.any_environment(),
   }
