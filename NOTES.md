@@ -27,7 +27,8 @@
   the same name and trait names, and no results, waivers or certificates. Only the latest version
   can be updated, even if it's withdrawn. The old one carries on until it's withdrawn.
 - An update sets at least one trait, or gets 400. Its 409 names the model at fault by name, version
-  and id, except for `quota`, which is about the whole update.
+  and id, except for `quota`, which is about the whole update. A reply of megabytes isn't kept for
+  its idempotency key, so a retry of such an update gets 409 `already_done`.
 - Names of makers, required tests and one maker's televisions are unique, ignoring case, invisible
   characters, and the kind and number of spaces. A new name can't have a control character. A
   television's name is free only when every version is withdrawn and none has results. If one update

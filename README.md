@@ -22,6 +22,9 @@ maker who retypes a failed television under a new name, with new firmware, still
     stet build
     ADMIN_NAME=admin ADMIN_PASSWORD='a long passphrase' tmp/main
 
+Data from before there were versions opens with every model at version 1. An older build may refuse
+the data after that, so take a backup first.
+
 It listens on `HOST` and `PORT` (127.0.0.1:8080), and keeps its data in the folder `DATA` (./data).
 In another shell, this certifies one model with a pass from another:
 
@@ -122,6 +125,9 @@ Proved, for any rows that the store holds (src/promises.stet has the statements)
   failure of its own that no pass has cleared, even beside a waiver.
 - No model is covered by a borrowed pass, in coverage or on a valid certificate, while it or a twin
   is failing that required test. `failing_twins` has all of the twins that are, and nothing else.
+- Nor is one covered by a borrowed pass while it inherits a failure of that required test. A line has
+  `inherited_failure` just then, and it names the right version. While a version is failing, only a
+  waiver covers a later one, until some later version has a verified pass of its own.
 - A model is only excused by its own waiver of that test, which hasn't expired or been revoked.
 - Coverage takes in every required test, and a model is only called failed or untested when the
   store has no evidence for it.
@@ -130,13 +136,16 @@ Proved, for any rows that the store holds (src/promises.stet has the statements)
   is for a retired test, and `suspended` if not. `later_tests` has just the required tests that it
   has no line for, each as coverage decides it.
 - The plan gives runs only to active models that have a gap which no pending pass would close, and
-  none to a model that its twins' retests would let borrow. Once those runs have passed and been
-  verified, along with the pending passes, no active model has a gap. That's for the whole plan, and
-  while nothing else changes, such as a waiver's ending.
+  none to a model that its twins' retests would let borrow. The exception is an active model that
+  inherits a failure, which gets the test unless it's waived or its own pass is pending. Once the
+  runs have passed and been verified, along with the pending passes, no active model has a gap.
+  That's for the whole plan, and while nothing else changes, such as a waiver's ending.
+- An update drafts the next version of each model that it names, with the same name and traits apart
+  from the new values. Saving them adds all of those and no other, and changes no stored model.
 
 These proofs go from the stored rows to the decision. They trust the store's tables, and that later
-results get later ids. That each route passes on the right model and time, and writes the decision
-into its reply and its pages, is only tested.
+results and versions get later ids. That each route passes on the right model and time, and writes
+the decision into its reply and its pages, is only tested.
 
 Proved of every route:
 - A maker's models, results, waivers and certificates can be opened or changed only for its own
@@ -146,21 +155,24 @@ Proved of every route:
   for 366 days at most.
 - A certificate is stored only for an active model, with a line for every required test and no
   other. Each line has its test's name and traits, and cites evidence for that model, by the first
-  four rules above. A waived line doesn't gain a failure that's reported later.
+  five rules above. A waived line doesn't gain a failure that's reported later.
 - Each report, review, waiver, revocation and certificate records who really made it, and when.
 - A test is never renamed or removed, and a retired one stays retired.
 - A new result or waiver names a test, and one of its maker's models.
-- A model's traits, a result's outcome, a waiver's end and a stored certificate are never changed
-  or removed.
+- A new version has the name and television of the one before it, and the next number.
+- A model's name, traits and version, a result's outcome, a waiver's end and a stored certificate
+  are never changed or removed.
 
 The rules about changes are also checked at every write, except that only the proof shows that a
-certificate hides no failure of its model's, and borrows past none of a twin's. Gathering a
-certificate's evidence is proved to succeed just when there are tests and each is covered. That the
-routes accept valid requests is only tested.
+certificate hides no failure of its model's, and borrows past none of a twin's or an earlier
+version's. Gathering a certificate's evidence is proved to succeed just when there are tests and
+each is covered. That the routes accept valid requests is only tested.
 
 Only tested, mostly against a plain model of the rules after each step of a drawn history:
 - Which of several failures, passes or waivers a line cites, `failing_siblings`, and the order of
   `later_tests`.
+- A gap's `reason`, `changed_traits`, and the list of a television's versions.
+- Which updates are refused and why, and that a refusal or a crash leaves no part of one behind.
 - The plan's `awaiting_verification`, that it names each gap only once, and that each device on it
   has a run that no other could be given. It's greedy, and gives no device a test that it's excused
   from, so it may not be the shortest possible.

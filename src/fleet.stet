@@ -7,7 +7,7 @@ import ./carryover { Case }
 import ./designs { Designs, numbers_decide_twins }
 import ./evidence { Dossier }
 import ./history { Grant, History, Run }
-import ./records { is_in_order, Records }
+import ./records { is_in_order, Records, television_of }
 import ./state { Model, State, Test }
 import ./traits { Traits }
 
@@ -29,7 +29,7 @@ pub type Fleet {
   pub readonly trials: Map<Text, Trial>,
   retired_test_ids: Set<Text>,
 }
-  claim designs_tell_twins(@devices)
+  claim designs_tell_twins(@devices) and is_in_id_order(@devices)
 
   // A history is filed under its own model, and has that model's traits.
   claim every _, trial in @trials {
@@ -61,14 +61,19 @@ spec fn Fleet.has_catalog_of(self, records: Records) -> Bool {
       and @retired_test_ids.has(id) == records.is_retired(id)
   }
 
-  has_tests and every id: Text { is_device_of(records.model(id), @devices.get(id)) }
+  has_tests and every id: Text { is_device_of(id, records.model(id), @devices.get(id)) }
 }
 
-spec fn is_device_of(stored: Model?, loaded: Device?) -> Bool {
+spec fn is_device_of(id: Str, stored: Model?, loaded: Device?) -> Bool {
   model = stored else return loaded is none
   loaded is some(device)
     and identical(device.traits.value, model.traits)
     and device.is_withdrawn == model.is_withdrawn
+    and device.television_id == television_of(id, model)
+}
+
+spec fn is_in_id_order(devices: Map<Text, Device>) -> Bool {
+  devices.keys().strictly_sorted((a, b) => a < b)
 }
 
 spec fn designs_tell_twins(devices: Map<Text, Device>) -> Bool {

@@ -84,7 +84,7 @@ pub spec fn Survey.is_awaited(self, device: Size) -> Bool {
     })
 }
 
-// The device has a gap that no pending pass would close.
+// The device has a gap that no pending pass would close, other than an earlier version's.
 pub spec fn Survey.needs_run(self, device: Size) -> Bool {
   device < @histories.size and @has_gap(device) and not @is_awaited(device)
 }
@@ -375,12 +375,11 @@ fn Survey.runner_for(self, device: Size, runners: [Size]) -> Size {
   proved require device < @histories.size and every runner in runners { runner < @histories.size }
   claim runners.has(result)
   claim every twin in runners {
-    if @is_failing_twin(twin, device) { @is_failing_twin(result, device) }
+    if @design(twin) == @design(device) and is_failing(@histories[twin].runs) {
+      @design(result) == @design(device) and is_failing(@histories[result].runs)
+    }
   }
 
-  runners.first_where(runner => @is_failing_twin(runner, device)) else runners[0]
-}
-
-fn Survey.is_failing_twin(self, twin: Size, device: Size) -> Bool {
-  @design(twin) == @design(device) and @histories[twin].has_failed()
+  runners.first_where(it => @design(it) == @design(device) and @histories[it].has_failed())
+    else runners[0]
 }

@@ -35,6 +35,17 @@ pub fn inherited_failure(own: History, siblings: [History]) -> Text? {
     }
   }
 
+  // Only a pass stops a failure from being handed down.
+  claim every failed in siblings {
+    is_cleared = any other in siblings {
+      is_earlier_version(failed, other) and is_passing(other.runs)
+    }
+
+    if is_earlier_version(failed, own) and is_failing(failed.runs) and not is_cleared {
+      has_result(own) or result is not none
+    }
+  }
+
   if own.deciding_run() is not none { return none }
   nearest_id = try siblings
     .filter_map(other => {
@@ -63,6 +74,18 @@ pub fn find_heirs(histories: [History]) -> Set<Size> {
 
   var heirs = Set<Size>(), is_failing_so_far = Map<Text, Bool>()
   for device, history in histories {
+    invariant every done in heirs { done < device }
+    invariant every done in 0..device { heirs.has(done) == inherits(histories[done], histories) }
+    invariant every television_id: Text {
+      (is_failing_so_far.get(television_id) == true) == any source in 0..device {
+        histories[source].television_id == television_id
+          and is_failing(histories[source].runs)
+          and every later in source + 1..device {
+            histories[later].television_id != television_id or not has_result(histories[later])
+          }
+      }
+    }
+
     if history.deciding_run() is some(run) {
       is_failing_so_far[history.television_id] = run.outcome == :failed
     } else if is_failing_so_far.get(history.television_id) == true {

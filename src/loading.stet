@@ -40,14 +40,20 @@ spec fn is_filed(stored: Test?, trial: Trial?, is_retired: Bool) -> Bool {
 
 fn load_devices(state: State, viewer: Viewer) -> Map<Text, Device> {
   spec records = Records { state, maker_id: viewer.maker_id() }
-  claim every id: Text { is_device_of(records.model(id), result.get(id)) }
-  claim designs_tell_twins(result)
+  claim every id: Text { is_device_of(id, records.model(id), result.get(id)) }
+  claim designs_tell_twins(result) and is_in_id_order(result)
 
   var devices = Map<Text, Device>(), designs = Designs()
   for row in state.models.all().under(viewer.maker_id()) {
     invariant every id: Text {
       _rest.rows_left().has((records.maker_id, id))
-        or is_device_of(records.model(id), devices.get(id))
+        or is_device_of(id, records.model(id), devices.get(id))
+    }
+
+    invariant is_in_id_order(devices) and every id: Text {
+      if _rest.rows_left().has((records.maker_id, id)) {
+        every done, _ in devices { done < id }
+      }
     }
 
     invariant every _, device in devices { designs.has(device.traits.value, device.design) }

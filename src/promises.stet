@@ -6,8 +6,9 @@ import ./carryover { Case, is_covered, Line, Standing }
 import ./evidence { Dossier, has_run_out, is_borne_out, is_upheld, owns_up, validity }
 import ./gaps { Gap, Survey }
 import ./history { has_pending_pass, History, is_failing, is_passing, is_verified_pass, Run }
+import ./inheritance { has_result, inherits, inherits_from, is_earlier_version }
 import ./plans { is_schedule_for, Job }
-import ./records { Records }
+import ./records { Records, television_of }
 import ./state { Certificate }
 import ./traits { is_exact_match }
 
@@ -55,6 +56,34 @@ pub spec fn is_failed_twin(records: Records, model_id: Str, other_id: Str, test_
     and is_failed(records, other_id, test_id)
 }
 
+// Two versions of one television, of which the first is the earlier. Later versions have later ids.
+pub spec fn comes_before(records: Records, one_id: Str, other_id: Str) -> Bool {
+  one_id < other_id
+    and records.model(one_id) is some(one)
+    and records.model(other_id) is some(other)
+    and television_of(one_id, one) == television_of(other_id, other)
+}
+
+pub spec fn has_counted_result(records: Records, model_id: Str, test_id: Str) -> Bool {
+  any id: Text {
+    has_pass(records, model_id, test_id, id) or has_failure(records, model_id, test_id, id)
+  }
+}
+
+// The model has no result that counts, the source is its nearest earlier version that has one, and
+// the source is failing. Their traits make no difference, and nor does a withdrawal or a waiver.
+pub spec fn is_heir_of(records: Records, model_id: Str, source_id: Str, test_id: Str) -> Bool {
+  not has_counted_result(records, model_id, test_id)
+    and comes_before(records, source_id, model_id)
+    and is_failed(records, source_id, test_id)
+    and every between_id: Text {
+      if comes_before(records, source_id, between_id)
+          and comes_before(records, between_id, model_id) {
+        not has_counted_result(records, between_id, test_id)
+      }
+    }
+}
+
 // The stored result or waiver that's cited covers this model on this test.
 pub spec fn is_evidence(
   records: Records,
@@ -71,7 +100,8 @@ pub spec fn is_evidence(
       and are_alike(records, model_id, row.model_id, test_id)
       and not is_failed(records, row.model_id, test_id)
       and not is_failed(records, model_id, test_id)
-      and every other_id: Text { not is_failed_twin(records, model_id, other_id, test_id) }
+      and (every other_id: Text { not is_failed_twin(records, model_id, other_id, test_id) })
+      and every source_id: Text { not is_heir_of(records, model_id, source_id, test_id) }
     :waived(grant, _) => records.waiver(grant.id) is some(waiver)
       and waiver.model_id == model_id
       and waiver.test_id == test_id
@@ -99,8 +129,8 @@ pub spec fn hides_no_failure(
   }
 }
 
-// Rules 1 to 4: whatever a model is shown to be covered by is evidence, a failure is always shown,
-// and a model is only left uncovered if the store has no evidence for it.
+// Rules 1 to 4, and 9: whatever a model is shown to be covered by is evidence, a failure is always
+// shown, and a model is only left uncovered if the store has no evidence for it.
 pub proof fn coverage_is_true(records: Records, model_id: Str, case: Case, now: Moment) {
   require records.has_case(model_id, case)
 
@@ -131,6 +161,51 @@ pub proof fn failing_twins_are_true(records: Records, model_id: Str, case: Case,
   prove every sibling in case.siblings {
     is_failing(sibling.runs) == is_failed(records, sibling.model_id, case.test_id)
   }
+}
+
+// A line has an `inherited_failure` just if the model inherits one, and it's that version's id.
+pub proof fn inherited_failure_is_true(
+  records: Records,
+  model_id: Str,
+  case: Case,
+  source_id: Text,
+) {
+  require records.has_case(model_id, case)
+  claim (case.inherited_failure() == source_id)
+    == is_heir_of(records, model_id, source_id, case.test_id)
+
+  inheriting_agrees(records, model_id, case, source_id)
+}
+
+// However often a failing television is updated, only a waiver covers a later version until one of
+// those has a verified pass of its own.
+pub proof fn updating_sheds_no_failure(
+  records: Records,
+  failed_id: Text,
+  model_id: Text,
+  case: Case,
+  now: Moment,
+) {
+  require records.has_case(model_id, case), comes_before(records, failed_id, model_id)
+  require is_failed(records, failed_id, case.test_id)
+  require every later_id: Text, id: Text {
+    not (comes_before(records, failed_id, later_id)
+      and has_pass(records, later_id, case.test_id, id))
+  }
+
+  claim case.line(now).standing is not :passed(_) | :borrowed(_)
+
+  prove every sibling in case.siblings {
+    if comes_before(records, failed_id, sibling.model_id) { not is_passing(sibling.runs) }
+  }
+
+  prove any failed in case.siblings {
+    failed.model_id == failed_id
+      and is_earlier_version(failed, case.own)
+      and is_failing(failed.runs)
+  }
+
+  prove has_result(case.own) or case.inherited_failure() is not none
 }
 
 spec fn stands(records: Records, model_id: Str, line: Line, now: Moment) -> Bool {
@@ -194,7 +269,8 @@ pub proof fn gap_is_true(records: Records, survey: Survey, device: Size) {
 
 // Each pending pass has been verified, and if the test was run, a verified pass has been added.
 spec fn has_moved_on(before: History, after: History, was_run: Bool) -> Bool {
-  identical(after.traits, before.traits)
+  (after.model_id, after.television_id) == (before.model_id, before.television_id)
+    and identical(after.traits, before.traits)
     and after.design == before.design
     and after.grants == before.grants
     and after.runs.size == before.runs.size + (if was_run { 1 } else { 0 })
@@ -213,6 +289,18 @@ spec fn is_assigned(jobs: [Job], gaps: [Gap], test_id: Str, device: Int) -> Bool
   any job in jobs {
     job.device == device and any at in job.gaps { gaps.get(at)?.test_id == test_id }
   }
+}
+
+// An active model that inherits a failure is given the test itself, unless it's waived or its own
+// pass is pending.
+pub proof fn heir_runs_the_test(survey: Survey, gaps: [Gap], jobs: [Job], device: Size) {
+  require survey.is_met_by(gaps), is_schedule_for(jobs, gaps), device < survey.histories.size
+  require survey.is_active[device] and inherits(survey.histories[device], survey.histories)
+
+  spec heir = survey.histories[device]
+  claim is_assigned(jobs, gaps, survey.test_id, device)
+    == not (has_pending_pass(heir.runs)
+      or any grant in heir.grants { survey.now < grant.expires_at })
 }
 
 // Rule 7: once the plan's runs have passed and the pending passes are verified, each active model

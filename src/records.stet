@@ -21,6 +21,11 @@ pub spec fn Records.model(self, id: Str) -> Model? {
   @state.models.row((@maker_id, id))?.read(read_as(@maker_id))
 }
 
+// The id of the model's first version.
+pub spec fn television_of(id: Str, model: Model) -> Str {
+  if model.lineage is some(lineage) { lineage.television_id } else { id }
+}
+
 pub spec fn Records.test_result(self, id: Str) -> TestResult? {
   @state.results.row((@maker_id, id))?.read(read_as(@maker_id))
 }
@@ -68,6 +73,7 @@ pub spec fn Records.has_grants(self, model_id: Str, test_id: Str, grants: [Grant
 pub spec fn Records.has_history(self, test_id: Str, history: History) -> Bool {
   @model(history.model_id) is some(model)
     and identical(history.traits.value, model.traits)
+    and history.television_id == television_of(history.model_id, model)
     and @has_runs(history.model_id, test_id, history.runs)
     and @has_grants(history.model_id, test_id, history.grants)
 }

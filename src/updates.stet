@@ -1,10 +1,13 @@
 // The route that makes the next version of some televisions, as when they get new firmware.
 import json { Json }
 import server/http { Created, Reply, Request, Response, SignedIn }
+import server/private_rows { read_as }
+import server/saved_state { Tx }
 import server/verbs { Verbs }
 import ./access { Viewer }
 import ./models { ModelView }
-import ./state { database, Lineage, Model, State }
+import ./records { Records, television_of }
+import ./state { database, Lineage, MakerTable, Model, ModelIndexes, State }
 import ./traits { Traits }
 import ./wording { NewTraits }
 
@@ -23,22 +26,80 @@ fn update(caller: SignedIn<Text>, request: Request, maker_id: Str, new: NewUpdat
     viewer = access.writer_for(state, tx, maker_id, :manage_models)
     versions = draft(state, viewer, new) catch Refusal(refusal) { return refusal.respond() }
     models.check_room(state, viewer, versions.size)
+    Created(UpdateView { models: save(edit state.models, viewer, versions, edit tx) }).respond()
+  })
+}
 
-    var views = List<ModelView>()
-    for model in versions {
-      id = tx.new_id()
-      state.models.insert(viewer.key(id), viewer.seal(model))
-      views.push(models.view(id, model))
+fn save(
+  edit rows: MakerTable<Model, ModelIndexes>,
+  viewer: Viewer,
+  versions: [Model],
+  edit tx: Tx,
+) -> List<ModelView> {
+  // Rule 10: each version is stored, and nothing else is added or rewritten.
+  claim adds_only(old rows, rows, viewer.maker_id(), versions)
+  claim every model in versions {
+    any id: Text { is_added(old rows, rows, viewer.maker_id(), id, model) }
+  }
+
+  var views = List<ModelView>()
+  for at, model in versions {
+    invariant adds_only(old rows, rows, viewer.maker_id(), versions)
+    invariant views.size == at and every done in 0..at {
+      is_added(old rows, rows, viewer.maker_id(), views[done].id, versions[done])
     }
 
-    Created(UpdateView { models: views }).respond()
-  })
+    id = tx.new_id()
+    rows.insert(viewer.key(id), viewer.seal(model))
+    views.push(models.view(id, model))
+  }
+
+  views
+}
+
+spec fn is_added(
+  before: MakerTable<Model, ModelIndexes>,
+  after: MakerTable<Model, ModelIndexes>,
+  maker_id: Str,
+  id: Str,
+  model: Model,
+) -> Bool {
+  before.row((maker_id, id)) is none
+    and after.row((maker_id, id)) is some(stored)
+    and stored.owner == maker_id
+    and stored.read(read_as(maker_id)) is some(it)
+    and identical(it, model)
+}
+
+spec fn adds_only(
+  before: MakerTable<Model, ModelIndexes>,
+  after: MakerTable<Model, ModelIndexes>,
+  maker_id: Str,
+  versions: [Model],
+) -> Bool {
+  every owner_id: Text, id: Text {
+    identical(after.row((owner_id, id)), before.row((owner_id, id)))
+      or (owner_id == maker_id
+        and any model in versions { is_added(before, after, maker_id, id, model) })
+  }
 }
 
 // Returns the new versions in the order given, or fails for the first model that's at fault.
 fn draft(state: State, viewer: Viewer, new: NewUpdate) -> List<Model> {
+  spec records = Records { state, maker_id: viewer.maker_id() }
+  claim if succeeds {
+    result.size == new.model_ids.size and every at, id in new.model_ids {
+      records.model(id) is some(model) and is_next_version(id, model, new.traits, result[at])
+    }
+  }
+
   var holders = models.name_holders(state, viewer), versions = List<Model>()
-  for id in new.model_ids {
+  for at, id in new.model_ids {
+    invariant versions.size == at and every done, done_id in new.model_ids[..at] {
+      records.model(done_id) is some(it)
+        and is_next_version(done_id, it, new.traits, versions[done])
+    }
+
     model = viewer.find(state.models, id)
     edit namesakes = holders.get_or_insert(wording.name_key(model.name), Set())
     fault = fault_of(
@@ -58,9 +119,32 @@ fn draft(state: State, viewer: Viewer, new: NewUpdate) -> List<Model> {
   versions
 }
 
+// It follows this model, and has the same name and traits apart from the new values.
+spec fn is_next_version(id: Str, model: Model, values: Traits, next: Model) -> Bool {
+  next.lineage is some(lineage)
+    and lineage.previous_id == id
+    and lineage.television_id == television_of(id, model)
+    and lineage.version == (model.lineage?.version else 1) + 1
+    and next.name == model.name
+    and not next.is_withdrawn
+    and every name: Text {
+      next.traits.get(name) == (values.get(name) else model.traits.get(name))
+    }
+}
+
 fn next_version(id: Str, model: Model, values: Traits) -> Model {
+  claim is_next_version(id, model, values, result)
+
   var traits = copy model.traits
-  for name, value in values { traits[name] = value }
+  for name, value in values {
+    invariant every other: Text {
+      is_set = values.has(other) and not _rest.has(other)
+      traits.get(other) == if is_set { values.get(other) } else { model.traits.get(other) }
+    }
+
+    traits[name] = value
+  }
+
   television_id = model.television_id(id)
   lineage = Lineage { television_id, previous_id: id, version: model.version() + 1 }
   Model { name: model.name, traits, lineage }

@@ -6,6 +6,27 @@ proof fn failing_agrees(records: Records, test_id: Str, history: History) {
   claim is_failing(history.runs) == is_failed(records, history.model_id, test_id)
 }
 
+proof fn counting_agrees(records: Records, test_id: Str, history: History) {
+  require records.has_history(test_id, history)
+  claim has_result(history) == has_counted_result(records, history.model_id, test_id)
+}
+
+proof fn inheriting_agrees(records: Records, model_id: Str, case: Case, source_id: Text) {
+  require records.has_case(model_id, case)
+  claim is_heir_of(records, model_id, source_id, case.test_id) == any source in case.siblings {
+    source.model_id == source_id and inherits_from(case.own, case.siblings, source)
+  }
+
+  counting_agrees(records, case.test_id, case.own)
+  prove every sibling in case.siblings {
+    has_result(sibling) == has_counted_result(records, sibling.model_id, case.test_id)
+      and is_failing(sibling.runs) == is_failed(records, sibling.model_id, case.test_id)
+  } by {
+    counting_agrees(records, case.test_id, sibling)
+    failing_agrees(records, case.test_id, sibling)
+  }
+}
+
 pub proof fn owning_up_agrees(records: Records, test_id: Str, own: History, cited: Standing) {
   require records.has_history(test_id, own), owns_up(cited, own)
   claim hides_no_failure(records, own.model_id, test_id, cited)
@@ -22,6 +43,13 @@ pub proof fn evidence_agrees(
   claim is_borne_out(cited, case, now) == is_evidence(records, model_id, case.test_id, cited, now)
 
   failing_agrees(records, case.test_id, case.own)
+  prove every source_id: Text {
+    is_heir_of(records, model_id, source_id, case.test_id) == any source in case.siblings {
+      source.model_id == source_id and inherits_from(case.own, case.siblings, source)
+    }
+  } by {
+    inheriting_agrees(records, model_id, case, source_id)
+  }
 }
 
 proof fn upheld_agrees(records: Records, model_id: Str, dossier: Dossier, line: Line, now: Moment) {
