@@ -125,9 +125,9 @@ Proved, for any rows that the store holds (src/promises.stet has the statements)
   failure of its own that no pass has cleared, even beside a waiver.
 - No model is covered by a borrowed pass, in coverage or on a valid certificate, while it or a twin
   is failing that required test. `failing_twins` has all of the twins that are, and nothing else.
-- Nor is one covered by a borrowed pass while it inherits a failure of that required test. A line has
-  `inherited_failure` just then, and it names the right version. While a version is failing, only a
-  waiver covers a later one, until some later version has a verified pass of its own.
+- Nor is one covered by a borrowed pass while it inherits a failure of that required test. A line
+  has `inherited_failure` just then, and it names the right version. While a version is failing,
+  only a waiver covers a later one, until some later version has a verified pass of its own.
 - A model is only excused by its own waiver of that test, which hasn't expired or been revoked.
 - Coverage takes in every required test, and a model is only called failed or untested when the
   store has no evidence for it.

@@ -227,8 +227,7 @@ pub State is saved_state.Stored {
         or (before.models.get((maker_id, previous_id))?.read(reader) is some(previous)
           and model.name == previous.name
           and television_id == previous.television_id(previous_id)
-          and version > previous.version()
-          and version - 1 == previous.version())
+          and version == previous.version() + 1)
     })
 
     kept_versions_follow = tx.keeps_rule(
