@@ -1,5 +1,10 @@
 # Notes
 
+## Open question
+- What should the plan do when only an unavailable model can close a gap, as when it's failing or
+  has no sibling? Leaving it out, as `?unavailable=` asks, would break rule 7. So for now it stays on
+  the plan with just those runs. The owner may prefer a refusal, or a separate list of those gaps.
+
 ## Rules that must always hold
 1. A model borrows a pass only from a model that matches it exactly in every trait of that test.
 2. A model's own failure is never hidden by a borrowed pass. No model is covered by one, in coverage
@@ -49,7 +54,7 @@
   puts an ended one in force again.
 - The plan leaves out waived tests, and those that a pending pass would settle. A failing model is
   retested itself, and that retest stands for its untested siblings. The plan needn't be the
-  shortest possible.
+  shortest possible. Unavailable models make the exceptions below.
 - A model that inherits a failure runs the test itself, unless it's waived or its own pass is
   pending. It doesn't wait for an earlier version's retest or pending pass. Its run stands for its
   untested siblings.
@@ -57,6 +62,13 @@
   those, and is listed under the first such retest. Otherwise it runs the test itself.
   `awaiting_verification` counts the pending passes that the plan relies on, even a withdrawn or
   waived twin's.
+- An unavailable model's run goes to an available sibling that needs the test too. Failing that, it
+  goes to one that's waived and isn't failing, and never to a withdrawn one.
+- An unavailable model keeps a run that no such sibling can take, and one that it has to do itself:
+  it's failing, it inherits a failure, or it has a failing twin that won't be retested. It's then
+  listed and counted like any other device.
+- No available model waits for an unavailable one's run. Its siblings get a run between them, and
+  if it's failing, each available twin runs the test itself.
 - A certificate expires with the first of its waivers, and otherwise doesn't. It's `suspended` while
   any line no longer holds: the result was rejected, the waiver revoked, the model or its lender is
   now failing where a pass was cited, a twin is failing or the model inherits a failure where one
