@@ -21,8 +21,9 @@ pub data Survey {
   tags: Tags,
   histories: List<History>,
   is_active: List<Bool>,
+  is_available: List<Bool>,
   now: Moment,
-} where histories.size == is_active.size
+} where histories.size == is_active.size and histories.size == is_available.size
 
 pub spec fn Survey.tells_twins(self) -> Bool {
   every a in @histories {
@@ -114,10 +115,11 @@ pub spec fn Survey.is_met_by(self, gaps: [Gap]) -> Bool {
     }
 }
 
-pub fn find(fleet: Fleet, now: Moment) -> Outstanding {
+// `unavailable` has the ids of the models that the lab doesn't have.
+pub fn find(fleet: Fleet, unavailable: Set<Text>, now: Moment) -> Outstanding {
   claim every gap in result.gaps { fleet.trials.has(gap.test_id) }
   claim every test_id, _ in fleet.trials {
-    if survey(fleet, test_id, now) returns it { it.is_met_by(result.gaps) }
+    if survey(fleet, test_id, unavailable, now) returns it { it.is_met_by(result.gaps) }
   }
 
   var outstanding = Outstanding {}
@@ -127,12 +129,12 @@ pub fn find(fleet: Fleet, now: Moment) -> Outstanding {
     }
 
     invariant every done, _ in fleet.trials {
-      if not _rest.has(done) and survey(fleet, done, now) returns it {
+      if not _rest.has(done) and survey(fleet, done, unavailable, now) returns it {
         it.is_met_by(outstanding.gaps)
       }
     }
 
-    found = survey(fleet, test_id, now).outstanding()
+    found = survey(fleet, test_id, unavailable, now).outstanding()
     outstanding.awaited += found.awaited
     outstanding.gaps.append(take found.gaps)
   }
@@ -140,10 +142,11 @@ pub fn find(fleet: Fleet, now: Moment) -> Outstanding {
   outstanding
 }
 
-pub fn survey(fleet: Fleet, test_id: Str, now: Moment) -> Survey {
+pub fn survey(fleet: Fleet, test_id: Str, unavailable: Set<Text>, now: Moment) -> Survey {
   claim result.test_id == test_id and result.now == now and result.tells_twins()
   claim is_oldest_first(result.histories)
   claim result.histories.map(history => history.model_id) == fleet.devices.keys()
+  claim result.is_available == result.histories.map(it => not unavailable.has(it.model_id))
   claim every records: Records {
     if fleet.mirrors(records) { records.has_survey(result) }
   }
@@ -154,6 +157,7 @@ pub fn survey(fleet: Fleet, test_id: Str, now: Moment) -> Survey {
     tags: trial.entry.tags,
     histories: fleet.devices.map((model_id, _) => fleet.history(trial, model_id)),
     is_active: fleet.devices.map((_, device) => not device.is_withdrawn),
+    is_available: fleet.devices.map((model_id, _) => not unavailable.has(model_id)),
     now,
   }
 }
@@ -340,7 +344,10 @@ fn Survey.gaps_in(self, family: [Size], needy: List<Size>, barred: Barred) -> Li
       every tested in needy { @settles(tested, device) }
     }
 
-    return [Gap { test_id: @test_id, candidates: needy, covers: needy }]
+    // Rule 7: a run that no available device can take stays on the plan.
+    available = needy.filter(device => @is_available[device])
+    candidates = if available.is_empty() { needy } else { available }
+    return [Gap { test_id: @test_id, candidates, covers: needy }]
   }
 
   var by_runner = Map<Size, List<Size>>()

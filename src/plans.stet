@@ -4,12 +4,12 @@ import json { Json }
 import server/http { Request, SignedIn }
 import server/slots
 import server/verbs { Verbs }
-import ./access
+import ./access { Viewer }
 import ./fleet { Fleet }
 import ./gaps { Gap }
 import ./paging { PageSize }
 import ./shortlist
-import ./state { database }
+import ./state { database, State }
 
 pub fn add_routes(edit router: http.Router<Text>) {
   router.read("GET /makers/:maker_id/plan", show)
@@ -22,19 +22,41 @@ pub data Pick { model_id: Text, name: Text, version: Int, tests: List<Assignment
 pub data Plan { device_count: Int, awaiting_verification: Int, devices: List<Pick>, next: Int? }
 pub Plan is Json { writes_null = true }
 
+type IdList = Text where is_id_list(it), "must be 1 to 200 ids separated by commas, none twice"
+
+fn is_id_list(text: Str) -> Bool {
+  ids = text.split(',').list()
+  ids.size <= 200 and not ids.has("") and Set.of(ids).size == ids.size
+}
+
 // A plan is usually short, but if no two models are alike, it has every test for every one.
-data Wanted is http.Query { from: Size = 0, limit: PageSize = 50 }
+data Wanted { from: Size = 0, limit: PageSize = 50, unavailable: IdList? = none }
+Wanted is http.Query { null_is_none = false }  // So an empty list gets 400.
 
 // The largest plan takes seconds and about 100 MB, so an account's are worked out one at a time.
 fn show(caller: SignedIn<Text>, request: Request, maker_id: Str, wanted: Wanted) -> Plan {
   plan = slots.run_when_free("plans of {caller.id}", () => 1, 10s, () => {
     now = Clock.now()
     database.read(request, state => {
-      propose(fleet.load(state, access.viewer_for(state, caller, maker_id)), wanted, now)
+      viewer = access.viewer_for(state, caller, maker_id)
+      unavailable = unavailable_models(state, viewer, wanted)
+      propose(fleet.load(state, viewer), unavailable, wanted, now)
     })
   })
 
   plan else fail error.new(429, "your earlier plans are still being worked out", code: "busy")
+}
+
+// Fails with 404 unless each is one of this maker's models.
+fn unavailable_models(state: State, viewer: Viewer, wanted: Wanted) -> Set<Text> {
+  listed = wanted.unavailable else return Set()
+  var ids = Set<Text>()
+  for id in listed.split(',') {
+    _ = viewer.find(state.models, id)
+    ids.add(id)
+  }
+
+  ids
 }
 
 // The gaps that one device is to fill, by their places in the list.
@@ -83,8 +105,8 @@ fn schedule(all_gaps: [Gap], device_count: Size) -> List<Job> {
   jobs
 }
 
-fn propose(loaded: Fleet, wanted: Wanted, now: Moment) -> Plan {
-  outstanding = gaps.find(loaded, now)
+fn propose(loaded: Fleet, unavailable: Set<Text>, wanted: Wanted, now: Moment) -> Plan {
+  outstanding = gaps.find(loaded, unavailable, now)
   model_ids = loaded.devices.keys()
   jobs = schedule(outstanding.gaps, model_ids.size)
   shown = jobs[min(wanted.from, jobs.size)..].first_items(wanted.limit)
