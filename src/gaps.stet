@@ -51,9 +51,13 @@ pub spec fn Survey.is_held_up(self, device: Size) -> Bool {
   any twin in 0..@histories.size { @holds_up(twin, device) }
 }
 
-// It's held up by a twin that won't be retested, because that one is withdrawn or waived.
+// It's held up by a twin that won't be retested, because that one is withdrawn or waived. Nor does
+// an available device count on an unavailable twin's retest.
 pub spec fn Survey.is_stuck(self, device: Size) -> Bool {
-  any twin in 0..@histories.size { @holds_up(twin, device) and not @has_gap(twin) }
+  any twin in 0..@histories.size {
+    @holds_up(twin, device)
+      and (not @has_gap(twin) or (@is_available[device] and not @is_available[twin]))
+  }
 }
 
 pub spec fn Survey.are_alike(self, device: Size, other: Size) -> Bool {
@@ -167,8 +171,14 @@ pub fn survey(fleet: Fleet, test_id: Str, unavailable: Set<Text>, now: Moment) -
 data Barred {
   heirs: Set<Size>,
   today: Set<Size> = Set(),
-  after_reviews: Set<Size> = Set(),  // even once the pending passes are verified
-  after_retests: Set<Size> = Set(),  // even once the plan's retests have passed too
+  after_reviews: Set<Size> = Set(),            // even once the pending passes are verified
+  after_retests: Set<Size> = Set(),            // even once the plan's retests have passed too
+  after_available_retests: Set<Size> = Set(),  // if only the available devices' retests pass
+}
+
+// Whether a device of this design is still barred after the retests that it can count on.
+fn Barred.is_lasting(self, design: Size, is_available: Bool) -> Bool {
+  if is_available { @after_available_retests.has(design) } else { @after_retests.has(design) }
 }
 
 spec fn Survey.is_told_by(self, barred: Barred) -> Bool {
@@ -177,7 +187,7 @@ spec fn Survey.is_told_by(self, barred: Barred) -> Bool {
       and (barred.heirs.has(device) or barred.today.has(history.design))
         == is_barred(history, @histories)
       and barred.after_reviews.has(history.design) == @is_held_up(device)
-      and barred.after_retests.has(history.design) == @is_stuck(device)
+      and barred.is_lasting(history.design, @is_available[device]) == @is_stuck(device)
   }
 }
 
@@ -204,12 +214,23 @@ fn Survey.barred(self) -> Barred {
       }
     }
 
+    invariant every design: Size {
+      barred.after_available_retests.has(design) == any twin in 0..device {
+        @design(twin) == design
+          and @holds_up(twin, twin)
+          and not (@has_gap(twin) and @is_available[twin])
+      }
+    }
+
     if not history.has_failed() { continue }
     barred.today.add(history.design)
     if history.awaits_verification() { continue }
     barred.after_reviews.add(history.design)
     is_retested = @is_active[device] and history.grant_in_force(@now) is none
     if not is_retested { barred.after_retests.add(history.design) }
+    if not (is_retested and @is_available[device]) {
+      barred.after_available_retests.add(history.design)
+    }
   }
 
   barred
@@ -281,7 +302,7 @@ fn Survey.needs_own_pass(self, device: Size, barred: Barred) -> Bool {
   history = @histories[device]
   history.has_failed()
     or barred.heirs.has(device)
-    or barred.after_retests.has(history.design)
+    or barred.is_lasting(history.design, @is_available[device])
     or (history.awaits_verification() and barred.after_reviews.has(history.design))
 }
 
@@ -338,18 +359,37 @@ fn Survey.gaps_in(self, family: [Size], needy: List<Size>, barred: Barred) -> Li
     }
   }
 
+  // A device that lacks a tagged trait has no twin in its family, so it can't wait for one.
   if runners.is_empty() {
-    prove every device in needy { not @can_wait(device) }
-    prove every device in needy {
-      every tested in needy { @settles(tested, device) }
-    }
-
-    // Rule 7: a run that no available device can take stays on the plan.
-    available = needy.filter(device => @is_available[device])
-    candidates = if available.is_empty() { needy } else { available }
-    return [Gap { test_id: @test_id, candidates, covers: needy }]
+    return [Gap { test_id: @test_id, candidates: @candidates_for(needy, runners), covers: needy }]
   }
 
+  borrowers = needy.filter(device => @takes_any_pass(device, barred))
+  candidates = @candidates_for(borrowers, runners)
+  if candidates.is_empty() { return @own_runs(needy, runners, barred) }
+
+  var gaps = @own_runs(needy.filter(device => not @takes_any_pass(device, barred)), runners, barred)
+  gaps.push(Gap { test_id: @test_id, candidates, covers: borrowers })
+  gaps
+}
+
+// Whether a pass on any sibling would do for this device, which has none pending.
+fn Survey.takes_any_pass(self, device: Size, barred: Barred) -> Bool {
+  not barred.heirs.has(device) and not barred.after_reviews.has(@design(device))
+}
+
+// Who could be given the borrowers' run. It's nobody if one of the runners' own stands for it.
+fn Survey.candidates_for(self, borrowers: [Size], runners: [Size]) -> List<Size> {
+  if runners.any(device => @is_available[device]) { return [] }
+  available = borrowers.filter(device => @is_available[device])
+  if not available.is_empty() { return available }
+
+  // Rule 7: a run that no available device can take stays on the plan.
+  if runners.is_empty() { borrowers } else { [] }
+}
+
+// One gap for each runner, which between them cover the rest of these devices.
+fn Survey.own_runs(self, needy: [Size], runners: [Size], barred: Barred) -> List<Gap> {
   var by_runner = Map<Size, List<Size>>()
   for at, device in needy {
     invariant every runner, covers in by_runner {
@@ -377,7 +417,8 @@ fn Survey.gaps_in(self, family: [Size], needy: List<Size>, barred: Barred) -> Li
   gaps
 }
 
-// A borrower goes with its first failing twin's retest, or else with the first run of all.
+// A borrower goes with its first failing twin's retest, or else with the first run, on an available
+// device if there is one.
 fn Survey.runner_for(self, device: Size, runners: [Size]) -> Size {
   proved require device < @histories.size and every runner in runners { runner < @histories.size }
   claim runners.has(result)
@@ -388,5 +429,6 @@ fn Survey.runner_for(self, device: Size, runners: [Size]) -> Size {
   }
 
   runners.first_where(it => @design(it) == @design(device) and @histories[it].has_failed())
+    else runners.first_where(it => @is_available[it])
     else runners[0]
 }

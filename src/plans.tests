@@ -67,8 +67,10 @@ test "each model that doesn't declare a test's trait has to run it" with scenari
   with_server(() => {
     team = hire_team()
     acme = team.add_maker("acme")
-    _ = team.add_test("Keys", ["remote"])
-    for name in ["A", "B"] { _ = acme.add_model(name, "cpu=m") }
+    keys = team.add_test("Keys", ["remote"])
+    twins = ["A", "B"].map(name => acme.add_model(name, "cpu=m"))
+    expect summary(acme) == "A: Keys; B: Keys"
+    _ = acme.report(twins[0], keys, "failed")
     expect summary(acme) == "A: Keys; B: Keys"
   })
 }

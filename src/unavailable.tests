@@ -201,3 +201,47 @@ test "an unavailable model keeps just the runs that no available one can take" w
     expect runs_without(acme, [x43]) == "X65: Playback(X43 X85) Remote(X85); X43: Remote()"
   })
 }
+
+// Leaves Playback as the only test.
+fn Lab.retire_remote(self) {
+  expect @team.owner.post("/tests/{@remote}/retire", "").status() == 200
+}
+
+test "an unavailable model keeps its retest, and its siblings don't wait for it" with scenarios {
+  with_lab(lab => {
+    Lab { acme, playback, x43, x55, x65, x85, .. } = lab
+    lab.retire_remote()
+    _ = acme.report(x43, playback, "failed")
+    expect runs_without(acme, []) == "X43: Playback(X55 X65 X85)"
+    expect runs_without(acme, [x43, x55]) == "X43: Playback(); X65: Playback(X55 X85)"
+    expect runs_without(acme, [x43, x55, x65, x85]) == "X43: Playback(X55 X65 X85)"
+
+    _ = acme.report(x85, playback, "failed")
+    expect runs_without(acme, [x43, x55]) == "X43: Playback(); X85: Playback(X55 X65)"
+  })
+}
+
+test "only an unavailable twin waits for an unavailable model's retest" with scenarios {
+  with_lab(lab => {
+    Lab { team, acme, playback, x43, .. } = lab
+    lab.retire_remote()
+    twin = acme.add_model("Twin", "processor=mt96 firmware=1 remote=ir size=43")
+    team.verify(acme, acme.report(lab.x55, playback, "passed"))
+    _ = acme.report(x43, playback, "failed")
+    expect runs_without(acme, [twin]) == "X43: Playback(Twin)"
+    expect runs_without(acme, [x43]) == "X43: Playback(); Twin: Playback()"
+    expect runs_without(acme, [x43, twin]) == "X43: Playback(Twin)"
+  })
+}
+
+test "an unavailable model that inherits a failure still runs the test itself" with scenarios {
+  with_lab(lab => {
+    Lab { acme, x43, .. } = lab
+    lab.retire_remote()
+    _ = acme.report(x43, lab.playback, "failed")
+    heir = acme.model_at(acme.try_update([x43, lab.x55], "firmware=2"), "models.0")
+    expect runs_without(acme, []) == "X43: Playback(X55 X65 X85); X43v2: Playback(X55v2)"
+    expect runs_without(acme, [heir])
+      == "X43: Playback(X55 X65 X85); X43v2: Playback(); X55v2: Playback()"
+  })
+}
