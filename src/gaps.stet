@@ -94,12 +94,29 @@ pub spec fn Survey.needs_run(self, device: Size) -> Bool {
   device < @histories.size and @has_gap(device) and not @is_awaited(device)
 }
 
-// The gap covers only devices that need a run, and any of its candidates, which are among them,
-// would settle them all. No candidate could wait for its twins instead.
+// The lab has the device, and it isn't withdrawn or excused from a failure.
+pub spec fn Survey.can_be_asked(self, device: Size) -> Bool {
+  device < @histories.size
+    and @is_available[device]
+    and @is_active[device]
+    and (@has_gap(device) or not is_failing(@histories[device].runs))
+}
+
+// The gap covers only devices that need a run, and any of its candidates would settle them all.
+// They're among those devices, unless none of those is available. No candidate could wait for its
+// twins instead.
 pub spec fn Survey.is_real(self, gap: Gap) -> Bool {
-  (every tested in gap.candidates { gap.covers.has(tested) })
+  gap.covers.size > 0
     and (every device in gap.covers { @needs_run(device) })
-    and (every tested in gap.candidates { not @can_wait(tested) })
+    and (every tested in gap.candidates {
+      if gap.covers.has(tested) {
+        not @can_wait(tested)
+      } else {
+        @can_be_asked(tested)
+          and not @has_gap(tested)
+          and every device in gap.covers { not @is_available[device] }
+      }
+    })
     and every device in gap.covers {
       every tested in gap.candidates { @settles(tested, device) }
     }
@@ -361,11 +378,12 @@ fn Survey.gaps_in(self, family: [Size], needy: List<Size>, barred: Barred) -> Li
 
   // A device that lacks a tagged trait has no twin in its family, so it can't wait for one.
   if runners.is_empty() {
-    return [Gap { test_id: @test_id, candidates: @candidates_for(needy, runners), covers: needy }]
+    candidates = @candidates_for(family, needy, runners)
+    return [Gap { test_id: @test_id, candidates, covers: needy }]
   }
 
   borrowers = needy.filter(device => @takes_any_pass(device, barred))
-  candidates = @candidates_for(borrowers, runners)
+  candidates = @candidates_for(family, borrowers, runners)
   if candidates.is_empty() { return @own_runs(needy, runners, barred) }
 
   var gaps = @own_runs(needy.filter(device => not @takes_any_pass(device, barred)), runners, barred)
@@ -379,10 +397,17 @@ fn Survey.takes_any_pass(self, device: Size, barred: Barred) -> Bool {
 }
 
 // Who could be given the borrowers' run. It's nobody if one of the runners' own stands for it.
-fn Survey.candidates_for(self, borrowers: [Size], runners: [Size]) -> List<Size> {
-  if runners.any(device => @is_available[device]) { return [] }
+fn Survey.candidates_for(self, family: [Size], borrowers: [Size], runners: [Size]) -> List<Size> {
+  if borrowers.is_empty() or runners.any(device => @is_available[device]) { return [] }
   available = borrowers.filter(device => @is_available[device])
   if not available.is_empty() { return available }
+
+  // Any that are left in the lab must be waived, or they'd need the run too.
+  waived = family.filter(device => {
+    @is_active[device] and @is_available[device] and not @histories[device].has_failed()
+  })
+
+  if not waived.is_empty() { return waived }
 
   // Rule 7: a run that no available device can take stays on the plan.
   if runners.is_empty() { borrowers } else { [] }

@@ -245,3 +245,17 @@ test "an unavailable model that inherits a failure still runs the test itself" w
       == "X43: Playback(X55 X65 X85); X43v2: Playback(); X55v2: Playback()"
   })
 }
+
+test "a waived sibling is the last to be given an unavailable model's run, unless it's failing"
+    with scenarios {
+  with_lab(lab => {
+    Lab { team, acme, playback, x43, x55, x65, x85, .. } = lab
+    lab.retire_remote()
+    _ = team.waive(x55, playback, "2027-03-02T00:00:00Z")
+    expect runs_without(acme, [x43, x65]) == "X85: Playback(X43 X65)"
+    expect runs_without(acme, [x43, x65, x85]) == "X55: Playback(X43 X65 X85)"
+
+    _ = acme.report(x55, playback, "failed")
+    expect runs_without(acme, [x43, x65, x85]) == "X43: Playback(X65 X85)"
+  })
+}
