@@ -189,6 +189,19 @@ pub fn Reference.after_passing(self, runs: [(Int, Int)]) -> Reference {
   Reference { ..self, reports: @reports + passes }
 }
 
+// Every run that a plan could ask of the models in the lab. It asks for no retest of a waived
+// failure.
+pub fn Reference.possible_runs(self, unavailable: [Int]) -> List<(Int, Int)> {
+  in_lab = numbers_below(@televisions.size)
+    .filter(model => { not unavailable.has(model) and not @withdrawn.has(model) })
+
+  in_lab.flat_map(model => {
+    @required()
+      .filter(on => not (@status(model, on) == "waived" and @latest(model, on) is not none))
+      .map(on => (model, on))
+  })
+}
+
 // How many pending passes a plan of these runs can't do without, either to close a gap now or once
 // the runs have passed. A failing model's is given up last, since it can also stand for the others.
 pub fn Reference.awaited(self, maker: Int, runs: [(Int, Int)]) -> Int {

@@ -31,9 +31,16 @@ type Step =
   | update(model: ModelAt, change: ChangeAt)
   | certify(ModelAt)
   | follow_plan(MakerAt)
+  | move_in_or_out(ModelAt)
   | next_day
 
-data World { team: Team, makers: List<Company>, models: List<Device>, reference: Reference }
+data World {
+  team: Team,
+  makers: List<Company>,
+  models: List<Device>,
+  reference: Reference,
+  out_of_lab: List<Int> = [],
+}
 
 fn World.new() -> World {
   team = hire_team()
@@ -93,6 +100,11 @@ fn World.take_step(edit self, step: Step) {
     :update(model, change) => @update(model % models, changes[change])
     :certify(model) => @certify(model % models)
     :follow_plan(maker) => @follow_plan(maker)
+    :move_in_or_out(model) => if @out_of_lab.has(model % models) {
+      @out_of_lab.retain(other => other != model % models)
+    } else {
+      @out_of_lab.push(model % models)
+    }
     // Sessions end after 30 days.
     :next_day => if @reference.today < 28 {
       move_clock(day)
@@ -311,20 +323,33 @@ fn World.compare_certificates(self, model: Int) {
   }
 }
 
-fn World.plan(self, maker: Int) -> Plan {
-  json.decode<Plan>(@makers[maker].person.get("{@makers[maker].path}/plan").body)
+fn World.plan(self, maker: Int, unavailable: [Int]) -> Plan {
+  ids = unavailable.map(model => @models[model].id)
+  query = if ids.is_empty() { "" } else { "?unavailable={ids.join(",")}" }
+  json.decode<Plan>(@makers[maker].person.get("{@makers[maker].path}/plan{query}").body)
 }
 
 // The plan has to name each gap once, unless a pending pass would close it, and nothing else.
-fn World.compare_plan(self, maker: Int) {
-  (plan, verified) = (@plan(maker), @reference.after_verifying())
+fn World.compare_plan(self, maker: Int, unavailable: [Int]) {
+  (plan, verified) = (@plan(maker, unavailable), @reference.after_verifying())
   var named = List<(Int, Int)>(), runs = List<(Int, Int)>()
+  var served = List<Int>()  // for each run, a model that it's for
   for pick in plan.devices {
     model = @model_at(pick.model_id)
     expect pick.version == @reference.version(model)
     for assigned in pick.tests {
       on = @test_at(assigned.test_id)
       runs.push((model, on))
+      if @reference.status(model, on) == "waived" {
+        expect not assigned.also_covers.is_empty()
+        expect assigned.also_covers.all(id => unavailable.has(@model_at(id)))
+        expect @reference.possible_runs(unavailable).has((model, on))
+        served.push(@model_at(assigned.also_covers[0]))
+      } else {
+        named.push((model, on))
+        served.push(model)
+      }
+
       for other in assigned.also_covers.map(id => @model_at(id)) {
         expect @reference.are_alike(model, other, on) and @reference.status(other, on) == "untested"
         in_the_way = verified.failing_twins(other, on)
@@ -335,18 +360,30 @@ fn World.compare_plan(self, maker: Int) {
     }
   }
 
-  // No model is given a test that the other runs would let it borrow.
-  for run in runs {
-    expect verified.after_passing(runs.filter(other => other != run)).has_gap(run.0, run.1)
+  // No run is for a model that the others would let borrow. One in the lab counts on no other that
+  // isn't.
+  in_lab = runs.filter(run => not unavailable.has(run.0))
+  for at, run in runs {
+    others = (if in_lab.has(run) { in_lab } else { runs }).filter(other => other != run)
+    expect verified.after_passing(others).has_gap(served[at], run.1)
   }
 
-  expect (runs + named).sorted() == verified.gaps(maker)
+  // The runs in the lab close every gap that any could.
+  expect verified.after_passing(in_lab).gaps(maker)
+    == verified.after_passing(@reference.possible_runs(unavailable)).gaps(maker)
+
+  expect named.sorted() == verified.gaps(maker)
   expect plan.awaiting_verification == @reference.awaited(maker, runs)
   expect plan.device_count == Set.of(runs.map(run => run.0)).size
 }
 
 fn World.compare(self) {
-  for maker in 0..@makers.size { @compare_plan(maker) }
+  for maker in 0..@makers.size {
+    unavailable = @out_of_lab.filter(model => @reference.televisions[model].maker == maker)
+    if not unavailable.is_empty() { @compare_plan(maker, unavailable) }
+    @compare_plan(maker, [])
+  }
+
   required = @reference.required()
   for model in 0..@models.size {
     lines = @coverage(model)
@@ -359,7 +396,7 @@ fn World.compare(self) {
 
 // Passes each test that's proposed, and verifies each pass that's pending.
 fn World.follow_plan(edit self, maker: Int) {
-  for pick in @plan(maker).devices {
+  for pick in @plan(maker, []).devices {
     for assigned in pick.tests {
       @report(@model_at(pick.model_id), @test_at(assigned.test_id), true, is_verified: true)
     }
@@ -406,7 +443,7 @@ test "the server agrees with the model, and its plan leaves no gap" (steps: List
 // Drawn lists are short, and soon retire every test. So a long history is drawn by these odds.
 fn usual_step(edit rng: random.Rng) -> Step {
   (model, number, tags) = (rng.below(12), u8(rng.below(256)), rng.below(3))
-  match rng.below(62) {
+  match rng.below(72) {
     0..=15 => :report(model, number, is_pass: rng.below(3) > 0, is_verified: rng.below(2) > 0)
     16..=19 => :verify(number)
     20..=23 => :reject(number)
@@ -419,6 +456,7 @@ fn usual_step(edit rng: random.Rng) -> Step {
     37..=48 => :certify(model)
     49..=50 => :follow_plan(rng.below(2))
     51..=58 => :update(model, rng.below(4))
+    59..=68 => :move_in_or_out(model)
     else => :next_day
   }
 }
@@ -428,7 +466,7 @@ test "the server agrees with the model over a long history" with scenarios {
   var statuses = Set<Text>()
   for seed in 0..10 {
     var rng = random.new(seed)
-    statuses.add_all(play(List.filled_by(100, _ => usual_step(edit rng))))
+    statuses.add_all(play(List.filled_by(120, _ => usual_step(edit rng))))
   }
 
   expect statuses.keys().sorted() == ["expired", "suspended", "valid", "withdrawn"]
@@ -456,11 +494,18 @@ fn pasts(model: ModelAt) -> List<List<Step>> {
   ]
 }
 
-fn compare_plan_after(steps: [Step]) {
+// Tries each of `models` in and out of the lab, with the maker's others all in or all out.
+fn compare_plan_after(steps: [Step], models: [Int]) {
   with_server(() => {
     var world = World()
     for step in steps { world.take_step(step) }
-    world.compare_plan(0)
+    others = numbers_below(world.models.size).filter(model => {
+      world.reference.televisions[model].maker == 0 and not models.has(model)
+    })
+
+    var lists: List<List<Int>> = [[], others]
+    for model in models { lists += lists.map(list => list + [model]) }
+    for unavailable in lists { world.compare_plan(0, unavailable) }
     world.follow_plan(0)
   })
 }
@@ -470,7 +515,7 @@ test "the plan agrees with the model for every mix of pasts in one family" with 
   set_time_limit(10m)
   (first, second, third) = (each(0..11), each(0..11), each(0..11))
   if first <= second {
-    compare_plan_after(pasts(0)[first] + pasts(1)[second] + pasts(3)[third])
+    compare_plan_after(pasts(0)[first] + pasts(1)[second] + pasts(3)[third], [0, 1, 3])
   }
 }
 
@@ -478,7 +523,7 @@ test "the plan agrees with the model for every mix of pasts among three twins" w
   set_time_limit(10m)
   (first, second, third) = (each(0..11), each(0..11), each(0..11))
   if not (first <= second <= third) { return }
-  compare_plan_after(pasts(0)[first] + pasts(1)[second] + pasts(7)[third])
+  compare_plan_after(pasts(0)[first] + pasts(1)[second] + pasts(7)[third], [0, 1, 7])
 }
 
 // Model 8 is model 2's second version, and a twin of models 0, 1 and 7.
@@ -487,5 +532,5 @@ test "the plan agrees with the model for every mix of pasts in two versions and 
   set_time_limit(10m)
   (first, second, twin) = (each(0..11), each(0..11), each(0..11))
   update: List<Step> = [:update(2, 0)]
-  compare_plan_after(update + pasts(2)[first] + pasts(8)[second] + pasts(1)[twin])
+  compare_plan_after(update + pasts(2)[first] + pasts(8)[second] + pasts(1)[twin], [2, 8, 1])
 }
