@@ -94,12 +94,12 @@ pub spec fn Survey.needs_run(self, device: Size) -> Bool {
   device < @histories.size and @has_gap(device) and not @is_awaited(device)
 }
 
-// The lab has the device, and it isn't withdrawn or excused from a failure.
+// The lab has the device, and it isn't withdrawn or excused from a failure, its own or inherited.
 pub spec fn Survey.can_be_asked(self, device: Size) -> Bool {
   device < @histories.size
     and @is_available[device]
     and @is_active[device]
-    and (@has_gap(device) or not is_failing(@histories[device].runs))
+    and (@has_gap(device) or not @is_suspect(device))
 }
 
 // The gap covers only devices that need a run, and any of its candidates would settle them all.
@@ -378,12 +378,12 @@ fn Survey.gaps_in(self, family: [Size], needy: List<Size>, barred: Barred) -> Li
 
   // A device that lacks a tagged trait has no twin in its family, so it can't wait for one.
   if runners.is_empty() {
-    candidates = @candidates_for(family, needy, runners)
+    candidates = @candidates_for(family, needy, runners, barred)
     return [Gap { test_id: @test_id, candidates, covers: needy }]
   }
 
   borrowers = needy.filter(device => @takes_any_pass(device, barred))
-  candidates = @candidates_for(family, borrowers, runners)
+  candidates = @candidates_for(family, borrowers, runners, barred)
   if candidates.is_empty() { return @own_runs(needy, runners, barred) }
 
   var gaps = @own_runs(needy.filter(device => not @takes_any_pass(device, barred)), runners, barred)
@@ -397,14 +397,21 @@ fn Survey.takes_any_pass(self, device: Size, barred: Barred) -> Bool {
 }
 
 // Who could be given the borrowers' run. It's nobody if one of the runners' own stands for it.
-fn Survey.candidates_for(self, family: [Size], borrowers: [Size], runners: [Size]) -> List<Size> {
+fn Survey.candidates_for(
+  self,
+  family: [Size],
+  borrowers: [Size],
+  runners: [Size],
+  barred: Barred,
+) -> List<Size> {
   if borrowers.is_empty() or runners.any(device => @is_available[device]) { return [] }
   available = borrowers.filter(device => @is_available[device])
   if not available.is_empty() { return available }
 
   // Any that are left in the lab must be waived, or they'd need the run too.
   waived = family.filter(device => {
-    @is_active[device] and @is_available[device] and not @histories[device].has_failed()
+    is_suspect = @histories[device].has_failed() or barred.heirs.has(device)
+    @is_active[device] and @is_available[device] and not is_suspect
   })
 
   if not waived.is_empty() { return waived }

@@ -190,14 +190,17 @@ pub fn Reference.after_passing(self, runs: [(Int, Int)]) -> Reference {
 }
 
 // Every run that a plan could ask of the models in the lab. It asks for no retest of a waived
-// failure.
+// failure, even an inherited one.
 pub fn Reference.possible_runs(self, unavailable: [Int]) -> List<(Int, Int)> {
   in_lab = numbers_below(@televisions.size)
     .filter(model => { not unavailable.has(model) and not @withdrawn.has(model) })
 
   in_lab.flat_map(model => {
     @required()
-      .filter(on => not (@status(model, on) == "waived" and @latest(model, on) is not none))
+      .filter(on => {
+        @status(model, on) != "waived"
+          or (@latest(model, on) is none and @inherited_failure(model, on) is none)
+      })
       .map(on => (model, on))
   })
 }

@@ -259,3 +259,14 @@ test "a waived sibling is the last to be given an unavailable model's run, unles
     expect runs_without(acme, [x43, x65, x85]) == "X43: Playback(X65 X85)"
   })
 }
+
+test "a model whose inherited failure is waived takes no unavailable model's run" with scenarios {
+  with_lab(lab => {
+    lab.retire_remote()
+    _ = lab.acme.report(lab.x43, lab.playback, "failed")
+    heir = lab.acme.update(lab.x43, "firmware=2")
+    sibling = lab.acme.update(lab.x55, "firmware=2")
+    _ = lab.team.waive(heir, lab.playback, "2027-03-02T00:00:00Z")
+    expect runs_without(lab.acme, [sibling]) == "X43: Playback(X55 X65 X85); X55v2: Playback()"
+  })
+}
