@@ -102,24 +102,26 @@ pub spec fn Survey.can_be_asked(self, device: Size) -> Bool {
     and (@has_gap(device) or not @is_suspect(device))
 }
 
-// The gap covers only devices that need a run, and any of its candidates would settle them all.
-// They're among those devices, unless none of those is available. No candidate could wait for its
-// twins instead.
+pub spec fn Survey.has_stand_in(self, device: Size) -> Bool {
+  any other in 0..@histories.size { @can_be_asked(other) and @settles(other, device) }
+}
+
+// The device's pass would settle all of `covers`. It's one of them that couldn't wait for its twins
+// instead, or else stands in for unavailable ones. If it's unavailable itself, no available device
+// depends on it or could take its place.
+pub spec fn Survey.is_fit(self, tested: Size, covers: [Size]) -> Bool {
+  are_all_away = every device in covers { not @is_available[device] }
+  is_stand_in = are_all_away and @can_be_asked(tested) and not @has_gap(tested)
+  (if covers.has(tested) { not @can_wait(tested) } else { is_stand_in })
+    and (every device in covers { @settles(tested, device) })
+    and (@is_available[tested] or (are_all_away and not @has_stand_in(tested)))
+}
+
+// The gap covers only devices that need a run, and any of its candidates is fit for that run.
 pub spec fn Survey.is_real(self, gap: Gap) -> Bool {
   gap.covers.size > 0
     and (every device in gap.covers { @needs_run(device) })
-    and (every tested in gap.candidates {
-      if gap.covers.has(tested) {
-        not @can_wait(tested)
-      } else {
-        @can_be_asked(tested)
-          and not @has_gap(tested)
-          and every device in gap.covers { not @is_available[device] }
-      }
-    })
-    and every device in gap.covers {
-      every tested in gap.candidates { @settles(tested, device) }
-    }
+    and every tested in gap.candidates { @is_fit(tested, gap.covers) }
 }
 
 pub spec fn Survey.is_listed(self, gaps: [Gap], device: Size) -> Bool {
@@ -357,6 +359,12 @@ spec fn Survey.are_needy(self, family: [Size], needy: [Size]) -> Bool {
   }
 }
 
+spec fn Survey.are_runners(self, needy: [Size], runners: [Size]) -> Bool {
+  every device: Size {
+    runners.has(device) == (needy.has(device) and (@is_suspect(device) or @is_stuck(device)))
+  }
+}
+
 // The devices that can borrow need one pass between them, which another's own run may supply.
 fn Survey.gaps_in(self, family: [Size], needy: List<Size>, barred: Barred) -> List<Gap> {
   proved require is_family(@tags, @histories, family) and @is_told_by(barred)
@@ -366,10 +374,7 @@ fn Survey.gaps_in(self, family: [Size], needy: List<Size>, barred: Barred) -> Li
 
   if needy.is_empty() { return [] }
   runners = needy.filter(device => @needs_own_pass(device, barred))
-  prove every device: Size {
-    runners.has(device) == (needy.has(device) and (@is_suspect(device) or @is_stuck(device)))
-  }
-
+  prove @are_runners(needy, runners)
   prove every device in needy {
     if @can_wait(device) {
       any twin in runners { @holds_up(twin, device) }
@@ -378,11 +383,38 @@ fn Survey.gaps_in(self, family: [Size], needy: List<Size>, barred: Barred) -> Li
 
   // A device that lacks a tagged trait has no twin in its family, so it can't wait for one.
   if runners.is_empty() {
+    prove every device in needy { not @can_wait(device) }
+    prove every device in needy {
+      every tested in family { @settles(tested, device) }
+    }
+
     candidates = @candidates_for(family, needy, runners, barred)
     return [Gap { test_id: @test_id, candidates, covers: needy }]
   }
 
   borrowers = needy.filter(device => @takes_any_pass(device, barred))
+  prove if not borrowers.is_empty() {
+    every device in family { not has_pending_pass(@histories[device].runs) }
+  }
+
+  prove if not borrowers.is_empty() {
+    every device in family { not @is_awaited(device) }
+  }
+
+  prove every device in needy {
+    if @is_available[device] {
+      borrowers.has(device) or any runner in runners { @is_available[runner] }
+    }
+  }
+
+  prove every device in needy {
+    runners.has(device) or borrowers.has(device) or @can_follow(device, runners)
+  }
+
+  prove runners.has(runners[0]) and every device in borrowers {
+    every runner in runners { @settles(runner, device) }
+  }
+
   candidates = @candidates_for(family, borrowers, runners, barred)
   if candidates.is_empty() { return @own_runs(needy, runners, barred) }
 
@@ -396,6 +428,15 @@ fn Survey.takes_any_pass(self, device: Size, barred: Barred) -> Bool {
   not barred.heirs.has(device) and not barred.after_reviews.has(@design(device))
 }
 
+spec fn Survey.are_borrowers(self, family: [Size], borrowers: [Size]) -> Bool {
+  every device in borrowers {
+    family.has(device)
+      and @needs_run(device)
+      and not @can_wait(device)
+      and every tested in family { @settles(tested, device) }
+  }
+}
+
 // Who could be given the borrowers' run. It's nobody if one of the runners' own stands for it.
 fn Survey.candidates_for(
   self,
@@ -404,6 +445,20 @@ fn Survey.candidates_for(
   runners: [Size],
   barred: Barred,
 ) -> List<Size> {
+  proved require is_family(@tags, @histories, family) and @is_told_by(barred)
+  proved require every runner in runners { runner < @histories.size }
+  proved require @are_borrowers(family, borrowers)
+  proved require borrowers.is_empty()
+    or (any runner in runners { @is_available[runner] })
+    or every device in family {
+      if @is_available[device] and @has_gap(device) { borrowers.has(device) }
+    }
+
+  claim every tested in result { @is_fit(tested, borrowers) }
+  claim if result.is_empty() and any device in borrowers { @is_available[device] } {
+    any runner in runners { @is_available[runner] }
+  }
+
   if borrowers.is_empty() or runners.any(device => @is_available[device]) { return [] }
   available = borrowers.filter(device => @is_available[device])
   if not available.is_empty() { return available }
@@ -420,12 +475,28 @@ fn Survey.candidates_for(
   if runners.is_empty() { borrowers } else { [] }
 }
 
+spec fn Survey.leads(self, runner: Size, device: Size) -> Bool {
+  @settles(runner, device) and (@is_available[runner] or not @is_available[device])
+}
+
+// One of these runs would settle the device, and is in the lab if the device is.
+spec fn Survey.can_follow(self, device: Size, runners: [Size]) -> Bool {
+  (every runner in runners { @are_alike(device, runner) })
+    and any runner in runners { @leads(runner, device) }
+}
+
 // One gap for each runner, which between them cover the rest of these devices.
 fn Survey.own_runs(self, needy: [Size], runners: [Size], barred: Barred) -> List<Gap> {
+  proved require @is_told_by(barred) and every device in needy { @needs_run(device) }
+  proved require @are_runners(needy, runners)
+  proved require every device in needy { runners.has(device) or @can_follow(device, runners) }
+  claim every gap in result { gap.test_id == @test_id and @is_real(gap) }
+  claim every device in needy { @is_listed(result, device) }
+
   var by_runner = Map<Size, List<Size>>()
   for at, device in needy {
     invariant every runner, covers in by_runner {
-      runners.has(runner) and every other in covers { needy.has(other) and @settles(runner, other) }
+      runners.has(runner) and every other in covers { needy.has(other) and @leads(runner, other) }
     }
 
     invariant every done in needy[..at] {
@@ -437,7 +508,7 @@ fn Survey.own_runs(self, needy: [Size], runners: [Size], barred: Barred) -> List
     }
 
     runner = if @needs_own_pass(device, barred) { device } else { @runner_for(device, runners) }
-    prove runners.has(runner) and @settles(runner, device)
+    prove runners.has(runner) and @leads(runner, device)
     by_runner.get_or_insert(runner, []).push(device)
   }
 
@@ -459,6 +530,10 @@ fn Survey.runner_for(self, device: Size, runners: [Size]) -> Size {
       @design(result) == @design(device) and is_failing(@histories[result].runs)
     }
   }
+
+  claim @is_available[result]
+    or (@design(result) == @design(device) and is_failing(@histories[result].runs))
+    or every runner in runners { not @is_available[runner] }
 
   runners.first_where(it => @design(it) == @design(device) and @histories[it].has_failed())
     else runners.first_where(it => @is_available[it])

@@ -333,3 +333,44 @@ pub proof fn plan_leaves_no_gap(
     }
   }
 }
+
+// An unavailable model is given a test only if it needs it, and no run in the lab would settle it.
+pub proof fn unavailable_is_last_resort(survey: Survey, gaps: [Gap], jobs: [Job], device: Size) {
+  require survey.is_met_by(gaps), is_schedule_for(jobs, gaps), device < survey.histories.size
+  require not survey.is_available[device] and is_assigned(jobs, gaps, survey.test_id, device)
+  claim survey.needs_run(device) and not survey.has_stand_in(device)
+}
+
+// Each active model in the lab ends up covered, even if the unavailable ones are never tested.
+pub proof fn lab_waits_for_nobody(
+  survey: Survey,
+  gaps: [Gap],
+  jobs: [Job],
+  after: [History],
+  device: Size,
+) {
+  require survey.is_met_by(gaps), is_schedule_for(jobs, gaps)
+  require after.size == survey.histories.size
+  require every at, before in survey.histories {
+    has_moved_on(before, after[at], is_run_in_lab(survey, gaps, jobs, at))
+  }
+
+  require device < after.size and survey.is_active[device] and survey.is_available[device]
+  claim is_covered(survey.tags, after[device], after, survey.now)
+
+  prove every at, before in survey.histories {
+    has_improved(before, after[at], is_run_in_lab(survey, gaps, jobs, at))
+  } by {
+    moving_on_improves(before, after[at], is_run_in_lab(survey, gaps, jobs, at))
+  }
+
+  prove if survey.needs_run(device) {
+    any tested in 0..after.size {
+      is_run_in_lab(survey, gaps, jobs, tested) and survey.settles(tested, device)
+    }
+  }
+}
+
+spec fn is_run_in_lab(survey: Survey, gaps: [Gap], jobs: [Job], device: Size) -> Bool {
+  survey.is_available[device] and is_assigned(jobs, gaps, survey.test_id, device)
+}
