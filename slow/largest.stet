@@ -59,11 +59,20 @@ fn timed<T: Owned>(label: Str, call: fn() -> T fails error.Error) -> T {
   answer
 }
 
+// Returns how many devices the plan has, given the longest list of unavailable models.
+fn plan_without(label: Str, person: web.Client, maker_id: Str, model_ids: [Text]) -> Int {
+  path: Url = "/makers/{maker_id}/plan?limit=200&unavailable={model_ids[..200].join(",")}"
+  timed(label, () => {
+    person.request(path, web.Request { max_body: 64 << 20 }).parse_json<Plan>().device_count
+  })
+}
+
 // No two models match, so the plan has every test for every one.
 fn try_unlike_models(admin: web.Client) {
   maker_id = admin.post_json<Made>("/makers", `{"name":"Unlike"}`).id
   person = add_account(admin, "unlike", "maker", maker_id)
-  _ = tasks.map_index(model_count, 8, number => add_model(person, maker_id, number, model_count))
+  models =
+    tasks.map_index(model_count, 8, number => add_model(person, maker_id, number, model_count))
   expect_quota(() => add_model(person, maker_id, model_count, 1))
   plan = timed("the longest plan", () => {
     person.request("/makers/{maker_id}/plan?limit=200", web.Request {
@@ -72,6 +81,10 @@ fn try_unlike_models(admin: web.Client) {
   })
 
   if plan.device_count != model_count { panic("the plan left out a model") }
+  if plan_without("the longest plan, with a list", person, maker_id, models) != model_count {
+    panic("the plan left out an unavailable model that has no sibling")
+  }
+
   try_crowding_out(admin, person, "/makers/{maker_id}/plan?limit=1")
 }
 
@@ -135,6 +148,10 @@ fn try_alike_models(admin: web.Client, engineer: web.Client, tests: [Text]) -> (
   })
 
   if plan.device_count != 199 { panic("the plan isn't just the failing models") }
+  if plan_without("plan, with a list", person, maker_id, models) != model_count - 2 {
+    panic("the plan isn't just the failing models and their twins")
+  }
+
   (twin, borrower) = (models[model_count - 2], models[model_count - 1])
   _ = timed("a twin's coverage", () => person.get("/makers/{maker_id}/models/{twin}/coverage"))
   _ = timed("coverage", () => person.get("/makers/{maker_id}/models/{borrower}/coverage"))
@@ -159,6 +176,9 @@ fn try_wide_updates(admin: web.Client) {
   }
 
   expect_quota(() => update(person, maker_id, latest, 0, 0)[0])
+  if plan_without("five families' plan, with a list", person, maker_id, latest) != 5 {
+    panic("the plan isn't one device for each version")
+  }
 }
 
 // One television has all the versions, and they all match. The first 199 fail every test, and the
@@ -183,6 +203,10 @@ fn try_many_versions(admin: web.Client, engineer: web.Client, tests: [Text]) {
   })
 
   if plan.device_count != model_count - 1 { panic("the plan left out a version") }
+  if plan_without("the heirs' plan, with a list", person, maker_id, versions) != model_count - 1 {
+    panic("the plan left out an unavailable version that's failing")
+  }
+
   last: Url = "/makers/{maker_id}/models/{versions[model_count - 1]}"
   _ = timed("an heir's coverage", () => person.get("{last}/coverage"))
   _ = timed("an heir's gaps", () => person.get("{last}/gaps"))
