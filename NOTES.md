@@ -63,7 +63,7 @@
   `awaiting_verification` counts the pending passes that the plan relies on, even a withdrawn or
   waived twin's.
 - An unavailable model's run goes to an available sibling that needs the test too. Failing that, it
-  goes to a waived one that has no failure, its own or inherited. It never goes to a withdrawn one.
+  goes to a waived one that has no failure, its own or inherited, and never to a withdrawn one.
 - An unavailable model keeps a run that no such sibling can take, and one that it has to do itself:
   it's failing, it inherits a failure, or it has a failing twin that won't be retested. It's then
   listed and counted like any other device.

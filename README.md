@@ -82,7 +82,7 @@ what's under it, and anyone else gets 404. A `?` marks an optional field.
 | `GET …/models/:id/versions` | | All of that television's versions, oldest first |
 | `GET …/models/:id/coverage` | | Each test is `passed`, `borrowed`, `waived`, `failed` or `untested` |
 | `GET …/models/:id/gaps` | | `changed_traits`, and the `tests` that are `failed` or `untested`, each with a `reason` |
-| `GET …/plan` | | The devices to test, each with its tests and the models that they'd also cover |
+| `GET …/plan` | | The devices to test, each with its tests and the models that they'd also cover. Takes `?unavailable=` |
 | `POST …/models/:id/results` | maker, engineer | `test_id`, `outcome` (`passed`, `failed`), `notes`? |
 | `POST …/results/:id/verify` | engineer | |
 | `POST …/results/:id/reject` | engineer | `reason` |
@@ -93,6 +93,17 @@ what's under it, and anyone else gets 404. A `?` marks an optional field.
 | `POST …/models/:id/certificates` | engineer | |
 | `GET …/models/:id/certificates`, `…/certificates/:id` | | `valid`, `expired`, `suspended` or `withdrawn`. The second has the `evidence` and `later_tests` |
 | `GET /healthz` | anyone | |
+
+**To plan around devices that the lab doesn't have,** ask for `…/plan?unavailable=ID,ID`, with 1 to
+200 model ids in any order. Their runs go to other models, even if that takes more devices. An id
+means that one version. It isn't withdrawn: its passes and pending passes still count, and it's
+listed in `also_covers`. The list is for that request alone, so send it with each page. An empty
+list, an empty or repeated id, or more than 200 gets 400. Otherwise, an id that isn't one of the
+maker's models gets 404.
+
+**An unavailable model stays on the plan for a run that no other can take,** such as its own retest,
+or a test for which it has no sibling in the lab. Otherwise the whole plan could pass and leave it
+with a gap. No available model waits for such a run.
 
 A refused update makes nothing. Its first model at fault decides: 404 if it isn't the maker's, and
 otherwise the first 409 that fits of `superseded`, `taken`, `unknown_trait` and `no_change`. Last
@@ -135,17 +146,25 @@ Proved, for any rows that the store holds (src/promises.stet has the statements)
   otherwise `expired` from that moment. Until then it's `valid` just while each line still stands or
   is for a retired test, and `suspended` if not. `later_tests` has just the required tests that it
   has no line for, each as coverage decides it.
-- The plan gives runs only to active models that have a gap which no pending pass would close, and
-  none to a model that its twins' retests would let borrow. The exception is an active model that
-  inherits a failure, which gets the test unless it's waived or its own pass is pending. Once the
-  runs have passed and been verified, along with the pending passes, no active model has a gap.
-  That's for the whole plan, and while nothing else changes, such as a waiver's ending.
+- With every model available, the plan gives runs only to active models that have a gap which no
+  pending pass would close, and none to a model that its twins' retests would let borrow. The
+  exception is an active model that inherits a failure, which gets the test unless it's waived or its
+  own pass is pending. Once the runs have passed and been verified, along with the pending passes, no
+  active model has a gap. That's for the whole plan, and while nothing else changes, such as a
+  waiver's ending.
+- The same holds with unavailable models, but for two more kinds of run. An available model that has
+  no gap may stand in for unavailable ones, and an available twin doesn't wait for an unavailable
+  one's retest. The available models' runs and the pending passes are enough to cover every
+  available, active model.
+- An unavailable model gets a run only if it's failing, inherits a failure, has a failing twin that
+  won't be retested, or has no sibling to ask. A sibling can be asked unless it's unavailable,
+  withdrawn, or waived for a failure that it has or inherits.
 - An update drafts the next version of each model that it names, with the same name and traits apart
   from the new values. Saving them adds all of those and no other, and changes no stored model.
 
 These proofs go from the stored rows to the decision. They trust the store's tables, and that later
-results and versions get later ids. That each route passes on the right model and time, and writes
-the decision into its reply and its pages, is only tested.
+results and versions get later ids. That each route passes on the right model, time and list of
+unavailable models, and writes the decision into its reply and its pages, is only tested.
 
 Proved of every route:
 - A maker's models, results, waivers and certificates can be opened or changed only for its own
@@ -174,8 +193,10 @@ Only tested, mostly against a plain model of the rules after each step of a draw
 - A gap's `reason`, `changed_traits`, and the list of a television's versions.
 - Which updates are refused and why, and that a refusal or a crash leaves no part of one behind.
 - The plan's `awaiting_verification`, that it names each gap only once, and that each device on it
-  has a run that no other could be given. It's greedy, and gives no device a test that it's excused
-  from, so it may not be the shortest possible.
+  has a run that no other could be given. It's greedy, and gives a device a test that it's excused
+  from only in place of an unavailable one, so it may not be the shortest possible.
+- Which lists of unavailable models are refused, and that a list affects no later reply. The compiler
+  checks that asking for a plan saves nothing.
 - That names are unique, and that names, reasons and trait values aren't blank.
 - That a new administrator shuts the old ones out, and that there's exactly one after any three
   starts, or a crash during one.
