@@ -102,8 +102,9 @@ list, an empty or repeated id, or more than 200 gets 400. Otherwise, an id that 
 maker's models gets 404.
 
 **An unavailable model stays on the plan for a run that no other can take,** such as its own retest,
-or a test for which it has no sibling in the lab. Otherwise the whole plan could pass and leave it
-with a gap. No available model waits for such a run.
+or a test for which no sibling in the lab can be asked. One that's withdrawn, or waived for a failure,
+can't be. Without that run, the whole plan could pass and leave the model with a gap. No available
+model waits for such a run.
 
 A refused update makes nothing. Its first model at fault decides: 404 if it isn't the maker's, and
 otherwise the first 409 that fits of `superseded`, `taken`, `unknown_trait` and `no_change`. Last
@@ -129,6 +130,10 @@ Errors are `{"error": code, "message": …}`. A write can be retried under an `i
 
 ## What's proved, and what's only tested
 
+A model is *active* until it's withdrawn. On one test, it's *failing* if it has a failure that hasn't
+been rejected or followed by a verified pass. It has a *gap* if its coverage is `failed` or
+`untested`, and its *siblings* are the maker's other models that match it in that test's traits.
+
 Proved, for any rows that the store holds (src/promises.stet has the statements):
 - A model borrows only a verified pass of that test, from a model of the same maker that isn't
   failing it and matches exactly in each of its traits.
@@ -145,36 +150,35 @@ Proved, for any rows that the store holds (src/promises.stet has the statements)
 - A certificate's `expires_at` is the end of its first waiver. It's `withdrawn` if its model is, and
   otherwise `expired` from that moment. Until then it's `valid` just while each line still stands or
   is for a retired test, and `suspended` if not. `later_tests` has just the required tests that it
-  has no line for, each as coverage decides it.
-- With every model available, the plan gives runs only to active models that have a gap which no
-  pending pass would close, and none to a model that its twins' retests would let borrow. The
-  exception is an active model that inherits a failure, which gets the test unless it's waived or its
-  own pass is pending. Once the runs have passed and been verified, along with the pending passes, no
-  active model has a gap. That's for the whole plan, and while nothing else changes, such as a
-  waiver's ending.
-- The same holds with unavailable models, but for two more kinds of run. An available model that has
-  no gap may stand in for unavailable ones, and an available twin doesn't wait for an unavailable
-  one's retest. The available models' runs and the pending passes are enough to cover every
-  available, active model.
-- An unavailable model gets a run only if it's failing, inherits a failure, has a failing twin that
-  won't be retested, or has no sibling to ask. A sibling can be asked unless it's unavailable,
+  has no line for, each as coverage decides it. Failing one of those doesn't suspend it.
+- Once the whole plan's runs have passed, and they and the pending passes are verified, no active
+  model has a gap. The available models' runs, with the pending passes, are enough for every
+  available one. Both assume that nothing else changes meanwhile, such as a waiver's ending.
+- An active model that inherits a failure gets that test on the plan, unless it's waived or its own
+  pass is pending.
+- Any other run goes to an active model with a gap that neither the pending passes nor its twins'
+  retests on the plan would close. Unavailable models make two exceptions: a model with no gap may
+  stand in for them, and an available twin doesn't wait for an unavailable one's retest.
+- An unavailable model gets a run only if it's failing, inherits a failure, has a failing twin that's
+  withdrawn or waived, or has no sibling to ask. A sibling can be asked unless it's unavailable,
   withdrawn, or waived for a failure that it has or inherits.
 - An update drafts the next version of each model that it names, with the same name and traits apart
   from the new values. Saving them adds all of those and no other, and changes no stored model.
 
 These proofs go from the stored rows to the decision. They trust the store's tables, and that later
-results and versions get later ids. That each route passes on the right model, time and list of
-unavailable models, and writes the decision into its reply and its pages, is only tested.
+results and versions get later ids. The routes' own part is only tested: that they store what was
+sent, such as a result's outcome or a model's traits, pass on the right model, time and list of
+unavailable models, and write the decision into the reply and its pages.
 
 Proved of every route:
 - A maker's models, results, waivers and certificates can be opened or changed only for its own
   people, engineers and product owners. This trusts sign-in. That ids, counts, quotas and status
   codes give nothing away is only tested.
 - Only an engineer reviews a result or issues a certificate. Only a product owner grants a waiver,
-  for 366 days at most.
+  and only up to a fixed length. That the length is 366 days is only tested.
 - A certificate is stored only for an active model, with a line for every required test and no
   other. Each line has its test's name and traits, and cites evidence for that model, by the first
-  five rules above. A waived line doesn't gain a failure that's reported later.
+  five rules above, as of when it's issued. So a waived line won't show a failure reported later.
 - Each report, review, waiver, revocation and certificate records who really made it, and when.
 - A test is never renamed or removed, and a retired one stays retired.
 - A new result or waiver names a test, and one of its maker's models.
@@ -192,18 +196,20 @@ Only tested, mostly against a plain model of the rules after each step of a draw
   `later_tests`.
 - A gap's `reason`, `changed_traits`, and the list of a television's versions.
 - Which updates are refused and why, and that a refusal or a crash leaves no part of one behind.
-- The plan's `awaiting_verification`, that it names each gap only once, and that each device on it
-  has a run that no other could be given. It's greedy, and gives a device a test that it's excused
-  from only in place of an unavailable one, so it may not be the shortest possible.
+- That the plan is short: it names each gap once, and each device has a run that no other device on
+  the plan could be given. It may not be the shortest possible, since it picks devices greedily, and
+  asks a waived model only in place of an unavailable one.
+- The plan's `awaiting_verification`.
 - Which lists of unavailable models are refused, and that a list affects no later reply. The compiler
   checks that asking for a plan saves nothing.
 - That names are unique, and that names, reasons and trait values aren't blank.
 - That a new administrator shuts the old ones out, and that there's exactly one after any three
   starts, or a crash during one.
 - The three quotas, which the gate fills in the built server (test/quotas.stet).
-- Crashes, disk faults, races, the largest sizes, and that one account's plans don't hold up
-  another's.
+- Crashes, disk faults and races.
+- The largest sizes, and that one account's plans don't hold up another's. That's with one busy
+  account. When several ask for very large plans at once, some can get 500 (see REVIEWS.md).
 
-The last two are tried by slow/largest.stet, which the gate doesn't run. After `stet build`:
+That last item is tried by slow/largest.stet, which the gate doesn't run. After `stet build`:
 
     PROGRAM=tmp/main DATA=$(mktemp -d) PORT=8090 URL=http://127.0.0.1:8090 stet run slow/largest.stet
