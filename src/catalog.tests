@@ -1,5 +1,13 @@
 import server/scenarios
-import ./scenes { hire_team, refusal, with_server }
+import ./scenes { hire_team, Pair, refusal, Team, with_pair, with_server }
+
+fn Team.try_adding(self, name: Str) -> scenarios.Reply {
+  @engineer.post("/tests", json.object().put("name", name).put("traits", ["processor"]).finish())
+}
+
+fn Team.retire(self, test_id: Str) {
+  expect @owner.post("/tests/{test_id}/retire", "").status() == 200
+}
 
 test "an engineer defines a test, a product owner retires it, and a maker reads it" with scenarios {
   with_server(() => {
@@ -31,6 +39,19 @@ test "a test needs at least one well-spelled trait" with scenarios {
     engineer = hire_team().engineer
     for tags in [`[]`, `[""]`, `["Firmware"]`, `["remote control"]`, `null`] {
       expect engineer.post("/tests", `{"name":"Keys","traits":` + tags + "}").status() == 400
+    }
+  })
+}
+
+test "a retired test can't be added again without its failures" with scenarios {
+  with_pair(pair => {
+    Pair { team, acme, playback, x55, .. } = pair
+    team.verify(acme, acme.report(x55, playback, "failed"))
+    team.retire(playback)
+    for name in ["Playback", "PLAYBACK", " Play\u{200b}back"] {
+      refused = team.try_adding(name)
+      expect refused.status() == 409 and refused.text_at("error") == "retired"
+      expect refused.text_at("message").contains(playback)
     }
   })
 }

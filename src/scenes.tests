@@ -146,3 +146,16 @@ pub fn with_lineup(scene: fn(Lineup)) {
     scene(Lineup { team, acme, playback, boot, x43, x55 })
   })
 }
+
+// Acme has two televisions that differ only in size, and no results. The one test is Playback.
+pub data Pair { team: Team, acme: Company, playback: Text, x43: Device, x55: Device }
+
+pub fn with_pair(scene: fn(Pair)) {
+  with_server(() => {
+    team = hire_team()
+    (acme, playback) = (team.add_maker("acme"), team.add_test("Playback", ["processor"]))
+    x43 = acme.add_model("X43", "processor=mt96 firmware=1 size=43")
+    x55 = acme.add_model("X55", "processor=mt96 firmware=1 size=55")
+    scene(Pair { team, acme, playback, x43, x55 })
+  })
+}
