@@ -11,6 +11,7 @@ import ./history { Outcome, Review }
 import ./promises
 import ./records { Records }
 import ./traits { Tags, Traits }
+import ./wording
 
 pub type Name = Text
   where it.size <= 200 and not unicode.trim(it).is_empty(),
@@ -197,6 +198,18 @@ pub State is saved_state.Stored {
 
     kept_tests_fixed = tx.keeps_rule("a test keeps its name, and is retired for good", tests_fixed)
     proved require kept_tests_fixed
+
+    // People know a test by its name, but results belong to its id.
+    names_unused = tests.all_changes(before.tests, (_, old_test, new_test) => {
+      entry = new_test else return false
+      name_key = wording.name_key(entry.name)
+      old_test is not none
+        or before.tests.all().to_list().all(((_, was)) => wording.name_key(was.name) != name_key)
+    })
+
+    kept_names_unused =
+      tx.keeps_rule("a new test has no earlier test's name, even a retired one's", names_unused)
+    proved require kept_names_unused
 
     makers_apart = before.keeps_apart(tx.user_id, before.models, models)
       and before.keeps_apart(tx.user_id, before.results, results)

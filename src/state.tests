@@ -30,7 +30,7 @@ fn sample() -> State {
 // X65 is X55's twin, and has passed both tests. Each other row falls short in the way that it says.
 fn add_evidence(edit state: State) {
   state.tests.put("keys", Test { ..playback, name: "Keys" })
-  state.tests.put("retired", Test { ..playback, is_retired: true })
+  state.tests.put("retired", Test { ..subtitles, is_retired: true })
   for (id, model) in [
     ("x65", x55),
     ("withdrawn", Model { ..x55, is_withdrawn: true }),
@@ -87,6 +87,7 @@ const waiver = Waiver {
 const certificate = Certificate { model_id: "x55", issued: stamp, lines: [] }
 const x55 = Model { name: "X55", traits: Map.of_pairs([("processor", "mt96")]) }
 const playback = Test { name: "Playback", tags: ["processor"] }
+const subtitles = Test { ..playback, name: "Subtitles" }
 
 // Returns whether the rules let someone with `user_id`'s role make this edit. They act under the
 // account in `stamp`, so that it's their role that decides.
@@ -115,7 +116,7 @@ test "only the administrator registers makers and people" {
 }
 
 test "engineers tag tests, product owners retire them, and nobody removes one" {
-  expect who_may(state => state.tests.put("new", playback)) == ["engineer"]
+  expect who_may(state => state.tests.put("new", Test { ..playback, name: "New" })) == ["engineer"]
   expect who_may(state => state.tests.put("playback", Test { ..playback, tags: ["memory"] }))
     == ["engineer"]
   expect who_may(state => state.tests.put("playback", Test { ..playback, is_retired: true }))
@@ -125,7 +126,12 @@ test "engineers tag tests, product owners retire them, and nobody removes one" {
 
 test "a test keeps its name, and is retired for good" {
   expect who_may(state => state.tests.put("playback", Test { ..playback, name: "Other" })) == []
-  expect who_may(state => state.tests.put("retired", playback)) == []
+  expect who_may(state => state.tests.put("retired", subtitles)) == []
+}
+
+test "a new test has no earlier test's name, even a retired one's" {
+  name: Name = each("Playback", "Subtitles", "SUB\u{200b}TITLES ")
+  expect who_may(state => state.tests.put("new", Test { ..playback, name })) == []
 }
 
 test "a maker's rows stay its own" {
