@@ -34,7 +34,7 @@
 - An update sets at least one trait, or gets 400. Its 409 names the model at fault by name, version
   and id, except for `quota`, which is about the whole update. A reply of megabytes isn't kept for
   its idempotency key, so a retry of such an update gets 409 `already_done`.
-- Names of makers, required tests and one maker's televisions are unique, ignoring case, invisible
+- Names of makers, tests (even retired ones) and one maker's televisions are unique, ignoring case, invisible
   characters, and the kind and number of spaces. A new name can't have a control character. A
   television's name is free only when every version is withdrawn and none has results. If one update
   would bring back two withdrawn televisions of the same name, the second is `taken`.

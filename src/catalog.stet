@@ -5,7 +5,8 @@ import server/http { Created, Reply, Request, Response, SignedIn }
 import server/verbs { Verbs }
 import ./access
 import ./paging { Page, Paging }
-import ./state { database, Test }
+import ./refusals
+import ./state { database, State, Test }
 import ./traits { Tags }
 import ./wording { NewName }
 
@@ -45,10 +46,20 @@ fn add(caller: SignedIn<Text>, request: Request, new: NewTest) -> Response {
       fail error.conflict("a test already has that name", code: "taken")
     }
 
+    if latest_named(state, new.name) is some(retired_id) {
+      return refusals.conflict("the retired test {retired_id} has that name", code: "retired")
+    }
+
     (id, entry) = (tx.new_id(), Test { name: new.name, tags: new.traits })
     state.tests.insert(id, entry)
     Created(view(id, entry)).respond()
   })
+}
+
+// The id of the last test that was added under this name. Older data can have several.
+fn latest_named(state: State, name: Str) -> Text? {
+  (tests, name_key) = (state.tests.all().to_list(), wording.name_key(name))
+  tests.last_where(((_, entry)) => wording.name_key(entry.name) == name_key).map(((id, _)) => id)
 }
 
 data NewTags is Json { traits: Tags }

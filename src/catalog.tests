@@ -30,7 +30,7 @@ test "an engineer defines a test, a product owner retires it, and a maker reads 
     again = `{"name":"playback","traits":["processor"]}`
     expect refusal(team.engineer.post("/tests", again)) == "409 taken"
     expect team.owner.post("/tests/{id}/retire", "").json_at("is_retired") == "true"
-    expect team.engineer.post("/tests", again).status() == 201
+    expect refusal(team.engineer.post("/tests", again)) == "409 retired"
   })
 }
 
@@ -54,4 +54,13 @@ test "a retired test can't be added again without its failures" with scenarios {
       expect refused.text_at("message").contains(playback)
     }
   })
+}
+
+test "where older data has several retired tests of one name, the latest is named" {
+  var state = State {}
+  for (id, name) in [("1", "Playback"), ("2", "PLAYBACK"), ("3", "Boot")] {
+    state.tests.put(id, Test { name, tags: ["processor"], is_retired: true })
+  }
+
+  expect latest_named(state, "Playback") == "2" and latest_named(state, "Keys") is none
 }

@@ -7,6 +7,7 @@ import server/verbs { Verbs }
 import ./access { Viewer }
 import ./models { ModelView }
 import ./records { Records, television_of }
+import ./refusals
 import ./state { database, Lineage, MakerTable, Model, ModelIndexes, State }
 import ./traits { Traits }
 import ./wording { NewTraits }
@@ -172,10 +173,8 @@ table fault_of(
 }
 
 data Refusal { id: Text, model: Model, fault: Fault }
-data RefusalView is Json { error: Text, message: Text }
 
-// An `error.Error`'s message is logged, and so can't have a maker's name for its model.
 fn Refusal.respond(self) -> Response {
   message = "{@model.name} (version {@model.version()}, id {@id}) {@fault.words}"
-  http.json(409, json.encode(RefusalView { error: @fault.name, message }))
+  refusals.conflict(message, code: @fault.name)
 }
