@@ -20,6 +20,7 @@
    a failure of that required test. It does if it has no result that counts, and the nearest earlier
    version that has one is failing, whichever traits changed.
 10. An update makes all of its versions or none, and rewrites nothing about the old ones.
+11. Retiring and reinstating a test loses no failure, and only a product owner can do either.
 
 ## Other rules
 - The administrator registers makers and accounts, and has no role of their own. They set each
@@ -28,6 +29,8 @@
 - Trait names are lower-case letters, digits and underscores. Values match byte for byte, so `2GB`
   isn't `2 GB`. A trait that a model doesn't declare matches nothing, so it runs that test itself.
 - Every test that isn't retired is required of every model. New tags take effect at once.
+- Older data can have several tests of one name. Each keeps its own results, and one can be
+  reinstated only while the others are retired.
 - A model's traits never change. An update makes the next version of a television: a new model with
   the same name and trait names, and no results, waivers or certificates. Only the latest version
   can be updated, even if it's withdrawn. The old one carries on until it's withdrawn.
@@ -73,9 +76,9 @@
   any line no longer holds: the result was rejected, the waiver revoked, the model or its lender is
   now failing where a pass was cited, a twin is failing or the model inherits a failure where one
   was borrowed, or new tags end the match. Other evidence doesn't take that line's place, so issue a
-  new certificate. Lines of retired tests no longer suspend it.
-- A certificate speaks for the tests that it lists. One that's added later never affects its status,
-  even if the model fails it, and is shown in `later_tests`.
+  new certificate. A line doesn't suspend it while its test is retired.
+- A certificate speaks for the tests that it lists. One that's added later, or was retired when it
+  was issued, never affects its status, even if the model fails it, and is shown in `later_tests`.
 - Quotas: 500 required tests of up to 32 traits, and for each maker 1,000 models of up to 64 traits
   and 100,000 results. Every version counts as a model, withdrawn or not. An engineer can still
   report past the results' quota.

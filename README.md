@@ -74,7 +74,7 @@ what's under it, and anyone else gets 404. A `?` marks an optional field.
 | `GET /makers`, `GET /tests` | signed in | A maker sees only itself |
 | `POST /tests` | engineer | `name`, `traits` (a list of names) |
 | `PUT /tests/:id/traits` | engineer | `traits` |
-| `POST /tests/:id/retire` | product owner | |
+| `POST /tests/:id/retire`, `POST /tests/:id/reinstate` | product owner | |
 | `POST …/models` | maker | `name`, `traits` (an object of texts) |
 | `POST …/models/:id/withdraw` | maker | |
 | `POST …/updates` | maker | `model_ids` (1 to 200), `traits` (the new values). Replies with the new `models` |
@@ -93,6 +93,13 @@ what's under it, and anyone else gets 404. A `?` marks an optional field.
 | `POST …/models/:id/certificates` | engineer | |
 | `GET …/models/:id/certificates`, `…/certificates/:id` | | `valid`, `expired`, `suspended` or `withdrawn`. The second has the `evidence` and `later_tests` |
 | `GET /healthz` | anyone | |
+
+**To undo retiring a test,** reinstate it. Its results, waivers and certificate lines then count as
+if it had never been retired. That gets 409 `quota` at 500 required tests, and otherwise `taken` if
+a required test has its name. For a test that's already required, it changes nothing. Adding a test
+gets the same two refusals, and then 409 `retired` if a retired test has the name, with the latest
+such test's id in the message. **A test under another name starts with no history,** so no model is
+failing it.
 
 **To plan around devices that the lab doesn't have,** ask for `…/plan?unavailable=ID,ID`, with 1 to
 200 model ids in any order. Their runs go to other models, even if that takes more devices. An id
@@ -180,7 +187,9 @@ Proved of every route:
   other. Each line has its test's name and traits, and cites evidence for that model, by the first
   five rules above, as of when it's issued. So a waived line won't show a failure reported later.
 - Each report, review, waiver, revocation and certificate records who really made it, and when.
-- A test is never renamed or removed, and a retired one stays retired.
+- A test is never renamed or removed, and only a product owner retires or reinstates one.
+- A new test has no earlier test's name, and a reinstated one has no required test's. Which names
+  count as the same is only tested.
 - A new result or waiver names a test, and one of its maker's models.
 - A new version has the name and television of the one before it, and the next number.
 - A model's name, traits and version, a result's outcome, a waiver's end and a stored certificate

@@ -15,7 +15,7 @@ pub type Action =
   | waive
   | certify
 
-// Retiring a test excuses every model from it for good, so that's a product owner's decision.
+// Retiring a test excuses every model from it, so that and undoing it are for a product owner.
 table may(role: Role, action: Action) -> Bool {
   :engineer      | :define_test or :certify         => true
   :engineer      | :report_result or :review_result => true

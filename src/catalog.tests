@@ -1,5 +1,6 @@
-import server/scenarios
-import ./scenes { hire_team, Pair, refusal, Team, with_pair, with_server }
+import tasks
+import server/scenarios { kill, start }
+import ./scenes { created, hire_team, Pair, refusal, Team, with_pair, with_server }
 
 fn Team.try_adding(self, name: Str) -> scenarios.Reply {
   @engineer.post("/tests", json.object().put("name", name).put("traits", ["processor"]).finish())
@@ -7,6 +8,10 @@ fn Team.try_adding(self, name: Str) -> scenarios.Reply {
 
 fn Team.retire(self, test_id: Str) {
   expect @owner.post("/tests/{test_id}/retire", "").status() == 200
+}
+
+fn Team.try_reinstating(self, test_id: Str) -> scenarios.Reply {
+  @owner.post("/tests/{test_id}/reinstate", "")
 }
 
 test "an engineer defines a test, a product owner retires it, and a maker reads it" with scenarios {
@@ -63,4 +68,79 @@ test "where older data has several retired tests of one name, the latest is name
   }
 
   expect latest_named(state, "Playback") == "2" and latest_named(state, "Keys") is none
+}
+
+test "a product owner reinstates a test, and its failures count again" with scenarios {
+  with_pair(pair => {
+    Pair { team, acme, playback, x43, x55 } = pair
+    team.verify(acme, acme.report(x43, playback, "passed"))
+    issued = created(team.engineer.post("{x55.path}/certificates", ""))
+    certificate = "{acme.path}/certificates/{issued}"
+    team.verify(acme, acme.report(x55, playback, "failed"))
+    (suspended, listed) = (acme.person.get(certificate), acme.person.get("/tests"))
+    expect suspended.text_at("status") == "suspended"
+
+    team.retire(playback)
+    for person in [team.admin, team.engineer, acme.person] {
+      expect refusal(person.post("/tests/{playback}/reinstate", "")) == "403 not_allowed"
+    }
+
+    expect team.try_reinstating("nothing").status() == 404
+    expect acme.person.get(certificate).text_at("status") == "valid"
+    for _ in 0..2 {
+      reply = team.try_reinstating(playback)
+      expect reply.status() == 200 and reply.json_at("is_retired") == "false"
+      expect reply.body == listed.json_at("items.0")
+    }
+
+    for _ in 0..2 {
+      expect acme.person.get(certificate).body == suspended.body and acme.statuses(x55) == "failed"
+      expect refusal(team.engineer.post("{x55.path}/certificates", "")) == "409 not_covered"
+      plan = acme.person.get("{acme.path}/plan")
+      expect plan.int_at("device_count") == 1 and plan.text_at("devices.0.model_id") == x55.id
+      kill()
+      start([])
+    }
+  })
+}
+
+test "a certificate from while a test was retired has it as a later test" with scenarios {
+  with_pair(pair => {
+    Pair { team, acme, playback, x43, x55 } = pair
+    team.verify(acme, acme.report(x55, playback, "failed"))
+    team.retire(playback)
+    team.verify(acme, acme.report(x43, team.add_test("Remote", ["firmware"]), "passed"))
+    issued = created(team.engineer.post("{x55.path}/certificates", ""))
+    expect team.try_reinstating(playback).status() == 200
+
+    shown = acme.person.get("{acme.path}/certificates/{issued}")
+    expect shown.text_at("status") == "valid" and shown.int_at("later_tests.size") == 1
+    expect shown.text_at("later_tests.0.test_id") == playback
+    expect shown.text_at("later_tests.0.status") == "failed"
+  })
+}
+
+test "the quota comes first, even when two callers want its last place" with scenarios {
+  set_time_limit(5m)
+  with_pair(pair => {
+    Pair { team, playback, .. } = pair
+    (boot, keys) = (team.add_test("Boot", ["processor"]), team.add_test("Keys", ["remote"]))
+    for id in [playback, boot] { team.retire(id) }
+    for number in 0..498 { _ = team.add_test("{number}", ["processor"]) }
+    replies = simulate(only: [], () => tasks.map([playback, boot], id => team.try_reinstating(id)))
+    expect replies.map(reply => reply.status()).sorted() == [200, 409]
+
+    left_out = if replies[0].status() == 200 { boot } else { playback }
+    expect refusal(team.try_reinstating(left_out)) == "409 quota"
+    for name in ["Playback", "Boot"] { expect refusal(team.try_adding(name)) == "409 quota" }
+    expect team.try_reinstating(keys).status() == 200
+  })
+}
+
+test "where older data has a required test of the same name, a retired one stays out" {
+  var state = State {}
+  state.tests.put("1", Test { name: "Playback", tags: ["processor"], is_retired: true })
+  check_can_require(state, "Playback")
+  state.tests.put("2", Test { name: "PLAYBACK", tags: ["processor"] })
+  expect check_can_require(state, "Playback") fails error.Error { code: "taken", .. }
 }

@@ -27,6 +27,7 @@ type Step =
   | add_test(TagsAt)
   | retag(on: u8, tags: TagsAt)
   | retire(u8)
+  | reinstate(u8)
   | withdraw(ModelAt)
   | update(model: ModelAt, change: ChangeAt)
   | certify(ModelAt)
@@ -88,10 +89,11 @@ fn World.take_step(edit self, step: Step) {
       body = json.object().put("traits", exam.tags).finish()
       expect @team.engineer.put("/tests/{exam.id}/traits", body).status() == 200
     }
-    :retire(on) => {
+    :retire(on) | :reinstate(on) => {
       edit exam = @reference.exams[on % tests]
-      exam.is_retired = true
-      expect @team.owner.post("/tests/{exam.id}/retire", "").status() == 200
+      exam.is_retired = step is :retire(_)
+      action = if exam.is_retired { "retire" } else { "reinstate" }
+      expect @team.owner.post("/tests/{exam.id}/{action}", "").status() == 200
     }
     :withdraw(model) => {
       @maker_of(model % models).withdraw(@models[model % models])
@@ -443,7 +445,7 @@ test "the server agrees with the model, and its plan leaves no gap" (steps: List
 // Drawn lists are short, and soon retire every test. So a long history is drawn by these odds.
 fn usual_step(edit rng: random.Rng) -> Step {
   (model, number, tags) = (rng.below(12), u8(rng.below(256)), rng.below(3))
-  match rng.below(72) {
+  match rng.below(75) {
     0..=15 => :report(model, number, is_pass: rng.below(3) > 0, is_verified: rng.below(2) > 0)
     16..=19 => :verify(number)
     20..=23 => :reject(number)
@@ -457,6 +459,7 @@ fn usual_step(edit rng: random.Rng) -> Step {
     49..=50 => :follow_plan(rng.below(2))
     51..=58 => :update(model, rng.below(4))
     59..=68 => :move_in_or_out(model)
+    69..=71 => :reinstate(number)
     else => :next_day
   }
 }

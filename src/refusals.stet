@@ -1,4 +1,5 @@
-// Refusals that name a row. An `error.Error`'s message is logged, and so can't have a name or an id.
+// Refusals that name a row. An `error.Error`'s message is logged, and so can't have a name or an
+// id.
 import json { Json }
 import server/http { Response }
 

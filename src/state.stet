@@ -184,31 +184,37 @@ pub State is saved_state.Stored {
     })
 
     kept_by_staff = tx.keeps_rule(
-      "engineers tag tests, product owners retire them, and nobody removes one",
+      "engineers tag tests, product owners retire and reinstate them, and nobody removes one",
       by_staff,
     )
     proved require kept_by_staff
 
     tests_fixed = tests.all_changes(before.tests, (_, old_test, new_test) => {
       was = old_test else return true
-      new_test is some(entry)
-        and entry.name == was.name
-        and (entry.is_retired or not was.is_retired)
+      new_test?.name == was.name
     })
 
-    kept_tests_fixed = tx.keeps_rule("a test keeps its name, and is retired for good", tests_fixed)
+    kept_tests_fixed = tx.keeps_rule("a test keeps its name", tests_fixed)
     proved require kept_tests_fixed
 
-    // People know a test by its name, but results belong to its id.
+    // People know a test by its name, but results belong to its id. Older data can have a retired
+    // test and a later one of the same name.
     names_unused = tests.all_changes(before.tests, (_, old_test, new_test) => {
       entry = new_test else return false
+      rivals = match old_test {
+        none => before.tests.all().to_list()
+        some(was) if was.is_retired and not entry.is_retired => before.required_tests()
+        some(_) => return true
+      }
+
       name_key = wording.name_key(entry.name)
-      old_test is not none
-        or before.tests.all().to_list().all(((_, was)) => wording.name_key(was.name) != name_key)
+      rivals.all(((_, rival)) => wording.name_key(rival.name) != name_key)
     })
 
-    kept_names_unused =
-      tx.keeps_rule("a new test has no earlier test's name, even a retired one's", names_unused)
+    kept_names_unused = tx.keeps_rule(
+      "a new test has no earlier test's name, and a reinstated one no required test's",
+      names_unused,
+    )
     proved require kept_names_unused
 
     makers_apart = before.keeps_apart(tx.user_id, before.models, models)

@@ -31,6 +31,7 @@ fn sample() -> State {
 fn add_evidence(edit state: State) {
   state.tests.put("keys", Test { ..playback, name: "Keys" })
   state.tests.put("retired", Test { ..subtitles, is_retired: true })
+  state.tests.put("namesake", Test { ..playback, is_retired: true })
   for (id, model) in [
     ("x65", x55),
     ("withdrawn", Model { ..x55, is_withdrawn: true }),
@@ -115,23 +116,24 @@ test "only the administrator registers makers and people" {
   expect who_may(state => state.makers.put("new", Maker { name: "New" })) == ["admin"]
 }
 
-test "engineers tag tests, product owners retire them, and nobody removes one" {
+test "engineers tag tests, product owners retire and reinstate them, and nobody removes one" {
   expect who_may(state => state.tests.put("new", Test { ..playback, name: "New" })) == ["engineer"]
   expect who_may(state => state.tests.put("playback", Test { ..playback, tags: ["memory"] }))
     == ["engineer"]
   expect who_may(state => state.tests.put("playback", Test { ..playback, is_retired: true }))
     == ["owner"]
+  expect who_may(state => state.tests.put("retired", subtitles)) == ["owner"]
   expect who_may(state => state.tests.remove("playback")) == []
 }
 
-test "a test keeps its name, and is retired for good" {
+test "a test keeps its name" {
   expect who_may(state => state.tests.put("playback", Test { ..playback, name: "Other" })) == []
-  expect who_may(state => state.tests.put("retired", subtitles)) == []
 }
 
-test "a new test has no earlier test's name, even a retired one's" {
+test "a new test has no earlier test's name, and a reinstated one no required test's" {
   name: Name = each("Playback", "Subtitles", "SUB\u{200b}TITLES ")
   expect who_may(state => state.tests.put("new", Test { ..playback, name })) == []
+  expect who_may(state => state.tests.put("namesake", playback)) == []
 }
 
 test "a maker's rows stay its own" {
