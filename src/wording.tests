@@ -1,7 +1,7 @@
 import json
 import server/scenarios
 import ./samples { traits_of }
-import ./scenes { Company, hire_team, Team, waiver_body, with_server }
+import ./scenes { Company, hire_team, Pair, refusal, Team, waiver_body, with_pair, with_server }
 
 // The statuses from giving this name to a maker, a test and a model.
 fn name_each(team: Team, company: Company, name: Str) -> List<Int> {
@@ -69,5 +69,41 @@ test "every text that's required has to show something" with scenarios {
       expect team.owner.post("{x55.path}/waivers", grant).status() == 400
       expect acme.person.post("{acme.path}/models", model).status() == 400
     }
+  })
+}
+
+// The statuses from submitting a model with this firmware, and from updating another to it.
+fn set_firmware(firmware: Str) -> List<Int> {
+  var statuses = List<Int>()
+  with_pair(pair => {
+    Pair { acme, x55, .. } = pair
+    parts = json.object().put("processor", "mt96").put("firmware", firmware).put("size", "43")
+    model = json.object().put("name", "X43B").object("traits", parts)
+    values = json.object().put("firmware", firmware)
+    update = json.object().put("model_ids", [x55.id]).object("traits", values)
+    statuses.push(acme.person.post("{acme.path}/models", model.finish()).status())
+    statuses.push(acme.person.post("{acme.path}/updates", update.finish()).status())
+  })
+
+  statuses
+}
+
+test "a stray space doesn't make a value new" with scenarios {
+  firmware = each("1 ", "1\n", "1\u{a0}", "1\u{200b}", "1\u{202e}", "1\u{2800}", " 1", "1  beta")
+  expect set_firmware(firmware) == [400, 400]
+}
+
+test "a value can have single spaces between its words, in any script" with scenarios {
+  expect set_firmware(each("1 beta", "2 GB", "версия 2")) == [201, 201]
+}
+
+test "a blank Braille cell is a space" with scenarios {
+  with_pair(pair => {
+    Pair { team, acme, playback, x43, .. } = pair
+    model = `{"name":"X43\u2800","traits":{"firmware":"1"}}`
+    expect acme.person.post("{acme.path}/models", model.replace("X43", "")).status() == 400
+    expect refusal(acme.person.post("{acme.path}/models", model)) == "409 taken"
+    grant = waiver_body(playback, "2027-04-01T00:00:00Z").replace("A fix is due.", "\u{2800}")
+    expect team.owner.post("{x43.path}/waivers", grant).status() == 400
   })
 }
