@@ -2,6 +2,7 @@ import json
 import server/scenarios
 import ./samples { traits_of }
 import ./scenes { Company, hire_team, Pair, refusal, Team, waiver_body, with_pair, with_server }
+import ./traits { TraitValue }
 
 // The statuses from giving this name to a maker, a test and a model.
 fn name_each(team: Team, company: Company, name: Str) -> List<Int> {
@@ -106,4 +107,64 @@ test "a blank Braille cell is a space" with scenarios {
     grant = waiver_body(playback, "2027-04-01T00:00:00Z").replace("A fix is due.", "\u{2800}")
     expect team.owner.post("{x43.path}/waivers", grant).status() == 400
   })
+}
+
+fn is_new_value(value: Str) -> Bool {
+  stored = TraitValue.of(value) else return false
+  NewTraits.of(Map.of_pairs([("cpu", "m"), ("firmware", stored)])) is not none
+}
+
+// The characters that draw nothing. Unicode's properties give all but a few blank symbols, and a
+// few of its format characters are signs that do show.
+fn blank_chars() -> Set<Char> {
+  var blanks = Set.of("\u{2800}\u{fffc}\u{13440}\u{13441}\u{13442}\u{16fe4}\u{1d159}".char_list())
+  signs = "\u{600}\u{601}\u{602}\u{603}\u{604}\u{605}\u{6dd}\u{70f}\u{890}\u{891}\u{8e2}"
+    + "\u{110bd}\u{110cd}"
+  for property in ["Control", "Format", "White_Space", "Default_Ignorable_Code_Point"] {
+    ranges = unicode.property_ranges(property) else panic("an unknown property")
+    for range in ranges.chunks(2) {
+      for code in range[0]..=range[1] { blanks.add(Char.of(u32(code)) else continue) }
+    }
+  }
+
+  blanks.difference(Set.of(signs.char_list()))
+}
+
+test "no character that draws nothing makes a value or a name new, or is a reason" {
+  for char in blank_chars() {
+    for (plain, disguised) in [("1", "1{char}"), ("1", "{char}1"), ("1 b", "1 {char}b")] {
+      expect not is_new_value(disguised)
+      expect NewName.of(disguised) is none or name_key(disguised) == name_key(plain)
+    }
+
+    expect is_new_value("1{char}b") == (char == ' ')
+    expect NewReason.of("{char}") is none
+  }
+}
+
+test "any other character can be in a value" {
+  set_time_limit(2m)
+  blanks = blank_chars()
+  for code in 0..0x110000 {
+    char = Char.of(u32(code)) else continue
+    if unicode.category(char) is :unassigned | :private_use { continue }
+    expect blanks.has(char) or is_new_value("{char} 1{char}")
+  }
+}
+
+table Piece  | typed: Str | seen: Str {
+  letter     | "я"        | "я"
+  space      | " "        | " "
+  wide_space | "\u{3000}" | " "
+  braille    | "\u{2800}" | " "
+  tab        | "\t"       | " "
+  joiner     | "\u{200d}" | ""
+}
+
+// So two new values that look alike are the same.
+test "a value is accepted just if it's typed as it's read" {
+  pieces = List.filled_by(each(1..=5), _ => each(Piece.all))
+  typed = pieces.map(piece => piece.typed).join("")
+  as_read = pieces.map(piece => piece.seen).join("").words().list().join(" ")
+  expect is_new_value(typed) == (typed == as_read)
 }
