@@ -41,6 +41,9 @@
   characters, and the kind and number of spaces. A new name can't have a control character. A
   television's name is free only when every version is withdrawn and none has results. If one update
   would bring back two withdrawn televisions of the same name, the second is `taken`.
+- In values, names and reasons, a blank Braille cell (U+2800) is a kind of space. The invisible
+  characters are those that Unicode calls ignorable, and a few blank symbols such as U+FFFC. An older
+  value that would be refused today blocks no update of other traits, and the next version keeps it.
 - A withdrawn model leaves the plan, and gets no waivers or certificates. It still lends its passes.
 - A failure counts from when it's reported, even unverified, until an engineer rejects it or
   verifies a pass reported later on that model.

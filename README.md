@@ -11,6 +11,11 @@ no test is tagged with that trait. So a maker can submit a failed television aga
 added or changed, and borrow. If they still match in the test's traits, the failure is shown in
 `failing_siblings`, which an engineer should read before issuing a certificate.
 
+So that a stray space can't do the same, a new trait value gets 400 if it has a control or invisible
+character, or any spacing except single ordinary spaces between words. **Look-alike letters aren't
+caught,** such as a Cyrillic Х for a Latin X. Values that were stored before this rule stay as they
+are, and still match byte for byte.
+
 An update, as for new firmware, makes the next *version* of a television. A model with no result of
 its own that counts *inherits* a failure if the nearest earlier version that has one is failing,
 whichever traits changed. It then borrows no pass of that test, and the plan gives it the test
@@ -211,7 +216,8 @@ Only tested, mostly against a plain model of the rules after each step of a draw
 - The plan's `awaiting_verification`.
 - Which lists of unavailable models are refused, and that a list affects no later reply. The compiler
   checks that asking for a plan saves nothing.
-- That names are unique, and that names, reasons and trait values aren't blank.
+- That makers' and televisions' names are unique, that names and reasons aren't blank, and which
+  trait values are refused. Each Unicode character that draws nothing is tried in all three.
 - That a new administrator shuts the old ones out, and that there's exactly one after any three
   starts, or a crash during one.
 - The three quotas, which the gate fills in the built server (test/quotas.stet).

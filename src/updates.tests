@@ -2,6 +2,7 @@ import tasks
 import server/scenarios
 import ./scenes { Company, Device, Lineup, refusal, update_body, with_lineup }
 import ./samples
+import ./state { Maker, Person }
 
 // The ids of a television's versions.
 fn versions(company: Company, model: Device, query: Str = "") -> List<Text> {
@@ -189,4 +190,18 @@ test "whatever fails, an update makes all of its versions or none, and only once
     expect keyed.try_update([x43, x55], "firmware=2").status() == 201
     expect [x43, x55].map(model => versions(acme, model).size) == [2, 2]
   })
+}
+
+test "an older value that would be refused today is kept, and blocks no update of other traits" {
+  older = Model { name: "X43", traits: Map.of_pairs([("firmware", "1\u{200b} "), ("size", "43")]) }
+  var state = State {}
+  state.makers.put("acme", Maker { name: "Acme" })
+  state.people.put("ann", Person { name: "Ann", role: :maker("acme") })
+  viewer = access.writer_for(state, saved_state.fake_tx("ann", samples.now), "acme", :manage_models)
+  state.models.put(viewer.key("x43"), viewer.seal(older))
+
+  for (parts, firmware) in [("size=44", "1\u{200b} "), ("firmware=1", "1")] {
+    new = NewUpdate { model_ids: ["x43"], traits: samples.traits_of(parts) }
+    expect draft(state, viewer, new)[0].traits["firmware"] == firmware
+  }
 }
