@@ -1,6 +1,6 @@
 import tasks
 import server/scenarios { day, move_clock, power_loss, start }
-import ./scenes { Company, created, hire_team, refusal, result_body, with_server }
+import ./scenes { Company, created, hire_team, Pair, refusal, result_body, with_pair, with_server }
 
 fn status(company: Company, id: Str) -> Text {
   company.person.get("{company.path}/certificates/{id}").text_at("status")
@@ -160,5 +160,26 @@ test "a certificate tells of the tests added since, and stays valid" with scenar
     expect status(acme, id) == "valid"
     expect team.owner.post("/tests/{subtitles}/retire", "").status() == 200
     expect later_tests(acme, id) == [] and status(acme, id) == "valid"
+  })
+}
+
+test "a waived line shows a failure that's reported later, until a pass clears it" with scenarios {
+  with_pair(pair => {
+    Pair { team, acme, playback, x43, x55 } = pair
+    _ = team.waive(x43, playback, "2027-04-01T00:00:00Z")
+    issued = team.engineer.post("{x43.path}/certificates", "")
+    (certificate, covered) = ("{acme.path}/certificates/{created(issued)}", "{x43.path}/coverage")
+    expect not issued.contains("own_failure")
+
+    failure = acme.report(x43, playback, "failed")
+    shown = acme.person.get(certificate)
+    expect shown.text_at("status") == "valid" and shown.text_at("evidence.0.status") == "waived"
+    expect shown.contains(failure)
+    expect shown.text_at("evidence.0.own_failure") == failure
+    expect acme.person.get(covered).text_at("tests.0.own_failure") == failure
+    expect not acme.person.get("{x55.path}/coverage").contains("own_failure")
+
+    team.verify(acme, acme.report(x43, playback, "passed"))
+    for path in [certificate, covered] { expect not acme.person.get(path).contains("own_failure") }
   })
 }
