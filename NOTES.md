@@ -21,6 +21,7 @@
    version that has one is failing, whichever traits changed.
 10. An update makes all of its versions or none, and rewrites nothing about the old ones.
 11. Retiring and reinstating a test loses no failure, and only a product owner can do either.
+12. A certificate's line for a required test always shows that its model is failing it today.
 
 ## Other rules
 - The administrator registers makers and accounts, and has no role of their own. They set each

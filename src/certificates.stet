@@ -61,13 +61,22 @@ data CertificateView is Json {
 }
 
 fn view(state: State, viewer: Viewer, id: Str, dossier: Dossier, now: Moment) -> CertificateView {
+  claim every records: Records, model_id: Text {
+    if succeeds and records.has_dossier(model_id, dossier) {
+      every shown in result.evidence {
+        line = shown.line.value
+        promises.shows_own_failure(records, model_id, line.test_id, line.own_failure)
+      }
+    }
+  }
+
   certificate = viewer.find(state.certificates, id)
   model = viewer.find(state.models, certificate.model_id)
   CertificateView {
     summary: format.Flat { value: summary(id, certificate, model, dossier, now) },
     traits: model.traits,
     evidence: certificate.lines.map(line => EvidenceView {
-      line: format.Flat { value: coverage.line_view(state, viewer, line, dossier.cases) },
+      line: format.Flat { value: coverage.line_view(state, viewer, line, dossier) },
       still_holds: evidence.still_holds(line, dossier, now),
     }),
     later_tests: evidence.later_lines(certificate.lines, dossier, now).map(line => LaterTest {

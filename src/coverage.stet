@@ -3,8 +3,11 @@ import json { Json }
 import server/http { Request, SignedIn }
 import server/verbs { Verbs }
 import ./access { Viewer }
-import ./carryover { Case, Standing }
+import ./carryover { Standing }
+import ./evidence { Dossier }
 import ./fleet
+import ./promises
+import ./records { Records }
 import ./results { ResultView }
 import ./state { database, State }
 import ./traits { Tags }
@@ -25,6 +28,7 @@ pub data LineView is Json {
   tested_on_version: Int? = none,
   test_result: ResultView? = none,
   waiver: WaiverView? = none,
+  own_failure: Text? = none,  // a result's id
   failing_siblings: List<Text>? = none,
   failing_twins: List<Text>? = none,
   inherited_failure: Text? = none,  // an earlier version's id
@@ -40,8 +44,15 @@ pub fn status_of(standing: Standing) -> Status {
   }
 }
 
-// `cases` are today's, so a certificate's line has none if its test is retired.
-pub fn line_view(state: State, viewer: Viewer, line: carryover.Line, cases: [Case]) -> LineView {
+// The dossier is today's, so it has no case for a certificate's line whose test is retired.
+pub fn line_view(state: State, viewer: Viewer, line: carryover.Line, dossier: Dossier) -> LineView {
+  // Rule 12, whatever the line cites.
+  claim every records: Records, model_id: Text {
+    if succeeds and records.has_dossier(model_id, dossier) {
+      promises.shows_own_failure(records, model_id, result.test_id, result.own_failure)
+    }
+  }
+
   var view = LineView {
     test_id: line.test_id,
     test_name: line.test_name,
@@ -61,7 +72,7 @@ pub fn line_view(state: State, viewer: Viewer, line: carryover.Line, cases: [Cas
     view.waiver = waivers.view(grant.id, viewer.find(state.waivers, grant.id))
   }
 
-  if cases.first_where(it => it.test_id == line.test_id) is some(case) {
+  if dossier.cases.first_where(it => it.test_id == line.test_id) is some(case) {
     view.failing_twins = case.failing_twins()
     view.inherited_failure = case.inherited_failure()
     if view.status == :borrowed { view.failing_siblings = case.failing_siblings() }
@@ -77,7 +88,8 @@ fn show(caller: SignedIn<Text>, request: Request, maker_id: Str, model_id: Str) 
   database.read(request, state => {
     viewer = access.viewer_for(state, caller, maker_id)
     _ = viewer.find(state.models, model_id)
-    cases = fleet.dossier(state, viewer, model_id).cases
-    CoverageView { tests: cases.map(case => line_view(state, viewer, case.line(now), cases)) }
+    dossier = fleet.dossier(state, viewer, model_id)
+    tests = dossier.cases.map(case => line_view(state, viewer, case.line(now), dossier))
+    CoverageView { tests }
   })
 }

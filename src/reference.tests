@@ -192,6 +192,7 @@ data ShownLine is json.Json {
   tested_on_version: Int? = none,
   test_result: Row? = none,
   waiver: Row? = none,
+  own_failure: Text? = none,
   failing_siblings: List<Text>? = none,
   failing_twins: List<Text>? = none,
   inherited_failure: Text? = none,
@@ -242,9 +243,12 @@ fn World.compare_line(self, model: Int, on: Int, line: ShownLine) {
 }
 
 // Wherever a borrowed pass of a required test is shown, so are the matching models that fail it.
-// Any line of a required test has the twins that do, and the version whose failure it inherits.
+// Any line of a required test has the model's own failure, the twins that fail it, and the version
+// whose failure it inherits.
 fn World.compare_failing_models(self, model: Int, line: ShownLine) {
   on = @test_at(line.test_id)
+  failure = if @reference.latest(model, on) is some(it) and not it.is_pass { it.id } else { none }
+  expect line.own_failure == if @reference.exams[on].is_retired { none } else { failure }
   twins = @reference.failing_twins(model, on).map(other => @models[other].id)
   expect line.failing_twins == if @reference.exams[on].is_retired { none } else { some(twins) }
   source = @reference.inherited_failure(model, on).map(earlier => @models[earlier].id)
