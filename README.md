@@ -126,8 +126,10 @@ Versions share a name, so a plan's devices have a `version`, a certificate has `
 `tested_on` comes with `tested_on_version`.
 
 Each line for a required test, in coverage or on a certificate, has `failing_twins`: the ids of the
-model's twins that are failing it today, oldest first. If the model inherits a failure, the line has
-`inherited_failure`, the failing version's id. A borrowed line also has `failing_siblings`,
+model's twins that are failing it today, oldest first. While the model itself is failing it, the
+line has `own_failure`, the id of the failure that coverage cites today. **A waiver excuses even a
+later failure, so a certificate can be `valid` and have one.** If the model inherits a failure, the
+line has `inherited_failure`, the failing version's id. A borrowed line also has `failing_siblings`,
 the failing models that match in that test's traits. A certificate's `later_tests` are the tests
 that are required today and have no line on it, each with `test_id`, `test_name` and the `status`
 that coverage gives it.
@@ -156,6 +158,8 @@ Proved, for any rows that the store holds (src/promises.stet has the statements)
 - Nor is one covered by a borrowed pass while it inherits a failure of that required test. A line
   has `inherited_failure` just then, and it names the right version. While a version is failing,
   only a waiver covers a later one, until some later version has a verified pass of its own.
+- A required test's line, in coverage or on a certificate, has `own_failure` just while its model is
+  failing that test, and it's a failure of that model's that no pass has cleared.
 - A model is only excused by its own waiver of that test, which hasn't expired or been revoked.
 - Coverage takes in every required test, and a model is only called failed or untested when the
   store has no evidence for it.
@@ -190,7 +194,7 @@ Proved of every route:
   and only up to a fixed length. That the length is 366 days is only tested.
 - A certificate is stored only for an active model, with a line for every required test and no
   other. Each line has its test's name and traits, and cites evidence for that model, by the first
-  five rules above, as of when it's issued. So a waived line won't show a failure reported later.
+  six rules above, as of when it's issued.
 - Each report, review, waiver, revocation and certificate records who really made it, and when.
 - A test is never renamed or removed, and only a product owner retires or reinstates one.
 - A new test has no earlier test's name, and a reinstated one has no required test's. Which names

@@ -112,6 +112,14 @@ pub fn Case.line(self, now: Moment) -> Line {
   }
 }
 
+// The id of the failure that coverage cites, if the model is failing.
+pub fn Case.own_failure(self) -> Text? {
+  claim if result is some(id) { fails_by(@own.runs, id) } else { not is_failing(@own.runs) }
+
+  run = try @own.deciding_run()
+  if run.outcome == :failed { run.id } else { none }
+}
+
 pub fn Case.inherited_failure(self) -> Text? { inherited_failure(@own, @siblings) }
 
 // The ids of the other models that fail this test with the same parts. Only a twin stops a pass

@@ -73,6 +73,15 @@ pub fn line_view(state: State, viewer: Viewer, line: carryover.Line, dossier: Do
   }
 
   if dossier.cases.first_where(it => it.test_id == line.test_id) is some(case) {
+    prove every records: Records, model_id: Text {
+      if records.has_dossier(model_id, dossier) {
+        promises.shows_own_failure(records, model_id, case.test_id, case.own_failure())
+      }
+    } by {
+      promises.own_failure_is_true(records, model_id, case)
+    }
+
+    view.own_failure = case.own_failure()
     view.failing_twins = case.failing_twins()
     view.inherited_failure = case.inherited_failure()
     if view.status == :borrowed { view.failing_siblings = case.failing_siblings() }

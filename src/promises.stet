@@ -160,6 +160,14 @@ pub proof fn coverage_is_true(records: Records, model_id: Str, case: Case, now: 
   }
 }
 
+pub proof fn own_failure_is_true(records: Records, model_id: Str, case: Case) {
+  require records.has_case(model_id, case)
+  claim shows_own_failure(records, model_id, case.test_id, case.own_failure())
+
+  spec cited: Standing = if case.own_failure() is some(id) { :failed(id) } else { :untested }
+  owning_up_agrees(records, case.test_id, case.own, cited)
+}
+
 // A line names all of the model's failing twins, and nothing else.
 pub proof fn failing_twins_are_true(records: Records, model_id: Str, case: Case, other_id: Text) {
   require records.has_case(model_id, case)
