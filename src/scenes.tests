@@ -61,12 +61,14 @@ pub fn Company.add_model(self, name: Str, parts: Str) -> Device {
   Device { id, path: "{@path}/models/{id}" }
 }
 
-pub fn update_body(models: [Device], parts: Str) -> Text {
-  json.object().put("model_ids", models.map(it => it.id)).put("traits", traits_of(parts)).finish()
+pub fn update_body(models: [Device], parts: Str, allow_new: Bool? = none) -> Text {
+  var body = json.object().put("model_ids", models.map(it => it.id)).put("traits", traits_of(parts))
+  if allow_new is some(is_allowed) { body = body.put("allow_new_traits", is_allowed) }
+  body.finish()
 }
 
-pub fn Company.try_update(self, models: [Device], parts: Str) -> Reply {
-  @person.post("{@path}/updates", update_body(models, parts))
+pub fn Company.try_update(self, models: [Device], parts: Str, allow_new: Bool? = none) -> Reply {
+  @person.post("{@path}/updates", update_body(models, parts, allow_new))
 }
 
 // The model whose id is at this place in a reply.

@@ -1,6 +1,6 @@
 import tasks
 import server/scenarios
-import ./scenes { Company, Device, Lineup, refusal, update_body, with_lineup }
+import ./scenes { Company, Device, Lineup, Pair, refusal, update_body, with_lineup, with_pair }
 import ./samples
 import ./state { Maker, Person }
 
@@ -204,4 +204,56 @@ test "an older value that would be refused today is kept, and blocks no update o
     new = NewUpdate { model_ids: ["x43"], traits: samples.traits_of(parts) }
     expect draft(state, viewer, new)[0].traits["firmware"] == firmware
   }
+}
+
+fn traits_of(company: Company, model: Device) -> Traits {
+  json.decode<Traits>(company.person.get(model.path).json_at("traits"))
+}
+
+// The traits numbered from `first` up to `end`, as in "t0=a t1=a".
+fn numbered_parts(first: Int, end: Int, value: Str) -> Text {
+  List.filled_by(end - first, at => "t{first + at}={value}").join(" ")
+}
+
+test "televisions that declare a new trait can borrow by it" with scenarios {
+  with_pair(pair => {
+    Pair { team, acme, playback, x43, x55 } = pair
+    team.verify(acme, acme.report(x43, playback, "passed"))
+    _ = team.engineer.put("/tests/{playback}/traits", `{"traits":["processor","memory"]}`)
+    expect refusal(acme.try_update([x43, x55], "memory=2GB")) == "409 unknown_trait"
+
+    reply = acme.try_update([x43, x55], "memory=2GB", allow_new: true)
+    expect reply.status() == 201
+    for at, previous in [x43, x55] {
+      v2 = acme.model_at(reply, "models.{at}")
+      expect reply.int_at("models.{at}.version") == 2
+      expect traits_of(acme, v2).size == 4 and traits_of(acme, previous).size == 3
+      expect acme.gaps(v2) == "[memory] Playback traits_changed"
+      acme.withdraw(previous)
+    }
+
+    plan = acme.person.get("{acme.path}/plan")
+    expect plan.int_at("device_count") == 1
+    expect plan.text_at("devices.0.model_id") == reply.text_at("models.0.id")
+    expect plan.json_at("devices.0.tests.0.also_covers") == "[{reply.json_at("models.1.id")}]"
+  })
+}
+
+test "a new trait needs room, and sheds no failure" with scenarios {
+  with_pair(pair => {
+    Pair { team, acme, playback, x43, x55 } = pair
+    team.verify(acme, acme.report(x43, playback, "passed"))
+    _ = acme.report(x55, playback, "failed")
+    big = acme.add_model("Big", numbered_parts(0, 64, "a"))
+    refused = acme.try_update([x55, big], "memory=2GB", allow_new: true)
+    expect refusal(refused) == "409 too_many_traits"
+    expect refused.text_at("message").starts_with("Big (version 1, id {big.id})")
+    expect versions(acme, x55) == [x55.id] and versions(acme, big) == [big.id]
+
+    v2 = acme.model_at(acme.try_update([x55], "memory=2GB", allow_new: true), "models.0")
+    line = acme.person.get("{v2.path}/coverage")
+    expect line.text_at("tests.0.status") == "untested"
+    expect line.text_at("tests.0.inherited_failure") == x55.id
+    expect refusal(acme.try_update([v2], "memory=2GB", allow_new: true)) == "409 no_change"
+  })
 }
