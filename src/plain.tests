@@ -74,10 +74,10 @@ pub fn Reference.name(self, model: Int) -> Text {
 }
 
 // The error code that updating this model to these parts gets, if any. No name is ever reused here.
-pub fn Reference.update_refusal(self, model: Int, updated: Television) -> Text? {
+pub fn Reference.update_refusal(self, model: Int, updated: Television, allow_new: Bool) -> Text? {
   was = @televisions[model]
   if @updated_from.values().has(model) { return "superseded" }
-  if was.remote == "" and updated.remote != "" { return "unknown_trait" }
+  if was.remote == "" and updated.remote != "" and not allow_new { return "unknown_trait" }
   if was == updated { "no_change" } else { none }
 }
 

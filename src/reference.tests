@@ -29,7 +29,7 @@ type Step =
   | retire(u8)
   | reinstate(u8)
   | withdraw(ModelAt)
-  | update(model: ModelAt, change: ChangeAt)
+  | update(model: ModelAt, change: ChangeAt, allow_new: Bool)
   | certify(ModelAt)
   | follow_plan(MakerAt)
   | move_in_or_out(ModelAt)
@@ -99,7 +99,7 @@ fn World.take_step(edit self, step: Step) {
       @maker_of(model % models).withdraw(@models[model % models])
       @reference.withdrawn.push(model % models)
     }
-    :update(model, change) => @update(model % models, changes[change])
+    :update(model, change, allow_new) => @update(model % models, changes[change], allow_new)
     :certify(model) => @certify(model % models)
     :follow_plan(maker) => @follow_plan(maker)
     :move_in_or_out(model) => if @out_of_lab.has(model % models) {
@@ -119,12 +119,12 @@ fn World.add_test(edit self, tags: List<Text>) {
   @reference.exams.push(Exam { id: @team.add_test("Test {@reference.exams.size}", tags), tags })
 }
 
-fn World.update(edit self, model: Int, change: Str) {
+fn World.update(edit self, model: Int, change: Str, allow_new: Bool) {
   var updated = copy @reference.televisions[model]
   if change.strip_prefix("cpu=") is some(cpu) { updated.cpu = cpu }
   if change.strip_prefix("remote=") is some(remote) { updated.remote = remote }
-  reply = @maker_of(model).try_update([@models[model]], change)
-  if @reference.update_refusal(model, updated) is some(code) {
+  reply = @maker_of(model).try_update([@models[model]], change, allow_new)
+  if @reference.update_refusal(model, updated, allow_new) is some(code) {
     expect refusal(reply) == "409 {code}"
   } else {
     @reference.updated_from[@models.size] = model
@@ -461,7 +461,7 @@ fn usual_step(edit rng: random.Rng) -> Step {
     36 => :withdraw(model)
     37..=48 => :certify(model)
     49..=50 => :follow_plan(rng.below(2))
-    51..=58 => :update(model, rng.below(4))
+    51..=58 => :update(model, rng.below(4), allow_new: rng.below(2) > 0)
     59..=68 => :move_in_or_out(model)
     69..=71 => :reinstate(number)
     else => :next_day
@@ -538,6 +538,6 @@ test "the plan agrees with the model for every mix of pasts in two versions and 
     with scenarios {
   set_time_limit(10m)
   (first, second, twin) = (each(0..11), each(0..11), each(0..11))
-  update: List<Step> = [:update(2, 0)]
+  update: List<Step> = [:update(2, 0, false)]
   compare_plan_after(update + pasts(2)[first] + pasts(8)[second] + pasts(1)[twin], [2, 8, 1])
 }

@@ -257,3 +257,27 @@ test "a new trait needs room, and sheds no failure" with scenarios {
     expect refusal(acme.try_update([v2], "memory=2GB", allow_new: true)) == "409 no_change"
   })
 }
+
+// The update sets the model's last `shared` traits, and `added` more.
+test "with allow_new_traits, a television can gain any traits that it has room for" with scenarios {
+  set_time_limit(5m)
+  (declared, shared, added) = (each(1, 62, 63, 64), each(0, 1), each(0, 1, 2, 63))
+  (value, allow_new) = (each("a", "b"), each(false, true))
+  if shared + added == 0 { return }
+  with_pair(pair => {
+    acme = pair.acme
+    model = acme.add_model("X65", numbered_parts(0, declared, "a"))
+    parts = numbered_parts(declared - shared, declared + added, value)
+    reply = acme.try_update([model], parts, allow_new)
+    if added > 0 and not allow_new {
+      expect refusal(reply) == "409 unknown_trait"
+    } else if declared + added > 64 {
+      expect refusal(reply) == "409 too_many_traits"
+    } else if added == 0 and value == "a" {
+      expect refusal(reply) == "409 no_change"
+    } else {
+      expect traits_of(acme, acme.model_at(reply, "models.0"))
+        == samples.traits_of("{numbered_parts(0, declared - shared, "a")} {parts}")
+    }
+  })
+}
