@@ -33,8 +33,8 @@
 - Older data can have several tests of one name. Each keeps its own results, and one can be
   reinstated only while the others are retired.
 - A model's traits never change. An update makes the next version of a television: a new model with
-  the same name and trait names, and no results, waivers or certificates. Only the latest version
-  can be updated, even if it's withdrawn. The old one carries on until it's withdrawn.
+  the same name, and no results, waivers or certificates. It can gain traits, but loses none. Only
+  the latest version can be updated, even if it's withdrawn. The old one carries on until withdrawn.
 - An update sets at least one trait, or gets 400. Its 409 names the model at fault by name, version
   and id, except for `quota`, which is about the whole update. A reply of megabytes isn't kept for
   its idempotency key, so a retry of such an update gets 409 `already_done`.

@@ -82,7 +82,7 @@ what's under it, and anyone else gets 404. A `?` marks an optional field.
 | `POST /tests/:id/retire`, `POST /tests/:id/reinstate` | product owner | |
 | `POST …/models` | maker | `name`, `traits` (an object of texts) |
 | `POST …/models/:id/withdraw` | maker | |
-| `POST …/updates` | maker | `model_ids` (1 to 200), `traits` (the new values). Replies with the new `models` |
+| `POST …/updates` | maker | `model_ids` (1 to 200), `traits` (the new values), `allow_new_traits`? (false). Replies with the new `models` |
 | `GET …/models`, `…/models/:id` | | A model has its `version`, and from the second on `updated_from` |
 | `GET …/models/:id/versions` | | All of that television's versions, oldest first |
 | `GET …/models/:id/coverage` | | Each test is `passed`, `borrowed`, `waived`, `failed` or `untested` |
@@ -118,9 +118,13 @@ or a test for which no sibling in the lab can be asked. One that's withdrawn, or
 can't be. Without that run, the whole plan could pass and leave the model with a gap. No available
 model waits for such a run.
 
+**To declare another trait,** send an update with `allow_new_traits` true. A model that lacks one of
+the update's traits then gains it in its next version, which counts as a change.
+
 A refused update makes nothing. Its first model at fault decides: 404 if it isn't the maker's, and
-otherwise the first 409 that fits of `superseded`, `taken`, `unknown_trait` and `no_change`. Last
-comes 409 `quota`.
+otherwise the first 409 that fits of `superseded`, `taken`, `unknown_trait` and `no_change`. With
+`allow_new_traits`, a model that would have more than 64 traits gets `too_many_traits` in place of
+`unknown_trait`. Last comes 409 `quota`.
 
 Versions share a name, so a plan's devices have a `version`, a certificate has `model_version`, and
 `tested_on` comes with `tested_on_version`.
@@ -134,10 +138,10 @@ the failing models that match in that test's traits. A certificate's `later_test
 that are required today and have no line on it, each with `test_id`, `test_name` and the `status`
 that coverage gives it.
 
-A model's `changed_traits` are those whose values differ from its previous version's. A gap's
-`reason` is the first that fits of `failed`, `inherited_failure`, `failing_twin`, `traits_changed`
-(the test is tagged with one of those traits), `waived_before` (the previous version is `waived`
-today) and `no_evidence`.
+A model's `changed_traits` are those that its previous version lacks, or has another value for. A
+gap's `reason` is the first that fits of `failed`, `inherited_failure`, `failing_twin`,
+`traits_changed` (the test is tagged with one of those traits), `waived_before` (the previous
+version is `waived` today) and `no_evidence`.
 
 Lists and the plan take `?limit=` (50, up to 200) and `?from=`, which is the previous page's `next`.
 Errors are `{"error": code, "message": …}`. A write can be retried under an `idempotency-key` header.

@@ -43,7 +43,7 @@ fn show(caller: SignedIn<Text>, request: Request, maker_id: Str, model_id: Str) 
   })
 }
 
-// Every version of a television declares the same traits.
+// A version can gain a trait, but never loses one.
 fn differences(before: Traits, after: Traits) -> List<Text> {
   after.keys().filter(name => before.get(name) != after.get(name)).sorted().map(name => Text(name))
 }

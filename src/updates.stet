@@ -9,7 +9,7 @@ import ./models { ModelView }
 import ./records { Records, television_of }
 import ./refusals
 import ./state { database, Lineage, MakerTable, Model, ModelIndexes, State }
-import ./traits { Traits }
+import ./traits { max_traits, Traits }
 import ./wording { NewTraits }
 
 pub fn add_routes(edit router: http.Router<Text>) {
@@ -19,7 +19,7 @@ pub fn add_routes(edit router: http.Router<Text>) {
 type ModelIds = List<Text>
   where 1 <= it.size <= 200 and Set.of(it).size == it.size, "must name 1 to 200 models, none twice"
 
-data NewUpdate is Json { model_ids: ModelIds, traits: NewTraits }
+data NewUpdate is Json { model_ids: ModelIds, traits: NewTraits, allow_new_traits: Bool = false }
 data UpdateView is Json { models: List<ModelView> }
 
 fn update(caller: SignedIn<Text>, request: Request, maker_id: Str, new: NewUpdate) -> Response {
@@ -103,11 +103,13 @@ fn draft(state: State, viewer: Viewer, new: NewUpdate) -> List<Model> {
 
     model = viewer.find(state.models, id)
     edit namesakes = holders.get_or_insert(wording.name_key(model.name), Set())
+    gained = new.traits.count((name, _) => not model.traits.has(name))
     fault = fault_of(
       is_superseded: state.models.count_by(it => it.previous, viewer.key(id)) > 0,
       is_withdrawn: model.is_withdrawn,
       is_name_held: namesakes.any(other => other != model.television_id(id)),
-      declares_all: new.traits.all((name, _) => model.traits.has(name)),
+      may_set_all: gained == 0 or new.allow_new_traits,
+      has_room: model.traits.size + gained <= max_traits,
       has_values: new.traits.all((name, value) => model.traits.get(name) == value),
     )
     if fault is some(it) { fail Refusal { id, model, fault: it } }
@@ -151,25 +153,28 @@ fn next_version(id: Str, model: Model, values: Traits) -> Model {
   Model { name: model.name, traits, lineage }
 }
 
-table Fault     | words: Str {
-  superseded    | "has a later version"
-  taken         | "is withdrawn, and another television has its name"
-  unknown_trait | "doesn't declare one of those traits"
-  no_change     | "already has those values"
+table Fault       | words: Str {
+  superseded      | "has a later version"
+  taken           | "is withdrawn, and another television has its name"
+  unknown_trait   | "doesn't declare one of those traits"
+  too_many_traits | "would have more than 64 traits"
+  no_change       | "already has those values"
 }
 
 table fault_of(
   is_superseded: Bool,
   is_withdrawn: Bool,
   is_name_held: Bool,
-  declares_all: Bool,
+  may_set_all: Bool,
+  has_room: Bool,
   has_values: Bool,
 ) -> Fault? {
-  true | _    | _    | _     | _    => :superseded
-  _    | true | true | _     | _    => :taken
-  _    | _    | _    | false | _    => :unknown_trait
-  _    | _    | _    | _     | true => :no_change
-  _    | _    | _    | _     | _    => none
+  true | _    | _    | _     | _     | _    => :superseded
+  _    | true | true | _     | _     | _    => :taken
+  _    | _    | _    | false | _     | _    => :unknown_trait
+  _    | _    | _    | _     | false | _    => :too_many_traits
+  _    | _    | _    | _     | _     | true => :no_change
+  _    | _    | _    | _     | _     | _    => none
 }
 
 data Refusal { id: Text, model: Model, fault: Fault }
