@@ -11,10 +11,7 @@ pub type Tags = List<TraitName> where 1 <= it.size <= 32, "must name 1 to 32 tra
 pub type TraitValue = Text
   where it.size <= 200 and not it.is_blank(), "must have 1 to 200 bytes, and not be blank"
 
-pub const max_traits = 64
-
-pub type Traits = Map<TraitName, TraitValue>
-  where 1 <= it.size <= max_traits, "must have 1 to 64 traits"
+pub type Traits = Map<TraitName, TraitValue> where 1 <= it.size <= 64, "must have 1 to 64 traits"
 
 // A trait that a model doesn't declare matches nothing, not even another model's silence.
 pub spec fn is_exact_match(tags: Tags, a: Traits, b: Traits) -> Bool {

@@ -9,7 +9,7 @@ import ./models { ModelView }
 import ./records { Records, television_of }
 import ./refusals
 import ./state { database, Lineage, MakerTable, Model, ModelIndexes, State }
-import ./traits { max_traits, Traits }
+import ./traits { Traits }
 import ./wording { NewTraits }
 
 pub fn add_routes(edit router: http.Router<Text>) {
@@ -109,7 +109,7 @@ fn draft(state: State, viewer: Viewer, new: NewUpdate) -> List<Model> {
       is_withdrawn: model.is_withdrawn,
       is_name_held: namesakes.any(other => other != model.television_id(id)),
       may_set_all: gained == 0 or new.allow_new_traits,
-      has_room: model.traits.size + gained <= max_traits,
+      has_room: model.traits.size + gained <= 64,  // as `Traits` requires
       has_values: new.traits.all((name, value) => model.traits.get(name) == value),
     )
     if fault is some(it) { fail Refusal { id, model, fault: it } }
