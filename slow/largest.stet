@@ -7,29 +7,13 @@ import tasks
 import unix
 import web
 import ../test/driver {
-  add_account, expect_quota, log_in, Made, model_count, result_count, start, test_count,
+  add_account, add_model, add_test, expect_quota, log_in, Made, model_count, padded, result_count,
+  start, test_count,
 }
 
 data Certificate is Json { id: Text, status: Text }
 data Update is Json { models: List<Made> }
 data Plan is Json { device_count: Int }
-
-fn padded(number: Int, size: Size) -> Text { "{number}".pad_start(size, 'x') }
-
-fn add_test(engineer: web.Client, number: Int) -> Text {
-  tags = List.filled_by(32, at => padded((number + at) % 63, 40))
-  body = json.object().put("name", padded(number, 200)).put("traits", tags).finish()
-  engineer.post_json<Made>("/tests", body).id
-}
-
-// No test is tagged with the last trait, so models that differ only in `trim` are siblings.
-fn add_model(person: web.Client, maker_id: Str, number: Int, variety: Int, trim: Int = 0) -> Text {
-  var traits = Map<Text, Text>()
-  for at in 0..63 { traits[padded(at, 40)] = padded(number % variety, 200) }
-  traits[padded(63, 40)] = padded(trim, 200)
-  body = json.object().put("name", padded(number, 200)).put("traits", traits).finish()
-  person.post_json<Made>("/makers/{maker_id}/models", body).id
-}
 
 // Sets the traits from `first_trait` on, and returns the ids of the new versions.
 fn update(

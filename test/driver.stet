@@ -46,6 +46,24 @@ pub fn add_account(admin: web.Client, name: Str, role: Str, maker_id: Text? = no
   log_in(name)
 }
 
+pub fn padded(number: Int, size: Size) -> Text { "{number}".pad_start(size, 'x') }
+
+// This and `add_model` use the longest texts.
+pub fn add_test(engineer: web.Client, number: Int) -> Text {
+  tags = List.filled_by(32, at => padded((number + at) % 63, 40))
+  body = json.object().put("name", padded(number, 200)).put("traits", tags).finish()
+  engineer.post_json<Made>("/tests", body).id
+}
+
+// No test is tagged with the last trait, so models that differ only in `trim` are siblings.
+pub fn add_model(person: web.Client, maker_id: Str, number: Int, variety: Int, trim: Int = 0) -> Text {
+  var traits = Map<Text, Text>()
+  for at in 0..63 { traits[padded(at, 40)] = padded(number % variety, 200) }
+  traits[padded(63, 40)] = padded(trim, 200)
+  body = json.object().put("name", padded(number, 200)).put("traits", traits).finish()
+  person.post_json<Made>("/makers/{maker_id}/models", body).id
+}
+
 pub fn expect_quota(add: fn() -> Text fails error.Error) {
   _ = add() catch error.Error { code: "409", .. } { return }
   panic("a quota wasn't enforced")
