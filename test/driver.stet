@@ -15,7 +15,7 @@ const password = "a long passphrase"
 pub data Made is Json { id: Text }
 data Session is Json { token: Text }
 
-pub fn start(memory: Setting = "1G") -> exec.Child {
+pub fn start(memory: Setting = "1G", cores: Setting = "4") -> exec.Child {
   program = settings.program("PROGRAM") else panic("PROGRAM isn't set")
   options = exec.Start {
     output: :pipe,
@@ -23,6 +23,7 @@ pub fn start(memory: Setting = "1G") -> exec.Child {
       exec.EnvVar { name: "ADMIN_NAME", value: "admin" },
       exec.EnvVar { name: "ADMIN_PASSWORD", value: password },
       exec.EnvVar { name: "STET_MEMORY", value: memory },
+      exec.EnvVar { name: "STET_CORES", value: cores },
     ],
     overrides: exec.any_environment(),
   }
