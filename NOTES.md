@@ -86,4 +86,6 @@
 - Quotas: 500 required tests of up to 32 traits, and for each maker 1,000 models of up to 64 traits
   and 100,000 results. Every version counts as a model, withdrawn or not. An engineer can still
   report past the results' quota.
-- An account's plans are worked out one at a time. One that has waited 10 s gets 429 `busy`.
+- An account's plans are worked out one at a time. All accounts share room for four of the largest
+  plans, with small ones beside them. A plan that has waited 10 s in all gets 429 `busy`, and one
+  that has started has until 60 s after it was asked for.

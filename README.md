@@ -230,9 +230,13 @@ Only tested, mostly against a plain model of the rules after each step of a draw
   starts, or a crash during one.
 - The three quotas, which the gate fills in the built server (test/quotas.stet).
 - Crashes, disk faults and races.
-- The largest sizes, and that one account's plans don't hold up another's. That's with one busy
-  account. When several ask for very large plans at once, some can get 500 (see REVIEWS.md).
+- That sixteen people who ask for the largest plan at once each get it, or 429 `busy` after 10 s
+  (test/busy_plans.stet).
+- The largest sizes, and that one account's plans don't hold up another's (slow/largest.stet).
+- That sixteen people can call any route that reads a whole maker, on one core or four, and that a
+  small plan doesn't wait for their large ones (slow/crowded.stet). That's with 4 GB of memory. Only
+  plans take turns, so a larger crowd on the other routes can get 503 if memory runs short.
 
-That last item is tried by slow/largest.stet, which the gate doesn't run. After `stet build`:
+The gate doesn't run the two scripts in slow/. After `stet build`, run each like this:
 
     PROGRAM=tmp/main DATA=$(mktemp -d) PORT=8090 URL=http://127.0.0.1:8090 stet run slow/largest.stet

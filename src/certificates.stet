@@ -16,8 +16,10 @@ import ./traits { Traits }
 
 pub fn add_routes(edit router: http.Router<Text>) {
   router.write("POST /makers/:maker_id/models/:model_id/certificates", issue)
-  router.read("GET /makers/:maker_id/models/:model_id/certificates", list)
-  router.read("GET /makers/:maker_id/certificates/:id", show)
+  router.with(fleet.long_read, group => {
+    group.read("GET /makers/:maker_id/models/:model_id/certificates", list)
+    group.read("GET /makers/:maker_id/certificates/:id", show)
+  })
 }
 
 data Summary {

@@ -14,7 +14,9 @@ import ./traits { Tags }
 import ./waivers { WaiverView }
 
 pub fn add_routes(edit router: http.Router<Text>) {
-  router.read("GET /makers/:maker_id/models/:model_id/coverage", show)
+  router.with(fleet.long_read, group => {
+    group.read("GET /makers/:maker_id/models/:model_id/coverage", show)
+  })
 }
 
 pub type Status = passed | borrowed | waived | failed | untested

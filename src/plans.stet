@@ -12,7 +12,10 @@ import ./shortlist
 import ./state { database, State }
 
 pub fn add_routes(edit router: http.Router<Text>) {
-  router.read("GET /makers/:maker_id/plan", show)
+  // A plan that has waited its turn may have to share one core, and still has to be finished.
+  router.with(http.Options { time_limit: 60s, cpu: 60s }, group => {
+    group.read("GET /makers/:maker_id/plan", show)
+  })
 }
 
 // `also_covers` has the ids of the models that would borrow the pass.
@@ -33,9 +36,8 @@ fn is_id_list(text: Str) -> Bool {
 data Wanted { from: Size = 0, limit: PageSize = 50, unavailable: IdList? = none }
 Wanted is http.Query { null_is_none = false }  // So an empty list gets 400.
 
-// The largest plan takes seconds and about 100 MB, so an account's are worked out one at a time.
 fn show(caller: SignedIn<Text>, request: Request, maker_id: Str, wanted: Wanted) -> Plan {
-  plan = slots.run_when_free("plans of {caller.id}", () => 1, 10s, () => {
+  in_turn(caller, maker_id, () => {
     now = Clock.now()
     database.read(request, state => {
       viewer = access.viewer_for(state, caller, maker_id)
@@ -43,8 +45,47 @@ fn show(caller: SignedIn<Text>, request: Request, maker_id: Str, wanted: Wanted)
       propose(fleet.load(state, viewer), unavailable, wanted, now)
     })
   })
+}
 
-  plan else fail error.new(429, "your earlier plans are still being worked out", code: "busy")
+const max_wait = 10s
+
+// The largest plan, of 500 tests for 1,000 models, takes seconds and about 100 MB. There's room for
+// four of those at once, and for small ones beside them.
+const heaviest = 500_000
+const room = heaviest * 4 + heaviest / 2
+
+// An account's plans are worked out one at a time, so it can't fill the room that all of them
+// share.
+fn in_turn(
+  caller: SignedIn<Text>,
+  maker_id: Str,
+  work_out: fn() -> Plan fails error.Error,
+) -> Plan {
+  deadline = Clock.monotonic() + max_wait
+  plan = slots.run_when_free("plans of {caller.id}", () => 1, max_wait, () => {
+    weight = weight_of(database.state(), caller, maker_id)
+    slots.run_when_free_by_size(
+      "plans",
+      weight,
+      room,
+      deadline - Clock.monotonic(),
+      () => work_out(),
+    ) else fail busy()
+  })
+
+  plan else fail busy()
+}
+
+fn busy() -> error.Error {
+  error.new(429, "other plans are still being worked out", code: "busy")
+}
+
+// Roughly how much work a maker's plan is. Waivers have no quota, so without the cap, one plan
+// could take all of the room.
+fn weight_of(state: State, caller: SignedIn<Text>, maker_id: Str) -> Size {
+  _ = access.viewer_for(state, caller, maker_id)  // An outsider's wait mustn't show a maker's size.
+  pairs = state.models.count_under(maker_id) * state.required_tests().size
+  min(pairs + state.results.count_under(maker_id) + state.waivers.count_under(maker_id), heaviest)
 }
 
 // Fails with 404 unless each is one of this maker's models.

@@ -96,13 +96,22 @@ test "a failing model's retest stands for its untested siblings, even while it's
   })
 }
 
-test "plans that one account asks for at the same time are all answered" with scenarios {
+test "plans that are asked for at the same time are all answered, by one account or several"
+    with scenarios {
   with_server(() => {
     team = hire_team()
     acme = team.add_maker("acme")
     _ = team.add_test("Playback", ["cpu"])
     _ = acme.add_model("A", "cpu=m")
-    plans = simulate(only: [], () => tasks.map_index(4, _ => summary(acme)))
+    askers = [
+      acme,
+      acme,
+      acme,
+      acme,
+      Company { ..acme, person: team.engineer },
+      Company { ..acme, person: team.owner },
+    ]
+    plans = simulate(only: [], () => tasks.map_index(askers.size, at => summary(askers[at])))
     expect plans.all(plan => plan == "A: Playback")
   })
 }

@@ -9,7 +9,9 @@ import ./state { database }
 import ./traits { Traits }
 
 pub fn add_routes(edit router: http.Router<Text>) {
-  router.read("GET /makers/:maker_id/models/:model_id/gaps", show)
+  router.with(fleet.long_read, group => {
+    group.read("GET /makers/:maker_id/models/:model_id/gaps", show)
+  })
 }
 
 type Reason =

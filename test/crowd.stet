@@ -16,7 +16,10 @@ pub fn Question.ask(self) -> Bool {
     @person.send(@path, web.Request { max_body: 64 << 20 }) else panic("{@path} got no reply")
   if reply.status == 200 and reply.body == @answer.value { return true }
   waited = Clock.monotonic() - began
-  if reply.status == 429 and reply.body.contains(`"error":"busy"`) and waited >= 10s { return false }
+  if reply.status == 429 and reply.body.contains(`"error":"busy"`) and waited >= 10s {
+    return false
+  }
+
   panic("{@path} got {reply.status} after {waited}: {reply.body.first_items(200).utf8_lossy()}")
 }
 

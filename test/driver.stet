@@ -57,7 +57,13 @@ pub fn add_test(engineer: web.Client, number: Int) -> Text {
 }
 
 // No test is tagged with the last trait, so models that differ only in `trim` are siblings.
-pub fn add_model(person: web.Client, maker_id: Str, number: Int, variety: Int, trim: Int = 0) -> Text {
+pub fn add_model(
+  person: web.Client,
+  maker_id: Str,
+  number: Int,
+  variety: Int,
+  trim: Int = 0,
+) -> Text {
   var traits = Map<Text, Text>()
   for at in 0..63 { traits[padded(at, 40)] = padded(number % variety, 200) }
   traits[padded(63, 40)] = padded(trim, 200)
