@@ -1,9 +1,9 @@
 # Notes
 
 ## Open question
-- What should the plan do when only an unavailable model can close a gap, as when it's failing or
-  has no sibling? Leaving it out, as `?unavailable=` asks, would break rule 7. So for now it stays on
-  the plan with just those runs. The owner may prefer a refusal, or a separate list of those gaps.
+- Should an entry in a certificate's `later_tests` have `own_failure` too? The certificate has no
+  line for such a test, so for now it doesn't. If the model is failing it and is waived, the entry
+  says only `waived`, and the failure shows in coverage alone.
 
 ## Rules that must always hold
 1. A model borrows a pass only from a model that matches it exactly in every trait of that test.
