@@ -38,13 +38,14 @@
 - An update sets at least one trait, or gets 400. Its 409 names the model at fault by name, version
   and id, except for `quota`, which is about the whole update. A reply of megabytes isn't kept for
   its idempotency key, so a retry of such an update gets 409 `already_done`.
-- Names of makers, tests (even retired ones) and one maker's televisions are unique, ignoring case, invisible
-  characters, and the kind and number of spaces. A new name can't have a control character. A
-  television's name is free only when every version is withdrawn and none has results. If one update
-  would bring back two withdrawn televisions of the same name, the second is `taken`.
+- Names of makers, tests (even retired ones) and one maker's televisions are unique, ignoring case,
+  invisible characters, and the kind and number of spaces. A new name can't have a control
+  character. A television's name is free only when every version is withdrawn and none has results.
+  If one update would bring back two withdrawn televisions of the same name, the second is `taken`.
 - In values, names and reasons, a blank Braille cell (U+2800) is a kind of space. The invisible
-  characters are those that Unicode calls ignorable, and a few blank symbols such as U+FFFC. An older
-  value that would be refused today blocks no update of other traits, and the next version keeps it.
+  characters are those that Unicode calls ignorable, and a few blank symbols such as U+FFFC. An
+  older value that would be refused today blocks no update of other traits, and the next version
+  keeps it.
 - A withdrawn model leaves the plan, and gets no waivers or certificates. It still lends its passes.
 - A failure counts from when it's reported, even unverified, until an engineer rejects it or
   verifies a pass reported later on that model.

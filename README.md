@@ -162,9 +162,9 @@ Proved, for any rows that the store holds (src/promises.stet has the statements)
 - Nor is one covered by a borrowed pass while it inherits a failure of that required test. A line
   has `inherited_failure` just then, and it names the right version. While a version is failing,
   only a waiver covers a later one, until some later version has a verified pass of its own.
+- A model is only excused by its own waiver of that test, which hasn't expired or been revoked.
 - A required test's line, in coverage or on a certificate, has `own_failure` just while its model is
   failing that test, and it's a failure of that model's that no pass has cleared.
-- A model is only excused by its own waiver of that test, which hasn't expired or been revoked.
 - Coverage takes in every required test, and a model is only called failed or untested when the
   store has no evidence for it.
 - A certificate's `expires_at` is the end of its first waiver. It's `withdrawn` if its model is, and
@@ -198,7 +198,7 @@ Proved of every route:
   and only up to a fixed length. That the length is 366 days is only tested.
 - A certificate is stored only for an active model, with a line for every required test and no
   other. Each line has its test's name and traits, and cites evidence for that model, by the first
-  six rules above, as of when it's issued.
+  five rules above, as of when it's issued.
 - Each report, review, waiver, revocation and certificate records who really made it, and when.
 - A test is never renamed or removed, and only a product owner retires or reinstates one.
 - A new test has no earlier test's name, and a reinstated one has no required test's. Which names
@@ -225,7 +225,8 @@ Only tested, mostly against a plain model of the rules after each step of a draw
 - Which lists of unavailable models are refused, and that a list affects no later reply. The compiler
   checks that asking for a plan saves nothing.
 - That makers' and televisions' names are unique, that names and reasons aren't blank, and which
-  trait values are refused. Each Unicode character that draws nothing is tried in all three.
+  trait values are refused. Each of Unicode's spaces, controls and invisible characters is tried in
+  all three. A symbol that only some fonts leave blank isn't caught.
 - That a new administrator shuts the old ones out, and that there's exactly one after any three
   starts, or a crash during one.
 - The three quotas, which the gate fills in the built server (test/quotas.stet).
