@@ -1,10 +1,5 @@
 # Notes
 
-## Open question
-- Should an entry in a certificate's `later_tests` have `own_failure` too? The certificate has no
-  line for such a test, so for now it doesn't. If the model is failing it and is waived, the entry
-  says only `waived`, and the failure shows in coverage alone.
-
 ## Rules that must always hold
 1. A model borrows a pass only from a model that matches it exactly in every trait of that test.
 2. A model's own failure is never hidden by a borrowed pass. No model is covered by one, in coverage

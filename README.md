@@ -136,7 +136,8 @@ later failure, so a certificate can be `valid` and have one.** If the model inhe
 line has `inherited_failure`, the failing version's id. A borrowed line also has `failing_siblings`,
 the failing models that match in that test's traits. A certificate's `later_tests` are the tests
 that are required today and have no line on it, each with `test_id`, `test_name` and the `status`
-that coverage gives it.
+that coverage gives it. Such an entry has no `own_failure`, so a `waived` one may be failing, which
+the model's coverage shows.
 
 A model's `changed_traits` are those that its previous version lacks, or has another value for. A
 gap's `reason` is the first that fits of `failed`, `inherited_failure`, `failing_twin`,
