@@ -2,18 +2,6 @@ import tasks
 import server/scenarios { kill, start }
 import ./scenes { created, hire_team, Pair, refusal, Team, with_pair, with_server }
 
-fn Team.try_adding(self, name: Str) -> scenarios.Reply {
-  @engineer.post("/tests", json.object().put("name", name).put("traits", ["processor"]).finish())
-}
-
-fn Team.retire(self, test_id: Str) {
-  expect @owner.post("/tests/{test_id}/retire", "").status() == 200
-}
-
-fn Team.try_reinstating(self, test_id: Str) -> scenarios.Reply {
-  @owner.post("/tests/{test_id}/reinstate", "")
-}
-
 test "an engineer defines a test, a product owner retires it, and a maker reads it" with scenarios {
   with_server(() => {
     team = hire_team()
@@ -28,8 +16,7 @@ test "an engineer defines a test, a product owner retires it, and a maker reads 
       expect person.post("/tests/{id}/retire", "").status() == 403
     }
 
-    expect team.engineer.put("/tests/{id}/traits", `{"traits":["processor","memory"]}`).status()
-      == 200
+    _ = team.retag(id, ["processor", "memory"])
     expect maker.get("/tests").json_at("items.0.traits") == `["processor","memory"]`
 
     again = `{"name":"playback","traits":["processor"]}`
@@ -54,7 +41,7 @@ test "a retired test can't be added again without its failures" with scenarios {
     team.verify(acme, acme.report(x55, playback, "failed"))
     team.retire(playback)
     for name in ["Playback", "PLAYBACK", " Play\u{200b}back"] {
-      refused = team.try_adding(name)
+      refused = team.try_add_test(name, ["processor"])
       expect refused.status() == 409 and refused.text_at("error") == "retired"
       expect refused.text_at("message").contains(playback)
     }
@@ -73,11 +60,10 @@ test "where older data has several retired tests of one name, the latest is name
 test "a product owner reinstates a test, and its failures count again" with scenarios {
   with_pair(pair => {
     Pair { team, acme, playback, x43, x55 } = pair
-    team.verify(acme, acme.report(x43, playback, "passed"))
-    issued = created(team.engineer.post("{x55.path}/certificates", ""))
-    certificate = "{acme.path}/certificates/{issued}"
+    _ = team.pass(acme, x43, playback)
+    issued = team.certify(x55)
     team.verify(acme, acme.report(x55, playback, "failed"))
-    (suspended, listed) = (acme.person.get(certificate), acme.person.get("/tests"))
+    (suspended, listed) = (acme.certificate(issued), acme.person.get("/tests"))
     expect suspended.text_at("status") == "suspended"
 
     team.retire(playback)
@@ -85,17 +71,17 @@ test "a product owner reinstates a test, and its failures count again" with scen
       expect refusal(person.post("/tests/{playback}/reinstate", "")) == "403 not_allowed"
     }
 
-    expect team.try_reinstating("nothing").status() == 404
-    expect acme.person.get(certificate).text_at("status") == "valid"
+    expect team.try_reinstate("nothing").status() == 404
+    expect acme.certificate_status(issued) == "valid"
     for _ in 0..2 {
-      reply = team.try_reinstating(playback)
+      reply = team.try_reinstate(playback)
       expect reply.status() == 200 and reply.json_at("is_retired") == "false"
       expect reply.body == listed.json_at("items.0")
     }
 
     for _ in 0..2 {
-      expect acme.person.get(certificate).body == suspended.body and acme.statuses(x55) == "failed"
-      expect refusal(team.engineer.post("{x55.path}/certificates", "")) == "409 not_covered"
+      expect acme.certificate(issued).body == suspended.body and acme.statuses(x55) == "failed"
+      expect refusal(team.try_certify(x55)) == "409 not_covered"
       plan = acme.person.get("{acme.path}/plan")
       expect plan.int_at("device_count") == 1 and plan.text_at("devices.0.model_id") == x55.id
       kill()
@@ -109,11 +95,11 @@ test "a certificate from while a test was retired has it as a later test" with s
     Pair { team, acme, playback, x43, x55 } = pair
     team.verify(acme, acme.report(x55, playback, "failed"))
     team.retire(playback)
-    team.verify(acme, acme.report(x43, team.add_test("Remote", ["firmware"]), "passed"))
-    issued = created(team.engineer.post("{x55.path}/certificates", ""))
-    expect team.try_reinstating(playback).status() == 200
+    _ = team.pass(acme, x43, team.add_test("Remote", ["firmware"]))
+    issued = team.certify(x55)
+    team.reinstate(playback)
 
-    shown = acme.person.get("{acme.path}/certificates/{issued}")
+    shown = acme.certificate(issued)
     expect shown.text_at("status") == "valid" and shown.int_at("later_tests.size") == 1
     expect shown.text_at("later_tests.0.test_id") == playback
     expect shown.text_at("later_tests.0.status") == "failed"
@@ -127,13 +113,16 @@ test "the quota comes first, even when two callers want its last place" with sce
     (boot, keys) = (team.add_test("Boot", ["processor"]), team.add_test("Keys", ["remote"]))
     for id in [playback, boot] { team.retire(id) }
     for number in 0..498 { _ = team.add_test("{number}", ["processor"]) }
-    replies = simulate(only: [], () => tasks.map([playback, boot], id => team.try_reinstating(id)))
+    replies = simulate(only: [], () => tasks.map([playback, boot], id => team.try_reinstate(id)))
     expect replies.map(reply => reply.status()).sorted() == [200, 409]
 
     left_out = if replies[0].status() == 200 { boot } else { playback }
-    expect refusal(team.try_reinstating(left_out)) == "409 quota"
-    for name in ["Playback", "Boot"] { expect refusal(team.try_adding(name)) == "409 quota" }
-    expect team.try_reinstating(keys).status() == 200
+    expect refusal(team.try_reinstate(left_out)) == "409 quota"
+    for name in ["Playback", "Boot"] {
+      expect refusal(team.try_add_test(name, ["processor"])) == "409 quota"
+    }
+
+    expect team.try_reinstate(keys).status() == 200
   })
 }
 

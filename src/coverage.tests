@@ -13,12 +13,12 @@ test "a verified pass carries over to the models that match on that test's trait
 
     for id in passes { team.verify(acme, id) }
     expect acme.statuses(x55) == "passed passed" and acme.statuses(x65) == "borrowed untested"
-    shown = acme.person.get("{x65.path}/coverage")
+    shown = acme.coverage(x65)
     expect shown.text_at("tests.0.tested_on") == "X55"
     expect shown.text_at("tests.0.test_result.id") == passes[0]
 
-    expect team.engineer.put("/tests/{playback}/traits", `{"traits":["cpu","ram"]}`).status() == 200
-    expect team.owner.post("/tests/{keys}/retire", "").status() == 200
+    _ = team.retag(playback, ["cpu", "ram"])
+    team.retire(keys)
     expect acme.statuses(x55) == "passed" and acme.statuses(x65) == "untested"
   })
 }
@@ -29,19 +29,18 @@ test "a failure counts against its own model, and is shown to its siblings" with
     (acme, playback) = (team.add_maker("acme"), team.add_test("Playback", ["cpu"]))
     [a, b, c] =
       ["A", "B", "C"].map(name => acme.add_model(name, "cpu=m size={name}")) else panic("three")
-    team.verify(acme, acme.report(a, playback, "passed"))
+    _ = team.pass(acme, a, playback)
     (earlier, failure) = (acme.report(b, playback, "passed"), acme.report(b, playback, "failed"))
 
     // Verifying the earlier pass last doesn't make it the later one.
     team.verify(acme, failure)
     team.verify(acme, earlier)
     expect acme.statuses(b) == "failed" and acme.statuses(c) == "borrowed"
-    expect acme.person.get("{c.path}/coverage").json_at("tests.0.failing_siblings")
-      == json.encode([b.id])
+    expect acme.coverage(c).json_at("tests.0.failing_siblings") == json.encode([b.id])
 
-    team.verify(acme, acme.report(b, playback, "passed"))
+    _ = team.pass(acme, b, playback)
     expect acme.statuses(b) == "passed"
-    expect acme.person.get("{c.path}/coverage").int_at("tests.0.failing_siblings.size") == 0
+    expect acme.coverage(c).int_at("tests.0.failing_siblings.size") == 0
   })
 }
 
@@ -50,7 +49,7 @@ test "nothing is borrowed from another maker, even when staff ask" with scenario
     team = hire_team()
     (acme, bolt) = (team.add_maker("acme"), team.add_maker("bolt"))
     playback = team.add_test("Playback", ["cpu"])
-    team.verify(acme, acme.report(acme.add_model("X55", "cpu=m"), playback, "passed"))
+    _ = team.pass(acme, acme.add_model("X55", "cpu=m"), playback)
     twin = bolt.add_model("X55", "cpu=m")
     expect bolt.statuses(twin) == "untested"
     expect team.engineer.get("{twin.path}/coverage").text_at("tests.0.status") == "untested"

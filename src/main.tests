@@ -50,18 +50,18 @@ fn certify_a_model(team: Team, company: Company, name: Str) -> Reply {
   borrower = company.add_model("{name} 65", "cpu=m remote={name}")
   lender = company.add_model("{name} 55", "cpu=m remote={name} {name}=1")
   _ = company.person.get("{company.update(lender, "cpu=n {name}=2").path}/gaps")
-  required = company.person.get("{borrower.path}/coverage")
+  required = company.coverage(borrower)
   first_id = required.text_at("tests.0.test_id")
   waiver = team.waive(lender, first_id, "2027-04-01T00:00:00Z")
-  _ = team.owner.post("{company.path}/waivers/{waiver}/revoke", `{"reason":"It's fixed."}`)
-  team.verify(company, company.report(lender, first_id, "passed"))
+  team.revoke(company, waiver)
+  _ = team.pass(company, lender, first_id)
   for i in 1..required.int_at("tests.size") {
     test_id = required.text_at("tests.{i}.test_id")
     _ = company.report(borrower, test_id, "failed")
     _ = team.waive(borrower, test_id, "2027-04-01T00:00:00Z")
   }
 
-  _ = created(team.engineer.post("{borrower.path}/certificates", ""))
+  _ = team.certify(borrower)
   company.person.get("{borrower.path}/certificates")
 }
 

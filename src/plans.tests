@@ -58,7 +58,7 @@ test "a failing model is retested itself, unless it's waived or withdrawn" with 
     expect summary(acme) == "A: Playback"
     move_clock(day)
     expect summary(acme) == "B: Playback"
-    expect acme.person.post("{b.path}/withdraw", "").status() == 200
+    acme.withdraw(b)
     expect summary(acme) == "A: Playback"
   })
 }

@@ -86,14 +86,12 @@ fn World.take_step(edit self, step: Step) {
     :retag(on, tags) => {
       edit exam = @reference.exams[on % tests]
       exam.tags = tag_choices[tags]
-      body = json.object().put("traits", exam.tags).finish()
-      expect @team.engineer.put("/tests/{exam.id}/traits", body).status() == 200
+      _ = @team.retag(exam.id, exam.tags)
     }
     :retire(on) | :reinstate(on) => {
       edit exam = @reference.exams[on % tests]
       exam.is_retired = step is :retire(_)
-      action = if exam.is_retired { "retire" } else { "reinstate" }
-      expect @team.owner.post("/tests/{exam.id}/{action}", "").status() == 200
+      if exam.is_retired { @team.retire(exam.id) } else { @team.reinstate(exam.id) }
     }
     :withdraw(model) => {
       @maker_of(model % models).withdraw(@models[model % models])
@@ -214,7 +212,7 @@ data Pick { model_id: Text, version: Int, tests: List<Assignment> }
 data Plan is json.Json { device_count: Int, awaiting_verification: Int, devices: List<Pick> }
 
 fn World.coverage(self, model: Int) -> List<ShownLine> {
-  json.decode<Coverage>(@maker_of(model).person.get("{@models[model].path}/coverage").body).tests
+  json.decode<Coverage>(@maker_of(model).coverage(@models[model]).body).tests
 }
 
 // Which of several lenders is cited is the server's choice, as is which of two equal waivers.
@@ -291,7 +289,7 @@ fn World.citation(self, line: ShownLine) -> Citation {
 // A certificate has to cite what the model's coverage does, which has just been compared.
 fn World.certify(edit self, model: Int) {
   citations = @coverage(model).map(line => @citation(line))
-  reply = @team.engineer.post("{@models[model].path}/certificates", "")
+  reply = @team.try_certify(@models[model])
   if @reference.refusal(model, citations) is some(code) {
     expect refusal(reply) == "409 {code}"
   } else {
@@ -312,7 +310,7 @@ fn World.compare_certificates(self, model: Int) {
   })
 
   for at, award in awards {
-    shown = maker.person.get("{maker.path}/certificates/{award.id}").body
+    shown = maker.certificate(award.id).body
     expect json.decode<Summary>(shown) == listed[at]
     Evidence { evidence: lines, later_tests } = json.decode<Evidence>(shown)
     expect lines.map(line => @citation(line)) == award.citations

@@ -41,7 +41,7 @@ test "a result needs one of the maker's own models, and a required test" with sc
     expect acme.person.post("{own.path}/results", result_body("nothing", "failed")).status() == 404
     expect team.engineer.post("{own.path}/results", body).status() == 201
 
-    expect team.owner.post("/tests/{playback}/retire", "").status() == 200
+    team.retire(playback)
     expect refusal(acme.person.post("{own.path}/results", body)) == "409 retired"
   })
 }
@@ -52,7 +52,7 @@ test "a model can't shed a failure by being withdrawn and submitted again" with 
     acme = team.add_maker("acme")
     model = acme.add_model("X55", "cpu=m")
     _ = acme.report(model, team.add_test("Playback", ["cpu"]), "failed")
-    expect acme.person.post("{model.path}/withdraw", "").status() == 200
+    acme.withdraw(model)
     again = `{"name":"X55","traits":{"cpu":"m"}}`
     expect refusal(acme.person.post("{acme.path}/models", again)) == "409 taken"
     disguised = `{"name":"X55\u200b","traits":{"cpu":"m"}}`

@@ -1,4 +1,8 @@
 // Helpers for the tests that run the real server on a simulated network, disk and clock.
+//
+// What staff do is a method of Team, and what a maker does or reads is a method of Company. A step
+// such as `certify` has to succeed, and one such as `try_certify` returns the reply. A scene spells
+// a request out only if it's about who sends it, or about just what's sent or returned.
 import json
 import server/scenarios { Reply, TestClient, anonymous, as_user }
 import ./main
@@ -48,9 +52,30 @@ pub fn Team.add_maker(self, name: Str) -> Company {
   Company { id, path: "/makers/{id}", person: add_account(@admin, name, "maker", id) }
 }
 
-pub fn Team.add_test(self, name: Str, tags: List<Text>) -> Text {
-  created(@engineer.post("/tests", json.object().put("name", name).put("traits", tags).finish()))
+pub fn Team.try_add_test(self, name: Str, tags: List<Text>) -> Reply {
+  @engineer.post("/tests", json.object().put("name", name).put("traits", tags).finish())
 }
+
+pub fn Team.add_test(self, name: Str, tags: List<Text>) -> Text {
+  created(@try_add_test(name, tags))
+}
+
+// Returns the test as it now is.
+pub fn Team.retag(self, test_id: Str, tags: List<Text>) -> Reply {
+  reply = @engineer.put("/tests/{test_id}/traits", json.object().put("traits", tags).finish())
+  expect reply.status() == 200
+  reply
+}
+
+pub fn Team.retire(self, test_id: Str) {
+  expect @owner.post("/tests/{test_id}/retire", "").status() == 200
+}
+
+pub fn Team.try_reinstate(self, test_id: Str) -> Reply {
+  @owner.post("/tests/{test_id}/reinstate", "")
+}
+
+pub fn Team.reinstate(self, test_id: Str) { expect @try_reinstate(test_id).status() == 200 }
 
 // A model, and the path that its routes begin with.
 pub data Device { id: Text, path: Text }
@@ -100,9 +125,23 @@ pub fn Team.verify(self, company: Company, result_id: Str) {
   expect @engineer.post("{company.path}/results/{result_id}/verify", "").status() == 200
 }
 
+pub fn Team.reject(self, company: Company, result_id: Str) {
+  path = "{company.path}/results/{result_id}/reject"
+  expect @engineer.post(path, `{"reason":"A faulty rig."}`).status() == 200
+}
+
+// The maker reports a pass, and the engineer verifies it. Returns its id.
+pub fn Team.pass(self, company: Company, model: Device, test_id: Str) -> Text {
+  id = company.report(model, test_id, "passed")
+  @verify(company, id)
+  id
+}
+
+pub fn Company.coverage(self, model: Device) -> Reply { @person.get("{model.path}/coverage") }
+
 // Where a model stands on each test, as in "passed borrowed".
 pub fn Company.statuses(self, model: Device) -> Text {
-  reply = @person.get("{model.path}/coverage")
+  reply = @coverage(model)
   List.filled_by(reply.int_at("tests.size"), i => reply.text_at("tests.{i}.status")).join(" ")
 }
 
@@ -128,6 +167,21 @@ pub fn waiver_body(test_id: Str, until: Str) -> Text {
 pub fn Team.waive(self, model: Device, test_id: Str, until: Str) -> Text {
   created(@owner.post("{model.path}/waivers", waiver_body(test_id, until)))
 }
+
+pub fn Team.revoke(self, company: Company, waiver_id: Str) {
+  path = "{company.path}/waivers/{waiver_id}/revoke"
+  expect @owner.post(path, `{"reason":"No fix came."}`).status() == 200
+}
+
+pub fn Team.try_certify(self, model: Device) -> Reply {
+  @engineer.post("{model.path}/certificates", "")
+}
+
+pub fn Team.certify(self, model: Device) -> Text { created(@try_certify(model)) }
+
+pub fn Company.certificate(self, id: Str) -> Reply { @person.get("{@path}/certificates/{id}") }
+
+pub fn Company.certificate_status(self, id: Str) -> Text { @certificate(id).text_at("status") }
 
 // Acme has two televisions that differ only in size, and X43 has passed all three tests.
 pub data Lineup { team: Team, acme: Company, playback: Text, boot: Text, x43: Device, x55: Device }

@@ -27,19 +27,11 @@ fn Range.report(self, model: Device, outcome: Str) -> Text {
   @acme.report(model, @playback, outcome)
 }
 
-fn Range.certify(self, model: Device) -> Reply {
-  @team.engineer.post("{model.path}/certificates", "")
-}
-
-fn Range.certificate(self, id: Str) -> Reply { @acme.person.get("{@acme.path}/certificates/{id}") }
-
-fn Range.coverage(self, model: Device) -> Reply { @acme.person.get("{model.path}/coverage") }
-
 fn ids_at(reply: Reply, path: Str) -> List<Text> { json.decode<List<Text>>(reply.json_at(path)) }
 
 // The model's status, and its failing twins.
 fn Range.line(self, model: Device) -> (Text, List<Text>) {
-  reply = @coverage(model)
+  reply = @acme.coverage(model)
   (reply.text_at("tests.0.status"), ids_at(reply, "tests.0.failing_twins"))
 }
 
@@ -55,9 +47,9 @@ test "a failure stops a twin from borrowing, and no other model" with scenarios 
     _ = range.report(x55, "failed")
     expect range.line(x55) == ("failed", [])
     expect range.line(x55b) == ("untested", [x55.id])
-    expect refusal(range.certify(x55b)) == "409 not_covered"
+    expect refusal(range.team.try_certify(x55b)) == "409 not_covered"
     expect range.line(x65) == ("borrowed", [])
-    expect ids_at(range.coverage(x65), "tests.0.failing_siblings") == [x55.id]
+    expect ids_at(range.acme.coverage(x65), "tests.0.failing_siblings") == [x55.id]
     expect range.plan() == [(x55.id, [x55b.id])]
   })
 }
@@ -65,14 +57,14 @@ test "a failure stops a twin from borrowing, and no other model" with scenarios 
 test "each twin of a withdrawn model that has failed runs the test itself" with scenarios {
   with_range(range => {
     Range { team, acme, playback, x55, x55b, .. } = range
-    expect acme.person.post("{x55.path}/withdraw", "").status() == 200
+    acme.withdraw(x55)
     again = acme.add_model("X55", "size=55 processor=mt96")
     _ = created(team.engineer.post("{x55.path}/results", result_body(playback, "failed")))
     for model in [x55b, again] { expect range.line(model) == ("untested", [x55.id]) }
     expect range.plan() == [(x55b.id, []), (again.id, [])]
 
     team.verify(acme, range.report(x55b, "passed"))
-    expect range.line(x55b) == ("passed", [x55.id]) and range.certify(x55b).status() == 201
+    expect range.line(x55b) == ("passed", [x55.id]) and range.team.try_certify(x55b).status() == 201
     expect range.line(again) == ("untested", [x55.id])
     expect range.plan() == [(again.id, [])]
   })
@@ -81,19 +73,19 @@ test "each twin of a withdrawn model that has failed runs the test itself" with 
 test "a certificate is suspended while a twin is failing, even under a waiver" with scenarios {
   with_range(range => {
     Range { team, acme, playback, x55, x55b, .. } = range
-    id = created(range.certify(x55b))
+    id = range.team.certify(x55b)
     failure = range.report(x55, "failed")
-    shown = range.certificate(id)
+    shown = range.acme.certificate(id)
     expect shown.text_at("status") == "suspended"
     expect shown.json_at("evidence.0.still_holds") == "false"
     expect ids_at(shown, "evidence.0.failing_twins") == [x55.id]
 
     _ = team.waive(x55, playback, "2027-04-01T00:00:00Z")
-    expect range.certificate(id).text_at("status") == "suspended"
+    expect range.acme.certificate_status(id) == "suspended"
     expect range.plan() == [(x55b.id, [])]
 
-    _ = team.engineer.post("{acme.path}/results/{failure}/reject", `{"reason":"A faulty rig."}`)
-    expect range.certificate(id).text_at("status") == "valid"
+    team.reject(acme, failure)
+    expect range.acme.certificate_status(id) == "valid"
     expect range.plan() == []
   })
 }
@@ -104,8 +96,8 @@ test "a model's own waiver counts while its twin is failing" with scenarios {
     _ = range.report(x55, "failed")
     _ = team.waive(x55b, playback, "2027-04-01T00:00:00Z")
     expect range.line(x55b) == ("waived", [x55.id])
-    expect not range.coverage(x55b).contains("test_result")
-    expect range.certify(x55b).text_at("status") == "valid"
+    expect not range.acme.coverage(x55b).contains("test_result")
+    expect range.team.try_certify(x55b).text_at("status") == "valid"
     expect range.plan() == [(x55.id, [])]
   })
 }
@@ -147,11 +139,14 @@ test "a twin's failure that races with a certificate never leaves a valid one" w
   with_range(range => {
     (issued, _) = simulate(
       only: [],
-      () => tasks.all(() => range.certify(range.x55b), () => range.report(range.x55, "failed")),
+      () => tasks.all(
+        () => range.team.try_certify(range.x55b),
+        () => range.report(range.x55, "failed"),
+      ),
     )
 
     if issued.status() == 201 {
-      expect range.certificate(created(issued)).text_at("status") == "suspended"
+      expect range.acme.certificate_status(created(issued)) == "suspended"
     } else {
       expect refusal(issued) == "409 not_covered"
     }

@@ -75,9 +75,7 @@ test "unavailable models' runs go to their siblings, for that request alone" wit
 test "an unavailable model still lends its passes, whoever asks" with scenarios {
   with_lab(lab => {
     Lab { team, acme, x43, x65, .. } = lab
-    for test_id in [lab.playback, lab.remote] {
-      team.verify(acme, acme.report(x43, test_id, "passed"))
-    }
+    for test_id in [lab.playback, lab.remote] { _ = team.pass(acme, x43, test_id) }
 
     expect runs_without(acme, [x43, x65]) == "X85: Remote(X65)"
     path = plan_path(acme, [x43, x65])
@@ -102,8 +100,8 @@ test "one unavailable model's runs may take two devices, and two pages" with sce
     b1 = bolt.add_model("B1", "processor=mt96 remote=ir firmware=1")
     b2 = bolt.add_model("B2", "processor=mt96 remote=voice firmware=1")
     b3 = bolt.add_model("B3", "processor=rt28 remote=ir firmware=1")
-    lab.team.verify(bolt, bolt.report(b2, lab.remote, "passed"))
-    lab.team.verify(bolt, bolt.report(b3, lab.playback, "passed"))
+    _ = lab.team.pass(bolt, b2, lab.remote)
+    _ = lab.team.pass(bolt, b3, lab.playback)
     expect runs_without(bolt, []) == "B1: Playback(B2) Remote(B3)"
     expect runs_without(bolt, [b1]) == "B2: Playback(B1); B3: Remote(B1)"
 
@@ -117,8 +115,8 @@ test "one unavailable model's runs may take two devices, and two pages" with sce
 test "an id means one version, and not the television's others" with scenarios {
   with_lab(lab => {
     Lab { team, acme, x43, x55, x65, .. } = lab
-    team.verify(acme, acme.report(x43, lab.playback, "passed"))
-    team.verify(acme, acme.report(x65, lab.remote, "passed"))
+    _ = team.pass(acme, x43, lab.playback)
+    _ = team.pass(acme, x65, lab.remote)
     x43_v2 = acme.model_at(acme.try_update([x43, x55], "firmware=2"), "models.0")
     expect runs_without(acme, [x43_v2, x55]) == "X55v2: Playback(X43v2) Remote(X43 X55 X43v2)"
   })
@@ -174,11 +172,9 @@ test "plans with different lists at the same time change nothing, not even each 
     with scenarios {
   with_lab(lab => {
     Lab { team, acme, x43, x55, x65, x85, .. } = lab
-    for test_id in [lab.playback, lab.remote] {
-      team.verify(acme, acme.report(x43, test_id, "passed"))
-    }
+    for test_id in [lab.playback, lab.remote] { _ = team.pass(acme, x43, test_id) }
 
-    issued = created(team.engineer.post("{x55.path}/certificates", ""))
+    issued = team.certify(x55)
     paths = ["models", "plan", "certificates/{issued}"].map(it => "{acme.path}/{it}")
       + [x43, x55, x65, x85].map(it => "{it.path}/coverage")
     before = paths.map(path => acme.person.get(path).body)
@@ -202,15 +198,10 @@ test "an unavailable model keeps just the runs that no available one can take" w
   })
 }
 
-// Leaves Playback as the only test.
-fn Lab.retire_remote(self) {
-  expect @team.owner.post("/tests/{@remote}/retire", "").status() == 200
-}
-
 test "an unavailable model keeps its retest, and its siblings don't wait for it" with scenarios {
   with_lab(lab => {
     Lab { acme, playback, x43, x55, x65, x85, .. } = lab
-    lab.retire_remote()
+    lab.team.retire(lab.remote)
     _ = acme.report(x43, playback, "failed")
     expect runs_without(acme, []) == "X43: Playback(X55 X65 X85)"
     expect runs_without(acme, [x43, x55]) == "X43: Playback(); X65: Playback(X55 X85)"
@@ -224,9 +215,9 @@ test "an unavailable model keeps its retest, and its siblings don't wait for it"
 test "only an unavailable twin waits for an unavailable model's retest" with scenarios {
   with_lab(lab => {
     Lab { team, acme, playback, x43, .. } = lab
-    lab.retire_remote()
+    lab.team.retire(lab.remote)
     twin = acme.add_model("Twin", "processor=mt96 firmware=1 remote=ir size=43")
-    team.verify(acme, acme.report(lab.x55, playback, "passed"))
+    _ = team.pass(acme, lab.x55, playback)
     _ = acme.report(x43, playback, "failed")
     expect runs_without(acme, [twin]) == "X43: Playback(Twin)"
     expect runs_without(acme, [x43]) == "X43: Playback(); Twin: Playback()"
@@ -237,7 +228,7 @@ test "only an unavailable twin waits for an unavailable model's retest" with sce
 test "an unavailable model that inherits a failure still runs the test itself" with scenarios {
   with_lab(lab => {
     Lab { acme, x43, .. } = lab
-    lab.retire_remote()
+    lab.team.retire(lab.remote)
     _ = acme.report(x43, lab.playback, "failed")
     heir = acme.model_at(acme.try_update([x43, lab.x55], "firmware=2"), "models.0")
     expect runs_without(acme, []) == "X43: Playback(X55 X65 X85); X43v2: Playback(X55v2)"
@@ -250,7 +241,7 @@ test "a waived sibling is the last to be given an unavailable model's run, unles
     with scenarios {
   with_lab(lab => {
     Lab { team, acme, playback, x43, x55, x65, x85, .. } = lab
-    lab.retire_remote()
+    lab.team.retire(lab.remote)
     _ = team.waive(x55, playback, "2027-03-02T00:00:00Z")
     expect runs_without(acme, [x43, x65]) == "X85: Playback(X43 X65)"
     expect runs_without(acme, [x43, x65, x85]) == "X55: Playback(X43 X65 X85)"
@@ -262,7 +253,7 @@ test "a waived sibling is the last to be given an unavailable model's run, unles
 
 test "a model whose inherited failure is waived takes no unavailable model's run" with scenarios {
   with_lab(lab => {
-    lab.retire_remote()
+    lab.team.retire(lab.remote)
     _ = lab.acme.report(lab.x43, lab.playback, "failed")
     heir = lab.acme.update(lab.x43, "firmware=2")
     sibling = lab.acme.update(lab.x55, "firmware=2")

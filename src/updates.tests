@@ -218,8 +218,8 @@ fn numbered_parts(first: Int, end: Int, value: Str) -> Text {
 test "televisions that declare a new trait can borrow by it" with scenarios {
   with_pair(pair => {
     Pair { team, acme, playback, x43, x55 } = pair
-    team.verify(acme, acme.report(x43, playback, "passed"))
-    _ = team.engineer.put("/tests/{playback}/traits", `{"traits":["processor","memory"]}`)
+    _ = team.pass(acme, x43, playback)
+    _ = team.retag(playback, ["processor", "memory"])
     expect refusal(acme.try_update([x43, x55], "memory=2GB")) == "409 unknown_trait"
 
     reply = acme.try_update([x43, x55], "memory=2GB", allow_new: true)
@@ -242,7 +242,7 @@ test "televisions that declare a new trait can borrow by it" with scenarios {
 test "a new trait needs room, and sheds no failure" with scenarios {
   with_pair(pair => {
     Pair { team, acme, playback, x43, x55 } = pair
-    team.verify(acme, acme.report(x43, playback, "passed"))
+    _ = team.pass(acme, x43, playback)
     _ = acme.report(x55, playback, "failed")
     big = acme.add_model("Big", numbered_parts(0, 64, "a"))
     refused = acme.try_update([x55, big], "memory=2GB", allow_new: true)
@@ -251,7 +251,7 @@ test "a new trait needs room, and sheds no failure" with scenarios {
     expect versions(acme, x55) == [x55.id] and versions(acme, big) == [big.id]
 
     v2 = acme.model_at(acme.try_update([x55], "memory=2GB", allow_new: true), "models.0")
-    line = acme.person.get("{v2.path}/coverage")
+    line = acme.coverage(v2)
     expect line.text_at("tests.0.status") == "untested"
     expect line.text_at("tests.0.inherited_failure") == x55.id
     expect refusal(acme.try_update([v2], "memory=2GB", allow_new: true)) == "409 no_change"

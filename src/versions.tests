@@ -5,14 +5,6 @@ import server/scenarios { Reply }
 import ./plans { Plan }
 import ./scenes { created, Device, Lineup, refusal, with_lineup }
 
-fn Lineup.certify(self, model: Device) -> Reply {
-  @team.engineer.post("{model.path}/certificates", "")
-}
-
-fn Lineup.certificate(self, id: Str) -> Reply { @acme.person.get("{@acme.path}/certificates/{id}") }
-
-fn Lineup.coverage(self, model: Device) -> Reply { @acme.person.get("{model.path}/coverage") }
-
 fn Lineup.plan(self) -> Plan {
   json.decode<Plan>(@acme.person.get("{@acme.path}/plan").body)
 }
@@ -26,38 +18,27 @@ fn Lineup.runs(self) -> Text {
     .join("; ")
 }
 
-fn Lineup.pass(self, model: Device, test_id: Str) -> Text {
-  id = @acme.report(model, test_id, "passed")
-  @team.verify(@acme, id)
-  id
-}
-
-fn Lineup.reject(self, result_id: Str) {
-  path = "{@acme.path}/results/{result_id}/reject"
-  expect @team.engineer.post(path, `{"reason":"A faulty rig."}`).status() == 200
-}
-
 data ShownLine is json.Json { status: Text, inherited_failure: Text? = none }
 
 // The model's status on Boot, and the version whose failure it inherits.
 fn Lineup.on_boot(self, model: Device) -> (Text, Text?) {
-  line = json.decode<ShownLine>(@coverage(model).json_at("tests.1"))
+  line = json.decode<ShownLine>(@acme.coverage(model).json_at("tests.1"))
   (line.status, line.inherited_failure)
 }
 
 test "new firmware borrows what it can, and the old version stays certified" with scenarios {
   with_lineup(lineup => {
-    Lineup { acme, x43, x55, .. } = lineup
-    id = created(lineup.certify(x55))
-    before = lineup.certificate(id)
+    Lineup { team, acme, x43, x55, .. } = lineup
+    id = team.certify(x55)
+    before = acme.certificate(id)
     reply = acme.try_update([x43, x55], "firmware=2")
     (x43_v2, x55_v2) = (acme.model_at(reply, "models.0"), acme.model_at(reply, "models.1"))
     for model in [x43_v2, x55_v2] {
       expect acme.statuses(model) == "untested borrowed borrowed"
       expect acme.gaps(model) == "[firmware] Playback traits_changed"
       for at in [1, 2] {
-        expect lineup.coverage(model).text_at("tests.{at}.tested_on") == "X43"
-        expect lineup.coverage(model).int_at("tests.{at}.tested_on_version") == 1
+        expect acme.coverage(model).text_at("tests.{at}.tested_on") == "X43"
+        expect acme.coverage(model).int_at("tests.{at}.tested_on_version") == 1
       }
 
       expect acme.person.get("{model.path}/certificates").int_at("items.size") == 0
@@ -65,14 +46,14 @@ test "new firmware borrows what it can, and the old version stays certified" wit
 
     expect lineup.runs() == "X43 v2: Playback"
     expect lineup.plan().devices[0].tests[0].also_covers == [x55_v2.id]
-    expect lineup.certificate(id).body == before.body and before.text_at("status") == "valid"
+    expect acme.certificate(id).body == before.body and before.text_at("status") == "valid"
     expect before.int_at("model_version") == 1 and before.text_at("traits.firmware") == "1"
   })
 }
 
 test "a failure follows the television, even once its version is withdrawn" with scenarios {
   with_lineup(lineup => {
-    Lineup { acme, playback, boot, x55, .. } = lineup
+    Lineup { team, acme, playback, boot, x55, .. } = lineup
     _ = acme.report(x55, boot, "failed")
     v2 = acme.update(x55, "firmware=2")
     acme.withdraw(x55)
@@ -80,10 +61,10 @@ test "a failure follows the television, even once its version is withdrawn" with
     expect acme.gaps(v2) == "[firmware] Playback traits_changed, Boot inherited_failure"
     expect lineup.runs() == "X55 v2: Playback Boot"
 
-    _ = lineup.pass(v2, playback)
-    expect refusal(lineup.certify(v2)) == "409 not_covered"
-    _ = lineup.pass(v2, boot)
-    issued = lineup.certify(v2)
+    _ = team.pass(acme, v2, playback)
+    expect refusal(team.try_certify(v2)) == "409 not_covered"
+    _ = team.pass(acme, v2, boot)
+    issued = team.try_certify(v2)
     expect issued.status() == 201 and issued.int_at("model_version") == 2
     expect not issued.contains("inherited_failure")
   })
@@ -91,13 +72,13 @@ test "a failure follows the television, even once its version is withdrawn" with
 
 test "a model that inherits a failure runs the test itself, whatever has passed" with scenarios {
   with_lineup(lineup => {
-    Lineup { acme, playback, x43, x55, .. } = lineup
+    Lineup { team, acme, playback, x43, x55, .. } = lineup
     _ = acme.report(x55, playback, "failed")
     reply = acme.try_update([x43, x55], "firmware=2")
     (x43_v2, x55_v2) = (acme.model_at(reply, "models.0"), acme.model_at(reply, "models.1"))
     expect lineup.plan().devices[1].tests[0].also_covers == [x43_v2.id]
 
-    _ = lineup.pass(x43_v2, playback)
+    _ = team.pass(acme, x43_v2, playback)
     expect acme.statuses(x55_v2) == "untested borrowed borrowed"
     expect acme.gaps(x55_v2) == "[firmware] Playback inherited_failure"
     expect acme.gaps(x55) == "[] Playback failed"
@@ -122,18 +103,18 @@ test "the plan doesn't wait for an earlier version's pending pass" with scenario
 
 test "a late failure suspends a later version's certificate, and never goes back" with scenarios {
   with_lineup(lineup => {
-    Lineup { acme, playback, boot, x55, .. } = lineup
+    Lineup { team, acme, playback, boot, x55, .. } = lineup
     v2 = acme.update(x55, "firmware=2")
-    _ = lineup.pass(v2, playback)
-    id = created(lineup.certify(v2))
+    _ = team.pass(acme, v2, playback)
+    id = team.certify(v2)
     failure = acme.report(x55, boot, "failed")
-    shown = lineup.certificate(id)
+    shown = acme.certificate(id)
     expect shown.text_at("status") == "suspended"
     expect shown.text_at("evidence.1.inherited_failure") == x55.id
     expect shown.json_at("evidence.1.still_holds") == "false"
 
-    lineup.reject(failure)
-    expect lineup.certificate(id).text_at("status") == "valid"
+    team.reject(acme, failure)
+    expect acme.certificate_status(id) == "valid"
     _ = acme.report(v2, boot, "failed")
     expect lineup.on_boot(x55) == ("borrowed", none)
   })
@@ -141,15 +122,15 @@ test "a late failure suspends a later version's certificate, and never goes back
 
 test "a failure is inherited down to the next version that has a result" with scenarios {
   with_lineup(lineup => {
-    Lineup { acme, boot, x55, .. } = lineup
+    Lineup { team, acme, boot, x55, .. } = lineup
     _ = acme.report(x55, boot, "failed")
     v2 = acme.update(x55, "firmware=2")
     v3 = acme.update(v2, "firmware=3")
     for model in [v2, v3] { expect lineup.on_boot(model) == ("untested", x55.id) }
 
-    pass = lineup.pass(v2, boot)
+    pass = team.pass(acme, v2, boot)
     expect lineup.on_boot(v3) == ("borrowed", none)
-    lineup.reject(pass)
+    team.reject(acme, pass)
     expect lineup.on_boot(v3) == ("untested", x55.id)
   })
 }
@@ -164,8 +145,8 @@ test "a waived failure is inherited, and only the model's own waiver excuses it"
 
     _ = team.waive(v2, boot, "2027-04-01T00:00:00Z")
     expect lineup.on_boot(v2) == ("waived", x55.id) and lineup.runs() == "X55 v2: Playback"
-    _ = lineup.pass(v2, playback)
-    issued = lineup.certify(v2)
+    _ = team.pass(acme, v2, playback)
+    issued = team.try_certify(v2)
     expect issued.text_at("status") == "valid"
     expect issued.text_at("evidence.1.inherited_failure") == x55.id
   })
@@ -180,7 +161,7 @@ test "inheriting affects no twin, which goes with a failing twin's retest" with 
     parts = "processor=mt96 firmware=1 remote=ir size=56"
     (twin, other_twin) = (acme.add_model("X56", parts), acme.add_model("X56B", parts))
     expect lineup.on_boot(twin) == ("borrowed", none)
-    expect lineup.coverage(twin).json_at("tests.1.failing_twins") == "[]"
+    expect acme.coverage(twin).json_at("tests.1.failing_twins") == "[]"
 
     _ = acme.report(other_twin, boot, "failed")
     expect lineup.plan().devices.map(pick => (pick.model_id, pick.tests[0].also_covers))
@@ -191,15 +172,15 @@ test "inheriting affects no twin, which goes with a failing twin's retest" with 
 test "an earlier version's failure that races with a certificate never leaves a valid one"
     with scenarios {
   with_lineup(lineup => {
-    Lineup { acme, boot, x55, .. } = lineup
+    Lineup { team, acme, boot, x55, .. } = lineup
     v2 = acme.update(x55, "size=56")
     (issued, _) = simulate(
       only: [],
-      () => tasks.all(() => lineup.certify(v2), () => acme.report(x55, boot, "failed")),
+      () => tasks.all(() => team.try_certify(v2), () => acme.report(x55, boot, "failed")),
     )
 
     if issued.status() == 201 {
-      expect lineup.certificate(created(issued)).text_at("status") == "suspended"
+      expect acme.certificate_status(created(issued)) == "suspended"
     } else {
       expect refusal(issued) == "409 not_covered"
     }

@@ -11,7 +11,7 @@ test "a waiver covers one test on one model, until it ends" with scenarios {
     id = team.waive(x55, playback, "2027-03-03T00:00:00Z")
     expect acme.statuses(x55) == "waived untested" and acme.statuses(twin) == "untested untested"
 
-    shown = acme.person.get("{x55.path}/coverage")
+    shown = acme.coverage(x55)
     expect shown.text_at("tests.0.waiver.id") == id
     expect shown.text_at("tests.0.test_result.id") == failure
 
@@ -37,7 +37,7 @@ test "only a product owner grants or revokes a waiver" with scenarios {
     expect acme.statuses(x55) == "untested"
     expect acme.person.get("{acme.path}/waivers").text_at("items.0.revoked.by.name") == "olga"
 
-    expect acme.person.post("{x55.path}/withdraw", "").status() == 200
+    acme.withdraw(x55)
     expect refusal(team.owner.post("{x55.path}/waivers", waiver_body(playback, until)))
       == "409 withdrawn"
   })
