@@ -82,8 +82,7 @@ test "a product owner reinstates a test, and its failures count again" with scen
     for _ in 0..2 {
       expect acme.certificate(issued).body == suspended.body and acme.statuses(x55) == "failed"
       expect refusal(team.try_certify(x55)) == "409 not_covered"
-      plan = acme.person.get("{acme.path}/plan")
-      expect plan.int_at("device_count") == 1 and plan.text_at("devices.0.model_id") == x55.id
+      expect acme.runs() == "X55: Playback()" and acme.plan().device_count == 1
       kill()
       start([])
     }

@@ -33,7 +33,7 @@ test "a waiver isn't carried to the next version, but is given as the reason" wi
 
     _ = team.waive(v2, boot, "2027-04-01T00:00:00Z")
     expect acme.gaps(v2) == "[firmware] Playback traits_changed, Subtitles waived_before"
-    expect not acme.person.get("{acme.path}/plan").contains("Boot")
+    expect not acme.runs().contains("Boot")
     move_clock(day)
     expect acme.gaps(v2) == "[firmware] Playback traits_changed, Subtitles no_evidence"
   })

@@ -328,9 +328,8 @@ fn World.compare_certificates(self, model: Int) {
 }
 
 fn World.plan(self, maker: Int, unavailable: [Int]) -> Plan {
-  ids = unavailable.map(model => @models[model].id)
-  query = if ids.is_empty() { "" } else { "?unavailable={ids.join(",")}" }
-  json.decode<Plan>(@makers[maker].person.get("{@makers[maker].path}/plan{query}").body)
+  path = @makers[maker].plan_path(without: unavailable.map(model => @models[model]))
+  json.decode<Plan>(@makers[maker].person.get(path).body)
 }
 
 // The plan has to name each gap once, unless a pending pass would close it, and nothing else.

@@ -6,6 +6,7 @@
 import json
 import server/scenarios { Reply, TestClient, anonymous, as_user }
 import ./main
+import ./plans { Plan }
 import ./samples { traits_of }
 
 pub fn with_server(scene: fn()) {
@@ -182,6 +183,46 @@ pub fn Team.certify(self, model: Device) -> Text { created(@try_certify(model)) 
 pub fn Company.certificate(self, id: Str) -> Reply { @person.get("{@path}/certificates/{id}") }
 
 pub fn Company.certificate_status(self, id: Str) -> Text { @certificate(id).text_at("status") }
+
+// `paging` is written as "limit=1&from=1".
+pub fn Company.plan_path(self, without: [Device] = [], paging: Str = "") -> Text {
+  var query = List<Text>()
+  if not without.is_empty() {
+    query.push("unavailable={without.map(it => it.id).join(",")}")
+  }
+
+  if not paging.is_empty() { query.push(paging) }
+  if query.is_empty() { "{@path}/plan" } else { "{@path}/plan?{query.join("&")}" }
+}
+
+pub fn Company.plan(self, without: [Device] = [], paging: Str = "") -> Plan {
+  json.decode<Plan>(@person.get(@plan_path(without, paging)).body)
+}
+
+// The plan as text: each device's runs, with the models that they also cover, as in
+// "X43: Playback(X55 X65) Remote(); X55v2: Remote()".
+pub fn Company.runs(self, without: [Device] = [], paging: Str = "") -> Text {
+  picks = @plan(without, paging).devices.map(pick => {
+    device = label(pick.name, pick.version)
+    expect @label_of(pick.model_id) == device
+    runs = pick.tests.map(run => {
+      "{run.test_name}({run.also_covers.map(id => @label_of(id)).join(" ")})"
+    })
+
+    "{device}: {runs.join(" ")}"
+  })
+
+  picks.join("; ")
+}
+
+fn label(name: Str, version: Int) -> Text {
+  if version == 1 { name } else { "{name}v{version}" }
+}
+
+fn Company.label_of(self, model_id: Str) -> Text {
+  model = @person.get("{@path}/models/{model_id}")
+  label(model.text_at("name"), model.int_at("version"))
+}
 
 // Acme has two televisions that differ only in size, and X43 has passed all three tests.
 pub data Lineup { team: Team, acme: Company, playback: Text, boot: Text, x43: Device, x55: Device }

@@ -2,7 +2,6 @@
 import json
 import tasks
 import server/scenarios { Reply }
-import ./plans { Plan }
 import ./scenes { Company, created, Device, hire_team, refusal, result_body, Team, with_server }
 
 // X43 has passed Playback, the only test. X55 and X55B are twins.
@@ -35,12 +34,6 @@ fn Range.line(self, model: Device) -> (Text, List<Text>) {
   (reply.text_at("tests.0.status"), ids_at(reply, "tests.0.failing_twins"))
 }
 
-// Each device on the plan, with the models that it also covers.
-fn Range.plan(self) -> List<(Text, List<Text>)> {
-  plan = json.decode<Plan>(@acme.person.get("{@acme.path}/plan").body)
-  plan.devices.map(pick => (pick.model_id, pick.tests[0].also_covers))
-}
-
 test "a failure stops a twin from borrowing, and no other model" with scenarios {
   with_range(range => {
     Range { x55, x55b, x65, .. } = range
@@ -50,7 +43,7 @@ test "a failure stops a twin from borrowing, and no other model" with scenarios 
     expect refusal(range.team.try_certify(x55b)) == "409 not_covered"
     expect range.line(x65) == ("borrowed", [])
     expect ids_at(range.acme.coverage(x65), "tests.0.failing_siblings") == [x55.id]
-    expect range.plan() == [(x55.id, [x55b.id])]
+    expect range.acme.runs() == "X55: Playback(X55B)"
   })
 }
 
@@ -61,12 +54,14 @@ test "each twin of a withdrawn model that has failed runs the test itself" with 
     again = acme.add_model("X55", "size=55 processor=mt96")
     _ = created(team.engineer.post("{x55.path}/results", result_body(playback, "failed")))
     for model in [x55b, again] { expect range.line(model) == ("untested", [x55.id]) }
-    expect range.plan() == [(x55b.id, []), (again.id, [])]
+    expect range.acme.runs() == "X55B: Playback(); X55: Playback()"
+    expect range.acme.plan().devices[1].model_id == again.id
 
     team.verify(acme, range.report(x55b, "passed"))
     expect range.line(x55b) == ("passed", [x55.id]) and range.team.try_certify(x55b).status() == 201
     expect range.line(again) == ("untested", [x55.id])
-    expect range.plan() == [(again.id, [])]
+    expect range.acme.runs() == "X55: Playback()"
+      and range.acme.plan().devices[0].model_id == again.id
   })
 }
 
@@ -82,11 +77,11 @@ test "a certificate is suspended while a twin is failing, even under a waiver" w
 
     _ = team.waive(x55, playback, "2027-04-01T00:00:00Z")
     expect range.acme.certificate_status(id) == "suspended"
-    expect range.plan() == [(x55b.id, [])]
+    expect range.acme.runs() == "X55B: Playback()"
 
     team.reject(acme, failure)
     expect range.acme.certificate_status(id) == "valid"
-    expect range.plan() == []
+    expect range.acme.runs() == ""
   })
 }
 
@@ -98,7 +93,7 @@ test "a model's own waiver counts while its twin is failing" with scenarios {
     expect range.line(x55b) == ("waived", [x55.id])
     expect not range.acme.coverage(x55b).contains("test_result")
     expect range.team.try_certify(x55b).text_at("status") == "valid"
-    expect range.plan() == [(x55.id, [])]
+    expect range.acme.runs() == "X55: Playback()"
   })
 }
 
@@ -107,7 +102,7 @@ test "a twin's pending pass stands for the model, which borrows once it's verifi
     Range { team, acme, x55, x55b, .. } = range
     _ = range.report(x55, "failed")
     pass = range.report(x55, "passed")
-    expect range.line(x55b) == ("untested", [x55.id]) and range.plan() == []
+    expect range.line(x55b) == ("untested", [x55.id]) and range.acme.runs() == ""
     team.verify(acme, pass)
     expect range.line(x55b) == ("borrowed", [])
   })
@@ -131,7 +126,7 @@ test "failing twins are listed oldest first, and the model goes with a twin's re
 
     for model in [x65, x55b, x55] { _ = range.report(model, "failed") }
     expect range.line(x55c) == ("untested", [x55.id, x55b.id])
-    expect range.plan() == [(x55.id, [x55c.id]), (x55b.id, []), (x65.id, [x65b.id])]
+    expect range.acme.runs() == "X55: Playback(X55C); X55B: Playback(); X65: Playback(X65B)"
   })
 }
 

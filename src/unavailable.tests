@@ -1,5 +1,4 @@
 // Scenes about planning around the devices that the lab doesn't have.
-import json
 import tasks
 import server/scenarios
 import ./plans { Plan }
@@ -31,44 +30,15 @@ fn with_lab(scene: fn(Lab)) {
   })
 }
 
-fn plan_path(company: Company, unavailable: [Device]) -> Text {
-  if unavailable.is_empty() { return "{company.path}/plan" }
-  "{company.path}/plan?unavailable={unavailable.map(it => it.id).join(",")}"
-}
-
-fn plan_without(company: Company, unavailable: [Device], paging: Str = "") -> Plan {
-  json.decode<Plan>(company.person.get("{plan_path(company, unavailable)}{paging}").body)
-}
-
-// As in "X43", or "X43v2" for a later version.
-fn label(company: Company, model_id: Str) -> Text {
-  model = company.person.get("{company.path}/models/{model_id}")
-  (name, version) = (model.text_at("name"), model.int_at("version"))
-  if version == 1 { name } else { "{name}v{version}" }
-}
-
-// Each device's runs, with the models that they also cover, as in "A: Playback(B C) Remote(); …".
-fn runs_without(company: Company, unavailable: [Device], paging: Str = "") -> Text {
-  picks = plan_without(company, unavailable, paging).devices.map(pick => {
-    runs = pick.tests.map(run => {
-      "{run.test_name}({run.also_covers.map(id => label(company, id)).join(" ")})"
-    })
-
-    "{label(company, pick.model_id)}: {runs.join(" ")}"
-  })
-
-  picks.join("; ")
-}
-
 test "unavailable models' runs go to their siblings, for that request alone" with scenarios {
   with_lab(lab => {
     Lab { acme, x43, x65, .. } = lab
     usual = "X43: Playback(X55 X65 X85) Remote(X55); X65: Remote(X85)"
-    expect runs_without(acme, []) == usual
-    expect runs_without(acme, [x43, x65])
+    expect acme.runs() == usual
+    expect acme.runs(without: [x43, x65])
       == "X55: Playback(X43 X65 X85) Remote(X43); X85: Remote(X65)"
-    expect plan_without(acme, [x65, x43]) == plan_without(acme, [x43, x65])
-    expect runs_without(acme, []) == usual
+    expect acme.plan(without: [x65, x43]) == acme.plan(without: [x43, x65])
+    expect acme.runs() == usual
   })
 }
 
@@ -77,8 +47,8 @@ test "an unavailable model still lends its passes, whoever asks" with scenarios 
     Lab { team, acme, x43, x65, .. } = lab
     for test_id in [lab.playback, lab.remote] { _ = team.pass(acme, x43, test_id) }
 
-    expect runs_without(acme, [x43, x65]) == "X85: Remote(X65)"
-    path = plan_path(acme, [x43, x65])
+    expect acme.runs(without: [x43, x65]) == "X85: Remote(X65)"
+    path = acme.plan_path(without: [x43, x65])
     for staff in [team.engineer, team.owner] {
       expect staff.get(path).body == acme.person.get(path).body
     }
@@ -89,8 +59,8 @@ test "an unavailable model's pending passes still count" with scenarios {
   with_lab(lab => {
     Lab { acme, x43, x65, .. } = lab
     for test_id in [lab.playback, lab.remote] { _ = acme.report(x43, test_id, "passed") }
-    expect runs_without(acme, [x43, x65]) == "X85: Remote(X65)"
-    expect plan_without(acme, [x43, x65]).awaiting_verification == 2
+    expect acme.runs(without: [x43, x65]) == "X85: Remote(X65)"
+    expect acme.plan(without: [x43, x65]).awaiting_verification == 2
   })
 }
 
@@ -102,13 +72,15 @@ test "one unavailable model's runs may take two devices, and two pages" with sce
     b3 = bolt.add_model("B3", "processor=rt28 remote=ir firmware=1")
     _ = lab.team.pass(bolt, b2, lab.remote)
     _ = lab.team.pass(bolt, b3, lab.playback)
-    expect runs_without(bolt, []) == "B1: Playback(B2) Remote(B3)"
-    expect runs_without(bolt, [b1]) == "B2: Playback(B1); B3: Remote(B1)"
+    expect bolt.runs() == "B1: Playback(B2) Remote(B3)"
+    expect bolt.runs(without: [b1]) == "B2: Playback(B1); B3: Remote(B1)"
 
-    expect runs_without(bolt, [b1], "&limit=1") == "B2: Playback(B1)"
-    expect plan_without(bolt, [b1], "&limit=1") is Plan { device_count: 2, next: some(1), .. }
-    expect runs_without(bolt, [b1], "&limit=1&from=1") == "B3: Remote(B1)"
-    expect plan_without(bolt, [b1], "&limit=1&from=1") is Plan { device_count: 2, next: none, .. }
+    expect bolt.runs(without: [b1], paging: "limit=1") == "B2: Playback(B1)"
+    expect bolt.plan(without: [b1], paging: "limit=1")
+      is Plan { device_count: 2, next: some(1), .. }
+    expect bolt.runs(without: [b1], paging: "limit=1&from=1") == "B3: Remote(B1)"
+    expect bolt.plan(without: [b1], paging: "limit=1&from=1")
+      is Plan { device_count: 2, next: none, .. }
   })
 }
 
@@ -118,14 +90,14 @@ test "an id means one version, and not the television's others" with scenarios {
     _ = team.pass(acme, x43, lab.playback)
     _ = team.pass(acme, x65, lab.remote)
     x43_v2 = acme.model_at(acme.try_update([x43, x55], "firmware=2"), "models.0")
-    expect runs_without(acme, [x43_v2, x55]) == "X55v2: Playback(X43v2) Remote(X43 X55 X43v2)"
+    expect acme.runs(without: [x43_v2, x55]) == "X55v2: Playback(X43v2) Remote(X43 X55 X43v2)"
   })
 }
 
 test "naming a withdrawn model makes no difference" with scenarios {
   with_lab(lab => {
     lab.acme.withdraw(lab.x43)
-    expect plan_without(lab.acme, [lab.x43]) == plan_without(lab.acme, [])
+    expect lab.acme.plan(without: [lab.x43]) == lab.acme.plan()
   })
 }
 
@@ -162,7 +134,7 @@ test "the list tells a maker nothing about another's models" with scenarios {
     bolt = lab.team.add_maker("bolt")
     unknown = bolt.person.get("{bolt.path}/plan?unavailable=id0")
     for company in [bolt, lab.acme] {
-      reply = bolt.person.get(plan_path(company, [lab.x43]))
+      reply = bolt.person.get(company.plan_path(without: [lab.x43]))
       expect reply.status() == 404 and reply.body == unknown.body
     }
   })
@@ -180,7 +152,7 @@ test "plans with different lists at the same time change nothing, not even each 
     before = paths.map(path => acme.person.get(path).body)
 
     lists: List<List<Device>> = [[x43, x65], [], [x55, x85], [x65]]
-    expect simulate(only: [], () => tasks.map_index(4, at => runs_without(acme, lists[at])))
+    expect simulate(only: [], () => tasks.map_index(4, at => acme.runs(without: lists[at])))
       == ["X85: Remote(X65)", "X65: Remote(X85)", "X65: Remote(X85)", "X85: Remote(X65)"]
     expect paths.map(path => acme.person.get(path).body) == before
   })
@@ -189,12 +161,12 @@ test "plans with different lists at the same time change nothing, not even each 
 test "an unavailable model keeps just the runs that no available one can take" with scenarios {
   with_lab(lab => {
     Lab { acme, x43, x55, x65, x85, .. } = lab
-    expect runs_without(acme, [x43, x55])
+    expect acme.runs(without: [x43, x55])
       == "X65: Playback(X43 X55 X85) Remote(X85); X43: Remote(X55)"
-    expect plan_without(acme, [x43, x55, x65, x85]) == plan_without(acme, [])
+    expect acme.plan(without: [x43, x55, x65, x85]) == acme.plan()
 
     acme.withdraw(x55)
-    expect runs_without(acme, [x43]) == "X65: Playback(X43 X85) Remote(X85); X43: Remote()"
+    expect acme.runs(without: [x43]) == "X65: Playback(X43 X85) Remote(X85); X43: Remote()"
   })
 }
 
@@ -203,12 +175,12 @@ test "an unavailable model keeps its retest, and its siblings don't wait for it"
     Lab { acme, playback, x43, x55, x65, x85, .. } = lab
     lab.team.retire(lab.remote)
     _ = acme.report(x43, playback, "failed")
-    expect runs_without(acme, []) == "X43: Playback(X55 X65 X85)"
-    expect runs_without(acme, [x43, x55]) == "X43: Playback(); X65: Playback(X55 X85)"
-    expect runs_without(acme, [x43, x55, x65, x85]) == "X43: Playback(X55 X65 X85)"
+    expect acme.runs() == "X43: Playback(X55 X65 X85)"
+    expect acme.runs(without: [x43, x55]) == "X43: Playback(); X65: Playback(X55 X85)"
+    expect acme.runs(without: [x43, x55, x65, x85]) == "X43: Playback(X55 X65 X85)"
 
     _ = acme.report(x85, playback, "failed")
-    expect runs_without(acme, [x43, x55]) == "X43: Playback(); X85: Playback(X55 X65)"
+    expect acme.runs(without: [x43, x55]) == "X43: Playback(); X85: Playback(X55 X65)"
   })
 }
 
@@ -219,9 +191,9 @@ test "only an unavailable twin waits for an unavailable model's retest" with sce
     twin = acme.add_model("Twin", "processor=mt96 firmware=1 remote=ir size=43")
     _ = team.pass(acme, lab.x55, playback)
     _ = acme.report(x43, playback, "failed")
-    expect runs_without(acme, [twin]) == "X43: Playback(Twin)"
-    expect runs_without(acme, [x43]) == "X43: Playback(); Twin: Playback()"
-    expect runs_without(acme, [x43, twin]) == "X43: Playback(Twin)"
+    expect acme.runs(without: [twin]) == "X43: Playback(Twin)"
+    expect acme.runs(without: [x43]) == "X43: Playback(); Twin: Playback()"
+    expect acme.runs(without: [x43, twin]) == "X43: Playback(Twin)"
   })
 }
 
@@ -231,8 +203,8 @@ test "an unavailable model that inherits a failure still runs the test itself" w
     lab.team.retire(lab.remote)
     _ = acme.report(x43, lab.playback, "failed")
     heir = acme.model_at(acme.try_update([x43, lab.x55], "firmware=2"), "models.0")
-    expect runs_without(acme, []) == "X43: Playback(X55 X65 X85); X43v2: Playback(X55v2)"
-    expect runs_without(acme, [heir])
+    expect acme.runs() == "X43: Playback(X55 X65 X85); X43v2: Playback(X55v2)"
+    expect acme.runs(without: [heir])
       == "X43: Playback(X55 X65 X85); X43v2: Playback(); X55v2: Playback()"
   })
 }
@@ -243,11 +215,11 @@ test "a waived sibling is the last to be given an unavailable model's run, unles
     Lab { team, acme, playback, x43, x55, x65, x85, .. } = lab
     lab.team.retire(lab.remote)
     _ = team.waive(x55, playback, "2027-03-02T00:00:00Z")
-    expect runs_without(acme, [x43, x65]) == "X85: Playback(X43 X65)"
-    expect runs_without(acme, [x43, x65, x85]) == "X55: Playback(X43 X65 X85)"
+    expect acme.runs(without: [x43, x65]) == "X85: Playback(X43 X65)"
+    expect acme.runs(without: [x43, x65, x85]) == "X55: Playback(X43 X65 X85)"
 
     _ = acme.report(x55, playback, "failed")
-    expect runs_without(acme, [x43, x65, x85]) == "X43: Playback(X65 X85)"
+    expect acme.runs(without: [x43, x65, x85]) == "X43: Playback(X65 X85)"
   })
 }
 
@@ -258,6 +230,6 @@ test "a model whose inherited failure is waived takes no unavailable model's run
     heir = lab.acme.update(lab.x43, "firmware=2")
     sibling = lab.acme.update(lab.x55, "firmware=2")
     _ = lab.team.waive(heir, lab.playback, "2027-03-02T00:00:00Z")
-    expect runs_without(lab.acme, [sibling]) == "X43: Playback(X55 X65 X85); X55v2: Playback()"
+    expect lab.acme.runs(without: [sibling]) == "X43: Playback(X55 X65 X85); X55v2: Playback()"
   })
 }

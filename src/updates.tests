@@ -232,10 +232,7 @@ test "televisions that declare a new trait can borrow by it" with scenarios {
       acme.withdraw(previous)
     }
 
-    plan = acme.person.get("{acme.path}/plan")
-    expect plan.int_at("device_count") == 1
-    expect plan.text_at("devices.0.model_id") == reply.text_at("models.0.id")
-    expect plan.json_at("devices.0.tests.0.also_covers") == "[{reply.json_at("models.1.id")}]"
+    expect acme.runs() == "X43v2: Playback(X55v2)" and acme.plan().device_count == 1
   })
 }
 

@@ -2,21 +2,7 @@
 import json
 import tasks
 import server/scenarios { Reply }
-import ./plans { Plan }
 import ./scenes { created, Device, Lineup, refusal, with_lineup }
-
-fn Lineup.plan(self) -> Plan {
-  json.decode<Plan>(@acme.person.get("{@acme.path}/plan").body)
-}
-
-// The plan, as in "X43 v1: Playback Boot; X55 v2: Boot".
-fn Lineup.runs(self) -> Text {
-  @plan().devices
-    .map(pick => {
-      "{pick.name} v{pick.version}: {pick.tests.map(it => it.test_name).join(" ")}"
-    })
-    .join("; ")
-}
 
 data ShownLine is json.Json { status: Text, inherited_failure: Text? = none }
 
@@ -44,8 +30,7 @@ test "new firmware borrows what it can, and the old version stays certified" wit
       expect acme.person.get("{model.path}/certificates").int_at("items.size") == 0
     }
 
-    expect lineup.runs() == "X43 v2: Playback"
-    expect lineup.plan().devices[0].tests[0].also_covers == [x55_v2.id]
+    expect acme.runs() == "X43v2: Playback(X55v2)"
     expect acme.certificate(id).body == before.body and before.text_at("status") == "valid"
     expect before.int_at("model_version") == 1 and before.text_at("traits.firmware") == "1"
   })
@@ -59,7 +44,7 @@ test "a failure follows the television, even once its version is withdrawn" with
     acme.withdraw(x55)
     expect lineup.on_boot(v2) == ("untested", x55.id)
     expect acme.gaps(v2) == "[firmware] Playback traits_changed, Boot inherited_failure"
-    expect lineup.runs() == "X55 v2: Playback Boot"
+    expect acme.runs() == "X55v2: Playback() Boot()"
 
     _ = team.pass(acme, v2, playback)
     expect refusal(team.try_certify(v2)) == "409 not_covered"
@@ -76,16 +61,16 @@ test "a model that inherits a failure runs the test itself, whatever has passed"
     _ = acme.report(x55, playback, "failed")
     reply = acme.try_update([x43, x55], "firmware=2")
     (x43_v2, x55_v2) = (acme.model_at(reply, "models.0"), acme.model_at(reply, "models.1"))
-    expect lineup.plan().devices[1].tests[0].also_covers == [x43_v2.id]
+    expect acme.runs() == "X55: Playback(); X55v2: Playback(X43v2)"
 
     _ = team.pass(acme, x43_v2, playback)
     expect acme.statuses(x55_v2) == "untested borrowed borrowed"
     expect acme.gaps(x55_v2) == "[firmware] Playback inherited_failure"
     expect acme.gaps(x55) == "[] Playback failed"
-    expect lineup.runs() == "X55 v1: Playback; X55 v2: Playback"
+    expect acme.runs() == "X55: Playback(); X55v2: Playback()"
 
     _ = acme.report(x55_v2, playback, "passed")
-    expect lineup.runs() == "X55 v1: Playback" and lineup.plan().awaiting_verification == 1
+    expect acme.runs() == "X55: Playback()" and acme.plan().awaiting_verification == 1
   })
 }
 
@@ -95,9 +80,9 @@ test "the plan doesn't wait for an earlier version's pending pass" with scenario
     v2 = acme.update(x55, "size=56")
     _ = acme.report(x55, boot, "failed")
     pass = acme.report(x55, boot, "passed")
-    expect lineup.runs() == "X55 v2: Boot" and lineup.plan().awaiting_verification == 1
+    expect acme.runs() == "X55v2: Boot()" and acme.plan().awaiting_verification == 1
     team.verify(acme, pass)
-    expect lineup.runs() == "" and lineup.on_boot(v2) == ("borrowed", none)
+    expect acme.runs() == "" and lineup.on_boot(v2) == ("borrowed", none)
   })
 }
 
@@ -144,7 +129,7 @@ test "a waived failure is inherited, and only the model's own waiver excuses it"
     expect lineup.on_boot(v2) == ("untested", x55.id)
 
     _ = team.waive(v2, boot, "2027-04-01T00:00:00Z")
-    expect lineup.on_boot(v2) == ("waived", x55.id) and lineup.runs() == "X55 v2: Playback"
+    expect lineup.on_boot(v2) == ("waived", x55.id) and acme.runs() == "X55v2: Playback()"
     _ = team.pass(acme, v2, playback)
     issued = team.try_certify(v2)
     expect issued.text_at("status") == "valid"
@@ -164,8 +149,7 @@ test "inheriting affects no twin, which goes with a failing twin's retest" with 
     expect acme.coverage(twin).json_at("tests.1.failing_twins") == "[]"
 
     _ = acme.report(other_twin, boot, "failed")
-    expect lineup.plan().devices.map(pick => (pick.model_id, pick.tests[0].also_covers))
-      == [(v2.id, []), (other_twin.id, [twin.id])]
+    expect acme.runs() == "X55v2: Boot(); X56B: Boot(X56)"
   })
 }
 
