@@ -1,6 +1,6 @@
 import tasks
 import server/scenarios { kill, start }
-import ./scenes { created, hire_team, Pair, refusal, Team, with_pair, with_server }
+import ./scenes { hire_team, refusal, Scene, untested_pair, with_acme, with_server }
 
 test "an engineer defines a test, a product owner retires it, and a maker reads it" with scenarios {
   with_server(() => {
@@ -36,8 +36,8 @@ test "a test needs at least one well-spelled trait" with scenarios {
 }
 
 test "a retired test can't be added again without its failures" with scenarios {
-  with_pair(pair => {
-    Pair { team, acme, playback, x55, .. } = pair
+  with_acme(untested_pair, scene => {
+    Scene { team, acme, playback, x55, .. } = scene
     team.verify(acme, acme.report(x55, playback, "failed"))
     team.retire(playback)
     for name in ["Playback", "PLAYBACK", " Play\u{200b}back"] {
@@ -58,8 +58,8 @@ test "where older data has several retired tests of one name, the latest is name
 }
 
 test "a product owner reinstates a test, and its failures count again" with scenarios {
-  with_pair(pair => {
-    Pair { team, acme, playback, x43, x55 } = pair
+  with_acme(untested_pair, scene => {
+    Scene { team, acme, playback, x43, x55, .. } = scene
     _ = team.pass(acme, x43, playback)
     issued = team.certify(x55)
     team.verify(acme, acme.report(x55, playback, "failed"))
@@ -90,8 +90,8 @@ test "a product owner reinstates a test, and its failures count again" with scen
 }
 
 test "a certificate from while a test was retired has it as a later test" with scenarios {
-  with_pair(pair => {
-    Pair { team, acme, playback, x43, x55 } = pair
+  with_acme(untested_pair, scene => {
+    Scene { team, acme, playback, x43, x55, .. } = scene
     team.verify(acme, acme.report(x55, playback, "failed"))
     team.retire(playback)
     _ = team.pass(acme, x43, team.add_test("Remote", ["firmware"]))
@@ -107,8 +107,8 @@ test "a certificate from while a test was retired has it as a later test" with s
 
 test "the quota comes first, even when two callers want its last place" with scenarios {
   set_time_limit(5m)
-  with_pair(pair => {
-    Pair { team, playback, .. } = pair
+  with_acme(untested_pair, scene => {
+    Scene { team, playback, .. } = scene
     (boot, keys) = (team.add_test("Boot", ["processor"]), team.add_test("Keys", ["remote"]))
     for id in [playback, boot] { team.retire(id) }
     for number in 0..498 { _ = team.add_test("{number}", ["processor"]) }

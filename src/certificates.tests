@@ -1,6 +1,8 @@
 import tasks
 import server/scenarios { day, move_clock, power_loss, start }
-import ./scenes { Company, created, hire_team, Pair, refusal, result_body, with_pair, with_server }
+import ./scenes {
+  Company, created, hire_team, refusal, result_body, Scene, untested_pair, with_acme, with_server,
+}
 
 fn later_tests(company: Company, id: Str) -> List<LaterTest> {
   json.decode<List<LaterTest>>(company.certificate(id).json_at("later_tests"))
@@ -155,8 +157,8 @@ test "a certificate tells of the tests added since, and stays valid" with scenar
 }
 
 test "a waived line shows a failure that's reported later, until a pass clears it" with scenarios {
-  with_pair(pair => {
-    Pair { team, acme, playback, x43, x55 } = pair
+  with_acme(untested_pair, scene => {
+    Scene { team, acme, playback, x43, x55, .. } = scene
     _ = team.waive(x43, playback, "2027-04-01T00:00:00Z")
     issued = team.try_certify(x43)
     id = created(issued)

@@ -1,9 +1,9 @@
 import server/scenarios { day, move_clock }
-import ./scenes { Lineup, with_lineup }
+import ./scenes { covered_pair, Scene, with_acme }
 
 test "a model's gaps are for whoever can read its coverage" with scenarios {
-  with_lineup(lineup => {
-    Lineup { team, acme, playback, x55, .. } = lineup
+  with_acme(covered_pair, scene => {
+    Scene { team, acme, playback, x55, .. } = scene
     path = "{acme.update(x55, "size=56 remote=ir firmware=2").path}/gaps"
     for person in [acme.person, team.engineer, team.owner] {
       expect json.decode<GapsView>(person.get(path).body) == GapsView {
@@ -21,8 +21,9 @@ test "a model's gaps are for whoever can read its coverage" with scenarios {
 }
 
 test "a waiver isn't carried to the next version, but is given as the reason" with scenarios {
-  with_lineup(lineup => {
-    Lineup { team, acme, boot, x43, x55, .. } = lineup
+  with_acme(covered_pair, scene => {
+    Scene { team, acme, x43, x55, .. } = scene
+    boot = scene.tests["Boot"]
     subtitles = team.add_test("Subtitles", ["panel"])
     _ = acme.report(x55, boot, "failed")
     for test_id in [boot, subtitles] { _ = team.waive(x55, test_id, "2027-03-02T00:00:00Z") }
@@ -40,8 +41,8 @@ test "a waiver isn't carried to the next version, but is given as the reason" wi
 }
 
 test "a gap gets the first reason that fits" with scenarios {
-  with_lineup(lineup => {
-    Lineup { team, acme, playback, x55, .. } = lineup
+  with_acme(covered_pair, scene => {
+    Scene { team, acme, playback, x55, .. } = scene
     v2 = acme.update(x55, "firmware=2")
     _ = team.waive(v2, playback, "2027-04-01T00:00:00Z")
     v3 = acme.update(v2, "firmware=3")

@@ -1,5 +1,7 @@
 // Helpers for the tests that run the real server on a simulated network, disk and clock.
 //
+// A scene starts from `with_server`, which is empty, or from `with_acme` and a Setup.
+//
 // What staff do is a method of Team, and what a maker does or reads is a method of Company. A step
 // such as `certify` has to succeed, and one such as `try_certify` returns the reply. A scene spells
 // a request out only if it's about who sends it, or about just what's sent or returned.
@@ -224,35 +226,55 @@ fn Company.label_of(self, model_id: Str) -> Text {
   label(model.text_at("name"), model.int_at("version"))
 }
 
-// Acme has two televisions that differ only in size, and X43 has passed all three tests.
-pub data Lineup { team: Team, acme: Company, playback: Text, boot: Text, x43: Device, x55: Device }
+// The tests, and Acme's models, that a scene starts with. They include Playback, X43 and X55.
+pub data Setup {
+  tests: List<(Text, List<Text>)>,  // each name, with its tags
+  models: List<(Text, Text)>,       // each name, with its parts
+  x43_passes_all: Bool = false,
+}
 
-pub fn with_lineup(scene: fn(Lineup)) {
+// Two televisions that differ only in size, one test and no results.
+pub const untested_pair = Setup {
+  tests: [("Playback", ["processor"])],
+  models: [
+    ("X43", "processor=mt96 firmware=1 size=43"),
+    ("X55", "processor=mt96 firmware=1 size=55"),
+  ],
+}
+
+// Two televisions that differ only in size. X55 borrows all three tests from X43.
+pub const covered_pair = Setup {
+  tests: [("Playback", ["processor", "firmware"]), ("Boot", ["processor"]), ("Remote", ["remote"])],
+  models: [
+    ("X43", "processor=mt96 firmware=1 remote=ir size=43"),
+    ("X55", "processor=mt96 firmware=1 remote=ir size=55"),
+  ],
+  x43_passes_all: true,
+}
+
+// What a Setup made. `tests` and `models` have all of it, by name.
+pub data Scene {
+  team: Team,
+  acme: Company,
+  playback: Text,
+  x43: Device,
+  x55: Device,
+  tests: Map<Text, Text>,
+  models: Map<Text, Device>,
+}
+
+pub fn with_acme(setup: Setup, play: fn(Scene)) {
   with_server(() => {
     team = hire_team()
     acme = team.add_maker("acme")
-    playback = team.add_test("Playback", ["processor", "firmware"])
-    boot = team.add_test("Boot", ["processor"])
-    remote = team.add_test("Remote", ["remote"])
-    x43 = acme.add_model("X43", "processor=mt96 firmware=1 remote=ir size=43")
-    x55 = acme.add_model("X55", "processor=mt96 firmware=1 remote=ir size=55")
-    for test_id in [playback, boot, remote] {
-      team.verify(acme, acme.report(x43, test_id, "passed"))
+    var tests = Map<Text, Text>(), models = Map<Text, Device>()
+    for (name, tags) in setup.tests { tests[name] = team.add_test(name, tags) }
+    for (name, parts) in setup.models { models[name] = acme.add_model(name, parts) }
+    (playback, x43, x55) = (tests["Playback"], models["X43"], models["X55"])
+    if setup.x43_passes_all {
+      for _, test_id in tests { _ = team.pass(acme, x43, test_id) }
     }
 
-    scene(Lineup { team, acme, playback, boot, x43, x55 })
-  })
-}
-
-// Acme has two televisions that differ only in size, and no results. The one test is Playback.
-pub data Pair { team: Team, acme: Company, playback: Text, x43: Device, x55: Device }
-
-pub fn with_pair(scene: fn(Pair)) {
-  with_server(() => {
-    team = hire_team()
-    (acme, playback) = (team.add_maker("acme"), team.add_test("Playback", ["processor"]))
-    x43 = acme.add_model("X43", "processor=mt96 firmware=1 size=43")
-    x55 = acme.add_model("X55", "processor=mt96 firmware=1 size=55")
-    scene(Pair { team, acme, playback, x43, x55 })
+    play(Scene { team, acme, playback, x43, x55, tests, models })
   })
 }

@@ -2,37 +2,23 @@
 import tasks
 import server/scenarios
 import ./plans { Plan }
-import ./scenes { Company, created, Device, hire_team, Team, with_server }
+import ./scenes { Device, Scene, Setup, with_acme }
 
 // Acme's four televisions match for Playback. For Remote, X43 matches X55, and X65 matches X85.
-data Lab {
-  team: Team,
-  acme: Company,
-  playback: Text,
-  remote: Text,
-  x43: Device,
-  x55: Device,
-  x65: Device,
-  x85: Device,
-}
-
-fn with_lab(scene: fn(Lab)) {
-  with_server(() => {
-    team = hire_team()
-    acme = team.add_maker("acme")
-    playback = team.add_test("Playback", ["processor", "firmware"])
-    remote = team.add_test("Remote", ["remote"])
-    x43 = acme.add_model("X43", "processor=mt96 firmware=1 remote=ir size=43")
-    x55 = acme.add_model("X55", "processor=mt96 firmware=1 remote=ir size=55")
-    x65 = acme.add_model("X65", "processor=mt96 firmware=1 remote=voice size=65")
-    x85 = acme.add_model("X85", "processor=mt96 firmware=1 remote=voice size=85")
-    scene(Lab { team, acme, playback, remote, x43, x55, x65, x85 })
-  })
+const four_models = Setup {
+  tests: [("Playback", ["processor", "firmware"]), ("Remote", ["remote"])],
+  models: [
+    ("X43", "processor=mt96 firmware=1 remote=ir size=43"),
+    ("X55", "processor=mt96 firmware=1 remote=ir size=55"),
+    ("X65", "processor=mt96 firmware=1 remote=voice size=65"),
+    ("X85", "processor=mt96 firmware=1 remote=voice size=85"),
+  ],
 }
 
 test "unavailable models' runs go to their siblings, for that request alone" with scenarios {
-  with_lab(lab => {
-    Lab { acme, x43, x65, .. } = lab
+  with_acme(four_models, scene => {
+    Scene { acme, x43, .. } = scene
+    x65 = scene.models["X65"]
     usual = "X43: Playback(X55 X65 X85) Remote(X55); X65: Remote(X85)"
     expect acme.runs() == usual
     expect acme.runs(without: [x43, x65])
@@ -43,9 +29,10 @@ test "unavailable models' runs go to their siblings, for that request alone" wit
 }
 
 test "an unavailable model still lends its passes, whoever asks" with scenarios {
-  with_lab(lab => {
-    Lab { team, acme, x43, x65, .. } = lab
-    for test_id in [lab.playback, lab.remote] { _ = team.pass(acme, x43, test_id) }
+  with_acme(four_models, scene => {
+    Scene { team, acme, x43, .. } = scene
+    x65 = scene.models["X65"]
+    for _, test_id in scene.tests { _ = team.pass(acme, x43, test_id) }
 
     expect acme.runs(without: [x43, x65]) == "X85: Remote(X65)"
     path = acme.plan_path(without: [x43, x65])
@@ -56,22 +43,23 @@ test "an unavailable model still lends its passes, whoever asks" with scenarios 
 }
 
 test "an unavailable model's pending passes still count" with scenarios {
-  with_lab(lab => {
-    Lab { acme, x43, x65, .. } = lab
-    for test_id in [lab.playback, lab.remote] { _ = acme.report(x43, test_id, "passed") }
+  with_acme(four_models, scene => {
+    Scene { acme, x43, .. } = scene
+    x65 = scene.models["X65"]
+    for _, test_id in scene.tests { _ = acme.report(x43, test_id, "passed") }
     expect acme.runs(without: [x43, x65]) == "X85: Remote(X65)"
     expect acme.plan(without: [x43, x65]).awaiting_verification == 2
   })
 }
 
 test "one unavailable model's runs may take two devices, and two pages" with scenarios {
-  with_lab(lab => {
-    bolt = lab.team.add_maker("bolt")
+  with_acme(four_models, scene => {
+    bolt = scene.team.add_maker("bolt")
     b1 = bolt.add_model("B1", "processor=mt96 remote=ir firmware=1")
     b2 = bolt.add_model("B2", "processor=mt96 remote=voice firmware=1")
     b3 = bolt.add_model("B3", "processor=rt28 remote=ir firmware=1")
-    _ = lab.team.pass(bolt, b2, lab.remote)
-    _ = lab.team.pass(bolt, b3, lab.playback)
+    _ = scene.team.pass(bolt, b2, scene.tests["Remote"])
+    _ = scene.team.pass(bolt, b3, scene.playback)
     expect bolt.runs() == "B1: Playback(B2) Remote(B3)"
     expect bolt.runs(without: [b1]) == "B2: Playback(B1); B3: Remote(B1)"
 
@@ -85,26 +73,27 @@ test "one unavailable model's runs may take two devices, and two pages" with sce
 }
 
 test "an id means one version, and not the television's others" with scenarios {
-  with_lab(lab => {
-    Lab { team, acme, x43, x55, x65, .. } = lab
-    _ = team.pass(acme, x43, lab.playback)
-    _ = team.pass(acme, x65, lab.remote)
+  with_acme(four_models, scene => {
+    Scene { team, acme, x43, x55, .. } = scene
+    x65 = scene.models["X65"]
+    _ = team.pass(acme, x43, scene.playback)
+    _ = team.pass(acme, x65, scene.tests["Remote"])
     x43_v2 = acme.model_at(acme.try_update([x43, x55], "firmware=2"), "models.0")
     expect acme.runs(without: [x43_v2, x55]) == "X55v2: Playback(X43v2) Remote(X43 X55 X43v2)"
   })
 }
 
 test "naming a withdrawn model makes no difference" with scenarios {
-  with_lab(lab => {
-    lab.acme.withdraw(lab.x43)
-    expect lab.acme.plan(without: [lab.x43]) == lab.acme.plan()
+  with_acme(four_models, scene => {
+    scene.acme.withdraw(scene.x43)
+    expect scene.acme.plan(without: [scene.x43]) == scene.acme.plan()
   })
 }
 
 test "a malformed list gets 400, and otherwise an id that isn't the maker's gets 404"
     with scenarios {
-  with_lab(lab => {
-    (person, path, id) = (lab.acme.person, "{lab.acme.path}/plan?unavailable=", lab.x43.id)
+  with_acme(four_models, scene => {
+    (person, path, id) = (scene.acme.person, "{scene.acme.path}/plan?unavailable=", scene.x43.id)
     made_up = List.filled_by(201, at => "id{at}")
     for list in [
       "",
@@ -119,9 +108,9 @@ test "a malformed list gets 400, and otherwise an id that isn't the maker's gets
       expect person.get("{path}{list}").status() == 400
     }
 
-    expect person.get("{path}{id}&unavailable={lab.x55.id}").status() == 400
-    expect person.get("{path}{id}%2C{lab.x55.id}").status() == 200
-    for list in ["id0", "{id},id0", "%20", "%00", lab.playback, made_up[..200].join(",")] {
+    expect person.get("{path}{id}&unavailable={scene.x55.id}").status() == 400
+    expect person.get("{path}{id}%2C{scene.x55.id}").status() == 200
+    for list in ["id0", "{id},id0", "%20", "%00", scene.playback, made_up[..200].join(",")] {
       expect person.get("{path}{list}").status() == 404
     }
 
@@ -130,11 +119,11 @@ test "a malformed list gets 400, and otherwise an id that isn't the maker's gets
 }
 
 test "the list tells a maker nothing about another's models" with scenarios {
-  with_lab(lab => {
-    bolt = lab.team.add_maker("bolt")
+  with_acme(four_models, scene => {
+    bolt = scene.team.add_maker("bolt")
     unknown = bolt.person.get("{bolt.path}/plan?unavailable=id0")
-    for company in [bolt, lab.acme] {
-      reply = bolt.person.get(company.plan_path(without: [lab.x43]))
+    for company in [bolt, scene.acme] {
+      reply = bolt.person.get(company.plan_path(without: [scene.x43]))
       expect reply.status() == 404 and reply.body == unknown.body
     }
   })
@@ -142,9 +131,10 @@ test "the list tells a maker nothing about another's models" with scenarios {
 
 test "plans with different lists at the same time change nothing, not even each other"
     with scenarios {
-  with_lab(lab => {
-    Lab { team, acme, x43, x55, x65, x85, .. } = lab
-    for test_id in [lab.playback, lab.remote] { _ = team.pass(acme, x43, test_id) }
+  with_acme(four_models, scene => {
+    Scene { team, acme, x43, x55, .. } = scene
+    (x65, x85) = (scene.models["X65"], scene.models["X85"])
+    for _, test_id in scene.tests { _ = team.pass(acme, x43, test_id) }
 
     issued = team.certify(x55)
     paths = ["models", "plan", "certificates/{issued}"].map(it => "{acme.path}/{it}")
@@ -159,8 +149,9 @@ test "plans with different lists at the same time change nothing, not even each 
 }
 
 test "an unavailable model keeps just the runs that no available one can take" with scenarios {
-  with_lab(lab => {
-    Lab { acme, x43, x55, x65, x85, .. } = lab
+  with_acme(four_models, scene => {
+    Scene { acme, x43, x55, .. } = scene
+    (x65, x85) = (scene.models["X65"], scene.models["X85"])
     expect acme.runs(without: [x43, x55])
       == "X65: Playback(X43 X55 X85) Remote(X85); X43: Remote(X55)"
     expect acme.plan(without: [x43, x55, x65, x85]) == acme.plan()
@@ -171,9 +162,10 @@ test "an unavailable model keeps just the runs that no available one can take" w
 }
 
 test "an unavailable model keeps its retest, and its siblings don't wait for it" with scenarios {
-  with_lab(lab => {
-    Lab { acme, playback, x43, x55, x65, x85, .. } = lab
-    lab.team.retire(lab.remote)
+  with_acme(four_models, scene => {
+    Scene { acme, playback, x43, x55, .. } = scene
+    (x65, x85) = (scene.models["X65"], scene.models["X85"])
+    scene.team.retire(scene.tests["Remote"])
     _ = acme.report(x43, playback, "failed")
     expect acme.runs() == "X43: Playback(X55 X65 X85)"
     expect acme.runs(without: [x43, x55]) == "X43: Playback(); X65: Playback(X55 X85)"
@@ -185,11 +177,11 @@ test "an unavailable model keeps its retest, and its siblings don't wait for it"
 }
 
 test "only an unavailable twin waits for an unavailable model's retest" with scenarios {
-  with_lab(lab => {
-    Lab { team, acme, playback, x43, .. } = lab
-    lab.team.retire(lab.remote)
+  with_acme(four_models, scene => {
+    Scene { team, acme, playback, x43, .. } = scene
+    scene.team.retire(scene.tests["Remote"])
     twin = acme.add_model("Twin", "processor=mt96 firmware=1 remote=ir size=43")
-    _ = team.pass(acme, lab.x55, playback)
+    _ = team.pass(acme, scene.x55, playback)
     _ = acme.report(x43, playback, "failed")
     expect acme.runs(without: [twin]) == "X43: Playback(Twin)"
     expect acme.runs(without: [x43]) == "X43: Playback(); Twin: Playback()"
@@ -198,11 +190,11 @@ test "only an unavailable twin waits for an unavailable model's retest" with sce
 }
 
 test "an unavailable model that inherits a failure still runs the test itself" with scenarios {
-  with_lab(lab => {
-    Lab { acme, x43, .. } = lab
-    lab.team.retire(lab.remote)
-    _ = acme.report(x43, lab.playback, "failed")
-    heir = acme.model_at(acme.try_update([x43, lab.x55], "firmware=2"), "models.0")
+  with_acme(four_models, scene => {
+    Scene { acme, x43, .. } = scene
+    scene.team.retire(scene.tests["Remote"])
+    _ = acme.report(x43, scene.playback, "failed")
+    heir = acme.model_at(acme.try_update([x43, scene.x55], "firmware=2"), "models.0")
     expect acme.runs() == "X43: Playback(X55 X65 X85); X43v2: Playback(X55v2)"
     expect acme.runs(without: [heir])
       == "X43: Playback(X55 X65 X85); X43v2: Playback(); X55v2: Playback()"
@@ -211,9 +203,10 @@ test "an unavailable model that inherits a failure still runs the test itself" w
 
 test "a waived sibling is the last to be given an unavailable model's run, unless it's failing"
     with scenarios {
-  with_lab(lab => {
-    Lab { team, acme, playback, x43, x55, x65, x85, .. } = lab
-    lab.team.retire(lab.remote)
+  with_acme(four_models, scene => {
+    Scene { team, acme, playback, x43, x55, .. } = scene
+    (x65, x85) = (scene.models["X65"], scene.models["X85"])
+    scene.team.retire(scene.tests["Remote"])
     _ = team.waive(x55, playback, "2027-03-02T00:00:00Z")
     expect acme.runs(without: [x43, x65]) == "X85: Playback(X43 X65)"
     expect acme.runs(without: [x43, x65, x85]) == "X55: Playback(X43 X65 X85)"
@@ -224,12 +217,12 @@ test "a waived sibling is the last to be given an unavailable model's run, unles
 }
 
 test "a model whose inherited failure is waived takes no unavailable model's run" with scenarios {
-  with_lab(lab => {
-    lab.team.retire(lab.remote)
-    _ = lab.acme.report(lab.x43, lab.playback, "failed")
-    heir = lab.acme.update(lab.x43, "firmware=2")
-    sibling = lab.acme.update(lab.x55, "firmware=2")
-    _ = lab.team.waive(heir, lab.playback, "2027-03-02T00:00:00Z")
-    expect lab.acme.runs(without: [sibling]) == "X43: Playback(X55 X65 X85); X55v2: Playback()"
+  with_acme(four_models, scene => {
+    scene.team.retire(scene.tests["Remote"])
+    _ = scene.acme.report(scene.x43, scene.playback, "failed")
+    heir = scene.acme.update(scene.x43, "firmware=2")
+    sibling = scene.acme.update(scene.x55, "firmware=2")
+    _ = scene.team.waive(heir, scene.playback, "2027-03-02T00:00:00Z")
+    expect scene.acme.runs(without: [sibling]) == "X43: Playback(X55 X65 X85); X55v2: Playback()"
   })
 }

@@ -1,6 +1,8 @@
 import tasks
 import server/scenarios
-import ./scenes { Company, Device, Lineup, Pair, refusal, update_body, with_lineup, with_pair }
+import ./scenes {
+  Company, covered_pair, Device, refusal, Scene, untested_pair, update_body, with_acme,
+}
 import ./samples
 import ./state { Maker, Person }
 
@@ -15,8 +17,8 @@ fn try_submitting_x55(company: Company) -> scenarios.Reply {
 }
 
 test "an update makes each model's next version, and leaves the old ones alone" with scenarios {
-  with_lineup(lineup => {
-    Lineup { acme, x43, x55, .. } = lineup
+  with_acme(covered_pair, scene => {
+    Scene { acme, x43, x55, .. } = scene
     before = [x43, x55].map(model => acme.person.get(model.path).body)
     reply = acme.try_update([x55, x43], "firmware=2")
     expect reply.status() == 201 and reply.int_at("models.size") == 2
@@ -39,8 +41,8 @@ test "an update makes each model's next version, and leaves the old ones alone" 
 }
 
 test "versions are listed oldest first, in pages" with scenarios {
-  with_lineup(lineup => {
-    Lineup { acme, x55, .. } = lineup
+  with_acme(covered_pair, scene => {
+    Scene { acme, x55, .. } = scene
     v2 = acme.update(x55, "firmware=2 remote=ir")
     v3 = acme.update(v2, "firmware=1")
     expect acme.person.get(v3.path).int_at("version") == 3
@@ -52,8 +54,8 @@ test "versions are listed oldest first, in pages" with scenarios {
 }
 
 test "a refused update makes nothing, and its first model at fault decides" with scenarios {
-  with_lineup(lineup => {
-    Lineup { team, acme, x43, x55, .. } = lineup
+  with_acme(covered_pair, scene => {
+    Scene { team, acme, x43, x55, .. } = scene
     rival = team.add_maker("bolt").add_model("B1", "firmware=1")
     expect refusal(acme.try_update([x43, x55], "firmwre=2")) == "409 unknown_trait"
     expect refusal(acme.try_update([x43, x55], "firmware=1")) == "409 no_change"
@@ -77,8 +79,8 @@ test "a refused update makes nothing, and its first model at fault decides" with
 }
 
 test "an update names 1 to 200 models, none twice, and some sound traits" with scenarios {
-  with_lineup(lineup => {
-    Lineup { acme, x43, .. } = lineup
+  with_acme(covered_pair, scene => {
+    Scene { acme, x43, .. } = scene
     unknown = List.filled_by(201, at => Device { id: "{at}", path: "" })
     for bad in [[], [x43, x43], unknown] {
       expect acme.try_update(bad, "firmware=2").status() == 400
@@ -94,8 +96,8 @@ test "an update names 1 to 200 models, none twice, and some sound traits" with s
 
 test "every version counts as a model, and the quota is checked last" with scenarios {
   set_time_limit(5m)
-  with_lineup(lineup => {
-    Lineup { acme, x43, x55, .. } = lineup
+  with_acme(covered_pair, scene => {
+    Scene { acme, x43, x55, .. } = scene
     v2 = acme.update(x55, "firmware=2")
     var others = List.filled_by(166, at => acme.add_model("{at}", "firmware=1"))
     for firmware in 2..=6 {
@@ -113,8 +115,8 @@ test "every version counts as a model, and the quota is checked last" with scena
 }
 
 test "a withdrawn model can be updated, until another television takes its name" with scenarios {
-  with_lineup(lineup => {
-    Lineup { acme, x55, .. } = lineup
+  with_acme(covered_pair, scene => {
+    Scene { acme, x55, .. } = scene
     acme.withdraw(x55)
     v2 = acme.update(x55, "firmware=2")
     expect acme.person.get(v2.path).json_at("is_withdrawn") == "false"
@@ -133,8 +135,9 @@ test "a withdrawn model can be updated, until another television takes its name"
 }
 
 test "any version that's active or has results holds the name for its television" with scenarios {
-  with_lineup(lineup => {
-    Lineup { acme, boot, x55, .. } = lineup
+  with_acme(covered_pair, scene => {
+    Scene { acme, x55, .. } = scene
+    boot = scene.tests["Boot"]
     v2 = acme.update(x55, "firmware=2")
     acme.withdraw(v2)
     expect refusal(try_submitting_x55(acme)) == "409 taken"
@@ -146,8 +149,9 @@ test "any version that's active or has results holds the name for its television
 }
 
 test "one update can't bring back two televisions of the same name" with scenarios {
-  with_lineup(lineup => {
-    Lineup { acme, boot, x55, .. } = lineup
+  with_acme(covered_pair, scene => {
+    Scene { acme, x55, .. } = scene
+    boot = scene.tests["Boot"]
     acme.withdraw(x55)
     again = acme.add_model("x55", "firmware=1")
     acme.withdraw(again)
@@ -162,8 +166,8 @@ test "one update can't bring back two televisions of the same name" with scenari
 }
 
 test "of two updates of one model at the same time, one succeeds" with scenarios {
-  with_lineup(lineup => {
-    Lineup { acme, x43, x55, .. } = lineup
+  with_acme(covered_pair, scene => {
+    Scene { acme, x43, x55, .. } = scene
     (both, one) = simulate(
       only: [],
       () => tasks.all(
@@ -180,8 +184,8 @@ test "of two updates of one model at the same time, one succeeds" with scenarios
 
 test "whatever fails, an update makes all of its versions or none, and only once" with scenarios {
   set_time_limit(5m)
-  with_lineup(lineup => {
-    Lineup { acme, x43, x55, .. } = lineup
+  with_acme(covered_pair, scene => {
+    Scene { acme, x43, x55, .. } = scene
     keyed = Company { ..acme, person: acme.person.with_header("idempotency-key", "once") }
     reply = simulate(() => keyed.try_update([x43, x55], "firmware=2"))
     counts = [x43, x55].map(model => versions(acme, model).size)
@@ -216,8 +220,8 @@ fn numbered_parts(first: Int, end: Int, value: Str) -> Text {
 }
 
 test "televisions that declare a new trait can borrow by it" with scenarios {
-  with_pair(pair => {
-    Pair { team, acme, playback, x43, x55 } = pair
+  with_acme(untested_pair, scene => {
+    Scene { team, acme, playback, x43, x55, .. } = scene
     _ = team.pass(acme, x43, playback)
     _ = team.retag(playback, ["processor", "memory"])
     expect refusal(acme.try_update([x43, x55], "memory=2GB")) == "409 unknown_trait"
@@ -237,8 +241,8 @@ test "televisions that declare a new trait can borrow by it" with scenarios {
 }
 
 test "a new trait needs room, and sheds no failure" with scenarios {
-  with_pair(pair => {
-    Pair { team, acme, playback, x43, x55 } = pair
+  with_acme(untested_pair, scene => {
+    Scene { team, acme, playback, x43, x55, .. } = scene
     _ = team.pass(acme, x43, playback)
     _ = acme.report(x55, playback, "failed")
     big = acme.add_model("Big", numbered_parts(0, 64, "a"))
@@ -261,8 +265,8 @@ test "with allow_new_traits, a television can gain any traits that it has room f
   (declared, shared, added) = (each(1, 62, 63, 64), each(0, 1), each(0, 1, 2, 63))
   (value, allow_new) = (each("a", "b"), each(false, true))
   if shared + added == 0 { return }
-  with_pair(pair => {
-    acme = pair.acme
+  with_acme(untested_pair, scene => {
+    acme = scene.acme
     model = acme.add_model("X65", numbered_parts(0, declared, "a"))
     parts = numbered_parts(declared - shared, declared + added, value)
     reply = acme.try_update([model], parts, allow_new)

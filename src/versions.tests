@@ -2,19 +2,19 @@
 import json
 import tasks
 import server/scenarios { Reply }
-import ./scenes { created, Device, Lineup, refusal, with_lineup }
+import ./scenes { Company, covered_pair, created, Device, refusal, Scene, with_acme }
 
 data ShownLine is json.Json { status: Text, inherited_failure: Text? = none }
 
 // The model's status on Boot, and the version whose failure it inherits.
-fn Lineup.on_boot(self, model: Device) -> (Text, Text?) {
-  line = json.decode<ShownLine>(@acme.coverage(model).json_at("tests.1"))
+fn on_boot(company: Company, model: Device) -> (Text, Text?) {
+  line = json.decode<ShownLine>(company.coverage(model).json_at("tests.1"))
   (line.status, line.inherited_failure)
 }
 
 test "new firmware borrows what it can, and the old version stays certified" with scenarios {
-  with_lineup(lineup => {
-    Lineup { team, acme, x43, x55, .. } = lineup
+  with_acme(covered_pair, scene => {
+    Scene { team, acme, x43, x55, .. } = scene
     id = team.certify(x55)
     before = acme.certificate(id)
     reply = acme.try_update([x43, x55], "firmware=2")
@@ -37,12 +37,13 @@ test "new firmware borrows what it can, and the old version stays certified" wit
 }
 
 test "a failure follows the television, even once its version is withdrawn" with scenarios {
-  with_lineup(lineup => {
-    Lineup { team, acme, playback, boot, x55, .. } = lineup
+  with_acme(covered_pair, scene => {
+    Scene { team, acme, playback, x55, .. } = scene
+    boot = scene.tests["Boot"]
     _ = acme.report(x55, boot, "failed")
     v2 = acme.update(x55, "firmware=2")
     acme.withdraw(x55)
-    expect lineup.on_boot(v2) == ("untested", x55.id)
+    expect on_boot(acme, v2) == ("untested", x55.id)
     expect acme.gaps(v2) == "[firmware] Playback traits_changed, Boot inherited_failure"
     expect acme.runs() == "X55v2: Playback() Boot()"
 
@@ -56,8 +57,8 @@ test "a failure follows the television, even once its version is withdrawn" with
 }
 
 test "a model that inherits a failure runs the test itself, whatever has passed" with scenarios {
-  with_lineup(lineup => {
-    Lineup { team, acme, playback, x43, x55, .. } = lineup
+  with_acme(covered_pair, scene => {
+    Scene { team, acme, playback, x43, x55, .. } = scene
     _ = acme.report(x55, playback, "failed")
     reply = acme.try_update([x43, x55], "firmware=2")
     (x43_v2, x55_v2) = (acme.model_at(reply, "models.0"), acme.model_at(reply, "models.1"))
@@ -75,20 +76,22 @@ test "a model that inherits a failure runs the test itself, whatever has passed"
 }
 
 test "the plan doesn't wait for an earlier version's pending pass" with scenarios {
-  with_lineup(lineup => {
-    Lineup { team, acme, boot, x55, .. } = lineup
+  with_acme(covered_pair, scene => {
+    Scene { team, acme, x55, .. } = scene
+    boot = scene.tests["Boot"]
     v2 = acme.update(x55, "size=56")
     _ = acme.report(x55, boot, "failed")
     pass = acme.report(x55, boot, "passed")
     expect acme.runs() == "X55v2: Boot()" and acme.plan().awaiting_verification == 1
     team.verify(acme, pass)
-    expect acme.runs() == "" and lineup.on_boot(v2) == ("borrowed", none)
+    expect acme.runs() == "" and on_boot(acme, v2) == ("borrowed", none)
   })
 }
 
 test "a late failure suspends a later version's certificate, and never goes back" with scenarios {
-  with_lineup(lineup => {
-    Lineup { team, acme, playback, boot, x55, .. } = lineup
+  with_acme(covered_pair, scene => {
+    Scene { team, acme, playback, x55, .. } = scene
+    boot = scene.tests["Boot"]
     v2 = acme.update(x55, "firmware=2")
     _ = team.pass(acme, v2, playback)
     id = team.certify(v2)
@@ -101,35 +104,37 @@ test "a late failure suspends a later version's certificate, and never goes back
     team.reject(acme, failure)
     expect acme.certificate_status(id) == "valid"
     _ = acme.report(v2, boot, "failed")
-    expect lineup.on_boot(x55) == ("borrowed", none)
+    expect on_boot(acme, x55) == ("borrowed", none)
   })
 }
 
 test "a failure is inherited down to the next version that has a result" with scenarios {
-  with_lineup(lineup => {
-    Lineup { team, acme, boot, x55, .. } = lineup
+  with_acme(covered_pair, scene => {
+    Scene { team, acme, x55, .. } = scene
+    boot = scene.tests["Boot"]
     _ = acme.report(x55, boot, "failed")
     v2 = acme.update(x55, "firmware=2")
     v3 = acme.update(v2, "firmware=3")
-    for model in [v2, v3] { expect lineup.on_boot(model) == ("untested", x55.id) }
+    for model in [v2, v3] { expect on_boot(acme, model) == ("untested", x55.id) }
 
     pass = team.pass(acme, v2, boot)
-    expect lineup.on_boot(v3) == ("borrowed", none)
+    expect on_boot(acme, v3) == ("borrowed", none)
     team.reject(acme, pass)
-    expect lineup.on_boot(v3) == ("untested", x55.id)
+    expect on_boot(acme, v3) == ("untested", x55.id)
   })
 }
 
 test "a waived failure is inherited, and only the model's own waiver excuses it" with scenarios {
-  with_lineup(lineup => {
-    Lineup { team, acme, playback, boot, x55, .. } = lineup
+  with_acme(covered_pair, scene => {
+    Scene { team, acme, playback, x55, .. } = scene
+    boot = scene.tests["Boot"]
     _ = acme.report(x55, boot, "failed")
     _ = team.waive(x55, boot, "2027-04-01T00:00:00Z")
     v2 = acme.update(x55, "firmware=2")
-    expect lineup.on_boot(v2) == ("untested", x55.id)
+    expect on_boot(acme, v2) == ("untested", x55.id)
 
     _ = team.waive(v2, boot, "2027-04-01T00:00:00Z")
-    expect lineup.on_boot(v2) == ("waived", x55.id) and acme.runs() == "X55v2: Playback()"
+    expect on_boot(acme, v2) == ("waived", x55.id) and acme.runs() == "X55v2: Playback()"
     _ = team.pass(acme, v2, playback)
     issued = team.try_certify(v2)
     expect issued.text_at("status") == "valid"
@@ -138,14 +143,15 @@ test "a waived failure is inherited, and only the model's own waiver excuses it"
 }
 
 test "inheriting affects no twin, which goes with a failing twin's retest" with scenarios {
-  with_lineup(lineup => {
-    Lineup { acme, boot, x55, .. } = lineup
+  with_acme(covered_pair, scene => {
+    Scene { acme, x55, .. } = scene
+    boot = scene.tests["Boot"]
     _ = acme.report(x55, boot, "failed")
     v2 = acme.update(x55, "size=56")
     acme.withdraw(x55)
     parts = "processor=mt96 firmware=1 remote=ir size=56"
     (twin, other_twin) = (acme.add_model("X56", parts), acme.add_model("X56B", parts))
-    expect lineup.on_boot(twin) == ("borrowed", none)
+    expect on_boot(acme, twin) == ("borrowed", none)
     expect acme.coverage(twin).json_at("tests.1.failing_twins") == "[]"
 
     _ = acme.report(other_twin, boot, "failed")
@@ -155,8 +161,9 @@ test "inheriting affects no twin, which goes with a failing twin's retest" with 
 
 test "an earlier version's failure that races with a certificate never leaves a valid one"
     with scenarios {
-  with_lineup(lineup => {
-    Lineup { team, acme, boot, x55, .. } = lineup
+  with_acme(covered_pair, scene => {
+    Scene { team, acme, x55, .. } = scene
+    boot = scene.tests["Boot"]
     v2 = acme.update(x55, "size=56")
     (issued, _) = simulate(
       only: [],

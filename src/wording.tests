@@ -1,7 +1,9 @@
 import json
 import server/scenarios
 import ./samples { traits_of }
-import ./scenes { Company, hire_team, Pair, refusal, Team, waiver_body, with_pair, with_server }
+import ./scenes {
+  Company, hire_team, refusal, Scene, Team, untested_pair, waiver_body, with_acme, with_server,
+}
 import ./traits { TraitValue }
 
 // The statuses from giving this name to a maker, a test and a model.
@@ -76,8 +78,8 @@ test "every text that's required has to show something" with scenarios {
 // The statuses from submitting a model with this firmware, and from updating another to it.
 fn set_firmware(firmware: Str) -> List<Int> {
   var statuses = List<Int>()
-  with_pair(pair => {
-    Pair { acme, x55, .. } = pair
+  with_acme(untested_pair, scene => {
+    Scene { acme, x55, .. } = scene
     parts = json.object().put("processor", "mt96").put("firmware", firmware).put("size", "43")
     model = json.object().put("name", "X43B").object("traits", parts)
     values = json.object().put("firmware", firmware)
@@ -99,8 +101,8 @@ test "a value can have single spaces between its words, in any script" with scen
 }
 
 test "a blank Braille cell is a space" with scenarios {
-  with_pair(pair => {
-    Pair { team, acme, playback, x43, .. } = pair
+  with_acme(untested_pair, scene => {
+    Scene { team, acme, playback, x43, .. } = scene
     model = `{"name":"X43\u2800","traits":{"firmware":"1"}}`
     expect acme.person.post("{acme.path}/models", model.replace("X43", "")).status() == 400
     expect refusal(acme.person.post("{acme.path}/models", model)) == "409 taken"
