@@ -24,7 +24,8 @@ pub fn add_routes(edit router: http.Router<Text>) {
 }
 
 // Adds the administrator that the settings name, if that name is unused. The earlier ones go in the
-// same change, so no crash leaves two or none. The library never uses a name again.
+// same change, so no crash leaves two or none. A replaced administrator's name stays used, but a
+// removed engineer's, product owner's or maker's doesn't.
 pub fn replace_administrator() {
   members.add_admin_from_env_with(
     "ADMIN_NAME",

@@ -79,6 +79,18 @@ test "a new administrator replaces the old one, whose makers and accounts stay" 
   })
 }
 
+test "a removed engineer's name counts as unused, and replaces the administrator" with scenarios {
+  with_server(() => {
+    admin = hire_team().admin
+    carl = add_account(admin, "carl", "engineer")
+    expect admin.delete("/accounts/{carl.get("/me").text_at("id")}").status() == 204
+
+    start_as("carl")
+    expect scenes.log_in("carl").get("/accounts").status() == 200
+    for person in [carl, admin] { expect person.get("/accounts").status() == 401 }
+  })
+}
+
 // Each kind of start, with the administrator that it would add if the name is still unused. A
 // scene's variables carry over to later starts, so an empty one stands for one that isn't set.
 const launches: List<(List<Text>, Text?)> = [

@@ -105,6 +105,22 @@ test "a certificate from while a test was retired has it as a later test" with s
   })
 }
 
+test "a retired test can be tagged again, which counts once it's reinstated" with scenarios {
+  with_acme(untested_pair, scene => {
+    Scene { team, acme, playback, x43, x55, .. } = scene
+    _ = team.pass(acme, x43, playback)
+    id = team.certify(x55)
+    team.retire(playback)
+    expect team.retag(playback, ["processor", "size"]).json_at("is_retired") == "true"
+    expect acme.certificate_status(id) == "valid"
+
+    team.reinstate(playback)
+    expect acme.certificate_status(id) == "suspended"
+    expect acme.certificate(id).json_at("evidence.0.traits") == `["processor"]`
+    expect acme.runs() == "X55: Playback()"
+  })
+}
+
 test "the quota comes first, even when two callers want its last place" with scenarios {
   set_time_limit(5m)
   with_acme(untested_pair, scene => {

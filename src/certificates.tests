@@ -178,3 +178,39 @@ test "a waived line shows a failure that's reported later, until a pass clears i
     }
   })
 }
+
+test "a later test that's failing and waived shows its failure only in coverage" with scenarios {
+  with_acme(untested_pair, scene => {
+    Scene { team, acme, playback, x43, .. } = scene
+    _ = team.pass(acme, x43, playback)
+    id = team.certify(x43)
+    subtitles = team.add_test("Subtitles", ["firmware"])
+    failure = acme.report(x43, subtitles, "failed")
+    _ = team.waive(x43, subtitles, "2027-04-01T00:00:00Z")
+
+    entry =
+      json.object().put("test_id", subtitles).put("test_name", "Subtitles").put("status", "waived")
+    expect acme.certificate_status(id) == "valid"
+    expect acme.certificate(id).json_at("later_tests") == "[{entry.finish()}]"
+    expect acme.coverage(x43).text_at("tests.1.own_failure") == failure
+  })
+}
+
+test "a failure under a waiver is new evidence, for one more certificate" with scenarios {
+  with_acme(untested_pair, scene => {
+    Scene { team, acme, playback, x43, .. } = scene
+    _ = team.waive(x43, playback, "2027-04-01T00:00:00Z")
+    first = team.certify(x43)
+    failure = acme.report(x43, playback, "failed")
+    second = team.certify(x43)
+    expect refusal(team.try_certify(x43)) == "409 already_certified"
+
+    for id in [first, second] {
+      expect acme.certificate_status(id) == "valid"
+      expect acme.certificate(id).text_at("evidence.0.own_failure") == failure
+    }
+
+    expect not acme.certificate(first).contains("test_result")
+    expect acme.certificate(second).text_at("evidence.0.test_result.id") == failure
+  })
+}

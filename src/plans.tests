@@ -1,6 +1,6 @@
 import tasks
 import server/scenarios { day, move_clock }
-import ./scenes { Company, hire_team, with_server }
+import ./scenes { Company, hire_team, Scene, untested_pair, with_acme, with_server }
 
 test "two of four models are enough, and none once their passes are in" with scenarios {
   with_server(() => {
@@ -102,5 +102,21 @@ test "plans that are asked for at the same time are all answered, by one account
     ]
     plans = simulate(only: [], () => tasks.map_index(askers.size, at => askers[at].plan()))
     expect plans.all(plan => plan == acme.plan()) and acme.runs() == "A: Playback()"
+  })
+}
+
+test "a page of the plan is a position, so carrying on after a result skips a device"
+    with scenarios {
+  with_acme(untested_pair, scene => {
+    Scene { team, acme, playback, x43, .. } = scene
+    _ = team.retag(playback, ["size"])
+    expect acme.runs(paging: "limit=1") == "X43: Playback()"
+    expect acme.plan(paging: "limit=1").next == 1
+
+    _ = acme.report(x43, playback, "passed")
+    expect acme.plan(paging: "limit=1&from=1")
+      == Plan { device_count: 1, awaiting_verification: 1, devices: [], next: none }
+    expect acme.person.get(acme.plan_path(paging: "limit=1&from=1")).json_at("next") == "null"
+    expect acme.runs(paging: "limit=1") == "X55: Playback()"
   })
 }

@@ -1,6 +1,8 @@
 import tasks
 import server/scenarios
-import ./scenes { add_account, hire_team, refusal, result_body, with_server }
+import ./scenes {
+  add_account, hire_team, refusal, result_body, Scene, untested_pair, with_acme, with_server,
+}
 
 test "a maker reports a result, and only an engineer reviews it" with scenarios {
   with_server(() => {
@@ -73,5 +75,17 @@ test "of two engineers who verify a result at the same time, one is recorded" wi
     expect statuses.sorted() == [200, 409]
     expect acme.person.get(path).text_at("verified.name")
       == if statuses[0] == 200 { "erin" } else { "eli" }
+  })
+}
+
+test "a result's notes are limited to 2,000 bytes" with scenarios {
+  with_acme(untested_pair, scene => {
+    Scene { acme, playback, x43, .. } = scene
+    notes = "é".repeat(1_000)
+    body =
+      json.object().put("test_id", playback).put("outcome", "passed").put("notes", notes).finish()
+    reply = acme.person.post("{x43.path}/results", body)
+    expect reply.status() == 201 and reply.text_at("notes") == notes
+    expect acme.person.post("{x43.path}/results", body.replace(notes, "{notes}x")).status() == 400
   })
 }

@@ -2,7 +2,9 @@
 import json
 import tasks
 import server/scenarios { Reply }
-import ./scenes { Company, created, Device, refusal, result_body, Scene, Setup, with_acme }
+import ./scenes {
+  Company, created, Device, refusal, result_body, Scene, Setup, untested_pair, with_acme,
+}
 
 // X43 has passed Playback, the only test. X55 and X55B are twins.
 const twins = Setup {
@@ -139,5 +141,18 @@ test "a twin's failure that races with a certificate never leaves a valid one" w
     } else {
       expect refusal(issued) == "409 not_covered"
     }
+  })
+}
+
+test "a version that gains a trait is no longer a twin, but is still a sibling" with scenarios {
+  with_acme(untested_pair, scene => {
+    Scene { team, acme, playback, x43, x55, .. } = scene
+    x55b = acme.add_model("X55B", "processor=mt96 firmware=1 size=55")
+    _ = team.pass(acme, x43, playback)
+    _ = acme.report(x55, playback, "failed")
+    v2 = acme.model_at(acme.try_update([x55b], "memory=2GB", allow_new: true), "models.0")
+    expect line(acme, x55b) == ("untested", [x55.id])
+    expect line(acme, v2) == ("borrowed", [])
+    expect ids_at(acme.coverage(v2), "tests.0.failing_siblings") == [x55.id]
   })
 }
