@@ -6,7 +6,7 @@ import server/slots
 import server/verbs { Verbs }
 import ./access { Viewer }
 import ./fleet { Fleet }
-import ./gaps { Gap }
+import ./needs { Need }
 import ./paging { PageSize }
 import ./shortlist
 import ./state { database, State }
@@ -100,34 +100,34 @@ fn unavailable_models(state: State, viewer: Viewer, wanted: Wanted) -> Set<Text>
   ids
 }
 
-// The gaps that one device is to fill, by their places in the list.
-pub data Job { device: Size, gaps: List<Size> }
+// The needs that one device is to fill, by their places in the list.
+pub data Job { device: Size, needs: List<Size> }
 
-// Each gap goes to one of its candidates, and none is left out.
-pub spec fn is_schedule_for(jobs: [Job], all_gaps: [Gap]) -> Bool {
+// Each need goes to one of its candidates, and none is left out.
+pub spec fn is_schedule_for(jobs: [Job], all_needs: [Need]) -> Bool {
   (every job in jobs {
-    every at in job.gaps {
-      at < all_gaps.size and all_gaps[at].candidates.has(job.device)
+    every at in job.needs {
+      at < all_needs.size and all_needs[at].candidates.has(job.device)
     }
   })
-    and every at in 0..all_gaps.size {
-      any job in jobs { job.gaps.has(at) }
+    and every at in 0..all_needs.size {
+      any job in jobs { job.needs.has(at) }
     }
 }
 
 // The busiest device comes first.
-fn schedule(all_gaps: [Gap], device_count: Size) -> List<Job> {
-  claim is_schedule_for(result, all_gaps)
+fn schedule(all_needs: [Need], device_count: Size) -> List<Job> {
+  claim is_schedule_for(result, all_needs)
 
   var work = List.filled(device_count, List<Size>())
-  assigned = shortlist.assign(all_gaps.map(gap => gap.candidates), device_count)
+  assigned = shortlist.assign(all_needs.map(need => need.candidates), device_count)
   for at, device in assigned {
     invariant every done in 0..at {
       assigned[done] < device_count and work[assigned[done]].has(done)
     }
 
     invariant every owner, own in work {
-      every gap in own { gap < at and assigned[gap] == owner }
+      every need in own { need < at and assigned[need] == owner }
     }
 
     work[device].push(at)
@@ -136,29 +136,29 @@ fn schedule(all_gaps: [Gap], device_count: Size) -> List<Job> {
   var jobs = List<Job>()
   for device, own in work {
     invariant every done in 0..device {
-      work[done].is_empty() or any job in jobs { job.gaps == work[done] }
+      work[done].is_empty() or any job in jobs { job.needs == work[done] }
     }
 
-    if not own.is_empty() { jobs.push(Job { device, gaps: own }) }
+    if not own.is_empty() { jobs.push(Job { device, needs: own }) }
   }
 
-  jobs.sort_by(job => -job.gaps.size)
+  jobs.sort_by(job => -job.needs.size)
   jobs
 }
 
 fn propose(loaded: Fleet, unavailable: Set<Text>, wanted: Wanted, now: Moment) -> Plan {
-  outstanding = gaps.find(loaded, unavailable, now)
+  outstanding = needs.find(loaded, unavailable, now)
   model_ids = loaded.devices.keys()
-  jobs = schedule(outstanding.gaps, model_ids.size)
+  jobs = schedule(outstanding.needs, model_ids.size)
   shown = jobs[min(wanted.from, jobs.size)..].first_items(wanted.limit)
   devices = shown.map(job => {
     device = job.device
-    tests = job.gaps.map(at => {
-      gap = outstanding.gaps[at]
-      also_covers = gap.covers.filter(other => other != device).map(other => model_ids[other])
+    tests = job.needs.map(at => {
+      need = outstanding.needs[at]
+      also_covers = need.covers.filter(other => other != device).map(other => model_ids[other])
       Assignment {
-        test_id: gap.test_id,
-        test_name: loaded.trials[gap.test_id].entry.name,
+        test_id: need.test_id,
+        test_name: loaded.trials[need.test_id].entry.name,
         also_covers,
       }
     })

@@ -1,10 +1,10 @@
 // The rules in NOTES.md, said of the stored rows. The lemmas join the proofs about loading to those
-// about deciding: each requires what src/fleet.stet or src/gaps.stet claims. None of this is run.
+// about deciding: each requires what src/fleet.stet or src/needs.stet claims. None of this is run.
 part proofs/promises
 
 import ./carryover { Case, is_covered, Line, Standing }
 import ./evidence { Dossier, has_run_out, is_borne_out, is_upheld, owns_up, validity }
-import ./gaps { Gap, Survey }
+import ./needs { Need, Survey }
 import ./history { has_pending_pass, History, is_failing, is_passing, is_verified_pass, Run }
 import ./inheritance { has_result, inherits, inherits_from, is_earlier_version }
 import ./plans { is_schedule_for, Job }
@@ -301,92 +301,92 @@ spec fn has_moved_on(before: History, after: History, was_run: Bool) -> Bool {
     }
 }
 
-spec fn is_assigned(jobs: [Job], gaps: [Gap], test_id: Str, device: Int) -> Bool {
+spec fn is_assigned(jobs: [Job], needs: [Need], test_id: Str, device: Int) -> Bool {
   any job in jobs {
-    job.device == device and any at in job.gaps { gaps.get(at)?.test_id == test_id }
+    job.device == device and any at in job.needs { needs.get(at)?.test_id == test_id }
   }
 }
 
 // An active model that inherits a failure is given the test itself, unless it's waived or its own
 // pass is pending.
-pub proof fn heir_runs_the_test(survey: Survey, gaps: [Gap], jobs: [Job], device: Size) {
-  require survey.is_met_by(gaps), is_schedule_for(jobs, gaps), device < survey.histories.size
+pub proof fn heir_runs_the_test(survey: Survey, needs: [Need], jobs: [Job], device: Size) {
+  require survey.is_met_by(needs), is_schedule_for(jobs, needs), device < survey.histories.size
   require survey.is_active[device] and inherits(survey.histories[device], survey.histories)
 
   spec heir = survey.histories[device]
-  claim is_assigned(jobs, gaps, survey.test_id, device)
+  claim is_assigned(jobs, needs, survey.test_id, device)
     == not (has_pending_pass(heir.runs)
       or any grant in heir.grants { survey.now < grant.expires_at })
 }
 
 // Rule 7: once the plan's runs have passed and the pending passes are verified, each active model
-// is covered. `gaps.find` and `plans.schedule` claim what the first line requires.
+// is covered. `needs.find` and `plans.schedule` claim what the first line requires.
 pub proof fn plan_leaves_no_gap(
   survey: Survey,
-  gaps: [Gap],
+  needs: [Need],
   jobs: [Job],
   after: [History],
   device: Size,
 ) {
-  require survey.is_met_by(gaps), is_schedule_for(jobs, gaps)
+  require survey.is_met_by(needs), is_schedule_for(jobs, needs)
   require after.size == survey.histories.size
   require every at, before in survey.histories {
-    has_moved_on(before, after[at], is_assigned(jobs, gaps, survey.test_id, at))
+    has_moved_on(before, after[at], is_assigned(jobs, needs, survey.test_id, at))
   }
 
   require device < after.size and survey.is_active[device]
   claim is_covered(survey.tags, after[device], after, survey.now)
 
   prove every at, before in survey.histories {
-    has_improved(before, after[at], is_assigned(jobs, gaps, survey.test_id, at))
+    has_improved(before, after[at], is_assigned(jobs, needs, survey.test_id, at))
   } by {
-    moving_on_improves(before, after[at], is_assigned(jobs, gaps, survey.test_id, at))
+    moving_on_improves(before, after[at], is_assigned(jobs, needs, survey.test_id, at))
   }
 
   prove if survey.needs_run(device) {
     any tested in 0..after.size {
-      is_assigned(jobs, gaps, survey.test_id, tested) and survey.settles(tested, device)
+      is_assigned(jobs, needs, survey.test_id, tested) and survey.settles(tested, device)
     }
   }
 }
 
 // An unavailable model is given a test only if it needs it, and no run in the lab would settle it.
-pub proof fn unavailable_is_last_resort(survey: Survey, gaps: [Gap], jobs: [Job], device: Size) {
-  require survey.is_met_by(gaps), is_schedule_for(jobs, gaps), device < survey.histories.size
-  require not survey.is_available[device] and is_assigned(jobs, gaps, survey.test_id, device)
+pub proof fn unavailable_is_last_resort(survey: Survey, needs: [Need], jobs: [Job], device: Size) {
+  require survey.is_met_by(needs), is_schedule_for(jobs, needs), device < survey.histories.size
+  require not survey.is_available[device] and is_assigned(jobs, needs, survey.test_id, device)
   claim survey.needs_run(device) and not survey.has_stand_in(device)
 }
 
 // Each active model in the lab ends up covered, even if the unavailable ones are never tested.
 pub proof fn lab_waits_for_nobody(
   survey: Survey,
-  gaps: [Gap],
+  needs: [Need],
   jobs: [Job],
   after: [History],
   device: Size,
 ) {
-  require survey.is_met_by(gaps), is_schedule_for(jobs, gaps)
+  require survey.is_met_by(needs), is_schedule_for(jobs, needs)
   require after.size == survey.histories.size
   require every at, before in survey.histories {
-    has_moved_on(before, after[at], is_run_in_lab(survey, gaps, jobs, at))
+    has_moved_on(before, after[at], is_run_in_lab(survey, needs, jobs, at))
   }
 
   require device < after.size and survey.is_active[device] and survey.is_available[device]
   claim is_covered(survey.tags, after[device], after, survey.now)
 
   prove every at, before in survey.histories {
-    has_improved(before, after[at], is_run_in_lab(survey, gaps, jobs, at))
+    has_improved(before, after[at], is_run_in_lab(survey, needs, jobs, at))
   } by {
-    moving_on_improves(before, after[at], is_run_in_lab(survey, gaps, jobs, at))
+    moving_on_improves(before, after[at], is_run_in_lab(survey, needs, jobs, at))
   }
 
   prove if survey.needs_run(device) {
     any tested in 0..after.size {
-      is_run_in_lab(survey, gaps, jobs, tested) and survey.settles(tested, device)
+      is_run_in_lab(survey, needs, jobs, tested) and survey.settles(tested, device)
     }
   }
 }
 
-spec fn is_run_in_lab(survey: Survey, gaps: [Gap], jobs: [Job], device: Size) -> Bool {
-  survey.is_available[device] and is_assigned(jobs, gaps, survey.test_id, device)
+spec fn is_run_in_lab(survey: Survey, needs: [Need], jobs: [Job], device: Size) -> Bool {
+  survey.is_available[device] and is_assigned(jobs, needs, survey.test_id, device)
 }

@@ -2,7 +2,7 @@
 import server/private_rows { read_as }
 import ./carryover { Case }
 import ./evidence { Dossier }
-import ./gaps { Survey }
+import ./needs { Survey }
 import ./history { design_tells_twins, Grant, History, Run }
 import ./state { Model, State, Test, TestResult, Waiver }
 

@@ -6,7 +6,7 @@ test "one device takes every test that it can, and a tie goes to the first" {
 }
 
 test "a device that has to be tested anyway is chosen first" {
-  // Starting with device 0, which ties for the most gaps, would end with three devices.
+  // Starting with device 0, which ties for the most needs, would end with three devices.
   expect Set.of(assign([[3], [0, 3], [0, 3], [0, 2], [1, 2]], 4)) == Set.of([2, 3])
 }
 
@@ -17,14 +17,14 @@ test "a device is dropped if later ones can do its work" {
 type DeviceBits = Int where 1 <= it < 64
 
 test "every chosen device runs a test that no other chosen one could" (sets: List<DeviceBits>) {
-  var gaps = List<Candidates>()
+  var needs = List<Candidates>()
   devices: List<Size> = [0, 1, 2, 3, 4, 5]
   for bits in sets {
-    gaps.push(devices.filter(device => ((bits >> device) & 1) == 1))
+    needs.push(devices.filter(device => ((bits >> device) & 1) == 1))
   }
 
-  chosen = Set.of(assign(gaps, 6))
+  chosen = Set.of(assign(needs, 6))
   for device in chosen {
-    expect gaps.any(gap => gap.filter(candidate => chosen.has(candidate)) == [device])
+    expect needs.any(need => need.filter(candidate => chosen.has(candidate)) == [device])
   }
 }

@@ -8,12 +8,12 @@ import ./records { Records }
 import ./shortlist { Candidates }
 import ./traits { is_exact_match, Tags }
 
-// A pass of this test on any of the candidates would settle it for every device in `covers`.
-// Devices are numbered by their place in `Fleet.devices`.
-pub data Gap { test_id: Text, candidates: Candidates, covers: List<Size> }
+// One run that the plan needs: a pass of this test on any of the candidates would close the gap of
+// every device in `covers`. Devices are numbered by their place in `Fleet.devices`.
+pub data Need { test_id: Text, candidates: Candidates, covers: List<Size> }
 
-// `awaited` counts the pending passes that stand in for a gap, so that no test is run twice.
-pub data Outstanding { gaps: List<Gap> = [], awaited: Int = 0 }
+// `awaited` counts the pending passes that take the place of a run, so that no test is run twice.
+pub data Outstanding { needs: List<Need> = [], awaited: Int = 0 }
 
 // One test across all of a maker's devices.
 pub data Survey {
@@ -36,26 +36,27 @@ pub spec fn Survey.has_gap(self, device: Size) -> Bool {
 }
 
 // The device is failing or inherits a failure, so the plan looks to no other's pass for it.
-pub spec fn Survey.is_suspect(self, device: Size) -> Bool {
+pub spec fn Survey.fails_or_inherits(self, device: Size) -> Bool {
   is_failing(@histories[device].runs) or inherits(@histories[device], @histories)
 }
 
 // The first device is the second or its twin, and has a failure that no pending pass would clear.
-pub spec fn Survey.holds_up(self, twin: Size, device: Size) -> Bool {
+pub spec fn Survey.is_twin_to_retest(self, twin: Size, device: Size) -> Bool {
   @histories[twin].design == @histories[device].design
     and is_failing(@histories[twin].runs)
     and not has_pending_pass(@histories[twin].runs)
 }
 
-pub spec fn Survey.is_held_up(self, device: Size) -> Bool {
-  any twin in 0..@histories.size { @holds_up(twin, device) }
+// The device can't borrow until it or a twin has passed a retest.
+pub spec fn Survey.needs_retest(self, device: Size) -> Bool {
+  any twin in 0..@histories.size { @is_twin_to_retest(twin, device) }
 }
 
-// It's held up by a twin that won't be retested, because that one is withdrawn or waived. Nor does
+// One of those retests won't be on the plan, because that twin is withdrawn or waived. Nor does
 // an available device count on an unavailable twin's retest.
-pub spec fn Survey.is_stuck(self, device: Size) -> Bool {
+pub spec fn Survey.needs_unplanned_retest(self, device: Size) -> Bool {
   any twin in 0..@histories.size {
-    @holds_up(twin, device)
+    @is_twin_to_retest(twin, device)
       and (not @has_gap(twin) or (@is_available[device] and not @is_available[twin]))
   }
 }
@@ -68,30 +69,32 @@ pub spec fn Survey.are_alike(self, device: Size, other: Size) -> Bool {
 // passed their own retests.
 pub spec fn Survey.settles(self, tested: Size, device: Size) -> Bool {
   tested == device
-    or (not @is_suspect(device)
-      and not @is_stuck(device)
+    or (not @fails_or_inherits(device)
+      and not @needs_unplanned_retest(device)
       and @are_alike(device, tested)
-      and (not @is_held_up(device) or @holds_up(tested, device)))
+      and (not @needs_retest(device) or @is_twin_to_retest(tested, device)))
 }
 
 // Its twins' retests, along with the pending passes, would let it borrow.
-pub spec fn Survey.can_wait(self, device: Size) -> Bool {
-  not @is_suspect(device)
-    and @is_held_up(device)
-    and not @is_stuck(device)
+pub spec fn Survey.can_wait_for_twins(self, device: Size) -> Bool {
+  not @fails_or_inherits(device)
+    and @needs_retest(device)
+    and not @needs_unplanned_retest(device)
     and @are_alike(device, device)
 }
 
-pub spec fn Survey.is_awaited(self, device: Size) -> Bool {
+pub spec fn Survey.is_settled_by_pending(self, device: Size) -> Bool {
   has_pending_pass(@histories[device].runs)
-    or (not @is_suspect(device) and not @is_held_up(device) and any tested in 0..@histories.size {
-      has_pending_pass(@histories[tested].runs) and @are_alike(device, tested)
-    })
+    or (not @fails_or_inherits(device)
+      and not @needs_retest(device)
+      and any tested in 0..@histories.size {
+        has_pending_pass(@histories[tested].runs) and @are_alike(device, tested)
+      })
 }
 
 // The device has a gap that no pending pass would close, other than an earlier version's.
 pub spec fn Survey.needs_run(self, device: Size) -> Bool {
-  device < @histories.size and @has_gap(device) and not @is_awaited(device)
+  device < @histories.size and @has_gap(device) and not @is_settled_by_pending(device)
 }
 
 // The lab has the device, and it isn't withdrawn or excused from a failure, its own or inherited.
@@ -99,7 +102,7 @@ pub spec fn Survey.can_be_asked(self, device: Size) -> Bool {
   device < @histories.size
     and @is_available[device]
     and @is_active[device]
-    and (@has_gap(device) or not @is_suspect(device))
+    and (@has_gap(device) or not @fails_or_inherits(device))
 }
 
 pub spec fn Survey.has_stand_in(self, device: Size) -> Bool {
@@ -110,56 +113,56 @@ pub spec fn Survey.has_stand_in(self, device: Size) -> Bool {
 // instead, or else stands in for unavailable ones. If it's unavailable itself, no available device
 // depends on it or could take its place.
 pub spec fn Survey.is_fit(self, tested: Size, covers: [Size]) -> Bool {
-  are_all_away = every device in covers { not @is_available[device] }
-  is_stand_in = are_all_away and @can_be_asked(tested) and not @has_gap(tested)
-  (if covers.has(tested) { not @can_wait(tested) } else { is_stand_in })
+  are_all_unavailable = every device in covers { not @is_available[device] }
+  is_stand_in = are_all_unavailable and @can_be_asked(tested) and not @has_gap(tested)
+  (if covers.has(tested) { not @can_wait_for_twins(tested) } else { is_stand_in })
     and (every device in covers { @settles(tested, device) })
-    and (@is_available[tested] or (are_all_away and not @has_stand_in(tested)))
+    and (@is_available[tested] or (are_all_unavailable and not @has_stand_in(tested)))
 }
 
-// The gap covers only devices that need a run, and any of its candidates is fit for that run.
-pub spec fn Survey.is_real(self, gap: Gap) -> Bool {
-  gap.covers.size > 0
-    and (every device in gap.covers { @needs_run(device) })
-    and every tested in gap.candidates { @is_fit(tested, gap.covers) }
+// It covers only devices that need a run, and any of its candidates is fit for that run.
+pub spec fn Survey.is_sound(self, need: Need) -> Bool {
+  need.covers.size > 0
+    and (every device in need.covers { @needs_run(device) })
+    and every tested in need.candidates { @is_fit(tested, need.covers) }
 }
 
-pub spec fn Survey.is_listed(self, gaps: [Gap], device: Size) -> Bool {
-  any gap in gaps { gap.test_id == @test_id and gap.covers.has(device) }
+pub spec fn Survey.is_listed(self, needs: [Need], device: Size) -> Bool {
+  any need in needs { need.test_id == @test_id and need.covers.has(device) }
 }
 
-// Among these gaps, this test's cover just the devices that need a run of it.
-pub spec fn Survey.is_met_by(self, gaps: [Gap]) -> Bool {
-  (every gap in gaps {
-    if gap.test_id == @test_id { @is_real(gap) }
+// Among these needs, this test's cover just the devices that need a run of it.
+pub spec fn Survey.is_met_by(self, needs: [Need]) -> Bool {
+  (every need in needs {
+    if need.test_id == @test_id { @is_sound(need) }
   })
     and every device in 0..@histories.size {
-      if @needs_run(device) { @is_listed(gaps, device) }
+      if @needs_run(device) { @is_listed(needs, device) }
     }
 }
 
 // `unavailable` has the ids of the models that the lab doesn't have.
 pub fn find(fleet: Fleet, unavailable: Set<Text>, now: Moment) -> Outstanding {
-  claim every gap in result.gaps { fleet.trials.has(gap.test_id) }
+  claim every need in result.needs { fleet.trials.has(need.test_id) }
   claim every test_id, _ in fleet.trials {
-    if survey(fleet, test_id, unavailable, now) returns it { it.is_met_by(result.gaps) }
+    if survey(fleet, test_id, unavailable, now) returns it { it.is_met_by(result.needs) }
   }
 
   var outstanding = Outstanding {}
   for test_id, _ in fleet.trials {
-    invariant every gap in outstanding.gaps {
-      fleet.trials.has(gap.test_id) and not _rest.has(gap.test_id)
+    invariant every need in outstanding.needs {
+      fleet.trials.has(need.test_id) and not _rest.has(need.test_id)
     }
 
     invariant every done, _ in fleet.trials {
       if not _rest.has(done) and survey(fleet, done, unavailable, now) returns it {
-        it.is_met_by(outstanding.gaps)
+        it.is_met_by(outstanding.needs)
       }
     }
 
     found = survey(fleet, test_id, unavailable, now).outstanding()
     outstanding.awaited += found.awaited
-    outstanding.gaps.append(take found.gaps)
+    outstanding.needs.append(take found.needs)
   }
 
   outstanding
@@ -205,8 +208,9 @@ spec fn Survey.is_told_by(self, barred: Barred) -> Bool {
     barred.heirs.has(device) == inherits(history, @histories)
       and (barred.heirs.has(device) or barred.today.has(history.design))
         == is_barred(history, @histories)
-      and barred.after_reviews.has(history.design) == @is_held_up(device)
-      and barred.is_lasting(history.design, @is_available[device]) == @is_stuck(device)
+      and barred.after_reviews.has(history.design) == @needs_retest(device)
+      and barred.is_lasting(history.design, @is_available[device])
+        == @needs_unplanned_retest(device)
   }
 }
 
@@ -224,19 +228,19 @@ fn Survey.barred(self) -> Barred {
 
     invariant every design: Size {
       barred.after_reviews.has(design)
-        == any twin in 0..device { @design(twin) == design and @holds_up(twin, twin) }
+        == any twin in 0..device { @design(twin) == design and @is_twin_to_retest(twin, twin) }
     }
 
     invariant every design: Size {
       barred.after_retests.has(design) == any twin in 0..device {
-        @design(twin) == design and @holds_up(twin, twin) and not @has_gap(twin)
+        @design(twin) == design and @is_twin_to_retest(twin, twin) and not @has_gap(twin)
       }
     }
 
     invariant every design: Size {
       barred.after_available_retests.has(design) == any twin in 0..device {
         @design(twin) == design
-          and @holds_up(twin, twin)
+          and @is_twin_to_retest(twin, twin)
           and not (@has_gap(twin) and @is_available[twin])
       }
     }
@@ -259,21 +263,21 @@ fn Survey.design(self, device: Size) -> Size { @histories[device].design }
 
 fn Survey.outstanding(self) -> Outstanding {
   proved require @tells_twins() and is_oldest_first(@histories)
-  claim every gap in result.gaps { gap.test_id == @test_id }
-  claim @is_met_by(result.gaps)
+  claim every need in result.needs { need.test_id == @test_id }
+  claim @is_met_by(result.needs)
 
   var outstanding = Outstanding {}
   (barred, all_families) = (@barred(), families.group(@tags, @histories))
   for at, family in all_families {
     invariant every done in 0..at {
       every device in all_families[done] {
-        if @needs_run(device) { @is_listed(outstanding.gaps, device) }
+        if @needs_run(device) { @is_listed(outstanding.needs, device) }
       }
     }
 
     uncovered = @uncovered_in(family, barred)
     outstanding.awaited += @awaited_in(family, uncovered, barred)
-    outstanding.gaps.append(@gaps_in(family, @needy_in(family, uncovered, barred), barred))
+    outstanding.needs.append(@needs_in(family, @needing_run_in(family, uncovered, barred), barred))
   }
 
   outstanding
@@ -315,8 +319,8 @@ fn Survey.lender_in(self, family: [Size]) -> List<History> {
   [@histories[device]]
 }
 
-// Whether only a pass of its own will close this device's gap. One that has a pass pending doesn't
-// wait for its twins' retests, and an heir never waits for an earlier version's.
+// Whether the device is a self-tester: only a pass of its own will close its gap. One that has a
+// pass pending doesn't wait for its twins' retests, nor an heir for an earlier version's.
 fn Survey.needs_own_pass(self, device: Size, barred: Barred) -> Bool {
   history = @histories[device]
   history.has_failed()
@@ -341,10 +345,10 @@ fn Survey.awaited_in(self, family: [Size], uncovered: [Size], barred: Barred) ->
 }
 
 // Returns the family's devices that have a gap which no pending pass would close.
-fn Survey.needy_in(self, family: [Size], uncovered: [Size], barred: Barred) -> List<Size> {
+fn Survey.needing_run_in(self, family: [Size], uncovered: [Size], barred: Barred) -> List<Size> {
   proved require is_family(@tags, @histories, family) and @is_told_by(barred)
   proved require @are_uncovered(family, uncovered)
-  claim @are_needy(family, result)
+  claim @are_needing_run(family, result)
 
   has_pending = family.any(device => @histories[device].awaits_verification())
   uncovered.filter(device => {
@@ -353,74 +357,80 @@ fn Survey.needy_in(self, family: [Size], uncovered: [Size], barred: Barred) -> L
   })
 }
 
-spec fn Survey.are_needy(self, family: [Size], needy: [Size]) -> Bool {
+spec fn Survey.are_needing_run(self, family: [Size], needing_run: [Size]) -> Bool {
   every device: Size {
-    needy.has(device) == (family.has(device) and @needs_run(device))
+    needing_run.has(device) == (family.has(device) and @needs_run(device))
   }
 }
 
-spec fn Survey.are_runners(self, needy: [Size], runners: [Size]) -> Bool {
+spec fn Survey.are_self_testers(self, needing_run: [Size], self_testers: [Size]) -> Bool {
   every device: Size {
-    runners.has(device) == (needy.has(device) and (@is_suspect(device) or @is_stuck(device)))
+    self_testers.has(device)
+      == (needing_run.has(device)
+        and (@fails_or_inherits(device) or @needs_unplanned_retest(device)))
   }
 }
 
 // The devices that can borrow need one pass between them, which another's own run may supply.
-fn Survey.gaps_in(self, family: [Size], needy: List<Size>, barred: Barred) -> List<Gap> {
+fn Survey.needs_in(self, family: [Size], needing_run: List<Size>, barred: Barred) -> List<Need> {
   proved require is_family(@tags, @histories, family) and @is_told_by(barred)
-  proved require @tells_twins() and @are_needy(family, needy)
-  claim every gap in result { gap.test_id == @test_id and @is_real(gap) }
-  claim every device in needy { @is_listed(result, device) }
+  proved require @tells_twins() and @are_needing_run(family, needing_run)
+  claim every need in result { need.test_id == @test_id and @is_sound(need) }
+  claim every device in needing_run { @is_listed(result, device) }
 
-  if needy.is_empty() { return [] }
-  runners = needy.filter(device => @needs_own_pass(device, barred))
-  prove @are_runners(needy, runners)
-  prove every device in needy {
-    if @can_wait(device) {
-      any twin in runners { @holds_up(twin, device) }
+  if needing_run.is_empty() { return [] }
+  self_testers = needing_run.filter(device => @needs_own_pass(device, barred))
+  prove @are_self_testers(needing_run, self_testers)
+  prove every device in needing_run {
+    if @can_wait_for_twins(device) {
+      any twin in self_testers { @is_twin_to_retest(twin, device) }
     }
   }
 
   // A device that lacks a tagged trait has no twin in its family, so it can't wait for one.
-  if runners.is_empty() {
-    prove every device in needy { not @can_wait(device) }
-    prove every device in needy {
+  if self_testers.is_empty() {
+    prove every device in needing_run { not @can_wait_for_twins(device) }
+    prove every device in needing_run {
       every tested in family { @settles(tested, device) }
     }
 
-    candidates = @candidates_for(family, needy, runners, barred)
-    return [Gap { test_id: @test_id, candidates, covers: needy }]
+    candidates = @candidates_for(family, needing_run, self_testers, barred)
+    return [Need { test_id: @test_id, candidates, covers: needing_run }]
   }
 
-  borrowers = needy.filter(device => @takes_any_pass(device, barred))
+  borrowers = needing_run.filter(device => @takes_any_pass(device, barred))
   prove if not borrowers.is_empty() {
     every device in family { not has_pending_pass(@histories[device].runs) }
   }
 
   prove if not borrowers.is_empty() {
-    every device in family { not @is_awaited(device) }
+    every device in family { not @is_settled_by_pending(device) }
   }
 
-  prove every device in needy {
+  prove every device in needing_run {
     if @is_available[device] {
-      borrowers.has(device) or any runner in runners { @is_available[runner] }
+      borrowers.has(device) or any tested in self_testers { @is_available[tested] }
     }
   }
 
-  prove every device in needy {
-    runners.has(device) or borrowers.has(device) or @can_follow(device, runners)
+  prove every device in needing_run {
+    self_testers.has(device) or borrowers.has(device) or @can_follow(device, self_testers)
   }
 
-  prove runners.has(runners[0]) and every device in borrowers {
-    every runner in runners { @settles(runner, device) }
+  prove self_testers.has(self_testers[0]) and every device in borrowers {
+    every tested in self_testers { @settles(tested, device) }
   }
 
-  candidates = @candidates_for(family, borrowers, runners, barred)
-  if candidates.is_empty() { return @own_runs(needy, runners, barred) }
+  candidates = @candidates_for(family, borrowers, self_testers, barred)
+  if candidates.is_empty() { return @own_runs(needing_run, self_testers, barred) }
 
-  var gaps = @own_runs(needy.filter(device => not @takes_any_pass(device, barred)), runners, barred)
-  gaps.push(Gap { test_id: @test_id, candidates, covers: borrowers })
-  gaps
+  var needs = @own_runs(
+    needing_run.filter(device => not @takes_any_pass(device, barred)),
+    self_testers,
+    barred,
+  )
+  needs.push(Need { test_id: @test_id, candidates, covers: borrowers })
+  needs
 }
 
 // Whether a pass on any sibling would do for this device, which has none pending.
@@ -432,100 +442,111 @@ spec fn Survey.are_borrowers(self, family: [Size], borrowers: [Size]) -> Bool {
   every device in borrowers {
     family.has(device)
       and @needs_run(device)
-      and not @can_wait(device)
+      and not @can_wait_for_twins(device)
       and every tested in family { @settles(tested, device) }
   }
 }
 
-// Who could be given the borrowers' run. It's nobody if one of the runners' own stands for it.
+// Who could be given the borrowers' run. It's nobody if a self-tester's own stands for it.
 fn Survey.candidates_for(
   self,
   family: [Size],
   borrowers: [Size],
-  runners: [Size],
+  self_testers: [Size],
   barred: Barred,
 ) -> List<Size> {
   proved require is_family(@tags, @histories, family) and @is_told_by(barred)
-  proved require every runner in runners { runner < @histories.size }
+  proved require every tested in self_testers { tested < @histories.size }
   proved require @are_borrowers(family, borrowers)
   proved require borrowers.is_empty()
-    or (any runner in runners { @is_available[runner] })
+    or (any tested in self_testers { @is_available[tested] })
     or every device in family {
       if @is_available[device] and @has_gap(device) { borrowers.has(device) }
     }
 
   claim every tested in result { @is_fit(tested, borrowers) }
   claim if result.is_empty() and any device in borrowers { @is_available[device] } {
-    any runner in runners { @is_available[runner] }
+    any tested in self_testers { @is_available[tested] }
   }
 
-  if borrowers.is_empty() or runners.any(device => @is_available[device]) { return [] }
+  if borrowers.is_empty() or self_testers.any(device => @is_available[device]) { return [] }
   available = borrowers.filter(device => @is_available[device])
   if not available.is_empty() { return available }
 
   // Any that are left in the lab must be waived, or they'd need the run too.
   waived = family.filter(device => {
-    is_suspect = @histories[device].has_failed() or barred.heirs.has(device)
-    @is_active[device] and @is_available[device] and not is_suspect
+    fails_or_inherits = @histories[device].has_failed() or barred.heirs.has(device)
+    @is_active[device] and @is_available[device] and not fails_or_inherits
   })
 
   if not waived.is_empty() { return waived }
 
   // Rule 7: a run that no available device can take stays on the plan.
-  if runners.is_empty() { borrowers } else { [] }
+  if self_testers.is_empty() { borrowers } else { [] }
 }
 
-spec fn Survey.leads(self, runner: Size, device: Size) -> Bool {
-  @settles(runner, device) and (@is_available[runner] or not @is_available[device])
+spec fn Survey.leads(self, tested: Size, device: Size) -> Bool {
+  @settles(tested, device) and (@is_available[tested] or not @is_available[device])
 }
 
 // One of these runs would settle the device, and is in the lab if the device is.
-spec fn Survey.can_follow(self, device: Size, runners: [Size]) -> Bool {
-  (every runner in runners { @are_alike(device, runner) })
-    and any runner in runners { @leads(runner, device) }
+spec fn Survey.can_follow(self, device: Size, self_testers: [Size]) -> Bool {
+  (every tested in self_testers { @are_alike(device, tested) })
+    and any tested in self_testers { @leads(tested, device) }
 }
 
-// One gap for each runner, which between them cover the rest of these devices.
-fn Survey.own_runs(self, needy: [Size], runners: [Size], barred: Barred) -> List<Gap> {
-  proved require @is_told_by(barred) and every device in needy { @needs_run(device) }
-  proved require @are_runners(needy, runners)
-  proved require every device in needy { runners.has(device) or @can_follow(device, runners) }
-  claim every gap in result { gap.test_id == @test_id and @is_real(gap) }
-  claim every device in needy { @is_listed(result, device) }
+// One need for each self-tester, which between them cover the rest of these devices.
+fn Survey.own_runs(self, needing_run: [Size], self_testers: [Size], barred: Barred) -> List<Need> {
+  proved require @is_told_by(barred) and every device in needing_run { @needs_run(device) }
+  proved require @are_self_testers(needing_run, self_testers)
+  proved require every device in needing_run {
+    self_testers.has(device) or @can_follow(device, self_testers)
+  }
 
-  var by_runner = Map<Size, List<Size>>()
-  for at, device in needy {
-    invariant every runner, covers in by_runner {
-      runners.has(runner) and every other in covers { needy.has(other) and @leads(runner, other) }
+  claim every need in result { need.test_id == @test_id and @is_sound(need) }
+  claim every device in needing_run { @is_listed(result, device) }
+
+  var by_tested = Map<Size, List<Size>>()
+  for at, device in needing_run {
+    invariant every tested, covers in by_tested {
+      self_testers.has(tested)
+        and every other in covers { needing_run.has(other) and @leads(tested, other) }
     }
 
-    invariant every done in needy[..at] {
-      if runners.has(done) {
-        by_runner.get(done) is some(covers) and covers.has(done)
+    invariant every done in needing_run[..at] {
+      if self_testers.has(done) {
+        by_tested.get(done) is some(covers) and covers.has(done)
       } else {
-        any _, covers in by_runner { covers.has(done) }
+        any _, covers in by_tested { covers.has(done) }
       }
     }
 
-    runner = if @needs_own_pass(device, barred) { device } else { @runner_for(device, runners) }
-    prove runners.has(runner) and @leads(runner, device)
-    by_runner.get_or_insert(runner, []).push(device)
+    tested = if @needs_own_pass(device, barred) {
+      device
+    } else {
+      @self_tester_for(device, self_testers)
+    }
+
+    prove self_testers.has(tested) and @leads(tested, device)
+    by_tested.get_or_insert(tested, []).push(device)
   }
 
-  gaps = by_runner.map((runner, covers) => Gap { test_id: @test_id, candidates: [runner], covers })
-  prove every _, covers in by_runner {
-    any gap in gaps { gap.test_id == @test_id and gap.covers == covers }
+  needs =
+    by_tested.map((tested, covers) => Need { test_id: @test_id, candidates: [tested], covers })
+  prove every _, covers in by_tested {
+    any need in needs { need.test_id == @test_id and need.covers == covers }
   }
 
-  gaps
+  needs
 }
 
 // A borrower goes with its first failing twin's retest, or else with the first run, on an available
 // device if there is one.
-fn Survey.runner_for(self, device: Size, runners: [Size]) -> Size {
-  proved require device < @histories.size and every runner in runners { runner < @histories.size }
-  claim runners.has(result)
-  claim every twin in runners {
+fn Survey.self_tester_for(self, device: Size, self_testers: [Size]) -> Size {
+  proved require device < @histories.size
+    and every tested in self_testers { tested < @histories.size }
+  claim self_testers.has(result)
+  claim every twin in self_testers {
     if @design(twin) == @design(device) and is_failing(@histories[twin].runs) {
       @design(result) == @design(device) and is_failing(@histories[result].runs)
     }
@@ -533,9 +554,9 @@ fn Survey.runner_for(self, device: Size, runners: [Size]) -> Size {
 
   claim @is_available[result]
     or (@design(result) == @design(device) and is_failing(@histories[result].runs))
-    or every runner in runners { not @is_available[runner] }
+    or every tested in self_testers { not @is_available[tested] }
 
-  runners.first_where(it => @design(it) == @design(device) and @histories[it].has_failed())
-    else runners.first_where(it => @is_available[it])
-    else runners[0]
+  self_testers.first_where(it => @design(it) == @design(device) and @histories[it].has_failed())
+    else self_testers.first_where(it => @is_available[it])
+    else self_testers[0]
 }
