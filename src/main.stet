@@ -18,7 +18,7 @@ import ./coverage
 import ./makers
 import ./models
 import ./plans
-import ./reasons
+import ./gaps
 import ./results
 import ./state { administrator_rank, database, State }
 import ./updates
@@ -39,7 +39,7 @@ fn add_routes(edit router: http.Router<Text>) {
   updates.add_routes(edit router)
   results.add_routes(edit router)
   coverage.add_routes(edit router)
-  reasons.add_routes(edit router)
+  gaps.add_routes(edit router)
   waivers.add_routes(edit router)
   plans.add_routes(edit router)
   certificates.add_routes(edit router)

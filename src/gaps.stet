@@ -14,7 +14,7 @@ pub fn add_routes(edit router: http.Router<Text>) {
   })
 }
 
-type Reason =
+type GapReason =
   | failed
   | inherited_failure
   | failing_twin
@@ -22,7 +22,7 @@ type Reason =
   | waived_before
   | no_evidence
 
-data GapView { test_id: Text, test_name: Text, reason: Reason }
+data GapView { test_id: Text, test_name: Text, reason: GapReason }
 data GapsView is Json { changed_traits: List<Text>, tests: List<GapView> }
 
 fn show(caller: SignedIn<Text>, request: Request, maker_id: Str, model_id: Str) -> GapsView {
@@ -51,7 +51,7 @@ fn differences(before: Traits, after: Traits) -> List<Text> {
 }
 
 // The first reason that fits, or none if the model is covered.
-fn reason_for(case: Case, changed_traits: [Text], previous_id: Text?, now: Moment) -> Reason? {
+fn reason_for(case: Case, changed_traits: [Text], previous_id: Text?, now: Moment) -> GapReason? {
   claim (result is none) == carryover.is_covered(case.tags, case.own, case.siblings, now)
 
   match case.line(now).standing {
