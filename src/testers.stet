@@ -4,8 +4,8 @@
 // - Any other waits for a failing twin's retest.
 part of needs
 
-// The devices that can borrow need one pass between them, which another's own run may supply.
-fn Survey.needs_in(self, family: [Size], needing_run: List<Size>, barred: Barred) -> List<Need> {
+// Returns each self-tester's run, and then the borrowers' if none of those stands for it.
+fn Survey.needs_in(self, family: [Size], needing_run: [Size], barred: Barred) -> List<Need> {
   proved require is_family(@tags, @histories, family) and @is_told_by(barred)
   proved require @tells_twins() and @are_needing_run(family, needing_run)
   claim every need in result { need.test_id == @test_id and @is_sound(need) }
@@ -13,56 +13,21 @@ fn Survey.needs_in(self, family: [Size], needing_run: List<Size>, barred: Barred
 
   if needing_run.is_empty() { return [] }
   self_testers = needing_run.filter(device => @needs_own_pass(device, barred))
-  prove @are_self_testers(needing_run, self_testers)
-  prove every device in needing_run {
-    if @can_wait_for_twins(device) {
-      any twin in self_testers { @is_twin_to_retest(twin, device) }
-    }
-  }
 
-  // A device that lacks a tagged trait has no twin in its family, so it can't wait for one.
-  if self_testers.is_empty() {
-    prove every device in needing_run { not @can_wait_for_twins(device) }
-    prove every device in needing_run {
-      every tested in family { @settles(tested, device) }
-    }
-
-    candidates = @candidates_for(family, needing_run, self_testers, barred)
-    return [Need { test_id: @test_id, candidates, covers: needing_run }]
-  }
-
-  borrowers = needing_run.filter(device => @takes_any_pass(device, barred))
-  prove if not borrowers.is_empty() {
-    every device in family { not has_pending_pass(@histories[device].runs) }
-  }
-
-  prove if not borrowers.is_empty() {
-    every device in family { not @is_settled_by_pending(device) }
-  }
-
-  prove every device in needing_run {
-    if @is_available[device] {
-      borrowers.has(device) or any tested in self_testers { @is_available[tested] }
-    }
-  }
-
-  prove every device in needing_run {
-    self_testers.has(device) or borrowers.has(device) or @can_follow(device, self_testers)
-  }
-
-  prove self_testers.has(self_testers[0]) and every device in borrowers {
-    every tested in self_testers { @settles(tested, device) }
-  }
+  // With no self-tester, there's no retest to wait for. A device that lacks a tagged trait may
+  // still have a failing twin, since that twin isn't in its family.
+  borrowers = needing_run.filter(it => self_testers.is_empty() or @takes_any_pass(it, barred))
+  proof @kinds_are_sound(family, needing_run, self_testers, borrowers)
 
   candidates = @candidates_for(family, borrowers, self_testers, barred)
   if candidates.is_empty() { return @own_runs(needing_run, self_testers, barred) }
 
-  var needs = @own_runs(
-    needing_run.filter(device => not @takes_any_pass(device, barred)),
-    self_testers,
-    barred,
-  )
-  needs.push(Need { test_id: @test_id, candidates, covers: borrowers })
+  shared_run = Need { test_id: @test_id, candidates, covers: borrowers }
+  if self_testers.is_empty() { return [shared_run] }
+
+  others = needing_run.filter(device => not @takes_any_pass(device, barred))
+  var needs = @own_runs(others, self_testers, barred)
+  needs.push(shared_run)
   needs
 }
 

@@ -39,3 +39,44 @@ spec fn Survey.can_follow(self, device: Size, self_testers: [Size]) -> Bool {
   (every tested in self_testers { @are_alike(device, tested) })
     and any tested in self_testers { @leads(tested, device) }
 }
+
+// Any sibling's pass would settle the borrowers, and the self-testers' runs would settle the rest.
+proof fn Survey.kinds_are_sound(
+  self,
+  family: [Size],
+  needing_run: [Size],
+  self_testers: [Size],
+  borrowers: [Size],
+) {
+  require is_family(@tags, @histories, family), @tells_twins()
+  require @are_needing_run(family, needing_run), @are_self_testers(needing_run, self_testers)
+  require every device: Size {
+    borrowers.has(device)
+      == (needing_run.has(device)
+        and (self_testers.is_empty() or not (@fails_or_inherits(device) or @needs_retest(device))))
+  }
+
+  claim @are_borrowers(family, borrowers)
+  claim every device in needing_run {
+    self_testers.has(device) or borrowers.has(device) or @can_follow(device, self_testers)
+  }
+
+  claim every device in needing_run {
+    if @is_available[device] {
+      borrowers.has(device) or any tested in self_testers { @is_available[tested] }
+    }
+  }
+
+  claim every device in borrowers {
+    has_run_in_lab = any tested in self_testers { @is_available[tested] }
+    if has_run_in_lab or not (self_testers.is_empty() or @is_available[device]) {
+      @can_follow(device, self_testers)
+    }
+  }
+
+  prove every device in needing_run {
+    if @can_wait_for_twins(device) {
+      any twin in self_testers { @is_twin_to_retest(twin, device) }
+    }
+  }
+}
