@@ -41,7 +41,7 @@ fn submit(caller: SignedIn<Text>, request: Request, maker_id: Str, new: NewModel
   database.write(request, caller, (state, tx) => {
     viewer = access.writer_for(state, tx, maker_id, :manage_models)
     check_room(state, viewer, 1)
-    if name_holders(state, viewer).has(wording.name_key(new.name)) {
+    if NameHolders(state, viewer).has(new.name) {
       fail error.conflict("one of your models already has that name", code: "taken")
     }
 
@@ -58,17 +58,32 @@ pub fn check_room(state: State, viewer: Viewer, count: Size) {
   }
 }
 
-// The ids of the televisions that hold each name, by its key. A withdrawn version holds its name if
-// it has results, so that it can't come back without them.
-pub fn name_holders(state: State, viewer: Viewer) -> Map<Text, Set<Text>> {
-  var holders = Map<Text, Set<Text>>()
+// The ids of one maker's televisions that hold each name, by its key.
+pub type NameHolders { by_key: Map<Text, Set<Text>> = Map() }
+
+// A withdrawn version holds its name if it has results, so that it can't come back without them.
+pub fn NameHolders.new(state: State, viewer: Viewer) -> NameHolders {
+  var holders = NameHolders {}
   for row in state.models.all().under(viewer.maker_id()) {
     model = viewer.open(row.value())
     if model.is_withdrawn and state.results.count_by(it => it.model, row.key()) == 0 { continue }
-    holders.get_or_insert(wording.name_key(model.name), Set()).add(model.television_id(row.key().1))
+    holders.add(row.key().1, model)
   }
 
   holders
+}
+
+// Has this model's television hold its name.
+pub fn NameHolders.add(edit self, id: Str, model: Model) {
+  @by_key.get_or_insert(wording.name_key(model.name), Set()).add(model.television_id(id))
+}
+
+fn NameHolders.has(self, name: Str) -> Bool { @by_key.has(wording.name_key(name)) }
+
+// Whether another television holds this model's name.
+pub fn NameHolders.has_rival(self, id: Str, model: Model) -> Bool {
+  namesakes = @by_key.get(wording.name_key(model.name)) else return false
+  namesakes.any(other => other != model.television_id(id))
 }
 
 fn list(

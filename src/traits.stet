@@ -11,6 +11,10 @@ pub type Tags = List<TraitName> where 1 <= it.size <= 32, "must name 1 to 32 tra
 pub type TraitValue = Text
   where it.size <= 200 and not it.is_blank(), "must have 1 to 200 bytes, and not be blank"
 
+pub const max_traits = 64
+
+// This copy of `max_traits` has to stay a number. saved/ records the type as it's written, so
+// naming the limit here would make the stored models look like a new layout.
 pub type Traits = Map<TraitName, TraitValue> where 1 <= it.size <= 64, "must have 1 to 64 traits"
 
 // A trait that a model doesn't declare matches nothing, not even another model's silence.

@@ -5,11 +5,11 @@ import server/private_rows { read_as }
 import server/saved_state { Tx }
 import server/verbs { Verbs }
 import ./access { Viewer }
-import ./models { ModelView }
+import ./models { ModelView, NameHolders }
 import ./records { Records, television_of }
 import ./refusals
 import ./state { database, Lineage, MakerTable, Model, ModelIndexes, State }
-import ./traits { Traits }
+import ./traits { max_traits, Traits }
 import ./wording { NewTraits }
 
 pub fn add_routes(edit router: http.Router<Text>) {
@@ -94,7 +94,7 @@ fn draft(state: State, viewer: Viewer, new: NewUpdate) -> List<Model> {
     }
   }
 
-  var holders = models.name_holders(state, viewer), versions = List<Model>()
+  var holders = NameHolders(state, viewer), versions = List<Model>()
   for at, id in new.model_ids {
     invariant versions.size == at and every done, done_id in new.model_ids[..at] {
       records.model(done_id) is some(it)
@@ -102,20 +102,12 @@ fn draft(state: State, viewer: Viewer, new: NewUpdate) -> List<Model> {
     }
 
     model = viewer.find(state.models, id)
-    edit namesakes = holders.get_or_insert(wording.name_key(model.name), Set())
-    gained = new.traits.count((name, _) => not model.traits.has(name))
-    fault = fault_of(
-      is_superseded: state.models.count_by(it => it.previous, viewer.key(id)) > 0,
-      is_withdrawn: model.is_withdrawn,
-      is_name_held: namesakes.any(other => other != model.television_id(id)),
-      may_set_all: gained == 0 or new.allow_new_traits,
-      has_room: model.traits.size + gained <= 64,  // as `Traits` requires
-      has_values: new.traits.all((name, value) => model.traits.get(name) == value),
-    )
-    if fault is some(it) { fail Refusal { id, model, fault: it } }
+    if fault_of(state, viewer, holders, id, model, new) is some(fault) {
+      fail Refusal { id, model, fault }
+    }
 
     // So one update can't bring back two withdrawn televisions of the same name.
-    namesakes.add(model.television_id(id))
+    holders.add(id, model)
     versions.push(next_version(id, model, new.traits))
   }
 
@@ -157,24 +149,27 @@ table Fault       | words: Str {
   superseded      | "has a later version"
   taken           | "is withdrawn, and another television has its name"
   unknown_trait   | "doesn't declare one of those traits"
-  too_many_traits | "would have more than 64 traits"
+  too_many_traits | "would have more than {max_traits} traits"
   no_change       | "already has those values"
 }
 
-table fault_of(
-  is_superseded: Bool,
-  is_withdrawn: Bool,
-  is_name_held: Bool,
-  may_set_all: Bool,
-  has_room: Bool,
-  has_values: Bool,
+// The first fault that fits this model.
+fn fault_of(
+  state: State,
+  viewer: Viewer,
+  holders: NameHolders,
+  id: Str,
+  model: Model,
+  new: NewUpdate,
 ) -> Fault? {
-  true | _    | _    | _     | _     | _    => :superseded
-  _    | true | true | _     | _     | _    => :taken
-  _    | _    | _    | false | _     | _    => :unknown_trait
-  _    | _    | _    | _     | false | _    => :too_many_traits
-  _    | _    | _    | _     | _     | true => :no_change
-  _    | _    | _    | _     | _     | _    => none
+  if state.models.count_by(it => it.previous, viewer.key(id)) > 0 { return :superseded }
+  if model.is_withdrawn and holders.has_rival(id, model) { return :taken }
+
+  gained = new.traits.count((name, _) => not model.traits.has(name))
+  if gained > 0 and not new.allow_new_traits { return :unknown_trait }
+  if model.traits.size + gained > max_traits { return :too_many_traits }
+  if new.traits.all((name, value) => model.traits.get(name) == value) { return :no_change }
+  none
 }
 
 data Refusal { id: Text, model: Model, fault: Fault }
