@@ -8,6 +8,7 @@ import ./access { Viewer }
 import ./coverage { LineView, Status }
 import ./evidence { Dossier, Validity }
 import ./fleet
+import ./heavy_reads
 import ./paging { Page, Paging }
 import ./promises
 import ./records { Records }
@@ -16,7 +17,7 @@ import ./traits { Traits }
 
 pub fn add_routes(edit router: http.Router<Text>) {
   router.write("POST /makers/:maker_id/models/:model_id/certificates", issue)
-  router.with(fleet.long_read, group => {
+  router.with(heavy_reads.limits, group => {
     group.read("GET /makers/:maker_id/models/:model_id/certificates", list)
     group.read("GET /makers/:maker_id/certificates/:id", show)
   })

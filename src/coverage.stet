@@ -6,6 +6,7 @@ import ./access { Viewer }
 import ./carryover { Standing }
 import ./evidence { Dossier }
 import ./fleet
+import ./heavy_reads
 import ./promises
 import ./records { Records }
 import ./results { ResultView }
@@ -14,7 +15,7 @@ import ./traits { Tags }
 import ./waivers { WaiverView }
 
 pub fn add_routes(edit router: http.Router<Text>) {
-  router.with(fleet.long_read, group => {
+  router.with(heavy_reads.limits, group => {
     group.read("GET /makers/:maker_id/models/:model_id/coverage", show)
   })
 }

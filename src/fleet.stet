@@ -2,7 +2,6 @@
 // stored, so a new result or a changed tag takes effect at once.
 part loading
 
-import server/http
 import ./access { Viewer }
 import ./carryover { Case }
 import ./designs { Designs, numbers_decide_twins }
@@ -11,10 +10,6 @@ import ./history { Grant, History, Run }
 import ./records { is_in_order, Records, television_of }
 import ./state { Model, State, Test }
 import ./traits { Traits }
-
-// For a route that reads a whole maker, which can take more than the usual 250 ms of CPU time. A
-// busy server would stop it there with 500. `database.read` lets other requests run meanwhile.
-pub const long_read = http.Options { cpu: 30s }
 
 pub data Device {
   name: Text,

@@ -5,11 +5,12 @@ import server/verbs { Verbs }
 import ./access
 import ./carryover { Case, standing }
 import ./fleet
+import ./heavy_reads
 import ./state { database }
 import ./traits { Traits }
 
 pub fn add_routes(edit router: http.Router<Text>) {
-  router.with(fleet.long_read, group => {
+  router.with(heavy_reads.limits, group => {
     group.read("GET /makers/:maker_id/models/:model_id/gaps", show)
   })
 }

@@ -7,7 +7,7 @@ import ./evidence { Dossier, has_run_out, is_borne_out, is_upheld, owns_up, vali
 import ./needs { Need, Survey }
 import ./history { has_pending_pass, History, is_failing, is_passing, is_verified_pass, Run }
 import ./inheritance { has_result, inherits, inherits_from, is_earlier_version }
-import ./plans { is_schedule_for, Job }
+import ./scheduling { is_schedule_for, Job }
 import ./records { Records, television_of }
 import ./state { Certificate }
 import ./traits { is_exact_match }
@@ -320,7 +320,7 @@ pub proof fn heir_runs_the_test(survey: Survey, needs: [Need], jobs: [Job], devi
 }
 
 // Rule 7: once the plan's runs have passed and the pending passes are verified, each active model
-// is covered. `needs.find` and `plans.schedule` claim what the first line requires.
+// is covered. `needs.find` and `scheduling.schedule` claim what the first line requires.
 pub proof fn plan_leaves_no_gap(
   survey: Survey,
   needs: [Need],
