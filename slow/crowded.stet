@@ -1,46 +1,35 @@
 // Has sixteen people call each route that reads a whole maker, on one core and on four. Each caller
 // has to get what they would alone, or else `busy` for a plan.
-import exec
 import json
 import tasks
 import web
 import ../test/crowd { answer_alone, ask_together, Question }
 import ../test/driver {
-  add_account, add_model, add_test, log_in, Made, model_count, result_count, start, test_count,
-}
-
-// The path that a maker's routes begin with, and its models.
-data Company { path: Url, models: List<Text> }
-
-// No two of its models match.
-fn add_maker(admin: web.Client, name: Str, size: Size) -> Company {
-  id = admin.post_json<Made>("/makers", json.object().put("name", name).finish()).id
-  person = add_account(admin, name, "maker", id)
-  models = tasks.map_index(size, 8, number => add_model(person, id, number, size))
-  Company { path: "/makers/{id}", models }
+  add_account, add_long_test, add_maker, certify, Company, kill, log_in, Made, model_count,
+  result_count, start, test_count,
 }
 
 // Returns the id of the first model's certificate. Waivers have no quota.
-fn Company.fill(self, engineer: web.Client, owner: web.Client, tests: [Text]) -> Text {
+fn fill(
+  engineer: web.Client,
+  owner: web.Client,
+  company: Company,
+  models: [Text],
+  tests: [Text],
+) -> Text {
+  by_engineer = Company { ..company, person: engineer }
   until = Clock.now() + 24h
   var certificate_id = ""
   for round in 0..2 {
     _ = tasks.map_index(result_count, 32, number => {
-      model: Url = "{@path}/models/{@models[number / test_count]}"
-      body = json.object().put("test_id", tests[number % test_count])
-      _ = owner.post_json<Made>(
-        "{model}/waivers",
-        copy body.put("reason", "Due.").put("expires_at", "{until}").finish(),
-      )
-      if round == 1 {
-        _ = engineer.post_json<Made>("{model}/results", body.put("outcome", "failed").finish())
-      }
+      (model_id, test_id) = (models[number / test_count], tests[number % test_count])
+      waiver =
+        json.object().put("test_id", test_id).put("reason", "Due.").put("expires_at", "{until}")
+      _ = owner.post_json<Made>("{company.model_path(model_id)}/waivers", waiver.finish())
+      if round == 1 { _ = by_engineer.report(model_id, test_id, "failed") }
     })
 
-    if round == 0 {
-      certificate_id =
-        engineer.post("{@path}/models/{@models[0]}/certificates", :empty).parse_json<Made>().id
-    }
+    if round == 0 { certificate_id = certify(engineer, company, models[0]) }
   }
 
   certificate_id
@@ -77,12 +66,16 @@ fn main() {
   var server = start("4G")
   admin = log_in("admin")
   people = List.filled_by(16, at => add_account(admin, "engineer{at}", "engineer"))
-  tests = tasks.map_index(test_count, 8, number => add_test(people[0], number))
-  (large, full) = (add_maker(admin, "large", model_count), add_maker(admin, "full", model_count))
-  (middling, small) = (add_maker(admin, "middling", 200), add_maker(admin, "small", 10))
-  certificate_id = full.fill(people[0], add_account(admin, "olga", "product_owner"), tests)
+  tests = tasks.map_index(test_count, 8, number => add_long_test(people[0], number))
+  (large, full) = (add_maker(admin, "large"), add_maker(admin, "full"))
+  (middling, small) = (add_maker(admin, "middling"), add_maker(admin, "small"))
+  _ = large.add_unlike_models(model_count)
+  _ = middling.add_unlike_models(200)
+  _ = small.add_unlike_models(10)
+  models = full.add_unlike_models(model_count)
+  certificate_id = fill(people[0], add_account(admin, "olga", "product_owner"), full, models, tests)
 
-  model: Url = "{full.path}/models/{full.models[0]}"
+  model = full.model_path(models[0])
   reads: List<Url> = [
     "{model}/coverage",
     "{model}/gaps",
@@ -93,7 +86,7 @@ fn main() {
   mixed = reads + plans
   core_counts: List<Setting> = ["1", "4"]
   for cores in core_counts {
-    _ = exec.stop(server, :kill, 0s)
+    kill(server)
     server = start("4G", cores)
     for path in reads {
       crowd = questions(people, [path])
@@ -108,5 +101,5 @@ fn main() {
     )
   }
 
-  _ = exec.stop(server, :kill, 0s)
+  kill(server)
 }
