@@ -1,67 +1,202 @@
 # Television app certification
 
-An HTTP service that certifies television models for a streaming app. Each test is tagged with the
-traits it depends on, and a model borrows a verified pass from any model of the same maker that
-matches it in all of them. The service proposes a short list of devices to test for the rest, and
-issues certificates that list their evidence. NOTES.md has the detailed rules.
+This is an HTTP service that certifies television models for a streaming app. Makers submit dozens
+of nearly identical models, and it would be wasteful to run every test on each. So each test is
+tagged with the *traits* that it depends on, such as the processor or the firmware. A model *borrows*
+a verified pass from any model of the same maker that matches it exactly in those traits.
 
-A model borrows no pass of a test that its *twin* is failing: a model of the same maker with exactly
-the same traits and values, withdrawn or not. **One that differs in any trait is no twin,** even if
-no test is tagged with that trait. So a maker can submit a failed television again with one trait
-added or changed, and borrow. If they still match in the test's traits, the failure is shown in
-`failing_siblings`, which an engineer should read before issuing a certificate.
-
-So that a stray space can't do the same, a new trait value gets 400 if it has a control or invisible
-character, or any spacing except single ordinary spaces between words. **Look-alike letters aren't
-caught,** such as a Cyrillic Х for a Latin X. Values that were stored before this rule stay as they
-are, and still match byte for byte.
-
-An update, as for new firmware, makes the next *version* of a television. A model with no result of
-its own that counts *inherits* a failure if the nearest earlier version that has one is failing,
-whichever traits changed. It then borrows no pass of that test, and the plan gives it the test
-itself. **A television that's submitted afresh has no earlier versions,** so it inherits nothing. A
-maker who retypes a failed television under a new name, with new firmware, still sheds its history.
+The service proposes a *plan*, which is a short list of devices to test for the rest. Engineers
+verify results and issue certificates, and each certificate lists its evidence. A product owner can
+excuse one model from one test for a while, with a *waiver*. One maker never sees another's devices.
 
 ## Running it
+
+Build the service, and start it with its first administrator:
 
     stet build
     ADMIN_NAME=admin ADMIN_PASSWORD='a long passphrase' tmp/main
 
-Data from before there were versions opens with every model at version 1. An older build may refuse
-the data after that, so take a backup first.
-
 It listens on `HOST` and `PORT` (127.0.0.1:8080), and keeps its data in the folder `DATA` (./data).
-In another shell, this certifies one model with a pass from another:
+
+This example certifies one model with a pass from another. Run it once, in another shell, on a
+service that has no data yet. It needs bash, curl 7.82 or later, and python3.
 
 ```sh
-post() { curl -sS "127.0.0.1:8080$2" ${1:+-H "Authorization: Bearer $1"} --json "$3"; }
-get() { curl -sS "127.0.0.1:8080$2" -H "Authorization: Bearer $1"; }
+post() { curl -sS -w '\n' "127.0.0.1:8080$2" ${1:+-H "Authorization: Bearer $1"} --json "$3"; }
+get() { curl -sS -w '\n' "127.0.0.1:8080$2" -H "Authorization: Bearer $1"; }
 field() { python3 -c "import json, sys; print(json.load(sys.stdin)['$1'])"; }
 password='"password": "a long passphrase"'
 login() { post "" /login '{"name": "'$1'", '"$password}" | field token; }
 
+# The administrator adds the maker Acme, the engineer Erin, and Ann, who works for Acme.
 admin=$(login admin)
 acme=$(post $admin /makers '{"name": "Acme"}' | field id)
 post $admin /accounts '{"name": "erin", "role": "engineer", '"$password}"
 post $admin /accounts '{"name": "ann", "role": "maker", "maker_id": "'$acme'", '"$password}"
 erin=$(login erin) ann=$(login ann) models=/makers/$acme/models
 
+# Erin adds a test, and Ann submits two models. The plan says to test X55, which also covers X65.
 playback=$(post $erin /tests '{"name": "Playback", "traits": ["processor"]}' | field id)
 x55=$(post $ann $models '{"name": "X55", "traits": {"processor": "mt96", "remote": "ir"}}' | field id)
 x65=$(post $ann $models '{"name": "X65", "traits": {"processor": "mt96", "remote": "voice"}}' | field id)
-get $ann /makers/$acme/plan  # Test X55, which also covers X65.
+get $ann /makers/$acme/plan
 
+# Ann reports that X55 passed. Erin verifies that, and certifies X65.
 pass=$(post $ann $models/$x55/results '{"test_id": "'$playback'", "outcome": "passed"}' | field id)
 post $erin /makers/$acme/results/$pass/verify
 post $erin $models/$x65/certificates
 ```
 
-**To replace the administrator,** as when the password is lost, start the service with an
-`ADMIN_NAME` that hasn't been used, and its `ADMIN_PASSWORD`. All earlier administrators are removed
-for good, and their logins and tokens get 401. The makers and accounts that they added stay, so look
-through `GET /accounts` if you didn't trust them. A start with no name, a name already used or a
-refused password adds nobody and removes nobody, so check that the new one can log in. If
-older data has several administrators, they all stay until a start adds another.
+The last reply is X65's certificate. Its `status` is `valid`, and its one line of `evidence` is
+`borrowed`, with X55 as `tested_on`.
+
+## Using it
+
+These sections give the main rules, and NOTES.md has the finer ones.
+
+### Coverage and borrowing
+
+Every test that isn't retired is *required* of every model. A model's *coverage* has a line for each
+one, which is `passed`, `borrowed`, `waived`, `failed` or `untested`. The last two are *gaps*. A
+model is *failing* a test if it has a failure, verified or not, that hasn't been rejected or
+followed by a verified pass.
+
+On one test, a model's *siblings* are the maker's other models that match it in that test's traits.
+Its *twins* are the maker's other models with exactly the same traits and values, withdrawn or not.
+A model borrows no pass of a test that it or a twin is failing.
+
+**A model that differs in any trait is no twin,** even if no test is tagged with that trait. So a
+maker can submit a failed television again with one trait added or changed, and borrow. If they
+still match in the test's traits, the failure is shown in `failing_siblings`, which an engineer
+should read before issuing a certificate.
+
+Values match byte for byte, so `2GB` isn't `2 GB`. So that a stray space can't disguise a twin, a
+new value gets 400 if it has a control or invisible character, or any spacing except single ordinary
+spaces between words. **Look-alike letters aren't caught,** such as a Cyrillic Х for a Latin X.
+Values that were stored before this rule stay as they are.
+
+Each line for a required test, in coverage or on a certificate, shows today's failures:
+- `own_failure` is the id of the failure that coverage cites, while the model itself is failing.
+- `failing_twins` has the ids of the twins that are failing, oldest first.
+- `failing_siblings`, on a borrowed line, has the ids of the siblings that are failing.
+- `inherited_failure` is the id of the earlier version whose failure the model inherits, if any.
+
+### Updates and versions
+
+An update, as for new firmware, makes the next *version* of a television. That's a new model with
+the same name, and no results, waivers or certificates. The old version carries on until it's
+withdrawn. Since versions share a name, a plan's devices have a `version`, a certificate has
+`model_version`, and `tested_on` comes with `tested_on_version`.
+
+A model with no result of its own that counts *inherits* a failure if the nearest earlier version
+that has one is failing, whichever traits changed. It then borrows no pass of that test, and the
+plan gives it the test itself. **A television that's submitted afresh has no earlier versions,** so
+it inherits nothing. A maker who retypes a failed television under a new name, with new firmware,
+sheds its history.
+
+To declare another trait, send an update with `allow_new_traits` true. A model that lacks one of the
+update's traits then gains it in its next version. A model's `changed_traits` are those that its
+previous version lacks, or has another value for.
+
+A refused update makes nothing. Its first model at fault decides the reply, which is 404 if that
+model isn't the maker's. Otherwise it's the first 409 that fits of `superseded`, `taken`,
+`unknown_trait` and `no_change`. With `allow_new_traits`, a model that would have more than 64
+traits gets `too_many_traits` in place of `unknown_trait`. Last comes 409 `quota`.
+
+To see what a model still needs, ask for its gaps. Each one's `reason` is the first that fits of
+`failed`, `inherited_failure`, `failing_twin`, `traits_changed` (the test is tagged with a changed
+trait), `waived_before` (the previous version is `waived` today) and `no_evidence`.
+
+### The plan
+
+The plan lists the devices to test, each with its tests. One test on one device is a *run*, and its
+`also_covers` has the models that would borrow the pass.
+
+**After reporting results, start the plan again from its first page.** It's worked out afresh for
+each request, and its `from` is a position, so carrying on skips devices.
+
+To plan around devices that the lab doesn't have, add `?unavailable=ID,ID`, with 1 to 200 model ids
+in any order. Their runs go to other models, even if that takes more devices. An id means that one
+version. It isn't withdrawn: its passes and pending passes still count, and it's listed in
+`also_covers`. The list is for that request alone, so send it with each page. An empty list, an
+empty or repeated id, or more than 200 gets 400. Otherwise, an id that isn't one of the maker's
+models gets 404.
+
+**An unavailable model stays on the plan for a run that no other can take,** such as its own retest,
+or a test for which no sibling in the lab can be asked. One that's withdrawn, or waived for a
+failure, can't be. Without that run, the whole plan could pass and leave the model with a gap. It's
+listed and counted like any other device, but no available model waits for its run.
+
+### Certificates
+
+A certificate is issued only for a model that has no gap. Its evidence never changes, but its status
+is worked out at each read, and is `valid`, `expired`, `suspended` or `withdrawn`. **A waiver
+excuses even a later failure, so a certificate can be `valid` and have an `own_failure`.**
+
+A certificate's `later_tests` are the tests that are required today and have no line on it, because
+they were added later, or were retired when it was issued. **They never affect its status, even if
+the model fails one.** Each entry has just `test_id`, `test_name` and the `status` that coverage
+gives it. It has no `own_failure`, so **a `waived` entry may be failing,** which the model's
+coverage shows.
+
+### Retiring a test
+
+To undo retiring a test, reinstate it. Its results, waivers and certificate lines then count as if
+it had never been retired. That gets 409 `quota` at 500 required tests, and otherwise `taken` if a
+required test has its name. For a test that's already required, it changes nothing.
+
+Adding a test gets the same two refusals, and then 409 `retired` if a retired test has the name,
+with the latest such test's id in the message. **A test under another name starts with no history,**
+so no model is failing it.
+
+## Operating it
+
+### Quotas and memory
+
+There can be 500 required tests, each with up to 32 tags. Each maker can have 1,000 models of up to
+64 traits, and 100,000 results, though an engineer can still report past that. **Every version uses
+up the quota of models for good,** even once it's withdrawn. So 200 televisions get four updates.
+
+All of the data is held in memory. Set the limit with `STET_MEMORY`, as in `STET_MEMORY=2G`, or else
+it's the container's or the machine's. One maker at its quotas, with no notes or waivers, fitted in
+400M, so allow more for those and for each other large maker.
+
+**Waivers and certificates have no quota, and can fill the memory.** With 500 tests of 32 of the
+longest tags, about 590 certificates filled 1G. Then even reporting a failure got 507. If that
+happens, start the service again with a higher limit, and send what was refused again.
+
+**`/healthz` says `ok` even while nothing can be saved,** so also watch for writes that get 503 or
+507.
+
+### Backups
+
+To take a backup, stop the service, copy the whole data folder, and start it again:
+
+    cp -a data ../backup-2027-01-08
+
+To restore one, stop the service, put a copy in place of the whole folder, and start it again. That
+loses whatever was saved after the backup.
+
+    mv data ../data-replaced && cp -a ../backup-2027-01-08 data
+
+**Don't copy in either direction while the service is running.** Take a backup before you run a
+newer build, too. Data from before there were versions opens with every model at version 1, and an
+older build may refuse it after that.
+
+### Replacing the administrator
+
+If the password is lost, for example, start the service with an `ADMIN_NAME` that's unused, and its
+`ADMIN_PASSWORD`. **All earlier administrators are removed for good,** and their logins and tokens
+get 401. The makers and accounts that they added stay, so look through `GET /accounts` if you didn't
+trust them.
+
+A name is used if an account has it today, or an administrator ever had it. So **a removed
+engineer's name counts as unused, and replaces the administrator,** as does a removed product
+owner's or maker's account's. A replaced administrator's name doesn't.
+
+A start with no name, a used name or a refused password adds nobody and removes nobody, so check
+that the new one can log in. If older data has several administrators, they all stay until a start
+adds another.
 
 ## Routes
 
@@ -99,61 +234,17 @@ what's under it, and anyone else gets 404. A `?` marks an optional field.
 | `GET …/models/:id/certificates`, `…/certificates/:id` | | `valid`, `expired`, `suspended` or `withdrawn`. The second has the `evidence` and `later_tests` |
 | `GET /healthz` | anyone | |
 
-**To undo retiring a test,** reinstate it. Its results, waivers and certificate lines then count as
-if it had never been retired. That gets 409 `quota` at 500 required tests, and otherwise `taken` if
-a required test has its name. For a test that's already required, it changes nothing. Adding a test
-gets the same two refusals, and then 409 `retired` if a retired test has the name, with the latest
-such test's id in the message. **A test under another name starts with no history,** so no model is
-failing it.
-
-**To plan around devices that the lab doesn't have,** ask for `…/plan?unavailable=ID,ID`, with 1 to
-200 model ids in any order. Their runs go to other models, even if that takes more devices. An id
-means that one version. It isn't withdrawn: its passes and pending passes still count, and it's
-listed in `also_covers`. The list is for that request alone, so send it with each page. An empty
-list, an empty or repeated id, or more than 200 gets 400. Otherwise, an id that isn't one of the
-maker's models gets 404.
-
-**An unavailable model stays on the plan for a run that no other can take,** such as its own retest,
-or a test for which no sibling in the lab can be asked. One that's withdrawn, or waived for a failure,
-can't be. Without that run, the whole plan could pass and leave the model with a gap. No available
-model waits for such a run.
-
-**To declare another trait,** send an update with `allow_new_traits` true. A model that lacks one of
-the update's traits then gains it in its next version, which counts as a change.
-
-A refused update makes nothing. Its first model at fault decides: 404 if it isn't the maker's, and
-otherwise the first 409 that fits of `superseded`, `taken`, `unknown_trait` and `no_change`. With
-`allow_new_traits`, a model that would have more than 64 traits gets `too_many_traits` in place of
-`unknown_trait`. Last comes 409 `quota`.
-
-Versions share a name, so a plan's devices have a `version`, a certificate has `model_version`, and
-`tested_on` comes with `tested_on_version`.
-
-Each line for a required test, in coverage or on a certificate, has `failing_twins`: the ids of the
-model's twins that are failing it today, oldest first. While the model itself is failing it, the
-line has `own_failure`, the id of the failure that coverage cites today. **A waiver excuses even a
-later failure, so a certificate can be `valid` and have one.** If the model inherits a failure, the
-line has `inherited_failure`, the failing version's id. A borrowed line also has `failing_siblings`,
-the failing models that match in that test's traits. A certificate's `later_tests` are the tests
-that are required today and have no line on it, each with `test_id`, `test_name` and the `status`
-that coverage gives it. Such an entry has no `own_failure`, so a `waived` one may be failing, which
-the model's coverage shows.
-
-A model's `changed_traits` are those that its previous version lacks, or has another value for. A
-gap's `reason` is the first that fits of `failed`, `inherited_failure`, `failing_twin`,
-`traits_changed` (the test is tagged with one of those traits), `waived_before` (the previous
-version is `waived` today) and `no_evidence`.
-
-Lists and the plan take `?limit=` (50, up to 200) and `?from=`, which is the previous page's `next`.
-Errors are `{"error": code, "message": …}`. A write can be retried under an `idempotency-key` header.
+Lists and the plan take `?limit=`, which is 1 to 200 and is 50 if it's left out, and `?from=`, which
+is the previous page's `next`. Errors are `{"error": code, "message": …}`. A write can be retried
+under an `idempotency-key` header.
 
 ## What's proved, and what's only tested
 
-A model is *active* until it's withdrawn. On one test, it's *failing* if it has a failure that hasn't
-been rejected or followed by a verified pass. It has a *gap* if its coverage is `failed` or
-`untested`, and its *siblings* are the maker's other models that match it in that test's traits.
+A model is *active* until it's withdrawn.
 
-Proved, for any rows that the store holds (src/promises.stet has the statements):
+### Proved of the decisions
+
+These hold for any rows in the store, and src/promises.stet has the statements.
 - A model borrows only a verified pass of that test, from a model of the same maker that isn't
   failing it and matches exactly in each of its traits.
 - A model's own failure is never hidden by a borrowed pass. A failing model's coverage cites a
@@ -191,7 +282,8 @@ results and versions get later ids. The routes' own part is only tested: that th
 sent, such as a result's outcome or a model's traits, pass on the right model, time and list of
 unavailable models, and write the decision into the reply and its pages.
 
-Proved of every route:
+### Proved of every route
+
 - A maker's models, results, waivers and certificates can be opened or changed only for its own
   people, engineers and product owners. This trusts sign-in. That ids, counts, quotas and status
   codes give nothing away is only tested.
@@ -214,31 +306,34 @@ certificate hides no failure of its model's, and borrows past none of a twin's o
 version's. Gathering a certificate's evidence is proved to succeed just when there are tests and
 each is covered. That the routes accept valid requests is only tested.
 
-Only tested, mostly against a plain model of the rules after each step of a drawn history:
-- Which of several failures, passes or waivers a line cites, `failing_siblings`, and the order of
-  `later_tests`.
-- A gap's `reason`, `changed_traits`, and the list of a television's versions.
-- Which updates are refused and why, and that a refusal or a crash leaves no part of one behind.
-- That the plan is short: it names each gap once, and each device has a run that no other device on
-  the plan could be given. It may not be the shortest possible, since it picks devices greedily, and
-  asks a waived model only in place of an unavailable one.
-- The plan's `awaiting_verification`.
-- Which lists of unavailable models are refused, and that a list affects no later reply. The compiler
-  checks that asking for a plan saves nothing.
-- That makers' and televisions' names are unique, that names and reasons aren't blank, and which
-  trait values are refused. Each of Unicode's spaces, controls and invisible characters is tried in
-  all three. A symbol that only some fonts leave blank isn't caught.
-- That a new administrator shuts the old ones out, and that there's exactly one after any three
-  starts, or a crash during one.
-- The three quotas, which the gate fills in the built server (test/quotas.stet).
-- Crashes, disk faults and races.
-- That sixteen people who ask for the largest plan at once each get it, or 429 `busy` after 10 s
-  (test/busy_plans.stet).
-- The largest sizes, and that one account's plans don't hold up another's (slow/largest.stet).
-- That sixteen people can call any route that reads a whole maker, on one core or four, and that a
-  small plan doesn't wait for their large ones (slow/crowded.stet). That's with 4 GB of memory. Only
-  plans take turns, so a larger crowd on the other routes can get 503 if memory runs short.
+### Only tested
 
-The gate doesn't run the two scripts in slow/. After `stet build`, run each like this:
+Most of these are compared with a plain model of the rules, after each step of a random history.
+- A line cites the right one of several failures, passes or waivers, and has the right
+  `failing_siblings`. A certificate's `later_tests` are in order.
+- A gap's `reason`, `changed_traits`, the list of a television's versions and the plan's
+  `awaiting_verification` are right.
+- Updates are refused for the right reasons, and a refusal or a crash leaves no part of one behind.
+- The plan is short: it names each gap once, and each device has a run that no other device on the
+  plan could be given. It may not be the shortest possible, since it picks devices greedily, and
+  asks a waived model only in place of an unavailable one.
+- The right lists of unavailable models are refused, and a list affects no later reply. The compiler
+  checks that asking for a plan saves nothing.
+- Makers' and televisions' names are unique, names and reasons aren't blank, and the right trait
+  values are refused. Each of Unicode's spaces, controls and invisible characters is tried in all
+  three. A symbol that only some fonts leave blank isn't caught.
+- A new administrator shuts the old ones out, and there's exactly one after any three starts, or a
+  crash during one.
+- The three quotas are enforced. test/quotas.stet fills them in the built server.
+- The rules hold through crashes, disk faults and races.
+- Sixteen people who ask for the largest plan at once each get it, or 429 `busy` after 10 s
+  (test/busy_plans.stet).
+- The largest sizes work, and one account's plans don't hold up another's (slow/largest.stet).
+- Sixteen people can call any route that reads a whole maker, on one core or four, and a small plan
+  doesn't wait for their large ones (slow/crowded.stet). That's with 4 GB of memory. Only plans take
+  turns, so a larger crowd on the other routes can get 503 if memory runs short.
+
+To check all of this, run `stet prove --thorough` and then `stet test --thorough --scripts`. That
+leaves out the two scripts in slow/. After `stet build`, run each of those like this:
 
     PROGRAM=tmp/main DATA=$(mktemp -d) PORT=8090 URL=http://127.0.0.1:8090 stet run slow/largest.stet

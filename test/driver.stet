@@ -6,7 +6,7 @@ import settings
 import tasks
 import web
 
-// The quotas, as NOTES.md gives them.
+// The quotas, as README.md gives them.
 pub const model_count = 1_000
 pub const test_count = 500
 pub const result_count = 100_000
