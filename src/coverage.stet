@@ -49,7 +49,7 @@ pub fn status_of(standing: Standing) -> Status {
 
 // The dossier is today's, so it has no case for a certificate's line whose test is retired.
 pub fn line_view(state: State, viewer: Viewer, line: carryover.Line, dossier: Dossier) -> LineView {
-  // Rule 12, whatever the line cites.
+  // Rule 11, whatever the line cites.
   claim every records: Records, model_id: Text {
     if succeeds and records.has_dossier(model_id, dossier) {
       promises.shows_own_failure(records, model_id, result.test_id, result.own_failure)

@@ -129,7 +129,7 @@ pub spec fn hides_no_failure(
   }
 }
 
-// Rule 12: a required test's line shows a failure just while the model is failing, and it's one of
+// Rule 11: a required test's line shows a failure just while the model is failing, and it's one of
 // the model's own that no pass has cleared.
 pub spec fn shows_own_failure(records: Records, model_id: Str, test_id: Str, shown: Text?) -> Bool {
   is_required = records.required_test(test_id) is not none
@@ -137,8 +137,8 @@ pub spec fn shows_own_failure(records: Records, model_id: Str, test_id: Str, sho
   is_required and hides_no_failure(records, model_id, test_id, :failed(id))
 }
 
-// Rules 1 to 4, and 9: whatever a model is shown to be covered by is evidence, a failure is always
-// shown, and a model is only left uncovered if the store has no evidence for it.
+// Rules 1 to 4: whatever a model is shown to be covered by is evidence, a failure is always shown,
+// and a model is only left uncovered if the store has no evidence for it.
 pub proof fn coverage_is_true(records: Records, model_id: Str, case: Case, now: Moment) {
   require records.has_case(model_id, case)
 

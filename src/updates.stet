@@ -37,7 +37,7 @@ fn save(
   versions: [Model],
   edit tx: Tx,
 ) -> List<ModelView> {
-  // Rule 10: each version is stored, and nothing else is added or rewritten.
+  // Rule 9: each version is stored, and nothing else is added or rewritten.
   claim adds_only(old rows, rows, viewer.maker_id(), versions)
   claim every model in versions {
     any id: Text { is_added(old rows, rows, viewer.maker_id(), id, model) }
