@@ -67,6 +67,10 @@ proof fn Survey.kinds_are_sound(
     }
   }
 
+  claim if not borrowers.is_empty() {
+    every device in family { not @is_settled_by_pending(device) }
+  }
+
   claim every device in borrowers {
     has_run_in_lab = any tested in self_testers { @is_available[tested] }
     if has_run_in_lab or not (self_testers.is_empty() or @is_available[device]) {
